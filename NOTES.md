@@ -1,0 +1,31 @@
+# Notes
+
+## Open questions
+The spec is a short brief. These are the choices that the owner should confirm.
+
+1. **Do rooms matter?** Nobody knows where a shared recipe will be installed, so every two recipes
+   are taken to share a room and their devices, and any rise or fall may cross a trigger's
+   threshold. That gives more warnings, and a customer can't hide a chain by naming another room.
+2. **What does "incompatible" forbid?** The service can't see what a home installs, so it takes the
+   safer reading: the two are never in the catalog together. A mark is on the two recipes, and
+   outlasts their revisions. A copy that's submitted as a new recipe doesn't inherit it.
+3. **Who supplies the effects?** The safety engineer does, for each state of each device. If
+   customers did, they could leave out the effect that makes a chain.
+4. **Which devices are sensitive?** Locks and heaters, whatever they're told to do, so locking a
+   door or turning a heater off needs the engineer too.
+5. **What if a new recipe gives one in the catalog a chain?** The old one stays. The new one needs
+   the engineer, whose report names every recipe that leads into it, and the approval covers them.
+
+## Rules that must always hold
+1. No recipe with a possible chain to a lock or heater gets into the catalog without the safety
+   engineer, however indirect the chain.
+2. Of two recipes that are approved in parallel, the second is checked against the first. Nobody
+   releases a recipe with a warning that they weren't shown.
+3. Every possible loop, opposing command and chain to a lock or heater is reported, and each warning
+   names the recipes and links involved.
+4. Two recipes that are marked incompatible are never both in the catalog.
+5. What's in the catalog is what was reviewed. A recipe leaves it before it's edited, and when the
+   effects of its actions change.
+6. A recipe that was referred to the safety engineer is approved by nobody else, and nobody approves
+   their own.
+7. Until my recipe is released, only the staff and I can read it, and only I can ever edit it.
