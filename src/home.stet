@@ -1,0 +1,35 @@
+// What can happen in a home, and the recipes that react to it.
+import json { Json }
+import time
+
+// The name of a device or of a state. It has one spelling, so two names can be compared as text.
+pub type Name = Text where is_name(it), "must be 1 to 40 lower-case letters, digits, - or _"
+
+fn is_name(text: Str) -> Bool {
+  1 <= text.size <= 40 and text.bytes.all(byte => byte is 'a'..='z' | '0'..='9' | '-' | '_')
+}
+
+pub type Quantity = temperature | light | motion
+pub type Direction = rises | falls
+
+// A change in the room.
+pub data Effect { quantity: Quantity, direction: Direction }
+
+// A device in one of its states. As an action, it puts the device in that state.
+pub data Setting { device: Name, state: Name }
+
+pub data Daily { at: time.TimeOfDay }
+
+// What can trigger a recipe. Actions cause the first two kinds, and never the others.
+pub type Event = device(Setting) | environment(Effect) | time(Daily) | manual
+pub Event is Json { tag = :member("type") }
+
+pub type Title = Text
+  where not it.is_blank() and it.char_count() <= 120, "must be 1 to 120 characters, and not blank"
+
+pub type Description = Text where it.char_count() <= 2_000, "must be at most 2,000 characters"
+pub type Actions = List<Setting> where 1 <= it.size <= 10, "must have 1 to 10 actions"
+
+// A recipe as its author wrote it.
+pub data Draft { title: Title, description: Description = "", trigger: Event, actions: Actions }
+pub Draft is Json
