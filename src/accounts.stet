@@ -1,11 +1,15 @@
-// Signing up, and logging in and out.
-import server/http { Anyone, NoLimit, Request, Response, SignedIn }
+// Signing up, logging in and out, and appointing staff.
+import error
+import json { Json }
+import server/http { Anyone, NoLimit, Request, Response, SignedIn, Staff }
 import server/members
 import server/verbs { Verbs }
+import ./access { Role }
 import ./state { database }
 
 pub fn add_routes(edit router: http.Router<Text>) {
   router.write("POST /logout", log_out)
+  router.write("PUT /members/:name/role", appoint)
 
   // These hash a password, so they get a longer time limit.
   router.with(members.slow, group => {
@@ -25,4 +29,16 @@ fn log_in(_: Anyone<NoLimit>, request: Request) -> Response {
 
 fn log_out(caller: SignedIn<Text>, request: Request) -> Response {
   members.log_out(request, caller, database)
+}
+
+data Appointment is Json { role: Role }
+
+fn appoint(caller: Staff<Text>, request: Request, name: Str, appointment: Appointment) -> Response {
+  database.write(request, caller, (_, tx) => {
+    access.writer(tx).require_right(:appoint)
+    error.check(appointment.role is not :admin, "an admin is added by the server's settings")
+    member = error.found(tx.members.by_name(name))
+    members.set_role(edit tx, member.id, appointment.role.rank, members.as_staff(caller), database)
+    http.empty(204)
+  })
 }

@@ -2,13 +2,32 @@
 import server/access_test { Customer }
 import server/request_search
 import server/scenarios
-import ./scenes { log_in, sign_up, with_server }
+import ./scenes { hire, log_in, sign_up, with_server }
 
 with scenarios
 
 fn set_up_customer(name: Str) -> Customer {
   (owner, spare) = (sign_up(name), log_in(name))
-  Customer { people: [owner], leavers: [(spare, spare.new_request("POST", "/logout", ""))] }
+  for trigger in [
+    `{"type":"manual"}`,
+    `{"type":"time","at":"07:30:00"}`,
+    `{"type":"device","device":"lamp","state":"off"}`,
+    `{"type":"environment","quantity":"light","direction":"falls"}`,
+  ] {
+    body = `{"title":"`
+      + name
+      + `","actions":[{"device":"lamp","state":"on"}],"trigger":`
+      + trigger
+      + "}"
+    expect owner.post("/recipes", body).status() == 201
+  }
+
+  Customer {
+    people: [owner],
+    staff: [hire("{name}-engineer", :engineer), hire("{name}-reviewer", :reviewer), log_in("boss")],
+    staff_only: ["/members/*"],
+    leavers: [(spare, spare.new_request("POST", "/logout", ""))],
+  }
 }
 
 test "each route keeps customers apart" {

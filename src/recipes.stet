@@ -1,11 +1,17 @@
-// The routes by which customers submit recipes.
+// The routes by which customers submit recipes and follow them.
 import json { Json }
 import server/http { Created, Reply, Request, Response, SignedIn }
 import server/verbs { Verbs }
+import ./access
 import ./home { Draft }
+import ./paging { Listing, Wanted }
 import ./state { database, Recipe }
 
-pub fn add_routes(edit router: http.Router<Text>) { router.write("POST /recipes", submit) }
+pub fn add_routes(edit router: http.Router<Text>) {
+  router.write("POST /recipes", submit)
+  router.read("GET /recipes", list_own)
+  router.read("GET /recipes/:id", show)
+}
 
 data RecipeView is Json { id: Text, author: Text, recipe: Draft }
 
@@ -20,4 +26,15 @@ fn submit(caller: SignedIn<Text>, request: Request, draft: Draft) -> Response {
     state.recipes.insert(id, recipe)
     Created(view(id, recipe)).respond()
   })
+}
+
+fn list_own(caller: SignedIn<Text>, request: Request, wanted: Wanted) -> Listing<RecipeView> {
+  database.read(request, state => {
+    own = state.recipes.all_with_key(it => it.author, caller.id)
+    paging.listing(own.page(wanted.from, wanted.limit, (id, recipe) => view(id, recipe)))
+  })
+}
+
+fn show(caller: SignedIn<Text>, id: Str) -> RecipeView {
+  view(id, access.reader(caller).recipe(database.state(), id))
 }

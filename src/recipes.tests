@@ -1,5 +1,5 @@
-import server/scenarios { anonymous }
-import ./scenes { sign_up, with_server }
+import server/scenarios { anonymous, kill, start }
+import ./scenes { hire, log_in, role_body, sign_up, with_server }
 
 with scenarios
 
@@ -35,5 +35,33 @@ test "a malformed recipe is refused" {
     ] {
       expect ann.post("/recipes", warm_up.replace(good, bad)).status() == 400
     }
+  })
+}
+
+test "a recipe outlasts a crash, and is read only by its author and those who review" {
+  with_server(() => {
+    (ann, bo) = (sign_up("ann"), sign_up("bo"))
+    (rita, erin) = (hire("rita", :reviewer), hire("erin", :engineer))
+    path = "/recipes/" + ann.post("/recipes", warm_up).text_at("id")
+    kill()
+    start([])
+
+    for client in [ann, rita, erin] { expect client.get(path).json_at("recipe") == warm_up }
+    for client in [bo, log_in("boss")] { expect client.get(path).status() == 404 }
+    expect bo.get("/recipes").int_at("items.size") == 0
+
+    expect log_in("boss").put("/members/rita/role", role_body(:customer)).status() == 204
+    expect rita.get(path).status() == 404
+  })
+}
+
+test "a customer's recipes come in pages" {
+  with_server(() => {
+    ann = sign_up("ann")
+    ids = List.filled_by(3, _ => ann.post("/recipes", warm_up).text_at("id"))
+    first = ann.get("/recipes?limit=2")
+    second = ann.get("/recipes?limit=2&from={first.text_at("next")}")
+    expect first.text_at("items.0.id") == ids[0] and first.text_at("items.1.id") == ids[1]
+    expect second.text_at("items.0.id") == ids[2] and second.json_at("next") == "null"
   })
 }

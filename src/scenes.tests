@@ -1,8 +1,12 @@
 // Helpers for the tests that run the real server on a simulated network, disk and clock.
+import json
 import server/scenarios { TestClient, anonymous, as_user }
+import ./access { Role }
 import ./main
 
-pub fn with_server(scene: fn()) { scenarios.run(main.main, scene) }
+pub fn with_server(scene: fn()) {
+  scenarios.run(main.main, settings: ["ADMIN_NAME=boss", "ADMIN_PASSWORD=boss password"], scene)
+}
 
 pub fn sign_up(name: Str) -> TestClient {
   as_user(name).with_login(anonymous().post("/join", "name={name}&password={name}+password", :form))
@@ -11,4 +15,12 @@ pub fn sign_up(name: Str) -> TestClient {
 pub fn log_in(name: Str) -> TestClient {
   as_user(name)
     .with_login(anonymous().post("/login", "name={name}&password={name}+password", :form))
+}
+
+pub fn role_body(role: Role) -> Text { json.object().put("role", role.name).finish() }
+
+pub fn hire(name: Str, role: Role) -> TestClient {
+  client = sign_up(name)
+  expect log_in("boss").put("/members/{name}/role", role_body(role)).status() == 204
+  client
 }

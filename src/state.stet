@@ -5,7 +5,16 @@ import ./home { Draft }
 
 pub data Recipe { author: Text, draft: Draft }
 
-pub type State { pub recipes: store.Table<Text, Recipe> = store.Table() }
+pub data RecipeIndexes { author: store.Index<Text> }
+
+pub RecipeIndexes is store.Indexes<Text, Recipe> {
+  fn add_keys(edit self, _id: Text, recipe: Recipe) { @author.add(recipe.author) }
+}
+
+pub type State {
+  pub recipes: store.Table<Text, Recipe, store.InMemory, RecipeIndexes> = store.Table(),
+}
+
 pub State is store.Tables
 
 pub const database = saved_state.Database<State>.new()

@@ -1,0 +1,47 @@
+// Who may do what. Handlers and rules ask here, and don't test the caller themselves.
+import error
+import server/http
+import server/saved_state { Tx }
+import ./state { Recipe, State }
+
+// `rank` is the number that's saved with a member. A higher one doesn't include the lower ones:
+// the admin appoints the safety engineer, and can't stand in for them.
+pub table Role | rank: Int {
+  customer     | 0
+  reviewer     | 1
+  engineer     | 2
+  admin        | 3
+}
+
+pub type Right = review | appoint
+
+table has_right(role: Role, right: Right) -> Bool {
+  :reviewer or :engineer | :review  => true
+  :admin                 | :appoint => true
+  _                      | _        => false
+}
+
+// Who is asking.
+pub type Person { pub readonly id: Text, rank: Int }
+
+pub fn reader(caller: http.SignedIn<Text>) -> Person { Person { id: caller.id, rank: caller.role } }
+
+// Who a change is made for, which a handler can't set.
+pub fn writer(tx: Tx) -> Person { Person { id: tx.user_id, rank: tx.role } }
+
+pub fn Person.may(self, right: Right) -> Bool {
+  Role.all.any(role => role.rank == @rank and has_right(role, right))
+}
+
+pub fn Person.require_right(self, right: Right) {
+  if not @may(right) {
+    fail error.forbidden("your role can't do this", code: "not_allowed")
+  }
+}
+
+// A recipe that the person may not read gets 404, as if it didn't exist.
+pub fn Person.recipe(self, state: State, id: Str) -> Recipe {
+  recipe = error.found(state.recipes.get(id))
+  if recipe.author != @id and not @may(:review) { fail error.not_found() }
+  recipe
+}
