@@ -13,12 +13,13 @@ pub table Role | rank: Int {
   admin        | 3
 }
 
-pub type Right = review | appoint
+pub type Right = review | supply_effects | appoint
 
 table has_right(role: Role, right: Right) -> Bool {
-  :reviewer or :engineer | :review  => true
-  :admin                 | :appoint => true
-  _                      | _        => false
+  :reviewer or :engineer | :review         => true
+  :engineer              | :supply_effects => true
+  :admin                 | :appoint        => true
+  _                      | _               => false
 }
 
 // Who is asking.

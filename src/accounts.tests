@@ -4,7 +4,7 @@ import ./scenes { hire, role_body, sign_up, with_server }
 test "only the admin appoints, and never another admin" with scenarios {
   with_server(() => {
     boss = scenes.log_in("boss")
-    for client in [sign_up("ann"), hire("rita", :reviewer), hire("erin", :engineer)] {
+    for client in [sign_up("ann"), hire("rita", :reviewer), scenes.log_in("erin")] {
       expect client.put("/members/ann/role", role_body(:reviewer)).status() == 403
     }
 

@@ -15,6 +15,14 @@ pub type Direction = rises | falls
 // A change in the room.
 pub data Effect { quantity: Quantity, direction: Direction }
 
+pub type Kind = lock | heater | other
+pub type Effects = List<Effect> where it.size <= 6, "must have at most 6 effects"
+pub type States = Map<Name, Effects> where 1 <= it.size <= 50, "must have 1 to 50 states"
+
+// A product of the maker's, with what entering each of its states may do to the room.
+pub data Device { kind: Kind, states: States }
+pub Device is Json
+
 // A device in one of its states. As an action, it puts the device in that state.
 pub data Setting { device: Name, state: Name }
 
@@ -33,3 +41,8 @@ pub type Actions = List<Setting> where 1 <= it.size <= 10, "must have 1 to 10 ac
 // A recipe as its author wrote it.
 pub data Draft { title: Title, description: Description = "", trigger: Event, actions: Actions }
 pub Draft is Json
+
+// Every device state that the recipe names, in its actions or its trigger.
+pub fn Draft.settings(self) -> List<Setting> {
+  if @trigger is :device(setting) { @actions + [setting] } else { @actions }
+}

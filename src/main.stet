@@ -11,11 +11,13 @@ import server/members
 import server/saved_state
 import ./access { Role }
 import ./accounts
+import ./devices
 import ./recipes
 import ./state { database }
 
 fn add_routes(edit router: http.Router<Text>) {
   accounts.add_routes(edit router)
+  devices.add_routes(edit router)
   recipes.add_routes(edit router)
   router.health("/healthz", () => true)
 }

@@ -16,7 +16,7 @@ fn set_up_customer(name: Str) -> Customer {
   ] {
     body = `{"title":"`
       + name
-      + `","actions":[{"device":"lamp","state":"on"}],"trigger":`
+      + `","description":"Lights up","actions":[{"device":"lamp","state":"on"}],"trigger":`
       + trigger
       + "}"
     expect owner.post("/recipes", body).status() == 201
@@ -25,14 +25,14 @@ fn set_up_customer(name: Str) -> Customer {
   Customer {
     people: [owner],
     staff: [hire("{name}-engineer", :engineer), hire("{name}-reviewer", :reviewer), log_in("boss")],
-    staff_only: ["/members/*"],
+    staff_only: ["/members/*", "/devices/:id"],
     leavers: [(spare, spare.new_request("POST", "/logout", ""))],
   }
 }
 
 test "each route keeps customers apart" {
   set_time_limit(5m)
-  access_test.run(with_server, set_up_customer)
+  access_test.run(with_server, set_up_customer, [:shared("GET /devices")])
 }
 
 test "no sequence of requests breaks a rule" (seed: request_search.Seed) {

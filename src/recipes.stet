@@ -1,11 +1,12 @@
 // The routes by which customers submit recipes and follow them.
+import error
 import json { Json }
 import server/http { Created, Reply, Request, Response, SignedIn }
 import server/verbs { Verbs }
 import ./access
 import ./home { Draft }
 import ./paging { Listing, Wanted }
-import ./state { database, Recipe }
+import ./state { database, Recipe, State }
 
 pub fn add_routes(edit router: http.Router<Text>) {
   router.write("POST /recipes", submit)
@@ -19,8 +20,24 @@ fn view(id: Str, recipe: Recipe) -> RecipeView {
   RecipeView { id, author: recipe.author, recipe: recipe.draft }
 }
 
+// An action with unknown effects can't be traced, so it's refused.
+fn require_known_devices(state: State, draft: Draft) {
+  for at, action in draft.actions {
+    if not state.knows(action) { fail unknown_device("actions[{at}]") }
+  }
+
+  if draft.trigger is :device(setting) and not state.knows(setting) {
+    fail unknown_device("trigger")
+  }
+}
+
+fn unknown_device(field: Str) -> error.Error {
+  error.with_field(error.bad_request("no such device or state", code: "unknown_device"), field)
+}
+
 fn submit(caller: SignedIn<Text>, request: Request, draft: Draft) -> Response {
   database.write(request, caller, (state, tx) => {
+    require_known_devices(state, draft)
     id = tx.new_id()
     recipe = Recipe { author: tx.user_id, draft }
     state.recipes.insert(id, recipe)

@@ -1,5 +1,6 @@
 import server/scenarios { anonymous, kill, start }
 import ./scenes { hire, log_in, role_body, sign_up, with_server }
+import ./samples
 
 with scenarios
 
@@ -41,7 +42,7 @@ test "a malformed recipe is refused" {
 test "a recipe outlasts a crash, and is read only by its author and those who review" {
   with_server(() => {
     (ann, bo) = (sign_up("ann"), sign_up("bo"))
-    (rita, erin) = (hire("rita", :reviewer), hire("erin", :engineer))
+    (rita, erin) = (hire("rita", :reviewer), log_in("erin"))
     path = "/recipes/" + ann.post("/recipes", warm_up).text_at("id")
     kill()
     start([])
@@ -63,5 +64,19 @@ test "a customer's recipes come in pages" {
     second = ann.get("/recipes?limit=2&from={first.text_at("next")}")
     expect first.text_at("items.0.id") == ids[0] and first.text_at("items.1.id") == ids[1]
     expect second.text_at("items.0.id") == ids[2] and second.json_at("next") == "null"
+  })
+}
+
+test "a recipe with an unknown device or state is refused, and the reply says where" {
+  with_server(() => {
+    ann = sign_up("ann")
+    for (words, field) in [
+      ("manual: lamp on, kettle on", "actions[1]"),
+      ("manual: lamp dim", "actions[0]"),
+      ("kettle on: lamp on", "trigger"),
+    ] {
+      reply = ann.post("/recipes", json.encode(samples.draft(words)))
+      expect reply.text_at("error") == "unknown_device" and reply.text_at("field") == field
+    }
   })
 }

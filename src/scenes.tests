@@ -3,9 +3,18 @@ import json
 import server/scenarios { TestClient, anonymous, as_user }
 import ./access { Role }
 import ./main
+import ./samples
 
+// The server starts with the sample devices, an admin called boss and an engineer called erin.
 pub fn with_server(scene: fn()) {
-  scenarios.run(main.main, settings: ["ADMIN_NAME=boss", "ADMIN_PASSWORD=boss password"], scene)
+  scenarios.run(main.main, settings: ["ADMIN_NAME=boss", "ADMIN_PASSWORD=boss password"], () => {
+    erin = hire("erin", :engineer)
+    for id, device in samples.devices() {
+      expect erin.put("/devices/{id}", json.encode(device)).status() == 204
+    }
+
+    scene()
+  })
 }
 
 pub fn sign_up(name: Str) -> TestClient {

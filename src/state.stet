@@ -1,7 +1,8 @@
 // The stored data, and the rules that every change to it has to pass.
 import server/saved_state { Tx }
 import server/store
-import ./home { Draft }
+import ./access
+import ./home { Device, Draft, Setting }
 
 pub data Recipe { author: Text, draft: Draft }
 
@@ -12,6 +13,7 @@ pub RecipeIndexes is store.Indexes<Text, Recipe> {
 }
 
 pub type State {
+  pub devices: store.Table<Text, Device> = store.Table(),
   pub recipes: store.Table<Text, Recipe, store.InMemory, RecipeIndexes> = store.Table(),
 }
 
@@ -19,12 +21,36 @@ pub State is store.Tables
 
 pub const database = saved_state.Database<State>.new()
 
+pub fn State.knows(self, setting: Setting) -> Bool {
+  @devices.get(setting.device) is some(device) and device.states.has(setting.state)
+}
+
 pub State is saved_state.Stored {
   keeps_members = true
 
   fn rules(before: State, after: State, edit tx: Tx) {
     // A new table won't compile until it's listed here.
-    State { recipes } = after
+    State { devices, recipes } = after
+    person = access.writer(tx)
+
+    by_engineer = devices.all_changes(before.devices, (_, _, _) => person.may(:supply_effects))
+    tx.guard_rule("only the safety engineer describes a device", by_engineer)
+
+    // With this rule and the next, every recipe can be traced.
+    states_stay = devices.all_changes(before.devices, (_, was, now) => {
+      earlier = was else return true
+      now is some(later) and earlier.states.all((name, _) => later.states.has(name))
+    })
+
+    tx.guard_rule("a device keeps its states", states_stay)
+
+    are_known = recipes.all_new_values(
+      before.recipes,
+      recipe => recipe.draft.settings(),
+      settings => { settings.all(setting => after.knows(setting)) },
+    )
+
+    tx.guard_rule("a recipe names only known devices and states", are_known)
 
     by_its_author = recipes.all_changes(before.recipes, (_, was, now) => match (was, now) {
       (none, some(added)) => added.author == tx.user_id
@@ -34,5 +60,12 @@ pub State is saved_state.Stored {
     })
 
     tx.guard_rule("only its author writes a recipe, and nobody removes it", by_its_author)
+
+    count = recipes.count_by(it => it.author, tx.user_id)
+    tx.guard_rule(
+      "a customer has at most 1,000 recipes",
+      count <= 1_000,
+      message: "You have 1,000 recipes, which is the limit.",
+    )
   }
 }

@@ -1,17 +1,29 @@
 // These tests break each rule in `State.rules` on purpose. The routes never do, so nothing else
 // would notice if a rule were weakened or removed.
 
-const lamp_on = Draft {
-  title: "Lamp on",
-  trigger: :manual,
-  actions: [home.Setting { device: "lamp", state: "on" }],
+import ./access { Role }
+import ./samples { draft }
+
+// The sample devices, and one recipe of Ann's.
+fn sample_state() -> State {
+  var state = State {}
+  for id, device in samples.devices() { state.devices.insert(id, device) }
+  state.recipes.insert("r", by_ann("manual: lamp on"))
+  state
 }
 
-// Returns whether the rules let `user_id` make this edit, when Ann has one recipe.
-fn is_allowed(user_id: Str, make_edit: fn(edit State)) -> Bool {
-  var before = State {}
-  before.recipes.insert("r", Recipe { author: "ann", draft: lamp_on })
-  var after = copy before, tx = saved_state.fake_tx(user_id, Moment.epoch())
+fn by_ann(words: Str) -> Recipe { Recipe { author: "ann", draft: draft(words) } }
+
+table role_of(user_id: Str) -> Role {
+  "rita" => :reviewer
+  "erin" => :engineer
+  "boss" => :admin
+  else   => :customer
+}
+
+// Returns whether the rules let `user_id` make this edit.
+fn is_allowed(user_id: Str, make_edit: fn(edit State), before: State = sample_state()) -> Bool {
+  var after = copy before, tx = saved_state.fake_tx(user_id, Moment.epoch(), role_of(user_id).rank)
   make_edit(edit after)
   saved_state.run_rules(before, after, edit tx)
   tx.broken_rule is none
@@ -27,6 +39,29 @@ test "only its author writes a recipe, and nobody removes it" {
   expect not is_allowed("bo", state => state.edit_recipe("r", recipe => recipe.author = "bo"))
   expect not is_allowed("ann", state => state.recipes.remove("r"))
 
-  anns = Recipe { author: "ann", draft: lamp_on }
-  expect not is_allowed("bo", state => state.recipes.insert("s", anns))
+  expect not is_allowed("bo", state => state.recipes.insert("s", by_ann("manual: lamp on")))
+}
+
+test "only the safety engineer describes a device" {
+  who = each("ann", "rita", "erin", "boss")
+  expect is_allowed(who, state => state.devices.insert("a", samples.devices()["lamp"]))
+    == (who == "erin")
+}
+
+test "a device keeps its states" {
+  expect not is_allowed("erin", state => state.devices.remove("chime"))
+  expect not is_allowed("erin", state => state.devices.put("chime", samples.devices()["door"]))
+}
+
+test "a recipe names only known devices and states" {
+  expect is_allowed("ann", state => state.recipes.insert("s", by_ann("lamp on: lamp off")))
+  expect not is_allowed("ann", state => state.recipes.insert("s", by_ann("lamp on: lamp dim")))
+  expect not is_allowed("ann", state => state.recipes.insert("s", by_ann("lamp dim: lamp on")))
+}
+
+test "a customer has at most 1,000 recipes" {
+  total = each(1_000, 1_001)
+  recipe = by_ann("manual: lamp on")
+  expect is_allowed("ann", state => for i in 1..total { state.recipes.insert("{i}", recipe) })
+    == (total == 1_000)
 }

@@ -1,0 +1,48 @@
+// The devices and recipes that tests use.
+import ./home { Device, Direction, Draft, Effect, Event, Kind, Quantity, Setting }
+
+// A device that's on or off, with an effect for turning it on and the opposite for turning it off.
+fn switched(kind: Kind, quantity: Quantity, direction: Direction) -> Device {
+  opposite: Direction = if direction is :rises { :falls } else { :rises }
+  Device {
+    kind,
+    states: Map.of_pairs([
+      ("on", [Effect { quantity, direction }]),
+      ("off", [Effect { quantity, direction: opposite }]),
+    ]),
+  }
+}
+
+pub fn devices() -> Map<Text, Device> {
+  Map.of_pairs([
+    ("heater", switched(:heater, :temperature, :rises)),
+    ("cooler", switched(:other, :temperature, :falls)),
+    ("lamp", switched(:other, :light, :rises)),
+    ("vacuum", switched(:other, :motion, :rises)),
+    ("chime", Device { kind: :other, states: Map.of_pairs([("on", []), ("off", [])]) }),
+    ("door", Device { kind: :lock, states: Map.of_pairs([("locked", []), ("unlocked", [])]) }),
+  ])
+}
+
+// Reads "lamp on".
+pub fn setting(words: Str) -> Setting {
+  (device, state) = words.cut(' ')
+  Setting { device, state: state else panic("a setting has two words") }
+}
+
+// Reads "lamp on", "light rises" or "manual".
+pub fn event(words: Str) -> Event {
+  if words == "manual" { return :manual }
+  named = setting(words)
+  quantity = Quantity.from_name(named.device) else return :device(named)
+  direction = Direction.from_name(named.state) else panic("a quantity rises or falls")
+  :environment(Effect { quantity, direction })
+}
+
+// Reads "light falls: lamp on, door locked".
+pub fn draft(words: Str) -> Draft {
+  (trigger, rest) = words.cut(':')
+  actions =
+    (rest else panic("a recipe has a colon")).split(',').map(action => setting(action.trim()))
+  Draft { title: words, trigger: event(trigger), actions }
+}
