@@ -1,5 +1,7 @@
 // The devices and recipes that tests use.
 import ./home { Device, Direction, Draft, Effect, Event, Kind, Quantity, Setting }
+import ./state { State }
+import ./tracing { Behavior }
 
 // A device that's on or off, with an effect for turning it on and the opposite for turning it off.
 fn switched(kind: Kind, quantity: Quantity, direction: Direction) -> Device {
@@ -45,4 +47,11 @@ pub fn draft(words: Str) -> Draft {
   actions =
     (rest else panic("a recipe has a colon")).split(',').map(action => setting(action.trim()))
   Draft { title: words, trigger: event(trigger), actions }
+}
+
+// What such a recipe does with the sample devices. Its id is its words.
+pub fn behavior(words: Str) -> Behavior {
+  var state = State {}
+  for id, device in devices() { state.devices.insert(id, device) }
+  state.behavior(words, draft(words))
 }

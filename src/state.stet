@@ -3,6 +3,7 @@ import server/saved_state { Tx }
 import server/store
 import ./access
 import ./home { Device, Draft, Setting }
+import ./tracing { Behavior, Command }
 
 pub data Recipe { author: Text, draft: Draft }
 
@@ -23,6 +24,21 @@ pub const database = saved_state.Database<State>.new()
 
 pub fn State.knows(self, setting: Setting) -> Bool {
   @devices.get(setting.device) is some(device) and device.states.has(setting.state)
+}
+
+pub fn State.command(self, action: Setting) -> Command {
+  claim result.setting == action
+  claim @devices.row(action.device) is some(device)
+    and result.kind == device.kind
+    and device.states.get(action.state) == result.effects
+
+  device = @devices.get(action.device) else panic("a recipe names only known devices")
+  effects = device.states.get(action.state) else panic("a recipe names only known states")
+  Command { setting: action, kind: device.kind, effects }
+}
+
+pub fn State.behavior(self, id: Str, draft: Draft) -> Behavior {
+  Behavior { id, trigger: draft.trigger, commands: draft.actions.map(action => @command(action)) }
 }
 
 pub State is saved_state.Stored {

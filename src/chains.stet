@@ -1,0 +1,155 @@
+// What a chain of recipes is, in the terms of the spec, and the lemmas that tie the search to it.
+part of tracing
+
+pub spec fn causes(recipe: Behavior, event: Event) -> Bool {
+  any command in recipe.commands {
+    match event {
+      :device(setting) => setting == command.setting
+      :environment(effect) => command.effects.has(effect)
+      :time(_) | :manual => false
+    }
+  }
+}
+
+pub spec fn commands_lock_or_heater(recipe: Behavior) -> Bool {
+  any command in recipe.commands { command.kind is :lock or command.kind is :heater }
+}
+
+// The recipes that follow a first one, which may be any number or none.
+pub spec data Chain { recipes: List<Behavior> }
+
+// The recipe that's `count` links along the chain.
+pub spec fn along(count: Int, first: Behavior, chain: Chain) -> Behavior {
+  chain.recipes.get(count - 1) else first
+}
+
+pub spec fn last(first: Behavior, chain: Chain) -> Behavior {
+  along(chain.recipes.size, first, chain)
+}
+
+// Each recipe in the chain is in the catalog, and could be triggered by the one before it.
+pub spec fn is_chain(first: Behavior, chain: Chain, catalog: [Behavior]) -> Bool {
+  every at, next in chain.recipes {
+    catalog.has(next) and causes(along(at, first, chain), next.trigger)
+  }
+}
+
+pub spec fn leads_to(recipe: Behavior, event: Event, catalog: [Behavior]) -> Bool {
+  any chain: Chain {
+    is_chain(recipe, chain, catalog) and causes(last(recipe, chain), event)
+  }
+}
+
+pub spec fn has_sensitive_chain(recipe: Behavior, catalog: [Behavior]) -> Bool {
+  any chain: Chain {
+    is_chain(recipe, chain, catalog) and commands_lock_or_heater(last(recipe, chain))
+  }
+}
+
+// Releasing a recipe that has no chain to a lock or heater doesn't give one to any other recipe. So
+// a reviewer's approval can't leave an older recipe in need of the engineer.
+pub proof fn a_harmless_recipe_adds_no_chain(
+  added: Behavior,
+  older: Behavior,
+  catalog: [Behavior],
+) {
+  require not has_sensitive_chain(added, catalog)
+  claim if has_sensitive_chain(older, catalog + [added]) { has_sensitive_chain(older, catalog) }
+
+  prove every chain: Chain {
+    if is_chain(older, chain, catalog + [added]) and commands_lock_or_heater(last(older, chain)) {
+      has_sensitive_chain(older, catalog)
+    }
+  } by {
+    chain_avoids(added, 0, older, chain, catalog)
+  }
+}
+
+proof fn chain_avoids(
+  added: Behavior,
+  count: Int,
+  first: Behavior,
+  chain: Chain,
+  catalog: [Behavior],
+) {
+  require not has_sensitive_chain(added, catalog) and 0 <= count <= chain.recipes.size
+  require is_chain(first, chain, catalog + [added]) and commands_lock_or_heater(last(first, chain))
+  claim has_sensitive_chain(along(count, first, chain), catalog)
+  decreases chain.recipes.size - count
+
+  here = along(count, first, chain)
+  prove is_chain(here, Chain { recipes: [] }, catalog)
+  if count < chain.recipes.size {
+    chain_avoids(added, count + 1, first, chain, catalog)
+    next = chain.recipes[count]
+    prove catalog.has(next) and causes(here, next.trigger)
+    prove every rest: Chain {
+      if is_chain(next, rest, catalog) and commands_lock_or_heater(last(next, rest)) {
+        has_sensitive_chain(here, catalog)
+      }
+    } by {
+      prove is_chain(here, Chain { recipes: [next] + rest.recipes }, catalog)
+    }
+  }
+}
+
+// The set has what the recipe causes, and what any recipe that its events trigger causes.
+spec fn is_closed(events: Set<Event>, recipe: Behavior, catalog: [Behavior]) -> Bool {
+  (every event: Event {
+    if causes(recipe, event) { events.has(event) }
+  })
+    and every other in catalog {
+      every event: Event {
+        if events.has(other.trigger) and causes(other, event) { events.has(event) }
+      }
+    }
+}
+
+proof fn no_event_is_missed(
+  event: Event,
+  count: Int,
+  chain: Chain,
+  events: Set<Event>,
+  recipe: Behavior,
+  catalog: [Behavior],
+) {
+  require is_closed(events, recipe, catalog) and is_chain(recipe, chain, catalog)
+  require 0 <= count <= chain.recipes.size and causes(along(count, recipe, chain), event)
+  claim events.has(event)
+  decreases count
+
+  if count > 0 {
+    no_event_is_missed(chain.recipes[count - 1].trigger, count - 1, chain, events, recipe, catalog)
+  }
+}
+
+// Each event is caused by the recipe, or by one that an earlier event triggers.
+spec fn is_grounded(events: [Event], recipe: Behavior, catalog: [Behavior]) -> Bool {
+  every at, event in events {
+    causes(recipe, event) or any earlier in 0..at {
+      any other in catalog { other.trigger == events[earlier] and causes(other, event) }
+    }
+  }
+}
+
+proof fn no_event_is_made_up(events: [Event], at: Int, recipe: Behavior, catalog: [Behavior]) {
+  require is_grounded(events, recipe, catalog) and 0 <= at < events.size
+  claim leads_to(recipe, events[at], catalog)
+  decreases at
+
+  prove is_chain(recipe, Chain { recipes: [] }, catalog)
+  prove every earlier in 0..at, other in catalog {
+    if other.trigger == events[earlier] and causes(other, events[at]) {
+      leads_to(recipe, events[at], catalog)
+    }
+  } by {
+    no_event_is_made_up(events, earlier, recipe, catalog)
+    prove every chain: Chain {
+      if is_chain(recipe, chain, catalog) and causes(last(recipe, chain), other.trigger) {
+        leads_to(recipe, events[at], catalog)
+      }
+    } by {
+      prove is_chain(recipe, Chain { recipes: chain.recipes + [other] }, catalog)
+    }
+  }
+}

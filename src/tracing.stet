@@ -1,0 +1,120 @@
+// Follows the links from one recipe's actions to other recipes' triggers.
+part chains
+
+import graph
+import ./home { Effect, Event, Kind, Setting }
+
+// An action, with what the maker says about its device and state.
+pub data Command { setting: Setting, kind: Kind, effects: List<Effect> }
+
+// All that tracing needs to know about a recipe.
+pub data Behavior { id: Text, trigger: Event, commands: List<Command> }
+
+pub fn Command.is_sensitive(self) -> Bool { @kind is not :other }
+
+pub fn Behavior.is_sensitive(self) -> Bool { @commands.any(command => command.is_sensitive()) }
+
+pub fn Command.events(self) -> List<Event> {
+  @effects.map(effect => Event.environment(effect)) + [Event.device(@setting)]
+}
+
+// The events that the recipe's actions could cause.
+pub fn Behavior.events(self) -> List<Event> {
+  claim every event: Event { result.has(event) == causes(self, event) }
+
+  @commands.flat_map(command => command.events())
+}
+
+// For each event, the events that are one recipe away from it. The search runs over events and not
+// over pairs of recipes, of which there may be millions.
+type Steps = Map<Event, Set<Event>>
+
+spec fn has_step(steps: Steps, from: Event, to: Event) -> Bool {
+  steps.get(from) is some(next) and next.has(to)
+}
+
+fn add_steps(edit steps: Steps, from: Event, targets: [Event]) {
+  claim every a: Event, b: Event {
+    has_step(steps, a, b) == (has_step(old steps, a, b) or (a == from and targets.has(b)))
+  }
+
+  steps.get_or_insert(from, Set()).extend(targets)
+}
+
+fn follow(steps: Steps, starts: [Event]) -> Set<Event> {
+  claim every start in starts { result.has(start) }
+  claim every from: Event, to: Event {
+    if result.has(from) and has_step(steps, from, to) { result.has(to) }
+  }
+
+  claim every at, event in result.keys() {
+    starts.has(event) or any earlier in 0..at { has_step(steps, result.keys()[earlier], event) }
+  }
+
+  graph.reachable(starts, event => steps.get(event)?.keys() else [])
+}
+
+fn forward_steps(catalog: [Behavior]) -> Steps {
+  claim every from: Event, to: Event {
+    has_step(result, from, to)
+      == any recipe in catalog { recipe.trigger == from and causes(recipe, to) }
+  }
+
+  var steps = Steps()
+  for at, recipe in catalog {
+    invariant every from: Event, to: Event {
+      has_step(steps, from, to)
+        == any done in catalog[..at] { done.trigger == from and causes(done, to) }
+    }
+
+    add_steps(edit steps, recipe.trigger, recipe.events())
+  }
+
+  steps
+}
+
+// The events that could follow when the recipe runs, directly or through the catalog's recipes.
+pub fn events_after(recipe: Behavior, catalog: [Behavior]) -> Set<Event> {
+  claim every event: Event { result.has(event) == leads_to(recipe, event, catalog) }
+
+  events = follow(forward_steps(catalog), recipe.events())
+  prove is_closed(events, recipe, catalog)
+  prove is_grounded(events.keys(), recipe, catalog)
+  prove every chain: Chain, event: Event {
+    if is_chain(recipe, chain, catalog) and causes(last(recipe, chain), event) { events.has(event) }
+  } by {
+    no_event_is_missed(event, chain.recipes.size, chain, events, recipe, catalog)
+  }
+
+  prove every at in 0..events.size { leads_to(recipe, events.keys()[at], catalog) } by {
+    no_event_is_made_up(events.keys(), at, recipe, catalog)
+  }
+
+  events
+}
+
+pub fn reaches_sensitive_device(recipe: Behavior, catalog: [Behavior]) -> Bool {
+  claim result == has_sensitive_chain(recipe, catalog)
+
+  events = events_after(recipe, catalog)
+  prove is_chain(recipe, Chain { recipes: [] }, catalog)
+  prove every chain: Chain {
+    if is_chain(recipe, chain, catalog) and chain.recipes.size > 0 {
+      events.has(last(recipe, chain).trigger)
+    }
+  } by {
+    prove is_chain(recipe, Chain { recipes: chain.recipes[..chain.recipes.size - 1] }, catalog)
+  }
+
+  prove every other in catalog, chain: Chain {
+    if commands_lock_or_heater(other)
+        and is_chain(recipe, chain, catalog)
+        and causes(last(recipe, chain), other.trigger) {
+      has_sensitive_chain(recipe, catalog)
+    }
+  } by {
+    prove is_chain(recipe, Chain { recipes: chain.recipes + [other] }, catalog)
+  }
+
+  recipe.is_sensitive() or catalog.any(other => other.is_sensitive() and events.has(other.trigger))
+}
