@@ -16,11 +16,13 @@ test "only the engineer describes a device, and anyone can list it" {
   })
 }
 
-test "a device needs a kind, and states with plain names" {
+test "a device needs a kind, states with plain names, and no effect twice" {
   with_server(() => {
     erin = log_in("erin")
     expect erin.put("/devices/blinds", blinds.replace(`"kind":"other",`, "")).status() == 400
     expect erin.put("/devices/blinds", blinds.replace("up", "Up")).status() == 400
     expect erin.put("/devices/blinds", `{"kind":"other","states":{}}`).status() == 400
+    repeated = blinds.replace("[", `[{"quantity":"light","direction":"rises"},`)
+    expect erin.put("/devices/blinds", repeated).status() == 400
   })
 }

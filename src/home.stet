@@ -16,7 +16,7 @@ pub type Direction = rises | falls
 pub data Effect { quantity: Quantity, direction: Direction }
 
 pub type Kind = lock | heater | other
-pub type Effects = List<Effect> where it.size <= 6, "must have at most 6 effects"
+pub type Effects = List<Effect> where Set.of(it).size == it.size, "must not repeat an effect"
 pub type States = Map<Name, Effects> where 1 <= it.size <= 50, "must have 1 to 50 states"
 
 // A product of the maker's, with what entering each of its states may do to the room.

@@ -118,3 +118,14 @@ pub fn reaches_sensitive_device(recipe: Behavior, catalog: [Behavior]) -> Bool {
 
   recipe.is_sensitive() or catalog.any(other => other.is_sensitive() and events.has(other.trigger))
 }
+
+// The goals, and the recipes that could set one off through the others, in their given order.
+pub fn leading_to(recipes: [Behavior], is_goal: fn(Behavior) -> Bool) -> List<Behavior> {
+  var backward = Steps()
+  for recipe in recipes {
+    for event in recipe.events() { add_steps(edit backward, event, [recipe.trigger]) }
+  }
+
+  events = follow(backward, recipes.filter(is_goal).map(goal => goal.trigger))
+  recipes.filter(recipe => is_goal(recipe) or recipe.events().any(event => events.has(event)))
+}

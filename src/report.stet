@@ -1,0 +1,144 @@
+// What a reviewer is told about a recipe, given the recipes that are in the catalog.
+import json { Json }
+import ./home { Event }
+import ./tracing { Behavior, Command }
+
+// One action of one recipe.
+pub data Cause { recipe: Text, device: Text, state: Text }
+
+// Each of the actions could cause the event, which triggers each of the recipes. That's shorter
+// than a link for every pair, and says the same.
+pub data Link { event: Event, caused_by: List<Cause>, triggers: List<Text> }
+
+pub type WarningKind = sensitive_chain | indirect_control | possible_loop
+
+// `recipes` has everyone involved, starting with the one under review. For a chain or a loop,
+// `shortest` is one way through them, in the order that they'd run.
+pub data Warning {
+  kind: WarningKind,
+  message: Text,
+  recipes: List<Text>,
+  links: List<Link>,
+  shortest: List<Text>? = none,
+}
+
+pub Warning is Json
+
+// `catalog` doesn't have the recipe itself.
+pub fn warnings(recipe: Behavior, catalog: [Behavior]) -> List<Warning> {
+  events = tracing.events_after(recipe, catalog)
+
+  // The recipe, and then all that it could set off, nearest first.
+  downstream = [recipe] + catalog
+    .filter(other => events.has(other.trigger))
+    .sorted_by(other => events.position(other.trigger) else panic("it was just found"))
+
+  var found = List<Warning>()
+  if downstream.any(other => other.is_sensitive()) {
+    found.push(sensitive_chain(downstream))
+    if indirect_control(recipe, catalog) is some(warning) { found.push(warning) }
+  }
+
+  if events.has(recipe.trigger) { found.push(possible_loop(downstream)) }
+  found
+}
+
+fn sensitive_chain(downstream: [Behavior]) -> Warning {
+  involved = tracing.leading_to(downstream, other => other.is_sensitive())
+  triggers = Set.of(involved.map(other => other.trigger))
+  links = links_from(involved, involved, (command, event) => {
+    triggers.has(event) or (command.is_sensitive() and event is :device(_))
+  })
+
+  commands = involved.flat_map(other => other.commands.filter(command => command.is_sensitive()))
+  devices = Set.of(commands.map(command => command.setting.device)).keys()
+  nearest = involved.first_where(other => other.is_sensitive()) else panic("the chain has an end")
+  Warning {
+    kind: :sensitive_chain,
+    message: "This recipe could control a lock or heater: {devices.join(", ")}.",
+    recipes: ids(involved),
+    links,
+    shortest: shortest_chain(involved, nearest),
+  }
+}
+
+// Releasing a recipe that has a sensitive chain gives one to each recipe that could set it off.
+fn indirect_control(recipe: Behavior, catalog: [Behavior]) -> Warning? {
+  involved = tracing.leading_to([recipe] + catalog, other => other.id == recipe.id)
+  if involved.size == 1 { return none }
+  Warning {
+    kind: :indirect_control,
+    message: "Recipes in the catalog could set this one off, and so control a lock or heater.",
+    recipes: ids(involved),
+    links: links_among(involved),
+  }
+}
+
+fn possible_loop(downstream: [Behavior]) -> Warning {
+  recipe = downstream[0]
+  involved = tracing.leading_to(downstream, other => other.id == recipe.id)
+  closing = involved.first_where(other => other.events().has(recipe.trigger))
+    else panic("something closes the loop")
+
+  Warning {
+    kind: :possible_loop,
+    message: "This recipe could set itself off again.",
+    recipes: ids(involved),
+    links: links_among(involved),
+    shortest: shortest_chain(involved, closing) + [recipe.id],
+  }
+}
+
+// A chain from the first of `nearest_first` to `end`. It's found backward, by always taking the
+// nearest recipe that causes the trigger.
+fn shortest_chain(nearest_first: [Behavior], end: Behavior) -> List<Text> {
+  var first_cause = Map<Event, Int>()
+  for at, recipe in nearest_first {
+    for event in recipe.events() { _ = first_cause.get_or_insert(event, at) }
+  }
+
+  var chain: List<Text> = [end.id], trigger = end.trigger
+  while chain[chain.size - 1] != nearest_first[0].id {
+    earlier = nearest_first[first_cause[trigger]]
+    chain.push(earlier.id)
+    trigger = earlier.trigger
+  }
+
+  chain.reversed()
+}
+
+fn ids(recipes: [Behavior]) -> List<Text> { recipes.map(recipe => recipe.id) }
+
+fn links_among(recipes: [Behavior]) -> List<Link> {
+  triggers = Set.of(recipes.map(recipe => recipe.trigger))
+  links_from(recipes, recipes, (_, event) => triggers.has(event))
+}
+
+// A link for each wanted event that `sources` could cause, with the `listeners` that it triggers.
+fn links_from(
+  sources: [Behavior],
+  listeners: [Behavior],
+  is_wanted: fn(Command, Event) -> Bool,
+) -> List<Link> {
+  var links = Map<Event, Link>()
+  for recipe in sources {
+    for at, command in recipe.commands {
+      if recipe.commands[..at].has(command) { continue }
+      for event in command.events() {
+        if not is_wanted(command, event) { continue }
+        edit link = links.get_or_insert_by(event, () => Link { event, caused_by: [], triggers: [] })
+        link.caused_by.push(Cause {
+          recipe: recipe.id,
+          device: command.setting.device,
+          state: command.setting.state,
+        })
+      }
+    }
+  }
+
+  for recipe in listeners {
+    if edit links.get(recipe.trigger) is some(link) { link.triggers.push(recipe.id) }
+  }
+
+  links.values()
+}

@@ -1,0 +1,61 @@
+import ./samples { behavior, event }
+
+// Each recipe's id is its words.
+fn warning(kind: WarningKind, recipe: Str, catalog: [Str]) -> Warning? {
+  warnings(behavior(recipe), catalog.map(words => behavior(words)))
+    .first_where(it => it.kind == kind)
+}
+
+fn link(words: Str, causes: [(Str, Str)], triggers: [Str]) -> Link {
+  caused_by = causes.map(((recipe, action)) => {
+    setting = samples.setting(action)
+    Cause { recipe, device: setting.device, state: setting.state }
+  })
+
+  Link { event: event(words), caused_by, triggers: triggers.map(id => Text(id)) }
+}
+
+test "a chain names its recipes and links, and leaves out a branch that goes nowhere" {
+  (first, second, third) =
+    ("manual: lamp on", "light rises: vacuum on", "motion rises: door unlocked")
+  expect warning(:sensitive_chain, first, [third, "lamp on: chime on", second]) == Warning {
+    kind: :sensitive_chain,
+    message: "This recipe could control a lock or heater: door.",
+    recipes: [first, second, third],
+    links: [
+      link("light rises", [(first, "lamp on")], [second]),
+      link("motion rises", [(second, "vacuum on")], [third]),
+      link("door unlocked", [(third, "door unlocked")], []),
+    ],
+    shortest: some([first, second, third]),
+  }
+}
+
+test "a longer way to the same lock is named too" {
+  (first, direct) = ("manual: lamp on", "lamp on: door unlocked")
+  found =
+    warning(:sensitive_chain, first, ["light rises: chime on", "chime on: door locked", direct])
+  expect found is some(chain)
+    and chain.recipes.size == 4
+    and chain.shortest == some([first, direct])
+}
+
+test "a sensitive recipe's report names those that would gain control through it" {
+  (far, near, last) = ("manual: lamp on", "light rises: vacuum on", "motion rises: door unlocked")
+  expect warning(:indirect_control, last, [far, "manual: chime on", near])?.recipes
+    == some([last, far, near])
+  expect warning(:indirect_control, near, [far]) is none
+}
+
+test "a recipe can loop by itself" {
+  recipe = "light rises: lamp on, lamp on"
+  expect warning(:possible_loop, recipe, []) is some(found)
+    and found.links == [link("light rises", [(recipe, "lamp on")], [recipe])]
+    and found.shortest == some([recipe, recipe])
+}
+
+test "two recipes loop through the temperature, and one that only starts them isn't in the loop" {
+  (warm, cool) = ("temperature falls: heater on", "temperature rises: cooler on")
+  expect warning(:possible_loop, warm, [cool, "manual: cooler on"])?.recipes == some([warm, cool])
+  expect warning(:possible_loop, "manual: cooler on", [warm, cool]) is none
+}
