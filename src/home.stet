@@ -15,6 +15,10 @@ pub type Direction = rises | falls
 // A change in the room.
 pub data Effect { quantity: Quantity, direction: Direction }
 
+pub fn Effect.opposite(self) -> Effect {
+  Effect { quantity: @quantity, direction: if @direction is :rises { :falls } else { :rises } }
+}
+
 pub type Kind = lock | heater | other
 pub type Effects = List<Effect> where Set.of(it).size == it.size, "must not repeat an effect"
 pub type States = Map<Name, Effects> where 1 <= it.size <= 50, "must have 1 to 50 states"

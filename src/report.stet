@@ -1,6 +1,6 @@
 // What a reviewer is told about a recipe, given the recipes that are in the catalog.
 import json { Json }
-import ./home { Event }
+import ./home { Effect, Event, Quantity }
 import ./tracing { Behavior, Command }
 
 // One action of one recipe.
@@ -10,7 +10,7 @@ pub data Cause { recipe: Text, device: Text, state: Text }
 // than a link for every pair, and says the same.
 pub data Link { event: Event, caused_by: List<Cause>, triggers: List<Text> }
 
-pub type WarningKind = sensitive_chain | indirect_control | possible_loop
+pub type WarningKind = sensitive_chain | indirect_control | possible_loop | opposing_commands
 
 // `recipes` has everyone involved, starting with the one under review. For a chain or a loop,
 // `shortest` is one way through them, in the order that they'd run.
@@ -40,7 +40,7 @@ pub fn warnings(recipe: Behavior, catalog: [Behavior]) -> List<Warning> {
   }
 
   if events.has(recipe.trigger) { found.push(possible_loop(downstream)) }
-  found
+  found + subjects(recipe).filter_map(subject => opposing_commands(subject, recipe, catalog))
 }
 
 fn sensitive_chain(downstream: [Behavior]) -> Warning {
@@ -87,6 +87,62 @@ fn possible_loop(downstream: [Behavior]) -> Warning {
     links: links_among(involved),
     shortest: shortest_chain(involved, closing) + [recipe.id],
   }
+}
+
+// What two commands can fight over.
+type Subject = device(Text) | quantity(Quantity)
+
+fn subjects(recipe: Behavior) -> List<Subject> {
+  Set.of(recipe.events().filter_map(event => subject_of(event))).keys()
+}
+
+fn subject_of(event: Event) -> Subject? {
+  match event {
+    :device(setting) => :device(setting.device)
+    :environment(effect) => :quantity(effect.quantity)
+    :time(_) | :manual => none
+  }
+}
+
+// Two states of one device are a fight over that device, so their effects aren't reported as well.
+fn are_opposed(a: Command, b: Command, subject: Subject) -> Bool {
+  match subject {
+    :device(name) =>
+      a.setting.device == name and b.setting.device == name and a.setting.state != b.setting.state
+    :quantity(quantity) => a.setting.device != b.setting.device and a.effects.any(effect => {
+      effect.quantity == quantity and b.effects.has(effect.opposite())
+    })
+  }
+}
+
+// Any two recipes may run close together, so their triggers don't matter here.
+fn opposing_commands(subject: Subject, recipe: Behavior, catalog: [Behavior]) -> Warning? {
+  others = catalog.filter_map(other => {
+    opposed = opposed_by(other, [recipe], subject)
+    if opposed.commands.is_empty() { none } else { opposed }
+  })
+
+  own = opposed_by(recipe, [recipe] + others, subject)
+  if own.commands.is_empty() { return none }
+  involved = [own] + others
+  Warning {
+    kind: :opposing_commands,
+    message: match subject {
+      :device(name) => "These commands put {name} in different states."
+      :quantity(quantity) => "These commands have opposite effects on {quantity.name}."
+    },
+    recipes: ids(involved),
+    links: links_from(involved, involved, (_, event) => subject_of(event) == subject),
+  }
+}
+
+// The recipe with only those of its commands that one of the rivals opposes.
+fn opposed_by(recipe: Behavior, rivals: [Behavior], subject: Subject) -> Behavior {
+  commands = recipe.commands.filter(command => {
+    rivals.any(rival => rival.commands.any(other => are_opposed(command, other, subject)))
+  })
+
+  Behavior { id: recipe.id, trigger: recipe.trigger, commands }
 }
 
 // A chain from the first of `nearest_first` to `end`. It's found backward, by always taking the

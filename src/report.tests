@@ -59,3 +59,28 @@ test "two recipes loop through the temperature, and one that only starts them is
   expect warning(:possible_loop, warm, [cool, "manual: cooler on"])?.recipes == some([warm, cool])
   expect warning(:possible_loop, "manual: cooler on", [warm, cool]) is none
 }
+
+test "two states of one device oppose each other, in one warning" {
+  (on, off) = ("manual: lamp on, chime on", "door locked: lamp off")
+  expect warnings(behavior(on), [behavior("manual: lamp on"), behavior(off)]) == [
+    Warning {
+      kind: :opposing_commands,
+      message: "These commands put lamp in different states.",
+      recipes: [on, off],
+      links: [link("lamp on", [(on, "lamp on")], []), link("lamp off", [(off, "lamp off")], [])],
+    },
+  ]
+}
+
+test "two devices oppose each other through their effects" {
+  (cool, warm) = ("manual: cooler on", "manual: heater on")
+  expect warning(:opposing_commands, cool, [warm, "manual: heater off"])?.links == some([
+    link("temperature falls", [(cool, "cooler on")], []),
+    link("temperature rises", [(warm, "heater on")], []),
+  ])
+}
+
+test "a recipe can oppose itself" {
+  recipe = "manual: chime on, chime off"
+  expect warning(:opposing_commands, recipe, [])?.recipes == some([recipe])
+}
