@@ -46,3 +46,17 @@ pub fn Person.recipe(self, state: State, id: Str) -> Recipe {
   if recipe.author != @id and not @may(:review) { fail error.not_found() }
   recipe
 }
+
+pub fn Person.own_recipe(self, state: State, id: Str) -> Recipe {
+  recipe = @recipe(state, id)
+  if recipe.author != @id {
+    fail error.forbidden("only its author can do this", code: "not_allowed")
+  }
+
+  recipe
+}
+
+pub fn Person.recipe_to_review(self, state: State, id: Str) -> Recipe {
+  @require_right(:review)
+  @recipe(state, id)
+}

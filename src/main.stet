@@ -13,12 +13,14 @@ import ./access { Role }
 import ./accounts
 import ./devices
 import ./recipes
+import ./reviews
 import ./state { database }
 
 fn add_routes(edit router: http.Router<Text>) {
   accounts.add_routes(edit router)
   devices.add_routes(edit router)
   recipes.add_routes(edit router)
+  reviews.add_routes(edit router)
   router.health("/healthz", () => true)
 }
 

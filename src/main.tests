@@ -2,7 +2,7 @@
 import server/access_test { Customer }
 import server/request_search
 import server/scenarios
-import ./scenes { hire, log_in, sign_up, with_server }
+import ./scenes { hire, log_in, revise, send_back, sign_up, submit, with_server }
 
 with scenarios
 
@@ -22,10 +22,18 @@ fn set_up_customer(name: Str) -> Customer {
     expect owner.post("/recipes", body).status() == 201
   }
 
+  (engineer, reviewer) = (hire("{name}-engineer", :engineer), hire("{name}-reviewer", :reviewer))
+  returned = submit(owner, "manual: chime on")
+  expect send_back(reviewer, returned).status() == 200
+  expect revise(owner, returned, "manual: chime off").status() == 200
+  expect send_back(reviewer, returned).status() == 200
+
   Customer {
     people: [owner],
-    staff: [hire("{name}-engineer", :engineer), hire("{name}-reviewer", :reviewer), log_in("boss")],
-    staff_only: ["/members/*", "/devices/:id"],
+    staff: [engineer, reviewer, log_in("boss")],
+    staff_only: [
+      "/members/*", "/devices/:id", "/queue", "/recipes/:id/return", "/recipes/:id/refer",
+    ],
     leavers: [(spare, spare.new_request("POST", "/logout", ""))],
   }
 }

@@ -6,18 +6,26 @@ import server/verbs { Verbs }
 import ./access
 import ./home { Draft }
 import ./paging { Listing, Wanted }
-import ./state { database, Recipe, State }
+import ./state { database, Recipe, State, Status, Step }
 
 pub fn add_routes(edit router: http.Router<Text>) {
   router.write("POST /recipes", submit)
   router.read("GET /recipes", list_own)
   router.read("GET /recipes/:id", show)
+  router.write("PUT /recipes/:id", revise)
+  router.read("GET /recipes/:id/history", show_history)
 }
 
-data RecipeView is Json { id: Text, author: Text, recipe: Draft }
+pub data RecipeView is Json { id: Text, author: Text, status: Status, revision: Int, recipe: Draft }
 
-fn view(id: Str, recipe: Recipe) -> RecipeView {
-  RecipeView { id, author: recipe.author, recipe: recipe.draft }
+pub fn view(id: Str, recipe: Recipe) -> RecipeView {
+  RecipeView {
+    id,
+    author: recipe.author,
+    status: recipe.status,
+    revision: recipe.revision,
+    recipe: recipe.draft,
+  }
 }
 
 // An action with unknown effects can't be traced, so it's refused.
@@ -41,7 +49,25 @@ fn submit(caller: SignedIn<Text>, request: Request, draft: Draft) -> Response {
     id = tx.new_id()
     recipe = Recipe { author: tx.user_id, draft }
     state.recipes.insert(id, recipe)
+    state.record(edit tx, id, :submitted)
     Created(view(id, recipe)).respond()
+  })
+}
+
+fn revise(caller: SignedIn<Text>, request: Request, id: Str, draft: Draft) -> Response {
+  database.write(request, caller, (state, tx) => {
+    var recipe = access.writer(tx).own_recipe(state, id)
+    if recipe.status is not :returned {
+      fail error.conflict("only a returned recipe can be revised", code: "wrong_status")
+    }
+
+    require_known_devices(state, draft)
+    recipe.draft = draft
+    recipe.revision += 1
+    recipe.status = recipe.queue()
+    state.recipes.put(id, recipe)
+    state.record(edit tx, id, :revised)
+    http.json_of(200, view(id, recipe))
   })
 }
 
@@ -54,4 +80,22 @@ fn list_own(caller: SignedIn<Text>, request: Request, wanted: Wanted) -> Listing
 
 fn show(caller: SignedIn<Text>, id: Str) -> RecipeView {
   view(id, access.reader(caller).recipe(database.state(), id))
+}
+
+data EntryView is Json { step: Step, by: Text, at: Moment, note: Text }
+
+fn show_history(
+  caller: SignedIn<Text>,
+  request: Request,
+  id: Str,
+  wanted: Wanted,
+) -> Listing<EntryView> {
+  database.read(request, state => {
+    _ = access.reader(caller).recipe(state, id)
+    page = state.history.all().under(id).page(wanted.from, wanted.limit, (_, entry) => {
+      EntryView { step: entry.step, by: entry.by, at: entry.at, note: entry.note }
+    })
+
+    paging.listing(page)
+  })
 }

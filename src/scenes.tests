@@ -1,6 +1,6 @@
 // Helpers for the tests that run the real server on a simulated network, disk and clock.
 import json
-import server/scenarios { TestClient, anonymous, as_user }
+import server/scenarios { Reply, TestClient, anonymous, as_user }
 import ./access { Role }
 import ./main
 import ./samples
@@ -32,4 +32,23 @@ pub fn hire(name: Str, role: Role) -> TestClient {
   client = sign_up(name)
   expect log_in("boss").put("/members/{name}/role", role_body(role)).status() == 204
   client
+}
+
+// Submits a recipe such as "light falls: lamp on", and returns its id.
+pub fn submit(author: TestClient, words: Str) -> Text {
+  author.post("/recipes", json.encode(samples.draft(words))).text_at("id")
+}
+
+pub fn revise(author: TestClient, id: Str, words: Str) -> Reply {
+  author.put("/recipes/{id}", json.encode(samples.draft(words)))
+}
+
+pub const reason = `{"note":"Please look again."}`
+
+pub fn send_back(staff: TestClient, id: Str) -> Reply { staff.post("/recipes/{id}/return", reason) }
+
+pub fn send_on(staff: TestClient, id: Str) -> Reply { staff.post("/recipes/{id}/refer", reason) }
+
+pub fn status_of(client: TestClient, id: Str) -> Text {
+  client.get("/recipes/{id}").text_at("status")
 }

@@ -5,22 +5,52 @@ import ./access
 import ./home { Device, Draft, Setting }
 import ./tracing { Behavior, Command }
 
-pub data Recipe { author: Text, draft: Draft }
+// A recipe waits in `in_review` or `referred`. Those that are `released` make up the catalog.
+pub type Status = in_review | referred | returned | released
 
-pub data RecipeIndexes { author: store.Index<Text> }
+// `was_referred` is for good, so that revising a recipe doesn't take it away from the engineer.
+pub data Recipe {
+  author: Text,
+  draft: Draft,
+  revision: Int = 1,
+  status: Status = :in_review,
+  was_referred: Bool = false,
+}
+
+pub fn Recipe.is_waiting(self) -> Bool { @status is :in_review | :referred }
+
+// The status in which it waits for a decision.
+pub fn Recipe.queue(self) -> Status {
+  if @was_referred { :referred } else { :in_review }
+}
+
+pub data RecipeIndexes { author: store.Index<Text>, status: store.Index<Text> }
 
 pub RecipeIndexes is store.Indexes<Text, Recipe> {
-  fn add_keys(edit self, _id: Text, recipe: Recipe) { @author.add(recipe.author) }
+  fn add_keys(edit self, _id: Text, recipe: Recipe) {
+    @author.add(recipe.author)
+    @status.add(recipe.status.name)
+  }
 }
+
+pub type Step = submitted | revised | returned | referred
+
+// One step in a recipe's history, which its author can read too.
+pub data Entry { step: Step, by: Text, at: Moment, note: Text }
 
 pub type State {
   pub devices: store.Table<Text, Device> = store.Table(),
   pub recipes: store.Table<Text, Recipe, store.InMemory, RecipeIndexes> = store.Table(),
+  pub history: store.Table<(Text, Text), Entry> = store.Table(),  // by recipe, and then in order
 }
 
 pub State is store.Tables
 
 pub const database = saved_state.Database<State>.new()
+
+pub fn State.record(edit self, edit tx: Tx, id: Str, step: Step, note: Str = "") {
+  @history.insert((id, tx.new_id()), Entry { step, by: tx.user_id, at: tx.now, note })
+}
 
 pub fn State.knows(self, setting: Setting) -> Bool {
   @devices.get(setting.device) is some(device) and device.states.has(setting.state)
@@ -46,7 +76,7 @@ pub State is saved_state.Stored {
 
   fn rules(before: State, after: State, edit tx: Tx) {
     // A new table won't compile until it's listed here.
-    State { devices, recipes } = after
+    State { devices, recipes, history } = after
     person = access.writer(tx)
 
     by_engineer = devices.all_changes(before.devices, (_, _, _) => person.may(:supply_effects))
@@ -76,6 +106,14 @@ pub State is saved_state.Stored {
     })
 
     tx.guard_rule("only its author writes a recipe, and nobody removes it", by_its_author)
+
+    stays_referred = recipes.all_changes(before.recipes, (_, was, now) => {
+      later = now else return true
+      later.was_referred or not (later.status is :referred or was?.was_referred == true)
+    })
+
+    tx.guard_rule("a referral is never forgotten", stays_referred)
+    tx.guard_rule("history is only added to", history.all_old_rows(before.history, _ => false))
 
     count = recipes.count_by(it => it.author, tx.user_id)
     tx.guard_rule(

@@ -65,3 +65,29 @@ test "a customer has at most 1,000 recipes" {
   expect is_allowed("ann", state => for i in 1..total { state.recipes.insert("{i}", recipe) })
     == (total == 1_000)
 }
+
+test "a referral is never forgotten" {
+  var referred = sample_state()
+  referred.edit_recipe("r", recipe => recipe.was_referred = true)
+  expect not is_allowed(
+    "erin",
+    state => state.edit_recipe("r", recipe => recipe.was_referred = false),
+    referred,
+  )
+  expect not is_allowed(
+    "rita",
+    state => state.edit_recipe("r", recipe => recipe.status = :referred),
+  )
+}
+
+test "history is only added to" {
+  var before = sample_state()
+  entry = Entry { step: :submitted, by: "ann", at: Moment.epoch(), note: "" }
+  before.history.insert(("r", "1"), entry)
+  expect not is_allowed("erin", state => state.history.remove(("r", "1")), before)
+  expect not is_allowed(
+    "erin",
+    state => state.history.put(("r", "1"), Entry { ..entry, by: "bo" }),
+    before,
+  )
+}

@@ -1,0 +1,65 @@
+// The routes by which reviewers and the safety engineer decide on recipes.
+import error
+import json { Json }
+import server/http { Request, Response, Staff }
+import server/verbs { Verbs }
+import ./access
+import ./paging { Listing, Wanted }
+import ./recipes { RecipeView }
+import ./state { database, Status }
+
+pub fn add_routes(edit router: http.Router<Text>) {
+  router.read("GET /queue", list_queue)
+  router.write("POST /recipes/:id/return", return_to_author)
+  router.write("POST /recipes/:id/refer", refer)
+}
+
+data Filter is http.Query { status: Status = :in_review }
+
+fn list_queue(
+  caller: Staff<Text>,
+  request: Request,
+  filter: Filter,
+  wanted: Wanted,
+) -> Listing<RecipeView> {
+  access.reader(http.caller_of_staff(caller)).require_right(:review)
+  database.read(request, state => {
+    queue = state.recipes.all_with_key(it => it.status, filter.status.name)
+    paging.listing(queue.page(wanted.from, wanted.limit, (id, recipe) => recipes.view(id, recipe)))
+  })
+}
+
+pub type Note = Text
+  where not it.is_blank() and it.char_count() <= 2_000,
+    "must be 1 to 2,000 characters, and not blank"
+
+pub data Reason is Json { note: Note }
+
+fn return_to_author(caller: Staff<Text>, request: Request, id: Str, reason: Reason) -> Response {
+  database.write(request, caller, (state, tx) => {
+    var recipe = access.writer(tx).recipe_to_review(state, id)
+    if recipe.status is :returned {
+      fail error.conflict("it's returned already", code: "wrong_status")
+    }
+
+    recipe.status = :returned
+    state.recipes.put(id, recipe)
+    state.record(edit tx, id, :returned, reason.note)
+    http.json_of(200, recipes.view(id, recipe))
+  })
+}
+
+fn refer(caller: Staff<Text>, request: Request, id: Str, reason: Reason) -> Response {
+  database.write(request, caller, (state, tx) => {
+    var recipe = access.writer(tx).recipe_to_review(state, id)
+    if recipe.status is :returned | :referred {
+      fail error.conflict("it's with its author or the engineer already", code: "wrong_status")
+    }
+
+    recipe.status = :referred
+    recipe.was_referred = true
+    state.recipes.put(id, recipe)
+    state.record(edit tx, id, :referred, reason.note)
+    http.json_of(200, recipes.view(id, recipe))
+  })
+}

@@ -1,0 +1,52 @@
+import server/scenarios
+import ./scenes {
+  hire, log_in, revise, send_back, send_on, sign_up, status_of, submit, with_server,
+}
+
+with scenarios
+
+test "a returned recipe is revised by its author, who can read why" {
+  with_server(() => {
+    (ann, rita) = (sign_up("ann"), hire("rita", :reviewer))
+    id = submit(ann, "manual: lamp on")
+    expect rita.get("/queue").text_at("items.0.id") == id
+    expect revise(ann, id, "manual: lamp off").status() == 409
+
+    expect rita.post("/recipes/{id}/return", `{"note":" "}`).status() == 400
+    expect send_back(rita, id).text_at("status") == "returned"
+    expect send_back(rita, id).status() == 409 and send_on(rita, id).status() == 409
+    expect rita.get("/queue").int_at("items.size") == 0
+
+    expect revise(rita, id, "manual: lamp off").status() == 403
+    expect revise(ann, id, "manual: lamp dim").status() == 400
+    expect revise(ann, id, "manual: lamp off").int_at("revision") == 2
+    expect status_of(ann, id) == "in_review"
+
+    history = ann.get("/recipes/{id}/history")
+    expect List.filled_by(3, i => history.text_at("items.{i}.step"))
+      == ["submitted", "returned", "revised"]
+    expect history.text_at("items.1.note") == "Please look again."
+  })
+}
+
+test "a referred recipe goes back to the engineer when it's revised" {
+  with_server(() => {
+    (ann, rita, erin) = (sign_up("ann"), hire("rita", :reviewer), log_in("erin"))
+    id = submit(ann, "manual: lamp on")
+    expect send_on(rita, id).status() == 200 and send_on(rita, id).status() == 409
+    expect erin.get("/queue?status=referred").text_at("items.0.id") == id
+    expect send_back(erin, id).status() == 200
+    expect revise(ann, id, "manual: lamp off").text_at("status") == "referred"
+  })
+}
+
+test "customers and the admin don't review" {
+  with_server(() => {
+    ann = sign_up("ann")
+    id = submit(ann, "manual: lamp on")
+    for client in [ann, log_in("boss")] {
+      expect client.get("/queue").status() == 403
+      expect send_back(client, id).status() == 403 and send_on(client, id).status() == 403
+    }
+  })
+}
