@@ -13,17 +13,17 @@ pub table Role | rank: Int {
   admin        | 3
 }
 
-pub type Right = review | supply_effects | appoint
+pub type Right = review | approve_sensitive | supply_effects | appoint
 
 table has_right(role: Role, right: Right) -> Bool {
-  :reviewer or :engineer | :review         => true
-  :engineer              | :supply_effects => true
-  :admin                 | :appoint        => true
-  _                      | _               => false
+  :reviewer or :engineer | :review                               => true
+  :engineer              | :approve_sensitive or :supply_effects => true
+  :admin                 | :appoint                              => true
+  _                      | _                                     => false
 }
 
 // Who is asking.
-pub type Person { pub readonly id: Text, rank: Int }
+pub type Person { pub readonly id: Text, pub readonly rank: Int }
 
 pub fn reader(caller: http.SignedIn<Text>) -> Person { Person { id: caller.id, rank: caller.role } }
 
@@ -40,16 +40,18 @@ pub fn Person.require_right(self, right: Right) {
   }
 }
 
+pub fn Person.wrote(self, recipe: Recipe) -> Bool { recipe.author == @id }
+
 // A recipe that the person may not read gets 404, as if it didn't exist.
 pub fn Person.recipe(self, state: State, id: Str) -> Recipe {
   recipe = error.found(state.recipes.get(id))
-  if recipe.author != @id and not @may(:review) { fail error.not_found() }
+  if not @wrote(recipe) and not @may(:review) { fail error.not_found() }
   recipe
 }
 
 pub fn Person.own_recipe(self, state: State, id: Str) -> Recipe {
   recipe = @recipe(state, id)
-  if recipe.author != @id {
+  if not @wrote(recipe) {
     fail error.forbidden("only its author can do this", code: "not_allowed")
   }
 

@@ -43,6 +43,11 @@ pub fn warnings(recipe: Behavior, catalog: [Behavior]) -> List<Warning> {
   found + subjects(recipe).filter_map(subject => opposing_commands(subject, recipe, catalog))
 }
 
+// Each event that the recipe's actions could cause, with the recipes that it would trigger.
+pub fn direct_links(recipe: Behavior, catalog: [Behavior]) -> List<Link> {
+  links_from([recipe], [recipe] + catalog, (_, _) => true)
+}
+
 fn sensitive_chain(downstream: [Behavior]) -> Warning {
   involved = tracing.leading_to(downstream, other => other.is_sensitive())
   triggers = Set.of(involved.map(other => other.trigger))
@@ -118,11 +123,11 @@ fn are_opposed(a: Command, b: Command, subject: Subject) -> Bool {
 // Any two recipes may run close together, so their triggers don't matter here.
 fn opposing_commands(subject: Subject, recipe: Behavior, catalog: [Behavior]) -> Warning? {
   others = catalog.filter_map(other => {
-    opposed = opposed_by(other, [recipe], subject)
+    opposed = opposed_by(other, recipe.commands, subject)
     if opposed.commands.is_empty() { none } else { opposed }
   })
 
-  own = opposed_by(recipe, [recipe] + others, subject)
+  own = opposed_by(recipe, recipe.commands + others.flat_map(other => other.commands), subject)
   if own.commands.is_empty() { return none }
   involved = [own] + others
   Warning {
@@ -137,11 +142,9 @@ fn opposing_commands(subject: Subject, recipe: Behavior, catalog: [Behavior]) ->
 }
 
 // The recipe with only those of its commands that one of the rivals opposes.
-fn opposed_by(recipe: Behavior, rivals: [Behavior], subject: Subject) -> Behavior {
-  commands = recipe.commands.filter(command => {
-    rivals.any(rival => rival.commands.any(other => are_opposed(command, other, subject)))
-  })
-
+fn opposed_by(recipe: Behavior, rivals: [Command], subject: Subject) -> Behavior {
+  commands =
+    recipe.commands.filter(command => rivals.any(rival => are_opposed(command, rival, subject)))
   Behavior { id: recipe.id, trigger: recipe.trigger, commands }
 }
 

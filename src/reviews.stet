@@ -4,6 +4,7 @@ import json { Json }
 import server/http { Request, Response, Staff }
 import server/verbs { Verbs }
 import ./access
+import ./approval { Report }
 import ./paging { Listing, Wanted }
 import ./recipes { RecipeView }
 import ./state { database, Status }
@@ -12,6 +13,12 @@ pub fn add_routes(edit router: http.Router<Text>) {
   router.read("GET /queue", list_queue)
   router.write("POST /recipes/:id/return", return_to_author)
   router.write("POST /recipes/:id/refer", refer)
+
+  // These two trace the whole catalog.
+  router.with(http.Options { cpu: 2s }, group => {
+    group.read("GET /recipes/:id/report", show_report)
+    group.write("POST /recipes/:id/approve", approve)
+  })
 }
 
 data Filter is http.Query { status: Status = :in_review }
@@ -60,6 +67,21 @@ fn refer(caller: Staff<Text>, request: Request, id: Str, reason: Reason) -> Resp
     recipe.was_referred = true
     state.recipes.put(id, recipe)
     state.record(edit tx, id, :referred, reason.note)
+    http.json_of(200, recipes.view(id, recipe))
+  })
+}
+
+fn show_report(caller: Staff<Text>, request: Request, id: Str) -> Report {
+  reader = access.reader(http.caller_of_staff(caller))
+  database.read(request, state => approval.report_on(state, id, reader.recipe_to_review(state, id)))
+}
+
+data Approval is Json { fingerprint: Text, note: Note? }
+
+fn approve(caller: Staff<Text>, request: Request, id: Str, sent: Approval) -> Response {
+  database.write(request, caller, (state, tx) => {
+    recipe = approval.release(edit state, access.writer(tx), id, sent.fingerprint)
+    state.record(edit tx, id, :approved, sent.note else "")
     http.json_of(200, recipes.view(id, recipe))
   })
 }

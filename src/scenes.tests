@@ -52,3 +52,20 @@ pub fn send_on(staff: TestClient, id: Str) -> Reply { staff.post("/recipes/{id}/
 pub fn status_of(client: TestClient, id: Str) -> Text {
   client.get("/recipes/{id}").text_at("status")
 }
+
+pub fn report(staff: TestClient, id: Str) -> Reply { staff.get("/recipes/{id}/report") }
+
+// Approves the recipe that this report is about.
+pub fn accept(staff: TestClient, seen: Reply) -> Reply {
+  body = json.object().put("fingerprint", seen.text_at("fingerprint")).finish()
+  staff.post("/recipes/{seen.text_at("id")}/approve", body)
+}
+
+pub fn approve(staff: TestClient, id: Str) -> Reply { accept(staff, report(staff, id)) }
+
+// Submits a recipe, has it approved, and returns its id.
+pub fn publish(author: TestClient, staff: TestClient, words: Str) -> Text {
+  id = submit(author, words)
+  expect approve(staff, id).text_at("status") == "released"
+  id
+}

@@ -33,7 +33,7 @@ pub RecipeIndexes is store.Indexes<Text, Recipe> {
   }
 }
 
-pub type Step = submitted | revised | returned | referred
+pub type Step = submitted | revised | returned | referred | approved
 
 // One step in a recipe's history, which its author can read too.
 pub data Entry { step: Step, by: Text, at: Moment, note: Text }
@@ -68,7 +68,26 @@ pub fn State.command(self, action: Setting) -> Command {
 }
 
 pub fn State.behavior(self, id: Str, draft: Draft) -> Behavior {
+  claim result.id == id and result.trigger == draft.trigger
+  claim result.commands == draft.actions.map(action => @command(action))
+
   Behavior { id, trigger: draft.trigger, commands: draft.actions.map(action => @command(action)) }
+}
+
+pub spec fn State.is_released(self, id: Str) -> Bool { @recipes.row(id)?.status == :released }
+
+// What the recipe with this id is checked against: every other recipe in the catalog.
+pub fn State.catalog_without(self, id: Str) -> List<Behavior> {
+  claim every other: Text {
+    if other != id and @recipes.row(other) is some(recipe) and recipe.status is :released {
+      result.has(@behavior(other, recipe.draft))
+    }
+  }
+
+  claim every other in result { other.id != id and @is_released(other.id) }
+
+  released = @recipes.all_with_key(it => it.status, Status.released.name).to_list()
+  released.filter(row => row.0 != id).map(row => @behavior(row.0, row.1.draft))
 }
 
 pub State is saved_state.Stored {

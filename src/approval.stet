@@ -1,0 +1,105 @@
+// Checks a recipe against the catalog, and decides whether an approval releases it.
+//
+// An approval quotes the fingerprint of the report that its approver read. The report is made again
+// in the change that releases the recipe, and changes run one at a time. So a recipe that was
+// released in the meantime is either of no concern, or changes the fingerprint.
+import codec
+import error
+import json { Json }
+import sha256
+import ./access { Person, Role }
+import ./report { Link, Warning }
+import ./state { Recipe, State }
+import ./tracing { Behavior, has_sensitive_chain }
+
+pub data Report is Json {
+  id: Text,
+  revision: Int,
+  fingerprint: Text,
+  needs_engineer: Bool,
+  links: List<Link>,
+  warnings: List<Warning>,
+}
+
+pub fn report_on(state: State, id: Str, recipe: Recipe) -> Report {
+  claim result.needs_engineer
+    == (recipe.was_referred
+      or has_sensitive_chain(state.behavior(id, recipe.draft), state.catalog_without(id)))
+
+  (behavior, catalog) = (state.behavior(id, recipe.draft), state.catalog_without(id))
+  warnings = report.warnings(behavior, catalog)
+  Report {
+    id,
+    revision: recipe.revision,
+    fingerprint: fingerprint_of(recipe.revision, behavior, warnings),
+    needs_engineer: recipe.was_referred or tracing.reaches_sensitive_device(behavior, catalog),
+    links: report.direct_links(behavior, catalog),
+    warnings,
+  }
+}
+
+// What an approver agrees to. It leaves out links that are part of no warning, so that two
+// approvals get in each other's way only when there's something new to judge.
+data Judged is Json { revision: Int, behavior: Behavior, warnings: List<Warning> }
+
+fn fingerprint_of(revision: Int, behavior: Behavior, warnings: List<Warning>) -> Text {
+  codec.hex(sha256.sha256(json.encode(Judged { revision, behavior, warnings })))
+}
+
+pub type Refusal = wrong_status | own_recipe | report_changed | needs_engineer
+
+// Returns why this approval can't release the recipe, or none if it can.
+pub fn refusal(approver: Person, recipe: Recipe, current: Report, fingerprint: Str) -> Refusal? {
+  claim (result is none)
+    == (recipe.status is :in_review | :referred
+      and recipe.author != approver.id
+      and fingerprint == current.fingerprint
+      and (approver.rank == Role.engineer.rank or not current.needs_engineer))
+
+  if not recipe.is_waiting() { return :wrong_status }
+  if approver.wrote(recipe) { return :own_recipe }
+  if fingerprint != current.fingerprint { return :report_changed }
+  if current.needs_engineer and not approver.may(:approve_sensitive) { return :needs_engineer }
+  none
+}
+
+fn Refusal.to_error(self) -> error.Error {
+  match self {
+    :wrong_status => error.conflict("it isn't waiting for a decision", code: "wrong_status")
+    :own_recipe => error.forbidden("nobody approves their own recipe", code: "own_recipe")
+    :report_changed =>
+      error.conflict("that isn't the current report, so read it again", code: "report_changed")
+    :needs_engineer =>
+      error.forbidden("only the safety engineer can approve this recipe", code: "needs_engineer")
+  }
+}
+
+// Puts the recipe in the catalog, and returns it.
+pub fn release(edit state: State, approver: Person, id: Str, fingerprint: Str) -> Recipe {
+  claim if succeeds {
+    (old state).recipes.row(id) is some(recipe)
+      and recipe.author != approver.id
+      and (approver.rank == Role.reviewer.rank or approver.rank == Role.engineer.rank)
+      and fingerprint == report_on(old state, id, recipe).fingerprint
+      and state.recipes.row(id) == Recipe { ..recipe, status: :released }
+  }
+
+  // A reviewer never releases a recipe that was referred, or that has a chain to a lock or heater.
+  claim if succeeds and approver.rank != Role.engineer.rank {
+    (old state).recipes.row(id) is some(recipe)
+      and not recipe.was_referred
+      and not has_sensitive_chain(
+        (old state).behavior(id, recipe.draft),
+        (old state).catalog_without(id),
+      )
+  }
+
+  claim state.recipes.differs_only_at((old state).recipes, id)
+
+  var recipe = approver.recipe_to_review(state, id)
+  current = report_on(state, id, recipe)
+  if refusal(approver, recipe, current, fingerprint) is some(why) { fail why.to_error() }
+  recipe.status = :released
+  state.recipes.put(id, recipe)
+  recipe
+}

@@ -1,0 +1,100 @@
+import tasks
+import server/scenarios { TestClient }
+import ./scenes {
+  accept, approve, hire, log_in, publish, revise, send_back, send_on, sign_up, status_of, submit,
+  with_server,
+}
+
+with scenarios
+
+test "an indirect chain to a lock needs the engineer" {
+  with_server(() => {
+    (ann, rita, erin) = (sign_up("ann"), hire("rita", :reviewer), log_in("erin"))
+    middle = publish(ann, rita, "light rises: vacuum on")
+    last = publish(ann, erin, "motion rises: door unlocked")
+    first = submit(ann, "manual: lamp on")
+
+    seen = scenes.report(rita, first)
+    expect seen.json_at("needs_engineer") == "true"
+    expect seen.json_at("links.0.triggers") == json.encode([middle])
+    expect seen.json_at("warnings.0.recipes") == json.encode([first, middle, last])
+    expect accept(rita, seen).text_at("error") == "needs_engineer"
+    expect accept(erin, seen).text_at("status") == "released"
+    expect ann.get("/recipes/{first}/history").text_at("items.1.step") == "approved"
+  })
+}
+
+test "a referred recipe needs the engineer, even once it's revised" {
+  with_server(() => {
+    (ann, rita, erin) = (sign_up("ann"), hire("rita", :reviewer), log_in("erin"))
+    id = submit(ann, "manual: lamp on")
+    expect send_on(rita, id).status() == 200
+    expect approve(rita, id).text_at("error") == "needs_engineer"
+    expect send_back(rita, id).status() == 200
+      and revise(ann, id, "manual: chime on").status() == 200
+    expect approve(rita, id).text_at("error") == "needs_engineer"
+    expect approve(erin, id).status() == 200
+  })
+}
+
+test "nobody approves their own recipe, a returned one, or a revision that they haven't seen" {
+  with_server(() => {
+    (rita, erin) = (hire("rita", :reviewer), log_in("erin"))
+    id = submit(erin, "manual: lamp on")
+    seen = scenes.report(rita, id)
+    expect accept(erin, seen).text_at("error") == "own_recipe"
+    for client in [sign_up("ann"), log_in("boss")] {
+      expect accept(client, seen).status() == 403 and scenes.report(client, id).status() == 403
+    }
+
+    expect send_back(erin, id).status() == 200
+    expect accept(rita, seen).text_at("error") == "wrong_status"
+    expect revise(erin, id, "manual:  lamp on").status() == 200  // Only its title changes.
+    expect accept(rita, seen).text_at("error") == "report_changed"
+  })
+}
+
+// Two people read their reports, and then approve at the same time. Returns the two ids, the
+// winner's first.
+fn race(ann: TestClient, staff: [TestClient], words: [Str]) -> (Text, Text) {
+  ids = words.map(each_one => submit(ann, each_one))
+  seen = List.filled_by(2, i => scenes.report(staff[i], ids[i]))
+  replies = simulate(only: [], () => tasks.map_index(2, i => accept(staff[i], seen[i])))
+  winner = if replies[0].status() == 200 { 0 } else { 1 }
+  expect status_of(ann, ids[winner]) == "released"
+    and status_of(ann, ids[1 - winner]) == "in_review"
+  expect replies[1 - winner].text_at("error") == "report_changed"
+  (ids[winner], ids[1 - winner])
+}
+
+test "of two parallel approvals that make a loop, the second has to see it first" {
+  with_server(() => {
+    staff = [hire("rita", :reviewer), hire("rob", :reviewer)]
+    (first, second) =
+      race(sign_up("ann"), staff, ["motion rises: lamp on", "light rises: vacuum on"])
+    seen = scenes.report(staff[0], second)
+    expect seen.json_at("warnings.0.shortest") == json.encode([second, first, second])
+    expect accept(staff[0], seen).status() == 200
+  })
+}
+
+test "of two parallel approvals that make a chain, the second needs the engineer" {
+  with_server(() => {
+    staff = [hire("rita", :reviewer), log_in("erin")]
+    (first, second) = race(sign_up("ann"), staff, ["manual: lamp on", "light rises: heater on"])
+    expect approve(staff[0], second).text_at("error") == "needs_engineer"
+    expect scenes.report(staff[1], second).contains(first)
+    expect approve(staff[1], second).status() == 200
+  })
+}
+
+test "parallel approvals are both released if their link raises no warning" {
+  with_server(() => {
+    (ann, rita) = (sign_up("ann"), hire("rita", :reviewer))
+    seen = ["manual: lamp on", "light rises: chime on"].map(
+      words => scenes.report(rita, submit(ann, words))
+    )
+    expect simulate(only: [], () => tasks.map_index(2, i => accept(rita, seen[i]).status()))
+      == [200, 200]
+  })
+}
