@@ -11,6 +11,7 @@ import server/members
 import server/saved_state
 import ./access { Role }
 import ./accounts
+import ./catalog
 import ./devices
 import ./recipes
 import ./reviews
@@ -21,6 +22,7 @@ fn add_routes(edit router: http.Router<Text>) {
   devices.add_routes(edit router)
   recipes.add_routes(edit router)
   reviews.add_routes(edit router)
+  catalog.add_routes(edit router)
   router.health("/healthz", () => true)
 }
 

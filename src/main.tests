@@ -42,7 +42,7 @@ fn set_up_customer(name: Str) -> Customer {
 
 test "each route keeps customers apart" {
   set_time_limit(5m)
-  access_test.run(with_server, set_up_customer, [:shared("GET /devices")])
+  access_test.run(with_server, set_up_customer, [:shared("GET /devices"), :shared("/catalog/*")])
 }
 
 test "no sequence of requests breaks a rule" (seed: request_search.Seed) {

@@ -1,7 +1,7 @@
 // The stored data, and the rules that every change to it has to pass.
 import server/saved_state { Tx }
 import server/store
-import ./access
+import ./access { Person }
 import ./home { Device, Draft, Setting }
 import ./tracing { Behavior, Command }
 
@@ -90,6 +90,13 @@ pub fn State.catalog_without(self, id: Str) -> List<Behavior> {
   released.filter(row => row.0 != id).map(row => @behavior(row.0, row.1.draft))
 }
 
+fn State.may_release(self, person: Person, id: Str, recipe: Recipe) -> Bool {
+  if person.wrote(recipe) or not person.may(:review) { return false }
+  person.may(:approve_sensitive)
+    or not (recipe.was_referred
+      or tracing.reaches_sensitive_device(@behavior(id, recipe.draft), @catalog_without(id)))
+}
+
 pub State is saved_state.Stored {
   keeps_members = true
 
@@ -125,6 +132,29 @@ pub State is saved_state.Stored {
     })
 
     tx.guard_rule("only its author writes a recipe, and nobody removes it", by_its_author)
+
+    edited_while_returned = recipes.all_changes(before.recipes, (_, was, now) => {
+      (some(earlier), some(later)) = (was, now) else return true
+      later.draft == earlier.draft or (earlier.status is :returned and later.is_waiting())
+    })
+
+    tx.guard_rule(
+      "a recipe is edited only while it's returned, and then reviewed again",
+      edited_while_returned,
+    )
+
+    // This traces the catalog as the change leaves it, so it also holds if one change releases two.
+    properly_released = recipes.all_changes(before.recipes, (id, was, now) => {
+      recipe = now else return true
+      recipe.status is not :released
+        or was?.status == :released
+        or after.may_release(person, id, recipe)
+    })
+
+    tx.guard_rule(
+      "a recipe is released by a reviewer, or by the engineer if it needs one",
+      properly_released,
+    )
 
     stays_referred = recipes.all_changes(before.recipes, (_, was, now) => {
       later = now else return true

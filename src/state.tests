@@ -34,8 +34,13 @@ fn State.edit_recipe(edit self, id: Str, change: fn(edit Recipe)) {
 }
 
 test "only its author writes a recipe, and nobody removes it" {
-  expect is_allowed("ann", state => state.edit_recipe("r", recipe => recipe.draft.title = "New"))
-  expect not is_allowed("bo", state => state.edit_recipe("r", recipe => recipe.draft.title = "New"))
+  var returned = sample_state()
+  returned.edit_recipe("r", recipe => recipe.status = :returned)
+  for who in ["ann", "bo", "erin"] {
+    expect is_allowed(who, state => state.recipes.put("r", by_ann("manual: lamp off")), returned)
+      == (who == "ann")
+  }
+
   expect not is_allowed("bo", state => state.edit_recipe("r", recipe => recipe.author = "bo"))
   expect not is_allowed("ann", state => state.recipes.remove("r"))
 
@@ -90,4 +95,44 @@ test "history is only added to" {
     state => state.history.put(("r", "1"), Entry { ..entry, by: "bo" }),
     before,
   )
+}
+
+fn State.release(edit self, id: Str) { @edit_recipe(id, recipe => recipe.status = :released) }
+
+test "a recipe is edited only while it's returned, and then reviewed again" {
+  (from, to) = (each(Status.all), each(Status.in_review, :returned, :released))
+  var before = sample_state()
+  before.edit_recipe("r", recipe => recipe.status = from)
+  allowed = is_allowed(
+    "ann",
+    state => state.edit_recipe("r", recipe => {
+      recipe.draft.title = "New"
+      recipe.status = to
+      recipe.was_referred = true
+    }),
+    before,
+  )
+
+  expect allowed == (from is :returned and to is :in_review)
+}
+
+test "a recipe is released by a reviewer, or by the engineer if it needs one" {
+  who = each("ann", "bo", "rita", "erin", "boss")
+  expect is_allowed(who, state => state.release("r")) == (who is "rita" | "erin")
+
+  var chained = sample_state(), referred = sample_state(), own = sample_state()
+  chained.recipes.insert("s", by_ann("light rises: door unlocked"))
+  expect is_allowed(who, state => {
+    state.release("r")
+    state.release("s")
+  }, chained) == (who == "erin")
+
+  chained.release("s")
+  expect is_allowed(who, state => state.release("r"), chained) == (who == "erin")
+
+  referred.edit_recipe("r", recipe => recipe.was_referred = true)
+  expect is_allowed(who, state => state.release("r"), referred) == (who == "erin")
+
+  own.edit_recipe("r", recipe => recipe.author = who)
+  expect not is_allowed(who, state => state.release("r"), own)
 }
