@@ -13,13 +13,13 @@ pub table Role | rank: Int {
   admin        | 3
 }
 
-pub type Right = review | approve_sensitive | supply_effects | appoint
+pub type Right = review | approve_sensitive | lift_mark | supply_effects | appoint
 
 table has_right(role: Role, right: Right) -> Bool {
-  :reviewer or :engineer | :review                               => true
-  :engineer              | :approve_sensitive or :supply_effects => true
-  :admin                 | :appoint                              => true
-  _                      | _                                     => false
+  :reviewer or :engineer | :review  => true
+  :engineer              | :approve_sensitive or :lift_mark or :supply_effects => true
+  :admin                 | :appoint => true
+  _                      | _        => false
 }
 
 // Who is asking.

@@ -17,6 +17,7 @@ pub data Report is Json {
   revision: Int,
   fingerprint: Text,
   needs_engineer: Bool,
+  blocked_by: List<Text>,
   links: List<Link>,
   warnings: List<Warning>,
 }
@@ -33,6 +34,7 @@ pub fn report_on(state: State, id: Str, recipe: Recipe) -> Report {
     revision: recipe.revision,
     fingerprint: fingerprint_of(recipe.revision, behavior, warnings),
     needs_engineer: recipe.was_referred or tracing.reaches_sensitive_device(behavior, catalog),
+    blocked_by: state.blockers(id),
     links: report.direct_links(behavior, catalog),
     warnings,
   }
@@ -46,18 +48,20 @@ fn fingerprint_of(revision: Int, behavior: Behavior, warnings: List<Warning>) ->
   codec.hex(sha256.sha256(json.encode(Judged { revision, behavior, warnings })))
 }
 
-pub type Refusal = wrong_status | own_recipe | report_changed | needs_engineer
+pub type Refusal = wrong_status | own_recipe | incompatible | report_changed | needs_engineer
 
 // Returns why this approval can't release the recipe, or none if it can.
 pub fn refusal(approver: Person, recipe: Recipe, current: Report, fingerprint: Str) -> Refusal? {
   claim (result is none)
     == (recipe.status is :in_review | :referred
       and recipe.author != approver.id
+      and current.blocked_by.is_empty()
       and fingerprint == current.fingerprint
       and (approver.rank == Role.engineer.rank or not current.needs_engineer))
 
   if not recipe.is_waiting() { return :wrong_status }
   if approver.wrote(recipe) { return :own_recipe }
+  if not current.blocked_by.is_empty() { return :incompatible }
   if fingerprint != current.fingerprint { return :report_changed }
   if current.needs_engineer and not approver.may(:approve_sensitive) { return :needs_engineer }
   none
@@ -67,6 +71,8 @@ fn Refusal.to_error(self) -> error.Error {
   match self {
     :wrong_status => error.conflict("it isn't waiting for a decision", code: "wrong_status")
     :own_recipe => error.forbidden("nobody approves their own recipe", code: "own_recipe")
+    :incompatible =>
+      error.conflict("it's marked incompatible with a recipe in the catalog", code: "incompatible")
     :report_changed =>
       error.conflict("that isn't the current report, so read it again", code: "report_changed")
     :needs_engineer =>
@@ -92,6 +98,12 @@ pub fn release(edit state: State, approver: Person, id: Str, fingerprint: Str) -
         (old state).behavior(id, recipe.draft),
         (old state).catalog_without(id),
       )
+  }
+
+  claim if succeeds {
+    every other: Text {
+      not ((old state).marks.has((id, other)) and (old state).is_released(other))
+    }
   }
 
   claim state.recipes.differs_only_at((old state).recipes, id)

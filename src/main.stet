@@ -13,6 +13,7 @@ import ./access { Role }
 import ./accounts
 import ./catalog
 import ./devices
+import ./marks
 import ./recipes
 import ./reviews
 import ./state { database }
@@ -22,6 +23,7 @@ fn add_routes(edit router: http.Router<Text>) {
   devices.add_routes(edit router)
   recipes.add_routes(edit router)
   reviews.add_routes(edit router)
+  marks.add_routes(edit router)
   catalog.add_routes(edit router)
   router.health("/healthz", () => true)
 }
@@ -36,7 +38,7 @@ pub fn main() {
   port = settings.port("PORT") else 8080
   http_config = http.Config {
     max_body: 65_536,
-    logged_params: ["id"],
+    logged_params: ["id", "other"],
     staff_role: Role.reviewer.rank,
   }
 

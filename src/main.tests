@@ -2,7 +2,7 @@
 import server/access_test { Customer }
 import server/request_search
 import server/scenarios
-import ./scenes { hire, log_in, publish, revise, send_back, sign_up, submit, with_server }
+import ./scenes { hire, log_in, mark, publish, revise, send_back, sign_up, submit, with_server }
 
 with scenarios
 
@@ -23,9 +23,10 @@ fn set_up_customer(name: Str) -> Customer {
   }
 
   (engineer, reviewer) = (hire("{name}-engineer", :engineer), hire("{name}-reviewer", :reviewer))
-  _ = publish(owner, engineer, "motion rises: heater on")
+  released = publish(owner, engineer, "motion rises: heater on")
   returned = submit(owner, "manual: chime on")
   expect send_back(reviewer, returned).status() == 200
+  expect mark(reviewer, released, returned).status() == 204
   expect revise(owner, returned, "manual: chime off").status() == 200
   expect send_back(reviewer, returned).status() == 200
 
@@ -34,7 +35,7 @@ fn set_up_customer(name: Str) -> Customer {
     staff: [engineer, reviewer, log_in("boss")],
     staff_only: [
       "/members/*", "/devices/:id", "/queue", "/recipes/:id/return", "/recipes/:id/refer",
-      "/recipes/:id/report", "/recipes/:id/approve",
+      "/recipes/:id/report", "/recipes/:id/approve", "/recipes/:id/incompatible/*",
     ],
     leavers: [(spare, spare.new_request("POST", "/logout", ""))],
   }

@@ -69,3 +69,7 @@ pub fn publish(author: TestClient, staff: TestClient, words: Str) -> Text {
   expect approve(staff, id).text_at("status") == "released"
   id
 }
+
+pub fn mark(staff: TestClient, id: Str, other: Str) -> Reply {
+  staff.put("/recipes/{id}/incompatible/{other}", reason)
+}

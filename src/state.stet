@@ -33,15 +33,19 @@ pub RecipeIndexes is store.Indexes<Text, Recipe> {
   }
 }
 
-pub type Step = submitted | revised | returned | referred | approved
+pub type Step = submitted | revised | returned | referred | approved | marked | unmarked
 
 // One step in a recipe's history, which its author can read too.
 pub data Entry { step: Step, by: Text, at: Moment, note: Text }
+
+// Why two recipes may not both be in the catalog.
+pub data Mark { by: Text, at: Moment, note: Text }
 
 pub type State {
   pub devices: store.Table<Text, Device> = store.Table(),
   pub recipes: store.Table<Text, Recipe, store.InMemory, RecipeIndexes> = store.Table(),
   pub history: store.Table<(Text, Text), Entry> = store.Table(),  // by recipe, and then in order
+  pub marks: store.Table<(Text, Text), Mark> = store.Table(),  // Each pair is here in both orders.
 }
 
 pub State is store.Tables
@@ -74,7 +78,16 @@ pub fn State.behavior(self, id: Str, draft: Draft) -> Behavior {
   Behavior { id, trigger: draft.trigger, commands: draft.actions.map(action => @command(action)) }
 }
 
-pub spec fn State.is_released(self, id: Str) -> Bool { @recipes.row(id)?.status == :released }
+pub fn State.is_released(self, id: Str) -> Bool { @recipes.get(id)?.status == :released }
+
+// The recipes in the catalog that this one is marked incompatible with.
+pub fn State.blockers(self, id: Str) -> List<Text> {
+  claim every other: Text {
+    result.has(other) == (@marks.has((id, other)) and @is_released(other))
+  }
+
+  @marks.all().under(id).keys().map(key => key.1).filter(other => @is_released(other))
+}
 
 // What the recipe with this id is checked against: every other recipe in the catalog.
 pub fn State.catalog_without(self, id: Str) -> List<Behavior> {
@@ -102,7 +115,7 @@ pub State is saved_state.Stored {
 
   fn rules(before: State, after: State, edit tx: Tx) {
     // A new table won't compile until it's listed here.
-    State { devices, recipes, history } = after
+    State { devices, recipes, history, marks } = after
     person = access.writer(tx)
 
     by_engineer = devices.all_changes(before.devices, (_, _, _) => person.may(:supply_effects))
@@ -155,6 +168,23 @@ pub State is saved_state.Stored {
       "a recipe is released by a reviewer, or by the engineer if it needs one",
       properly_released,
     )
+
+    // Either a release or a mark could break this.
+    kept_apart = recipes.all_changes(before.recipes, (id, _, _) => {
+      not after.is_released(id) or after.blockers(id).is_empty()
+    })
+      and marks.all_changes(before.marks, ((a, b), _, now) => {
+        marks.get((b, a)) == now
+          and (now is none or not (after.is_released(a) and after.is_released(b)))
+      })
+
+    tx.guard_rule("two incompatible recipes are never both in the catalog", kept_apart)
+
+    marked_by_staff = marks.all_changes(before.marks, (_, was, _) => {
+      person.may(if was is none { :review } else { :lift_mark })
+    })
+
+    tx.guard_rule("a mark is made by a reviewer, and lifted by the engineer", marked_by_staff)
 
     stays_referred = recipes.all_changes(before.recipes, (_, was, now) => {
       later = now else return true

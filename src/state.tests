@@ -136,3 +136,31 @@ test "a recipe is released by a reviewer, or by the engineer if it needs one" {
   own.edit_recipe("r", recipe => recipe.author = who)
   expect not is_allowed(who, state => state.release("r"), own)
 }
+
+const a_mark = Mark { by: "rita", at: Moment.epoch(), note: "They clash." }
+
+fn State.mark_both(edit self) {
+  for key in [("r", "s"), ("s", "r")] { @marks.put(key, a_mark) }
+}
+
+test "two incompatible recipes are never both in the catalog" {
+  var state = sample_state()
+  state.recipes.insert("s", by_ann("manual: lamp off"))
+  state.release("r")
+  expect is_allowed("erin", next => next.mark_both(), state)
+  expect not is_allowed("erin", next => next.marks.put(("r", "s"), a_mark), state)
+
+  var marked = copy state
+  marked.mark_both()
+  expect not is_allowed("erin", next => next.release("s"), marked)
+  state.release("s")
+  expect not is_allowed("erin", next => next.mark_both(), state)
+}
+
+test "a mark is made by a reviewer, and lifted by the engineer" {
+  who = each("ann", "rita", "erin", "boss")
+  var state = sample_state()
+  expect is_allowed(who, next => next.mark_both(), state) == (who is "rita" | "erin")
+  state.mark_both()
+  expect is_allowed(who, next => next.marks.clear(), state) == (who == "erin")
+}

@@ -1,0 +1,74 @@
+// The routes for pairs of recipes that are marked incompatible.
+import error
+import json { Json }
+import server/http { Request, Response, Staff }
+import server/verbs { Verbs }
+import ./access
+import ./paging { Listing, Wanted }
+import ./reviews { Reason }
+import ./state { database, Mark }
+
+pub fn add_routes(edit router: http.Router<Text>) {
+  router.read("GET /recipes/:id/incompatible", list)
+  router.write("PUT /recipes/:id/incompatible/:other", mark_pair)
+  router.write("DELETE /recipes/:id/incompatible/:other", lift)
+}
+
+data MarkView is Json { other: Text, by: Text, at: Moment, note: Text }
+
+fn list(caller: Staff<Text>, request: Request, id: Str, wanted: Wanted) -> Listing<MarkView> {
+  reader = access.reader(http.caller_of_staff(caller))
+  database.read(request, state => {
+    _ = reader.recipe_to_review(state, id)
+    page = state.marks.all().under(id).page(wanted.from, wanted.limit, ((_, other), mark) => {
+      MarkView { other, by: mark.by, at: mark.at, note: mark.note }
+    })
+
+    paging.listing(page)
+  })
+}
+
+fn mark_pair(
+  caller: Staff<Text>,
+  request: Request,
+  id: Str,
+  other: Str,
+  reason: Reason,
+) -> Response {
+  database.write(request, caller, (state, tx) => {
+    for each_id in [id, other] { _ = access.writer(tx).recipe_to_review(state, each_id) }
+    error.check(id != other, "a pair takes two recipes")
+    if state.marks.has((id, other)) {
+      fail error.conflict("they're marked already", code: "already_marked")
+    }
+
+    if state.is_released(id) and state.is_released(other) {
+      fail error.conflict(
+        "both are in the catalog, so return or refer one first",
+        code: "both_released",
+      )
+    }
+
+    // The note may describe the other author's recipe, so it's kept out of the histories.
+    mark = Mark { by: tx.user_id, at: tx.now, note: reason.note }
+    for (a, b) in [(id, other), (other, id)] {
+      state.marks.put((a, b), mark)
+      state.record(edit tx, a, :marked, "Incompatible with {b}.")
+    }
+
+    http.empty(204)
+  })
+}
+
+fn lift(caller: Staff<Text>, request: Request, id: Str, other: Str) -> Response {
+  database.write(request, caller, (state, tx) => {
+    access.writer(tx).require_right(:lift_mark)
+    if not state.marks.has((id, other)) { fail error.not_found() }
+    for (a, b) in [(id, other), (other, id)] {
+      state.marks.remove((a, b))
+      state.record(edit tx, a, :unmarked, "No longer incompatible with {b}.")
+    }
+
+    http.empty(204)
+  })
+}
