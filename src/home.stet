@@ -27,6 +27,18 @@ pub type States = Map<Name, Effects> where 1 <= it.size <= 50, "must have 1 to 5
 pub data Device { kind: Kind, states: States }
 pub Device is Json
 
+pub fn Device.has_states_of(self, other: Device) -> Bool {
+  other.states.all((name, _) => @states.has(name))
+}
+
+// Whether a command to enter this state means the same for both. The order of effects doesn't
+// matter.
+pub fn Device.acts_like(self, other: Device, state: Str) -> Bool {
+  ours = @states.get(state) else return false
+  theirs = other.states.get(state) else return false
+  @kind == other.kind and Set.of(ours) == Set.of(theirs)
+}
+
 // A device in one of its states. As an action, it puts the device in that state.
 pub data Setting { device: Name, state: Name }
 

@@ -10,7 +10,7 @@ pub fn with_server(scene: fn()) {
   scenarios.run(main.main, settings: ["ADMIN_NAME=boss", "ADMIN_PASSWORD=boss password"], () => {
     erin = hire("erin", :engineer)
     for id, device in samples.devices() {
-      expect erin.put("/devices/{id}", json.encode(device)).status() == 204
+      expect erin.put("/devices/{id}", json.encode(device)).status() == 200
     }
 
     scene()

@@ -33,7 +33,7 @@ pub RecipeIndexes is store.Indexes<Text, Recipe> {
   }
 }
 
-pub type Step = submitted | revised | returned | referred | approved | marked | unmarked
+pub type Step = submitted | revised | returned | referred | approved | marked | unmarked | recalled
 
 // One step in a recipe's history, which its author can read too.
 pub data Entry { step: Step, by: Text, at: Moment, note: Text }
@@ -103,6 +103,18 @@ pub fn State.catalog_without(self, id: Str) -> List<Behavior> {
   released.filter(row => row.0 != id).map(row => @behavior(row.0, row.1.draft))
 }
 
+// The released recipes whose actions would be traced differently if this device were `later`.
+pub fn State.outdated(self, name: Str, earlier: Device, later: Device) -> List<Text> {
+  released = @recipes.all_with_key(it => it.status, Status.released.name).to_list()
+  released
+    .filter(
+      row => row.1.draft.actions.any(
+        action => action.device == name and not earlier.acts_like(later, action.state)
+      )
+    )
+    .map(row => row.0)
+}
+
 fn State.may_release(self, person: Person, id: Str, recipe: Recipe) -> Bool {
   if person.wrote(recipe) or not person.may(:review) { return false }
   person.may(:approve_sensitive)
@@ -124,10 +136,17 @@ pub State is saved_state.Stored {
     // With this rule and the next, every recipe can be traced.
     states_stay = devices.all_changes(before.devices, (_, was, now) => {
       earlier = was else return true
-      now is some(later) and earlier.states.all((name, _) => later.states.has(name))
+      now is some(later) and later.has_states_of(earlier)
     })
 
     tx.guard_rule("a device keeps its states", states_stay)
+
+    as_reviewed = devices.all_changes(before.devices, (name, was, now) => {
+      (some(earlier), some(later)) = (was, now) else return true
+      after.outdated(name, earlier, later).is_empty()
+    })
+
+    tx.guard_rule("a recipe leaves the catalog when the effects of its actions change", as_reviewed)
 
     are_known = recipes.all_new_values(
       before.recipes,

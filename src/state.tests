@@ -164,3 +164,11 @@ test "a mark is made by a reviewer, and lifted by the engineer" {
   state.mark_both()
   expect is_allowed(who, next => next.marks.clear(), state) == (who == "erin")
 }
+
+test "a recipe leaves the catalog when the effects of its actions change" {
+  var state = sample_state()
+  changed = samples.devices()[each("chime", "vacuum", "heater")]
+  expect is_allowed("erin", next => next.devices.put("lamp", changed), state)
+  state.release("r")
+  expect not is_allowed("erin", next => next.devices.put("lamp", changed), state)
+}
