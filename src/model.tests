@@ -104,13 +104,14 @@ test "the warnings agree with the model" (size: CatalogSize) {
     var shown = Set<(Text, Text)>(), in_links = Set<Text>()
     for link in warning.links {
       for cause in link.caused_by {
-        expect by_id[cause.recipe].commands.any(command => {
-          command.setting == samples.setting("{cause.device} {cause.state}")
-            and could_cause(command, link.event)
-        })
-
-        in_links.add(cause.recipe)
-        for id in link.triggers { shown.add((cause.recipe, id)) }
+        action = samples.setting("{cause.device} {cause.state}")
+        for source in cause.recipes {
+          expect by_id[source].commands.any(
+            command => command.setting == action and could_cause(command, link.event)
+          )
+          in_links.add(source)
+          for id in link.triggers { shown.add((source, id)) }
+        }
       }
 
       expect link.triggers.all(id => by_id[id].trigger == link.event)

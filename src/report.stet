@@ -1,10 +1,10 @@
 // What a reviewer is told about a recipe, given the recipes that are in the catalog.
 import json { Json }
-import ./home { Effect, Event, Quantity }
+import ./home { Effect, Event, Quantity, Setting }
 import ./tracing { Behavior, Command }
 
-// One action of one recipe.
-pub data Cause { recipe: Text, device: Text, state: Text }
+// An action, and the recipes that take it.
+pub data Cause { device: Text, state: Text, recipes: List<Text> }
 
 // Each of the actions could cause the event, which triggers each of the recipes. That's shorter
 // than a link for every pair, and says the same.
@@ -179,19 +179,20 @@ fn links_from(
   listeners: [Behavior],
   is_wanted: fn(Command, Event) -> Bool,
 ) -> List<Link> {
-  var links = Map<Event, Link>()
+  var takers = Map<Command, List<Text>>()
   for recipe in sources {
-    for at, command in recipe.commands {
-      if recipe.commands[..at].has(command) { continue }
-      for event in command.events() {
-        if not is_wanted(command, event) { continue }
-        edit link = links.get_or_insert_by(event, () => Link { event, caused_by: [], triggers: [] })
-        link.caused_by.push(Cause {
-          recipe: recipe.id,
-          device: command.setting.device,
-          state: command.setting.state,
-        })
-      }
+    for command in recipe.commands {
+      edit recipe_ids = takers.get_or_insert(command, [])
+      if recipe_ids.last() != recipe.id { recipe_ids.push(recipe.id) }
+    }
+  }
+
+  var links = Map<Event, Link>()
+  for command, recipes in takers {
+    Setting { device, state } = command.setting
+    for event in command.events().filter(event => is_wanted(command, event)) {
+      edit link = links.get_or_insert(event, Link { event, caused_by: [], triggers: [] })
+      link.caused_by.push(Cause { device, state, recipes: copy recipes })
     }
   }
 

@@ -9,7 +9,7 @@ fn warning(kind: WarningKind, recipe: Str, catalog: [Str]) -> Warning? {
 fn link(words: Str, causes: [(Str, Str)], triggers: [Str]) -> Link {
   caused_by = causes.map(((recipe, action)) => {
     setting = samples.setting(action)
-    Cause { recipe, device: setting.device, state: setting.state }
+    Cause { device: setting.device, state: setting.state, recipes: [recipe] }
   })
 
   Link { event: event(words), caused_by, triggers: triggers.map(id => Text(id)) }
@@ -83,4 +83,10 @@ test "two devices oppose each other through their effects" {
 test "a recipe can oppose itself" {
   recipe = "manual: chime on, chime off"
   expect warning(:opposing_commands, recipe, [])?.recipes == some([recipe])
+}
+
+test "recipes that take the same action share a line of a link" {
+  (a, b) = ("light rises: lamp on", "lamp on: lamp on")
+  expect warning(:possible_loop, a, [b]) is some(found)
+    and found.links[0].caused_by == [Cause { device: "lamp", state: "on", recipes: [a, b] }]
 }
