@@ -15,7 +15,7 @@ pub fn add_routes(edit router: http.Router<Text>) {
   router.write("POST /recipes/:id/refer", refer)
 
   // These two trace the whole catalog.
-  router.with(http.Options { cpu: 2s }, group => {
+  router.with(http.Options { cpu: 2s, memory: 1 << 30 }, group => {
     group.read("GET /recipes/:id/report", show_report)
     group.write("POST /recipes/:id/approve", approve)
   })

@@ -213,6 +213,13 @@ pub State is saved_state.Stored {
     tx.guard_rule("a referral is never forgotten", stays_referred)
     tx.guard_rule("history is only added to", history.all_old_rows(before.history, _ => false))
 
+    // An approval traces the whole catalog while other changes wait.
+    tx.guard_rule(
+      "the catalog has at most 5,000 recipes",
+      recipes.count_by(it => it.status, Status.released.name) <= 5_000,
+      message: "The catalog is full.",
+    )
+
     count = recipes.count_by(it => it.author, tx.user_id)
     tx.guard_rule(
       "a customer has at most 1,000 recipes",

@@ -172,3 +172,11 @@ test "a recipe leaves the catalog when the effects of its actions change" {
   state.release("r")
   expect not is_allowed("erin", next => next.devices.put("lamp", changed), state)
 }
+
+test "the catalog has at most 5,000 recipes" {
+  size = each(4_999, 5_000)
+  var state = sample_state()
+  released = Recipe { ..by_ann("manual: chime on"), status: :released }
+  for i in 0..size { state.recipes.insert("{i}", released) }
+  expect is_allowed("erin", next => next.release("r"), state) == (size < 5_000)
+}

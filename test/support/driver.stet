@@ -1,0 +1,106 @@
+// Drives the built server, with real sockets and files.
+import exec
+import json { Json }
+import settings
+import unix
+import web
+import /src/home { Device, Draft, Event, Setting, States }
+
+data Login is Json { name: Text, password: Text = "a long password" }
+data Joined is Json { token: Text }
+data Appointment is Json { role: Text }
+data Submitted is Json { id: Text }
+data Approval is Json { fingerprint: Text }
+data Warning is Json { recipes: List<Text>, shortest: List<Text>? }
+data Report is Json { fingerprint: Text, needs_engineer: Bool, warnings: List<Warning> }
+
+// Starts the server, and waits until it says that it's ready.
+fn start() -> exec.Child {
+  program = settings.program("PROGRAM") else panic("PROGRAM isn't set")
+  options = exec.Start {
+    output: :pipe,
+    error: :inherit,
+    overrides: exec.any_environment(),
+    settings: [
+      exec.EnvVar { name: "ADMIN_NAME", value: "boss" },
+      exec.EnvVar { name: "ADMIN_PASSWORD", value: "a long password" },
+    ],
+  }
+
+  :started(server) = exec.start(program, options) else panic("the server didn't start")
+  if Exec.stream(server, :output)?.next() is none { panic("the server didn't start") }
+  server
+}
+
+fn client(path: Url, name: Str) -> web.Client {
+  url = settings.url("URL") else panic("URL isn't set")
+  var api = web.Client { site: web.site(url) }
+  token = api.post_json<Joined>(path, json.encode(Login { name })).token
+  api.auth = web.bearer_from_secret(copy token, url)
+  api
+}
+
+fn put<T: Json>(api: web.Client, path: Url, body: T) {
+  _ = api.request(path, web.Request { method: "PUT", body: :json(json.encode(body)) })
+}
+
+// Each relay has as many states as a device may.
+fn relay(number: Int) -> Setting {
+  Setting { device: "relay-{number / 50}", state: "{number % 50}" }
+}
+
+// Submits a recipe with the longest texts and the most actions that are allowed.
+fn submit(author: web.Client, trigger: Event, action: Setting) -> Text {
+  draft = Draft {
+    title: "🏠".repeat(120),
+    description: "🏠".repeat(2_000),
+    trigger,
+    actions: List.filled(10, action),
+  }
+
+  author.post_json<Submitted>("/recipes", json.encode(draft)).id
+}
+
+// Fills the catalog with one chain of `size` recipes, whose last unlocks a door. After a crash, a
+// recipe that starts the chain has to be traced all the way to the lock.
+pub fn trace_a_chain(size: Int) {
+  var server = start()
+  (boss, erin) = (client("/login", "boss"), client("/join", "erin"))
+  put(boss, "/members/erin/role", Appointment { role: "engineer" })
+  put(erin, "/devices/door", Device { kind: :lock, states: Map.of_pairs([("unlocked", [])]) })
+  var states: States = Map.of_pairs([("0", [])])
+  for i in 1..50 { states["{i}"] = [] }
+  for i in 0..size.ceil_div(50) {
+    put(erin, "/devices/relay-{i}", Device { kind: :other, states })
+  }
+
+  authors = List.filled_by(size.ceil_div(1_000), i => client("/join", "author{i}"))
+  var chain = List<Text>()
+  for i in 0..size {
+    action = if i == size - 1 {
+      Setting { device: "door", state: "unlocked" }
+    } else {
+      relay(i + 1)
+    }
+
+    id = submit(authors[i / 1_000], :device(relay(i)), action)
+    fingerprint = erin.get_json<Report>("/recipes/{id}/report").fingerprint
+    _ = erin.post_json<Submitted>("/recipes/{id}/approve", json.encode(Approval { fingerprint }))
+    chain.push(id)
+  }
+
+  _ = exec.stop(server, :kill, 0s)
+  server = start()
+
+  first = submit(client("/join", "ann"), :manual, relay(0))
+  report = erin.get_json<Report>("/recipes/{first}/report")
+  if not report.needs_engineer or report.warnings[0].shortest != [first] + chain {
+    panic("the chain wasn't traced to the lock")
+  }
+
+  // On Windows, :term is a kill.
+  stopped = exec.stop(server, :term, 10s)
+  if stopped is not :exited(0) and Process.system() is not :windows {
+    panic("the server didn't stop cleanly")
+  }
+}
