@@ -98,3 +98,26 @@ test "parallel approvals are both released if their link raises no warning" {
       == [200, 200]
   })
 }
+
+test "whatever fails, an acknowledged approval is kept, and a loop isn't released unseen" {
+  with_server(() => {
+    (ann, rita) = (sign_up("ann"), hire("rita", :reviewer))
+    ids = [submit(ann, "motion rises: lamp on"), submit(ann, "light rises: vacuum on")]
+    seen = ids.map(id => scenes.report(rita, id))
+    clients = ids.map(id => rita.with_header("idempotency-key", id))
+    replies = simulate(() => tasks.map_index(2, i => accept(clients[i], seen[i])))
+    for i, reply in replies {
+      if reply.end is :status(200) { expect status_of(ann, ids[i]) == "released" }
+    }
+
+    // Neither can be sure of what happened, so both try again.
+    retries = tasks.map_index(2, i => accept(clients[i], seen[i]).status())
+    expect retries.sorted() == [200, 409]
+    for i, id in ids {
+      is_released = retries[i] == 200
+      expect (status_of(ann, id) == "released") == is_released
+      expect ann.get("/recipes/{id}/history").int_at("items.size")
+        == if is_released { 2 } else { 1 }
+    }
+  })
+}
