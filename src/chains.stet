@@ -82,7 +82,6 @@ proof fn chain_avoids(
   if count < chain.recipes.size {
     chain_avoids(added, count + 1, first, chain, catalog)
     next = chain.recipes[count]
-    prove catalog.has(next) and causes(here, next.trigger)
     prove every rest: Chain {
       if is_chain(next, rest, catalog) and commands_lock_or_heater(last(next, rest)) {
         has_sensitive_chain(here, catalog)

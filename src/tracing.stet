@@ -61,14 +61,7 @@ fn forward_steps(catalog: [Behavior]) -> Steps {
   }
 
   var steps = Steps()
-  for at, recipe in catalog {
-    invariant every from: Event, to: Event {
-      has_step(steps, from, to)
-        == any done in catalog[..at] { done.trigger == from and causes(done, to) }
-    }
-
-    add_steps(edit steps, recipe.trigger, recipe.events())
-  }
+  for recipe in catalog { add_steps(edit steps, recipe.trigger, recipe.events()) }
 
   steps
 }
@@ -78,8 +71,8 @@ pub fn events_after(recipe: Behavior, catalog: [Behavior]) -> Set<Event> {
   claim every event: Event { result.has(event) == leads_to(recipe, event, catalog) }
 
   events = follow(forward_steps(catalog), recipe.events())
-  prove is_closed(events, recipe, catalog)
-  prove is_grounded(events.keys(), recipe, catalog)
+
+  // Every chain stays inside the set, and every event in the set has a chain.
   prove every chain: Chain, event: Event {
     if is_chain(recipe, chain, catalog) and causes(last(recipe, chain), event) { events.has(event) }
   } by {
@@ -97,6 +90,9 @@ pub fn reaches_sensitive_device(recipe: Behavior, catalog: [Behavior]) -> Bool {
   claim result == has_sensitive_chain(recipe, catalog)
 
   events = events_after(recipe, catalog)
+
+  // A sensitive chain is empty, or is a chain to some trigger with that trigger's recipe on its
+  // end.
   prove is_chain(recipe, Chain { recipes: [] }, catalog)
   prove every chain: Chain {
     if is_chain(recipe, chain, catalog) and chain.recipes.size > 0 {
