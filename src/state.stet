@@ -106,13 +106,10 @@ pub fn State.catalog_without(self, id: Str) -> List<Behavior> {
 // The released recipes whose actions would be traced differently if this device were `later`.
 pub fn State.outdated(self, name: Str, earlier: Device, later: Device) -> List<Text> {
   released = @recipes.all_with_key(it => it.status, Status.released.name).to_list()
-  released
-    .filter(
-      row => row.1.draft.actions.any(
-        action => action.device == name and not earlier.acts_like(later, action.state)
-      )
-    )
-    .map(row => row.0)
+  released.filter_map(((id, recipe)) => {
+    actions = recipe.draft.actions.filter(action => action.device == name)
+    if actions.all(action => earlier.acts_like(later, action.state)) { none } else { id }
+  })
 }
 
 fn State.may_release(self, person: Person, id: Str, recipe: Recipe) -> Bool {
@@ -151,7 +148,7 @@ pub State is saved_state.Stored {
     are_known = recipes.all_new_values(
       before.recipes,
       recipe => recipe.draft.settings(),
-      settings => { settings.all(setting => after.knows(setting)) },
+      settings => settings.all(setting => after.knows(setting)),
     )
 
     tx.guard_rule("a recipe names only known devices and states", are_known)
@@ -188,16 +185,19 @@ pub State is saved_state.Stored {
       properly_released,
     )
 
-    // Either a release or a mark could break this.
-    kept_apart = recipes.all_changes(before.recipes, (id, _, _) => {
+    none_blocked = recipes.all_changes(before.recipes, (id, _, _) => {
       not after.is_released(id) or after.blockers(id).is_empty()
     })
-      and marks.all_changes(before.marks, ((a, b), _, now) => {
-        marks.get((b, a)) == now
-          and (now is none or not (after.is_released(a) and after.is_released(b)))
-      })
 
-    tx.guard_rule("two incompatible recipes are never both in the catalog", kept_apart)
+    marks_fit = marks.all_changes(before.marks, ((a, b), _, now) => {
+      are_both_released = after.is_released(a) and after.is_released(b)
+      marks.get((b, a)) == now and (now is none or not are_both_released)
+    })
+
+    tx.guard_rule(
+      "two incompatible recipes are never both in the catalog",
+      none_blocked and marks_fit,
+    )
 
     marked_by_staff = marks.all_changes(before.marks, (_, was, _) => {
       person.may(if was is none { :review } else { :lift_mark })

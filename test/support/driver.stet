@@ -70,9 +70,8 @@ pub fn trace_a_chain(size: Int) {
   put(erin, "/devices/door", Device { kind: :lock, states: Map.of_pairs([("unlocked", [])]) })
   var states: States = Map.of_pairs([("0", [])])
   for i in 1..50 { states["{i}"] = [] }
-  for i in 0..size.ceil_div(50) {
-    put(erin, "/devices/relay-{i}", Device { kind: :other, states })
-  }
+  relays = Device { kind: :other, states }
+  for i in 0..size.ceil_div(50) { put(erin, "/devices/relay-{i}", relays) }
 
   authors = List.filled_by(size.ceil_div(1_000), i => client("/join", "author{i}"))
   var chain = List<Text>()
