@@ -29,3 +29,25 @@ The spec is a short brief. These are the choices that the owner should confirm.
 6. A recipe that was referred to the safety engineer is approved by nobody else, and nobody approves
    their own.
 7. Until my recipe is released, only the staff and I can read it, and only I can ever edit it.
+
+## Other rules
+- A recipe has one trigger and 1 to 10 actions, and names only devices and states that the engineer
+  has described. A title has up to 120 characters, and a description or a note 2,000. The name of a
+  device or a state has up to 40 lower-case letters, digits, - or _.
+- An action causes only the state that it names, and that state's effects.
+- Only recipes in the catalog are links in a chain. One that's waiting counts once it's released.
+- A loop is reported for the recipes that are on it, and not for one that only starts it.
+- Commands oppose each other whatever their triggers are, and even within one recipe.
+- Loops and opposing commands don't stop a reviewer from approving.
+- A recipe with a sensitive chain waits in `in_review` like any other, and the engineer can approve
+  it there without a referral.
+- Returning or referring a released recipe takes it out of the catalog. A pair can't be marked while
+  both are released, so one has to be taken out first.
+- Correcting a device's kind or a state's effects sends the released recipes that have such an
+  action back for review, and the reply lists them as `recalled`. A device has up to 50 states, and
+  neither it nor a state can be removed.
+- An author can read their recipe's history, with the notes on returns, referrals and approvals. Of a
+  mark they see just the other recipe's id. The catalog doesn't name authors.
+- The admin appoints staff, and can't review or read others' unreleased recipes.
+- Recipes and accounts aren't deleted. An account has at most 1,000 recipes and the catalog 5,000,
+  past which a write gets 409.
