@@ -1,4 +1,4 @@
-// Runs the built server on a chain that fills the catalog, which takes a few minutes. Start it in
+// Runs the built server on a chain that fills the catalog, which takes eight minutes. Start it in
 // an empty folder, with the server's path in PROGRAM, a free port in PORT, and its address in URL.
 import /test/support/driver
 
