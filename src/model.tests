@@ -1,8 +1,8 @@
 // A slow, plain model of the warnings, which compares every pair of recipes. It's written from the
 // spec, and calls none of the code that it checks.
 import sim
-import ./home { Event, Kind }
-import ./report
+import ./home { Event, Kind, Setting }
+import ./report { Link, Warning }
 import ./samples
 import ./tracing { Behavior, Command }
 
@@ -18,9 +18,24 @@ fn is_sensitive(recipe: Behavior) -> Bool {
   recipe.commands.any(command => [Kind.lock, :heater].has(command.kind))
 }
 
-fn oppose(a: Command, b: Command) -> Bool {
-  if a.setting.device == b.setting.device { return a.setting.state != b.setting.state }
-  a.effects.any(x => b.effects.any(y => x.quantity == y.quantity and x.direction != y.direction))
+fn events_of(command: Command) -> List<Event> {
+  command.effects.map(effect => Event.environment(effect)) + [Event.device(command.setting)]
+}
+
+// Each fight between two commands, as its warning's message and the events of `a` that it shows.
+fn fights(a: Command, b: Command) -> List<(Text, Event)> {
+  if a.setting.device == b.setting.device {
+    if a.setting.state == b.setting.state { return [] }
+    return [("These commands put {a.setting.device} in different states.", :device(a.setting))]
+  }
+
+  contested = a.effects
+    .filter(x => b.effects.any(y => x.quantity == y.quantity and x.direction != y.direction))
+    .map(x => x.quantity)
+
+  a.effects.filter(x => contested.has(x.quantity)).map(x => {
+    ("These commands have opposite effects on {x.quantity.name}.", Event.environment(x))
+  })
 }
 
 const no_way = 1_000
@@ -37,32 +52,124 @@ fn distances(recipes: [Behavior]) -> List<List<Int>> {
   far
 }
 
-// Which recipes each kind of warning should name, and how many links its shortest way has.
-pub data Expected { named: Map<Text, Set<Text>>, shortest: Map<Text, Int> }
+// A recipe's action, and an event that it could cause.
+pub data Act { recipe: Text, action: Setting, event: Event }
+
+// All that a warning says, in no order. `shortest` is the number of links on its shortest way.
+pub data Summary {
+  recipes: Set<Text> = Set(),
+  acts: Set<Act> = Set(),
+  triggered: Set<(Event, Text)> = Set(),
+  shortest: Int? = none,
+}
+
+// The warnings by their kind, or by their message if there can be several of that kind.
+pub type Summaries = Map<Text, Summary>
+
+fn summary_of(links: [Link]) -> Summary {
+  var summary = Summary {}
+  for link in links {
+    for cause in link.caused_by {
+      action = Setting { device: cause.device, state: cause.state }
+      for recipe in cause.recipes {
+        expect summary.acts.add(Act { recipe, action, event: link.event })
+      }
+    }
+
+    for id in link.triggers { expect summary.triggered.add((link.event, id)) }
+  }
+
+  summary
+}
+
+// Puts a report's warnings in the model's form. Nothing may be said twice.
+pub fn summarize(warnings: [Warning]) -> Summaries {
+  var found = Summaries()
+  for warning in warnings {
+    key = if warning.kind is :opposing_commands { warning.message } else { warning.kind.name }
+    expect not found.has(key)
+    found[key] = Summary {
+      ..summary_of(warning.links),
+      recipes: Set.of(warning.recipes),
+      shortest: warning.shortest.map(way => way.size - 1),
+    }
+  }
+
+  found
+}
+
+fn acts_of(recipes: [Behavior], is_shown: fn(Command, Event) -> Bool) -> List<Act> {
+  recipes.flat_map(recipe => recipe.commands.flat_map(command => {
+    events_of(command)
+      .filter(event => is_shown(command, event))
+      .map(event => Act { recipe: recipe.id, action: command.setting, event })
+  }))
+}
+
+fn triggered_by(acts: [Act], recipes: [Behavior]) -> Set<(Event, Text)> {
+  listeners = recipes.filter(recipe => acts.any(act => act.event == recipe.trigger))
+  Set.of(listeners.map(recipe => (recipe.trigger, recipe.id)))
+}
+
+// A warning that names these recipes, with every link between them. If it `shows_ends`, it also has
+// their commands to locks and heaters.
+fn linked(named: [Behavior], shortest: Int?, shows_ends: Bool = false) -> Summary {
+  acts = acts_of(named, (command, event) => {
+    named.any(recipe => recipe.trigger == event)
+      or (shows_ends and command.kind != :other and event == :device(command.setting))
+  })
+
+  recipes = Set.of(named.map(recipe => recipe.id))
+  Summary { recipes, acts: Set.of(acts), triggered: triggered_by(acts, named), shortest }
+}
+
+// Both sides of every fight between a command of the first recipe and any other command.
+fn expected_fights(recipes: [Behavior]) -> Summaries {
+  var found = Summaries()
+  for other in recipes {
+    for (first, second) in [(recipes[0], other), (other, recipes[0])] {
+      for a in first.commands {
+        for (message, event) in second.commands.flat_map(b => fights(a, b)) {
+          edit summary = found.get_or_insert(message, Summary {})
+          summary.recipes.add(first.id)
+          summary.acts.add(Act { recipe: first.id, action: a.setting, event })
+        }
+      }
+    }
+  }
+
+  for _, edit summary in found {
+    named = recipes.filter(recipe => summary.recipes.has(recipe.id))
+    summary.triggered = triggered_by(summary.acts.keys(), named)
+  }
+
+  found
+}
 
 // The first recipe is under review, and the others are in the catalog.
-pub fn expected(recipes: [Behavior]) -> Expected {
+pub fn expected(recipes: [Behavior]) -> Summaries {
   far = distances(recipes)
   all = List.filled_by(recipes.size, i => i)
   ends = all.filter(i => is_sensitive(recipes[i]) and (i == 0 or far[0][i] < no_way))
-  feeders = all.filter(i => i != 0 and far[i][0] < no_way)
-  rivals = all.filter(i => recipes[i].commands.any(a => recipes[0].commands.any(b => oppose(a, b))))
-  var named = Map<Text, List<Int>>(), shortest = Map<Text, Int>()
+  feeders = all.filter(i => i == 0 or far[i][0] < no_way)
+  var found = expected_fights(recipes)
   if ends.map(end => if end == 0 { 0 } else { far[0][end] }).min() is some(links) {
-    shortest["sensitive_chain"] = links
-    named["sensitive_chain"] =
-      all.filter(i => far[0][i] < no_way and ends.any(end => end == i or far[i][end] < no_way))
-    if not feeders.is_empty() { named["indirect_control"] = feeders }
+    on_the_way = all.filter(i => {
+      i == 0 or (far[0][i] < no_way and ends.any(end => end == i or far[i][end] < no_way))
+    })
+
+    found["sensitive_chain"] = linked(on_the_way.map(i => recipes[i]), links, shows_ends: true)
+    if feeders.size > 1 {
+      found["indirect_control"] = linked(feeders.map(i => recipes[i]), none)
+    }
   }
 
   if far[0][0] < no_way {
-    shortest["possible_loop"] = far[0][0]
-    named["possible_loop"] = feeders.filter(i => far[0][i] < no_way)
+    on_the_loop = feeders.filter(i => far[0][i] < no_way)
+    found["possible_loop"] = linked(on_the_loop.map(i => recipes[i]), far[0][0])
   }
 
-  if not rivals.is_empty() { named["opposing_commands"] = rivals }
-  ids = named.map((kind, places) => (kind, Set.of((places + [0]).map(i => recipes[i].id))))
-  Expected { named: Map.of_pairs(ids), shortest }
+  found
 }
 
 const settings: List<Text> = [
@@ -87,13 +194,17 @@ test "the warnings agree with the model" (size: CatalogSize) {
   recipes =
     List.filled_by(size + 1, i => Behavior { ..samples.behavior(random_words()), id: "{i}" })
   by_id = Map.of(recipes, recipe => (recipe.id, recipe))
-  var actual = Expected { named: Map(), shortest: Map() }
-  for warning in report.warnings(recipes[0], recipes[1..]) {
-    actual.named.get_or_insert(warning.kind.name, Set()).extend(warning.recipes)
+  warnings = report.warnings(recipes[0], recipes[1..])
+  expect summarize(warnings) == expected(recipes)
+
+  own_acts = acts_of(recipes[..1], (_, _) => true)
+  expect summary_of(report.direct_links(recipes[0], recipes[1..]))
+    == Summary { acts: Set.of(own_acts), triggered: triggered_by(own_acts, recipes) }
+
+  for warning in warnings {
     expect warning.recipes[0] == "0" and Set.of(warning.recipes).size == warning.recipes.size
 
     if warning.shortest is some(way) {
-      actual.shortest[warning.kind.name] = way.size - 1
       end = by_id[way[way.size - 1]]
       expect way[0] == "0"
         and if warning.kind is :possible_loop { end.id == "0" } else { is_sensitive(end) }
@@ -128,6 +239,4 @@ test "the warnings agree with the model" (size: CatalogSize) {
       }
     }
   }
-
-  expect actual == expected(recipes)
 }

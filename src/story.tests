@@ -2,7 +2,8 @@
 import json { Json }
 import sim
 import server/scenarios { anonymous, kill, start }
-import ./model
+import ./model { Summaries }
+import ./report as findings { Warning }
 import ./samples
 import ./scenes {
   accept, hire, log_in, mark, report, revise, send_back, send_on, sign_up, submit, with_server,
@@ -12,27 +13,17 @@ import ./tracing { Behavior }
 type Place = waiting | released
 data Item { id: Text, words: Text, place: Place = :waiting, is_referred: Bool = false }
 
-data Warning is Json { kind: Text, recipes: List<Text> }
 data Warnings is Json { warnings: List<Warning> }
 
 fn Item.behavior(self) -> Behavior { Behavior { ..samples.behavior(@words), id: @id } }
 
-fn expected_names(item: Item, items: [Item]) -> Map<Text, Set<Text>> {
+fn expected_warnings(item: Item, items: [Item]) -> Summaries {
   others = items.filter(other => other.place is :released and other.id != item.id)
-  model.expected(([item] + others).map(one => one.behavior())).named
+  model.expected(([item] + others).map(one => one.behavior()))
 }
 
 fn has_chain(item: Item, items: [Item]) -> Bool {
-  expected_names(item, items).has("sensitive_chain")
-}
-
-fn reported_names(body: Str) -> Map<Text, Set<Text>> {
-  var named = Map<Text, Set<Text>>()
-  for warning in json.decode<Warnings>(body).warnings {
-    named.get_or_insert(warning.kind, Set()).extend(warning.recipes)
-  }
-
-  named
+  expected_warnings(item, items).has("sensitive_chain")
 }
 
 type Length = Int where 20 <= it <= 40
@@ -76,7 +67,8 @@ test "the server agrees with a plain list of recipes" (length: Length) with scen
         else => {
           // The approver read the report some time ago, and reads it again for their next try.
           (current, is_engineer) = (report(rita, item.id), Sim.below(2) == 0)
-          expect reported_names(current.body) == expected_names(item, items)
+          expect model.summarize(json.decode<Warnings>(current.body).warnings)
+            == expected_warnings(item, items)
           may_approve = item.place is :waiting
             and ["warnings", "revision"].all(
               field => current.json_at(field) == seen[at].json_at(field)
