@@ -1,7 +1,7 @@
 // A slow, plain model of the warnings, which compares every pair of recipes. It's written from the
 // spec, and calls none of the code that it checks.
 import sim
-import ./home { Event, Kind, Setting }
+import ./home { Device, Direction, Effect, Event, Kind, Quantity, Setting }
 import ./report { Link, Warning }
 import ./samples
 import ./tracing { Behavior, Command }
@@ -188,11 +188,35 @@ pub fn random_words() -> Text {
   "{triggers[Sim.below(triggers.size)]}: {actions.join(", ")}"
 }
 
+// The device with another kind, or with other effects for one state. Unlike a sample's, that state
+// may affect several quantities, or one in both directions.
+pub fn random_correction(device: Device) -> Device {
+  var corrected = copy device
+  if Sim.below(4) == 0 {
+    corrected.kind = Kind.all[Sim.below(Kind.all.size)]
+  } else {
+    effects = List.filled_by(Sim.below(4), _ => {
+      Effect { quantity: Quantity.all[Sim.below(3)], direction: Direction.all[Sim.below(2)] }
+    })
+
+    corrected.states[device.states.keys()[Sim.below(device.states.size)]] = Set.of(effects).keys()
+  }
+
+  corrected
+}
+
 type CatalogSize = Int where 0 <= it <= 24
 
-test "the warnings agree with the model" (size: CatalogSize) {
-  recipes =
-    List.filled_by(size + 1, i => Behavior { ..samples.behavior(random_words()), id: "{i}" })
+test "the warnings agree with the model" (size: CatalogSize, are_corrected: Bool) {
+  var devices = samples.devices()
+  if are_corrected {
+    for _, edit device in devices { device = random_correction(device) }
+  }
+
+  recipes = List.filled_by(size + 1, i => {
+    Behavior { ..samples.behavior(random_words(), devices), id: "{i}" }
+  })
+
   by_id = Map.of(recipes, recipe => (recipe.id, recipe))
   warnings = report.warnings(recipes[0], recipes[1..])
   expect summarize(warnings) == expected(recipes)

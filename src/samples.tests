@@ -49,9 +49,9 @@ pub fn draft(words: Str) -> Draft {
   Draft { title: words, trigger: event(trigger), actions }
 }
 
-// What such a recipe does with the sample devices. Its id is its words.
-pub fn behavior(words: Str) -> Behavior {
+// What such a recipe does with these devices. Its id is its words.
+pub fn behavior(words: Str, known: Map<Text, Device> = devices()) -> Behavior {
   var state = State {}
-  for id, device in devices() { state.devices.insert(id, device) }
+  for id, device in known { state.devices.insert(id, device) }
   state.behavior(words, draft(words))
 }

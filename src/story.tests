@@ -2,6 +2,7 @@
 import json { Json }
 import sim
 import server/scenarios { anonymous, kill, start }
+import ./home { Device }
 import ./model { Summaries }
 import ./report as findings { Warning }
 import ./samples
@@ -13,17 +14,41 @@ import ./tracing { Behavior }
 type Place = waiting | released
 data Item { id: Text, words: Text, place: Place = :waiting, is_referred: Bool = false }
 
+// What the server should have stored.
+data World { items: List<Item>, devices: Map<Text, Device> = samples.devices() }
+
 data Warnings is Json { warnings: List<Warning> }
 
-fn Item.behavior(self) -> Behavior { Behavior { ..samples.behavior(@words), id: @id } }
-
-fn expected_warnings(item: Item, items: [Item]) -> Summaries {
-  others = items.filter(other => other.place is :released and other.id != item.id)
-  model.expected(([item] + others).map(one => one.behavior()))
+fn World.behavior(self, item: Item) -> Behavior {
+  Behavior { ..samples.behavior(item.words, @devices), id: item.id }
 }
 
-fn has_chain(item: Item, items: [Item]) -> Bool {
-  expected_warnings(item, items).has("sensitive_chain")
+fn World.warnings(self, item: Item) -> Summaries {
+  others = @items.filter(other => other.place is :released and other.id != item.id)
+  model.expected(([item] + others).map(one => @behavior(one)))
+}
+
+fn World.has_chain(self, item: Item) -> Bool { @warnings(item).has("sensitive_chain") }
+
+fn World.released_with_chains(self) -> Set<Text> {
+  Set.of(@items.filter(item => item.place is :released and @has_chain(item)).map(item => item.id))
+}
+
+// Returns the recipes that leave the catalog, which are those that now do something else.
+fn World.correct(edit self, name: Str, device: Device) -> List<Text> {
+  earlier = copy self
+  @devices[name] = device
+  var recalled = List<Text>()
+  for at, item in earlier.items {
+    (was, now) = (earlier.behavior(item), @behavior(item))
+    meanings = [was, now].map(one => one.commands.map(it => (it.kind, Set.of(it.effects))))
+    if item.place is :released and meanings[0] != meanings[1] {
+      @items[at].place = :waiting
+      recalled.push(item.id)
+    }
+  }
+
+  recalled
 }
 
 type Length = Int where 20 <= it <= 40
@@ -32,65 +57,87 @@ test "the server agrees with a plain list of recipes" (length: Length) with scen
   set_time_limit(5m)
   with_server(() => {
     (ann, rita, erin) = (sign_up("ann"), hire("rita", :reviewer), log_in("erin"))
-    var items = List.filled_by(6, _ => {
-      words = model.random_words()
-      Item { id: submit(ann, words), words }
-    })
+    var world = World {
+      items: List.filled_by(6, _ => {
+        words = model.random_words()
+        Item { id: submit(ann, words), words }
+      }),
+    }
 
-    var seen = items.map(item => report(rita, item.id)), pairs = Set<(Int, Int)>()
+    // The report that each recipe's approver last read, and what the recipe did then.
+    var seen = world.items.map(item => (report(rita, item.id), world.behavior(item)))
+    var pairs = Set<(Int, Int)>()
     for _ in 0..length {
       (at, other) = (Sim.below(6), Sim.below(6))
-      item = copy items[at]
-      match Sim.below(12) {
+      (item, partner) = (copy world.items[at], copy world.items[other])
+      var may_have_chains = world.released_with_chains()
+      match Sim.below(15) {
         0 => {
           expect send_back(rita, item.id).status() == 200
           words = model.random_words()
           expect revise(ann, item.id, words).status() == 200
-          items[at] = Item { ..item, words, place: :waiting }
+          world.items[at] = Item { ..item, words, place: :waiting }
         }
         1 => {
           expect (send_on(rita, item.id).status() == 200)
             == (item.place is :released or not item.is_referred)
-          items[at] = Item { ..item, place: :waiting, is_referred: true }
+          world.items[at] = Item { ..item, place: :waiting, is_referred: true }
         }
         2 => {
           may_mark = at != other
             and not pairs.has((at, other))
-            and not (item.place is :released and items[other].place is :released)
-          expect (mark(rita, item.id, items[other].id).status() == 204) == may_mark
+            and not (item.place is :released and partner.place is :released)
+          expect (mark(rita, item.id, partner.id).status() == 204) == may_mark
           if may_mark { pairs.extend([(at, other), (other, at)]) }
         }
         3 => {
           kill()
           start([])
         }
+        4 | 5 => {
+          name = samples.draft(item.words).actions[0].device
+          device = model.random_correction(world.devices[name])
+          expect erin.put("/devices/{name}", json.encode(device)).json_at("recalled")
+            == json.encode(world.correct(name, device))
+        }
+        6 => if pairs.keys().first() is some((a, b)) {
+          path = "/recipes/{world.items[b].id}/incompatible/{world.items[a].id}"
+          expect erin.delete(path).status() == 204
+          pairs.retain(pair => pair != (a, b) and pair != (b, a))
+        }
         else => {
           // The approver read the report some time ago, and reads it again for their next try.
           (current, is_engineer) = (report(rita, item.id), Sim.below(2) == 0)
+          (earlier, earlier_behavior) = copy seen[at]
           expect model.summarize(json.decode<Warnings>(current.body).warnings)
-            == expected_warnings(item, items)
+            == world.warnings(item)
           may_approve = item.place is :waiting
             and ["warnings", "revision"].all(
-              field => current.json_at(field) == seen[at].json_at(field)
+              field => current.json_at(field) == earlier.json_at(field)
             )
-            and not pairs.any(pair => pair.0 == at and items[pair.1].place is :released)
-            and (is_engineer or not (item.is_referred or has_chain(item, items)))
+            and earlier_behavior == world.behavior(item)
+            and not pairs.any(pair => pair.0 == at and world.items[pair.1].place is :released)
+            and (is_engineer or not (item.is_referred or world.has_chain(item)))
 
-          expect (accept(if is_engineer { erin } else { rita }, seen[at]).status() == 200)
+          expect (accept(if is_engineer { erin } else { rita }, earlier).status() == 200)
             == may_approve
-          seen[at] = current
-          if not may_approve { continue }
-
-          // Whatever a reviewer approves, no recipe in the catalog gains a chain.
-          before = items.filter(one => one.place is :released and has_chain(one, items))
-          items[at].place = :released
-          expect is_engineer
-            or before == items.filter(one => one.place is :released and has_chain(one, items))
+          seen[at] = (current, world.behavior(item))
+          if may_approve { world.items[at].place = :released }
+          if may_approve and is_engineer {
+            for kind, warning in world.warnings(item) {
+              if kind is "sensitive_chain" | "indirect_control" {
+                may_have_chains.add_all(warning.recipes)
+              }
+            }
+          }
         }
       }
 
+      // Whatever happened, a released recipe gained a chain only if the engineer was warned of it.
+      expect world.released_with_chains().all(id => may_have_chains.has(id))
+
       listed = anonymous().get("/catalog")
-      expect items.all(one => listed.contains(one.id) == (one.place is :released))
+      expect world.items.all(one => listed.contains(one.id) == (one.place is :released))
     }
   })
 }
