@@ -97,7 +97,17 @@ pub fn State.catalog_without(self, id: Str) -> List<Behavior> {
     }
   }
 
-  claim every other in result { other.id != id and @is_released(other.id) }
+  // Nothing else is in it, and each entry has the stored trigger and the stored effects.
+  claim every other in result {
+    other.id != id
+      and @recipes.row(other.id) is some(recipe)
+      and recipe.status is :released
+      and other == @behavior(other.id, recipe.draft)
+  }
+
+  claim every at, other in result {
+    every earlier in 0..at { result[earlier].id != other.id }
+  }
 
   released = @recipes.all_with_key(it => it.status, Status.released.name).to_list()
   released.filter(row => row.0 != id).map(row => @behavior(row.0, row.1.draft))
