@@ -8,7 +8,7 @@ import error
 import json { Json }
 import sha256
 import ./access { Person, Role }
-import ./report { Link, Warning }
+import ./report { Link, Warning, warns_of }
 import ./state { Recipe, State }
 import ./tracing { Behavior, has_sensitive_chain }
 
@@ -26,6 +26,14 @@ pub fn report_on(state: State, id: Str, recipe: Recipe) -> Report {
   claim result.needs_engineer
     == (recipe.was_referred
       or has_sensitive_chain(state.behavior(id, recipe.draft), state.catalog_without(id)))
+
+  // A report always says why it needs the engineer, and never warns of a chain without needing
+  // them.
+  claim result.needs_engineer
+    == (recipe.was_referred or warns_of(:sensitive_chain, result.warnings))
+
+  claim result.warnings
+    == report.warnings(state.behavior(id, recipe.draft), state.catalog_without(id))
 
   (behavior, catalog) = (state.behavior(id, recipe.draft), state.catalog_without(id))
   warnings = report.warnings(behavior, catalog)

@@ -46,6 +46,37 @@ pub spec fn has_sensitive_chain(recipe: Behavior, catalog: [Behavior]) -> Bool {
   }
 }
 
+pub spec fn has_loop(recipe: Behavior, catalog: [Behavior]) -> Bool {
+  leads_to(recipe, recipe.trigger, catalog)
+}
+
+// A sensitive chain is empty, or is a chain to some trigger with that trigger's recipe on its end.
+pub proof fn a_sensitive_chain_has_an_end(recipe: Behavior, catalog: [Behavior]) {
+  claim has_sensitive_chain(recipe, catalog)
+    == (commands_lock_or_heater(recipe) or any end in catalog {
+      commands_lock_or_heater(end) and leads_to(recipe, end.trigger, catalog)
+    })
+
+  prove is_chain(recipe, Chain { recipes: [] }, catalog)
+  prove every chain: Chain {
+    if is_chain(recipe, chain, catalog) and chain.recipes.size > 0 {
+      leads_to(recipe, last(recipe, chain).trigger, catalog)
+    }
+  } by {
+    prove is_chain(recipe, Chain { recipes: chain.recipes[..chain.recipes.size - 1] }, catalog)
+  }
+
+  prove every other in catalog, chain: Chain {
+    if commands_lock_or_heater(other)
+        and is_chain(recipe, chain, catalog)
+        and causes(last(recipe, chain), other.trigger) {
+      has_sensitive_chain(recipe, catalog)
+    }
+  } by {
+    prove is_chain(recipe, Chain { recipes: chain.recipes + [other] }, catalog)
+  }
+}
+
 // Releasing a recipe that has no chain to a lock or heater doesn't give one to any other recipe. So
 // a reviewer's approval can't leave an older recipe in need of the engineer.
 pub proof fn a_harmless_recipe_adds_no_chain(

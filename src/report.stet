@@ -1,7 +1,7 @@
 // What a reviewer is told about a recipe, given the recipes that are in the catalog.
 import json { Json }
 import ./home { Effect, Event, Quantity, Setting }
-import ./tracing { Behavior, Command }
+import ./tracing { Behavior, Command, has_loop, has_sensitive_chain, leads_to }
 
 // An action, and the recipes that take it.
 pub data Cause { device: Text, state: Text, recipes: List<Text> }
@@ -24,14 +24,18 @@ pub data Warning {
 
 pub Warning is Json
 
+pub spec fn warns_of(kind: WarningKind, found: [Warning]) -> Bool {
+  any warning in found { warning.kind == kind }
+}
+
 // `catalog` doesn't have the recipe itself.
 pub fn warnings(recipe: Behavior, catalog: [Behavior]) -> List<Warning> {
-  events = tracing.events_after(recipe, catalog)
+  claim warns_of(:sensitive_chain, result) == has_sensitive_chain(recipe, catalog)
+  claim warns_of(:possible_loop, result) == has_loop(recipe, catalog)
 
-  // The recipe, and then all that it could set off, nearest first.
-  downstream = [recipe] + catalog
-    .filter(other => events.has(other.trigger))
-    .sorted_by(other => events.position(other.trigger) else panic("it was just found"))
+  events = tracing.events_after(recipe, catalog)
+  downstream = set_off_by(events, recipe, catalog)
+  proof tracing.a_sensitive_chain_has_an_end(recipe, catalog)
 
   var found = List<Warning>()
   if downstream.any(other => other.is_sensitive()) {
@@ -43,12 +47,26 @@ pub fn warnings(recipe: Behavior, catalog: [Behavior]) -> List<Warning> {
   found + subjects(recipe).filter_map(subject => opposing_commands(subject, recipe, catalog))
 }
 
+// The recipe, and then all that its `events` could set off, nearest first.
+fn set_off_by(events: Set<Event>, recipe: Behavior, catalog: [Behavior]) -> List<Behavior> {
+  claim result.first() == recipe
+  claim every other: Behavior {
+    result.has(other) == (other == recipe or (catalog.has(other) and events.has(other.trigger)))
+  }
+
+  [recipe] + catalog
+    .filter(other => events.has(other.trigger))
+    .sorted_by(other => events.position(other.trigger) else panic("it was just found"))
+}
+
 // Each event that the recipe's actions could cause, with the recipes that it would trigger.
 pub fn direct_links(recipe: Behavior, catalog: [Behavior]) -> List<Link> {
   links_from([recipe], [recipe] + catalog, (_, _) => true)
 }
 
 fn sensitive_chain(downstream: [Behavior]) -> Warning {
+  claim result.kind is :sensitive_chain
+
   involved = tracing.leading_to(downstream, other => other.is_sensitive())
   triggers = Set.of(involved.map(other => other.trigger))
   links = links_from(involved, involved, (command, event) => {
@@ -69,6 +87,8 @@ fn sensitive_chain(downstream: [Behavior]) -> Warning {
 
 // Releasing a recipe that has a sensitive chain gives one to each recipe that could set it off.
 fn indirect_control(recipe: Behavior, catalog: [Behavior]) -> Warning? {
+  claim if result is some(warning) { warning.kind is :indirect_control }
+
   involved = tracing.leading_to([recipe] + catalog, other => other.id == recipe.id)
   if involved.size == 1 { return none }
   Warning {
@@ -80,6 +100,8 @@ fn indirect_control(recipe: Behavior, catalog: [Behavior]) -> Warning? {
 }
 
 fn possible_loop(downstream: [Behavior]) -> Warning {
+  claim result.kind is :possible_loop
+
   recipe = downstream[0]
   involved = tracing.leading_to(downstream, other => other.id == recipe.id)
   closing = involved.first_where(other => other.events().has(recipe.trigger))
@@ -122,6 +144,8 @@ fn are_opposed(a: Command, b: Command, subject: Subject) -> Bool {
 
 // Any two recipes may run close together, so their triggers don't matter here.
 fn opposing_commands(subject: Subject, recipe: Behavior, catalog: [Behavior]) -> Warning? {
+  claim if result is some(warning) { warning.kind is :opposing_commands }
+
   others = catalog.filter_map(other => {
     opposed = opposed_by(other, recipe.commands, subject)
     if opposed.commands.is_empty() { none } else { opposed }

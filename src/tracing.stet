@@ -90,28 +90,7 @@ pub fn reaches_sensitive_device(recipe: Behavior, catalog: [Behavior]) -> Bool {
   claim result == has_sensitive_chain(recipe, catalog)
 
   events = events_after(recipe, catalog)
-
-  // A sensitive chain is empty, or is a chain to some trigger with that trigger's recipe on its
-  // end.
-  prove is_chain(recipe, Chain { recipes: [] }, catalog)
-  prove every chain: Chain {
-    if is_chain(recipe, chain, catalog) and chain.recipes.size > 0 {
-      events.has(last(recipe, chain).trigger)
-    }
-  } by {
-    prove is_chain(recipe, Chain { recipes: chain.recipes[..chain.recipes.size - 1] }, catalog)
-  }
-
-  prove every other in catalog, chain: Chain {
-    if commands_lock_or_heater(other)
-        and is_chain(recipe, chain, catalog)
-        and causes(last(recipe, chain), other.trigger) {
-      has_sensitive_chain(recipe, catalog)
-    }
-  } by {
-    prove is_chain(recipe, Chain { recipes: chain.recipes + [other] }, catalog)
-  }
-
+  proof a_sensitive_chain_has_an_end(recipe, catalog)
   recipe.is_sensitive() or catalog.any(other => other.is_sensitive() and events.has(other.trigger))
 }
 
