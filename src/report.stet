@@ -1,7 +1,9 @@
 // What a reviewer is told about a recipe, given the recipes that are in the catalog.
+part hazards
+
 import json { Json }
 import ./home { Effect, Event, Quantity, Setting }
-import ./tracing { Behavior, Command, has_loop, has_sensitive_chain, leads_to }
+import ./tracing { Behavior, Command, causes, has_loop, has_sensitive_chain, leads_to }
 
 // An action, and the recipes that take it.
 pub data Cause { device: Text, state: Text, recipes: List<Text> }
@@ -24,14 +26,15 @@ pub data Warning {
 
 pub Warning is Json
 
-pub spec fn warns_of(kind: WarningKind, found: [Warning]) -> Bool {
-  any warning in found { warning.kind == kind }
-}
-
 // `catalog` doesn't have the recipe itself.
 pub fn warnings(recipe: Behavior, catalog: [Behavior]) -> List<Warning> {
   claim warns_of(:sensitive_chain, result) == has_sensitive_chain(recipe, catalog)
   claim warns_of(:possible_loop, result) == has_loop(recipe, catalog)
+  claim warns_of(:opposing_commands, result)
+    == (clash(recipe, recipe) or any other in catalog { clash(recipe, other) })
+  claim every other in catalog {
+    if clash(recipe, other) { names(:opposing_commands, other, result) }
+  }
 
   events = tracing.events_after(recipe, catalog)
   downstream = set_off_by(events, recipe, catalog)
@@ -44,7 +47,7 @@ pub fn warnings(recipe: Behavior, catalog: [Behavior]) -> List<Warning> {
   }
 
   if events.has(recipe.trigger) { found.push(possible_loop(downstream)) }
-  found + subjects(recipe).filter_map(subject => opposing_commands(subject, recipe, catalog))
+  found + oppositions(recipe, catalog)
 }
 
 // The recipe, and then all that its `events` could set off, nearest first.
@@ -119,8 +122,34 @@ fn possible_loop(downstream: [Behavior]) -> Warning {
 // What two commands can fight over.
 type Subject = device(Text) | quantity(Quantity)
 
+// A warning for each device or quantity that the recipe fights over.
+fn oppositions(recipe: Behavior, catalog: [Behavior]) -> List<Warning> {
+  claim every warning in result { warning.kind is :opposing_commands }
+  claim (result.size > 0)
+    == (clash(recipe, recipe) or any other in catalog { clash(recipe, other) })
+  claim every other in catalog {
+    if clash(recipe, other) { names(:opposing_commands, other, result) }
+  }
+
+  subjects(recipe).filter_map(subject => opposing_commands(subject, recipe, catalog))
+}
+
 fn subjects(recipe: Behavior) -> List<Subject> {
-  Set.of(recipe.events().filter_map(event => subject_of(event))).keys()
+  claim every subject: Subject, other: Behavior {
+    if clash_over(subject, recipe, other) { result.has(subject) }
+  }
+
+  events = recipe.events()
+  found = events.filter_map(event => subject_of(event))
+  prove every command in recipe.commands {
+    causes(recipe, :device(command.setting)) and found.has(:device(command.setting.device))
+  }
+
+  prove every command in recipe.commands, effect in command.effects {
+    causes(recipe, :environment(effect)) and found.has(:quantity(effect.quantity))
+  }
+
+  Set.of(found).keys()
 }
 
 fn subject_of(event: Event) -> Subject? {
@@ -133,6 +162,8 @@ fn subject_of(event: Event) -> Subject? {
 
 // Two states of one device are a fight over that device, so their effects aren't reported as well.
 fn are_opposed(a: Command, b: Command, subject: Subject) -> Bool {
+  claim result == fight_over(subject, a, b)
+
   match subject {
     :device(name) =>
       a.setting.device == name and b.setting.device == name and a.setting.state != b.setting.state
@@ -144,15 +175,30 @@ fn are_opposed(a: Command, b: Command, subject: Subject) -> Bool {
 
 // Any two recipes may run close together, so their triggers don't matter here.
 fn opposing_commands(subject: Subject, recipe: Behavior, catalog: [Behavior]) -> Warning? {
-  claim if result is some(warning) { warning.kind is :opposing_commands }
+  claim (result is not none)
+    == (clash_over(subject, recipe, recipe)
+      or any other in catalog { clash_over(subject, recipe, other) })
+  claim if result is some(warning) {
+    warning.kind is :opposing_commands and every other in catalog {
+      if clash_over(subject, recipe, other) { warning.recipes.has(other.id) }
+    }
+  }
 
-  others = catalog.filter_map(other => {
-    opposed = opposed_by(other, recipe.commands, subject)
-    if opposed.commands.is_empty() { none } else { opposed }
-  })
+  others = opponents(subject, recipe, catalog)
+  rivals = others.flat_map(other => other.commands)
+  prove every other in others, command in other.commands { rivals.has(command) }
+  prove every rival in rivals {
+    any command in recipe.commands { fight_over(subject, command, rival) }
+  }
 
-  own = opposed_by(recipe, recipe.commands + others.flat_map(other => other.commands), subject)
+  prove if others.size > 0 {
+    others[0].commands.size > 0 and rivals.has(others[0].commands[0])
+  }
+
+  prove if rivals.size > 0 { others.size > 0 }
+  own = opposed_by(recipe, recipe.commands + rivals, subject)
   if own.commands.is_empty() { return none }
+  prove own.commands.has(own.commands[0])
   involved = [own] + others
   Warning {
     kind: :opposing_commands,
@@ -165,8 +211,39 @@ fn opposing_commands(subject: Subject, recipe: Behavior, catalog: [Behavior]) ->
   }
 }
 
+// The catalog's recipes that oppose this one, each with just the commands that do.
+fn opponents(subject: Subject, recipe: Behavior, catalog: [Behavior]) -> List<Behavior> {
+  claim every other in catalog {
+    if clash_over(subject, recipe, other) {
+      any found in result { found.id == other.id }
+    }
+  }
+
+  claim if result.size > 0 {
+    any other in catalog { clash_over(subject, recipe, other) }
+  }
+
+  claim every found in result {
+    found.commands.size > 0 and every rival in found.commands {
+      any command in recipe.commands { fight_over(subject, command, rival) }
+    }
+  }
+
+  catalog.filter_map(other => {
+    opposed = opposed_by(other, recipe.commands, subject)
+    if opposed.commands.is_empty() { none } else { opposed }
+  })
+}
+
 // The recipe with only those of its commands that one of the rivals opposes.
 fn opposed_by(recipe: Behavior, rivals: [Command], subject: Subject) -> Behavior {
+  claim result.id == recipe.id
+  claim every command: Command {
+    result.commands.has(command)
+      == (recipe.commands.has(command)
+        and any rival in rivals { fight_over(subject, command, rival) })
+  }
+
   commands =
     recipe.commands.filter(command => rivals.any(rival => are_opposed(command, rival, subject)))
   Behavior { id: recipe.id, trigger: recipe.trigger, commands }
@@ -190,7 +267,13 @@ fn shortest_chain(nearest_first: [Behavior], end: Behavior) -> List<Text> {
   chain.reversed()
 }
 
-fn ids(recipes: [Behavior]) -> List<Text> { recipes.map(recipe => recipe.id) }
+fn ids(recipes: [Behavior]) -> List<Text> {
+  claim every id: Text {
+    result.has(id) == any recipe in recipes { recipe.id == id }
+  }
+
+  recipes.map(recipe => recipe.id)
+}
 
 fn links_among(recipes: [Behavior]) -> List<Link> {
   triggers = Set.of(recipes.map(recipe => recipe.trigger))
