@@ -183,3 +183,104 @@ proof fn no_event_is_made_up(events: [Event], at: Int, recipe: Behavior, catalog
     }
   }
 }
+
+// A chain of the catalog's recipes is also a chain in any list that has them.
+pub spec fn has_chains_of(first: Behavior, catalog: [Behavior], among: [Behavior]) -> Bool {
+  every chain: Chain {
+    if is_chain(first, chain, catalog) { is_chain(first, chain, among) }
+  }
+}
+
+// A chain never leaves the recipes that `recipe` could set off.
+pub proof fn chains_stay_downstream(
+  first: Behavior,
+  recipe: Behavior,
+  downstream: [Behavior],
+  catalog: [Behavior],
+) {
+  require first == recipe or (catalog.has(first) and leads_to(recipe, first.trigger, catalog))
+  require every other in catalog {
+    if leads_to(recipe, other.trigger, catalog) { downstream.has(other) }
+  }
+
+  claim has_chains_of(first, catalog, downstream)
+  claim if leads_to(first, recipe.trigger, catalog) { has_loop(recipe, catalog) }
+
+  prove every chain: Chain {
+    if is_chain(first, chain, catalog) { is_chain(first, chain, downstream) }
+  } by {
+    prove every at, next in chain.recipes { leads_to(recipe, next.trigger, catalog) } by {
+      chains_join(next.trigger, at, first, chain, recipe, catalog)
+    }
+  }
+
+  prove every chain: Chain {
+    if is_chain(first, chain, catalog) and causes(last(first, chain), recipe.trigger) {
+      has_loop(recipe, catalog)
+    }
+  } by {
+    chains_join(recipe.trigger, chain.recipes.size, first, chain, recipe, catalog)
+  }
+}
+
+// If `recipe` leads to `first`, it leads to all that a chain from `first` causes.
+proof fn chains_join(
+  event: Event,
+  count: Int,
+  first: Behavior,
+  chain: Chain,
+  recipe: Behavior,
+  catalog: [Behavior],
+) {
+  require first == recipe or (catalog.has(first) and leads_to(recipe, first.trigger, catalog))
+  require is_chain(first, chain, catalog) and 0 <= count <= chain.recipes.size
+  require causes(along(count, first, chain), event)
+  claim leads_to(recipe, event, catalog)
+  decreases count
+
+  source = along(count, first, chain)
+  if count > 0 {
+    chains_join(source.trigger, count - 1, first, chain, recipe, catalog)
+  }
+
+  prove is_chain(recipe, Chain { recipes: [] }, catalog)
+  prove every way: Chain {
+    if catalog.has(source)
+        and is_chain(recipe, way, catalog)
+        and causes(last(recipe, way), source.trigger) {
+      leads_to(recipe, event, catalog)
+    }
+  } by {
+    prove is_chain(recipe, Chain { recipes: way.recipes + [source] }, catalog)
+  }
+}
+
+// `involved` has every one of the recipes that could trigger one of its own.
+spec fn has_all_causes(involved: [Behavior], recipes: [Behavior]) -> Bool {
+  every source in recipes, next in involved {
+    if causes(source, next.trigger) { involved.has(source) }
+  }
+}
+
+// A search backward from a goal finds each recipe on a chain to it.
+proof fn no_recipe_is_missed(
+  count: Int,
+  first: Behavior,
+  chain: Chain,
+  goal: Behavior,
+  involved: [Behavior],
+  recipes: [Behavior],
+) {
+  require has_all_causes(involved, recipes) and involved.has(goal) and recipes.has(first)
+  require is_chain(first, chain, recipes) and causes(last(first, chain), goal.trigger)
+  require 0 <= count <= chain.recipes.size
+  claim involved.has(along(count, first, chain))
+  decreases chain.recipes.size - count
+
+  prove recipes.has(along(count, first, chain))
+
+  if count < chain.recipes.size {
+    prove along(count + 1, first, chain) == chain.recipes[count]
+    no_recipe_is_missed(count + 1, first, chain, goal, involved, recipes)
+  }
+}

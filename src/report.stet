@@ -3,7 +3,9 @@ part hazards
 
 import json { Json }
 import ./home { Effect, Event, Quantity, Setting }
-import ./tracing { Behavior, Command, causes, has_loop, has_sensitive_chain, leads_to }
+import ./tracing {
+  Behavior, Command, causes, has_chains_of, has_loop, has_sensitive_chain, leads_to,
+}
 
 // An action, and the recipes that take it.
 pub data Cause { device: Text, state: Text, recipes: List<Text> }
@@ -32,6 +34,28 @@ pub fn warnings(recipe: Behavior, catalog: [Behavior]) -> List<Warning> {
   claim warns_of(:possible_loop, result) == has_loop(recipe, catalog)
   claim warns_of(:opposing_commands, result)
     == (clash(recipe, recipe) or any other in catalog { clash(recipe, other) })
+
+  // No recipe that's involved is left out.
+  claim every other in catalog {
+    if leads_to(recipe, other.trigger, catalog) and has_sensitive_chain(other, catalog) {
+      names(:sensitive_chain, other, result)
+    }
+  }
+
+  claim every other in catalog {
+    if has_sensitive_chain(recipe, catalog)
+        and other.id != recipe.id
+        and leads_to(other, recipe.trigger, catalog) {
+      names(:indirect_control, other, result)
+    }
+  }
+
+  claim every other in catalog {
+    if leads_to(recipe, other.trigger, catalog) and leads_to(other, recipe.trigger, catalog) {
+      names(:possible_loop, other, result)
+    }
+  }
+
   claim every other in catalog {
     if clash(recipe, other) { names(:opposing_commands, other, result) }
   }
@@ -39,6 +63,24 @@ pub fn warnings(recipe: Behavior, catalog: [Behavior]) -> List<Warning> {
   events = tracing.events_after(recipe, catalog)
   downstream = set_off_by(events, recipe, catalog)
   proof tracing.a_sensitive_chain_has_an_end(recipe, catalog)
+  prove every other in downstream {
+    has_chains_of(other, catalog, downstream)
+      and (not leads_to(other, recipe.trigger, catalog) or has_loop(recipe, catalog))
+  } by {
+    tracing.chains_stay_downstream(other, recipe, downstream, catalog)
+  }
+
+  prove every other in downstream {
+    if has_sensitive_chain(other, catalog) {
+      has_sensitive_chain(other, downstream) and downstream.any(one => one.is_sensitive())
+    }
+  }
+
+  prove every other in downstream {
+    if leads_to(other, recipe.trigger, catalog) {
+      leads_to(other, recipe.trigger, downstream) and events.has(recipe.trigger)
+    }
+  }
 
   var found = List<Warning>()
   if downstream.any(other => other.is_sensitive()) {
@@ -69,8 +111,17 @@ pub fn direct_links(recipe: Behavior, catalog: [Behavior]) -> List<Link> {
 
 fn sensitive_chain(downstream: [Behavior]) -> Warning {
   claim result.kind is :sensitive_chain
+  claim every other in downstream {
+    if has_sensitive_chain(other, downstream) { result.recipes.has(other.id) }
+  }
 
   involved = tracing.leading_to(downstream, other => other.is_sensitive())
+  prove every other in downstream {
+    if has_sensitive_chain(other, downstream) { involved.has(other) }
+  } by {
+    tracing.a_sensitive_chain_has_an_end(other, downstream)
+  }
+
   triggers = Set.of(involved.map(other => other.trigger))
   links = links_from(involved, involved, (command, event) => {
     triggers.has(event) or (command.is_sensitive() and event is :device(_))
@@ -91,8 +142,22 @@ fn sensitive_chain(downstream: [Behavior]) -> Warning {
 // Releasing a recipe that has a sensitive chain gives one to each recipe that could set it off.
 fn indirect_control(recipe: Behavior, catalog: [Behavior]) -> Warning? {
   claim if result is some(warning) { warning.kind is :indirect_control }
+  claim every other in catalog {
+    if other.id != recipe.id and leads_to(other, recipe.trigger, catalog) {
+      result is some(warning) and warning.recipes.has(other.id)
+    }
+  }
 
-  involved = tracing.leading_to([recipe] + catalog, other => other.id == recipe.id)
+  everyone = [recipe] + catalog
+  involved = tracing.leading_to(everyone, other => other.id == recipe.id)
+  prove everyone.has(recipe) and involved.has(recipe)
+  prove every other in catalog { has_chains_of(other, catalog, everyone) }
+  prove every other in catalog {
+    if leads_to(other, recipe.trigger, catalog) {
+      leads_to(other, recipe.trigger, everyone) and involved.has(other)
+    }
+  }
+
   if involved.size == 1 { return none }
   Warning {
     kind: :indirect_control,
@@ -104,6 +169,9 @@ fn indirect_control(recipe: Behavior, catalog: [Behavior]) -> Warning? {
 
 fn possible_loop(downstream: [Behavior]) -> Warning {
   claim result.kind is :possible_loop
+  claim every other in downstream {
+    if leads_to(other, downstream[0].trigger, downstream) { result.recipes.has(other.id) }
+  }
 
   recipe = downstream[0]
   involved = tracing.leading_to(downstream, other => other.id == recipe.id)

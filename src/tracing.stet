@@ -25,6 +25,12 @@ pub fn Behavior.events(self) -> List<Event> {
   @commands.flat_map(command => command.events())
 }
 
+fn Behavior.causes_any(self, events: Set<Event>) -> Bool {
+  claim result == any event: Event { causes(self, event) and events.has(event) }
+
+  @events().any(event => events.has(event))
+}
+
 // For each event, the events that are one recipe away from it. The search runs over events and not
 // over pairs of recipes, of which there may be millions.
 type Steps = Map<Event, Set<Event>>
@@ -39,6 +45,20 @@ fn add_steps(edit steps: Steps, from: Event, targets: [Event]) {
   }
 
   steps.get_or_insert(from, Set()).extend(targets)
+}
+
+fn add_steps_into(edit steps: Steps, sources: [Event], to: Event) {
+  claim every a: Event, b: Event {
+    has_step(steps, a, b) == (has_step(old steps, a, b) or (sources.has(a) and b == to))
+  }
+
+  for at, from in sources {
+    invariant every a: Event, b: Event {
+      has_step(steps, a, b) == (has_step(old steps, a, b) or (sources[..at].has(a) and b == to))
+    }
+
+    add_steps(edit steps, from, [to])
+  }
 }
 
 fn follow(steps: Steps, starts: [Event]) -> Set<Event> {
@@ -62,6 +82,25 @@ fn forward_steps(catalog: [Behavior]) -> Steps {
 
   var steps = Steps()
   for recipe in catalog { add_steps(edit steps, recipe.trigger, recipe.events()) }
+
+  steps
+}
+
+fn backward_steps(recipes: [Behavior]) -> Steps {
+  claim every from: Event, to: Event {
+    has_step(result, from, to)
+      == any recipe in recipes { causes(recipe, from) and recipe.trigger == to }
+  }
+
+  var steps = Steps()
+  for at, recipe in recipes {
+    invariant every from: Event, to: Event {
+      has_step(steps, from, to)
+        == any earlier in recipes[..at] { causes(earlier, from) and earlier.trigger == to }
+    }
+
+    add_steps_into(edit steps, recipe.events(), recipe.trigger)
+  }
 
   steps
 }
@@ -96,11 +135,25 @@ pub fn reaches_sensitive_device(recipe: Behavior, catalog: [Behavior]) -> Bool {
 
 // The goals, and the recipes that could set one off through the others, in their given order.
 pub fn leading_to(recipes: [Behavior], is_goal: fn(Behavior) -> Bool) -> List<Behavior> {
-  var backward = Steps()
-  for recipe in recipes {
-    for event in recipe.events() { add_steps(edit backward, event, [recipe.trigger]) }
+  claim every first in recipes, goal in recipes {
+    if is_goal(goal) and (first == goal or leads_to(first, goal.trigger, recipes)) {
+      result.has(first)
+    }
   }
 
-  events = follow(backward, recipes.filter(is_goal).map(goal => goal.trigger))
-  recipes.filter(recipe => is_goal(recipe) or recipe.events().any(event => events.has(event)))
+  goals = recipes.filter(is_goal)
+  events = follow(backward_steps(recipes), goals.map(goal => goal.trigger))
+  involved = recipes.filter(recipe => is_goal(recipe) or recipe.causes_any(events))
+  prove every goal in goals { events.has(goal.trigger) and involved.has(goal) }
+  prove every next in involved { events.has(next.trigger) }
+  prove has_all_causes(involved, recipes)
+  prove every first in recipes, goal in goals, chain: Chain {
+    if is_chain(first, chain, recipes) and causes(last(first, chain), goal.trigger) {
+      involved.has(first)
+    }
+  } by {
+    no_recipe_is_missed(0, first, chain, goal, involved, recipes)
+  }
+
+  involved
 }
