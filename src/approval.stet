@@ -9,7 +9,7 @@ import json { Json }
 import sha256
 import ./access { Person, Role }
 import ./report { Link, Warning, warns_of }
-import ./state { Recipe, State }
+import ./state { Recipe, State, the_search_agrees }
 import ./tracing { Behavior, has_sensitive_chain }
 
 pub data Report is Json {
@@ -26,6 +26,9 @@ pub fn report_on(state: State, id: Str, recipe: Recipe) -> Report {
   claim result.needs_engineer
     == (recipe.was_referred
       or has_sensitive_chain(state.behavior(id, recipe.draft), state.catalog_without(id)))
+  claim if state.recipes.row(id) == recipe {
+    warns_of(:sensitive_chain, result.warnings) == state.has_chain(id)
+  }
 
   // A report always says why it needs the engineer, and never warns of a chain without needing
   // them.
@@ -36,6 +39,7 @@ pub fn report_on(state: State, id: Str, recipe: Recipe) -> Report {
     == report.warnings(state.behavior(id, recipe.draft), state.catalog_without(id))
 
   (behavior, catalog) = (state.behavior(id, recipe.draft), state.catalog_without(id))
+  proof if state.recipes.row(id) == recipe { the_search_agrees(state, behavior, catalog) }
   warnings = report.warnings(behavior, catalog)
   Report {
     id,
@@ -102,6 +106,7 @@ pub fn release(edit state: State, approver: Person, id: Str, fingerprint: Str) -
   claim if succeeds and approver.rank != Role.engineer.rank {
     (old state).recipes.row(id) is some(recipe)
       and not recipe.was_referred
+      and not (old state).has_chain(id)
       and not has_sensitive_chain(
         (old state).behavior(id, recipe.draft),
         (old state).catalog_without(id),

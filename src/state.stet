@@ -1,9 +1,14 @@
 // The stored data, and the rules that every change to it has to pass.
+part stored_chains
+
 import server/saved_state { Tx }
 import server/store
 import ./access { Person }
-import ./home { Device, Draft, Setting }
-import ./tracing { Behavior, Command }
+import ./home { Device, Draft, Effect, Event, Setting }
+import ./tracing {
+  Behavior, Chain, Command, along, causes, commands_lock_or_heater, has_sensitive_chain, is_chain,
+  last,
+}
 
 // A recipe waits in `in_review` or `referred`. Those that are `released` make up the catalog.
 pub type Status = in_review | referred | returned | released
@@ -74,6 +79,7 @@ pub fn State.command(self, action: Setting) -> Command {
 pub fn State.behavior(self, id: Str, draft: Draft) -> Behavior {
   claim result.id == id and result.trigger == draft.trigger
   claim result.commands == draft.actions.map(action => @command(action))
+  claim if @recipes.row(id)?.draft == draft { @describes(result) }
 
   Behavior { id, trigger: draft.trigger, commands: draft.actions.map(action => @command(action)) }
 }
@@ -109,6 +115,8 @@ pub fn State.catalog_without(self, id: Str) -> List<Behavior> {
     every earlier in 0..at { result[earlier].id != other.id }
   }
 
+  claim @is_catalog_without(id, result)
+
   released = @recipes.all_with_key(it => it.status, Status.released.name).to_list()
   released.filter(row => row.0 != id).map(row => @behavior(row.0, row.1.draft))
 }
@@ -122,11 +130,18 @@ pub fn State.outdated(self, name: Str, earlier: Device, later: Device) -> List<T
   })
 }
 
+fn State.reaches_sensitive_device(self, id: Str, recipe: Recipe) -> Bool {
+  claim if @recipes.row(id) == recipe { result == @has_chain(id) }
+
+  (behavior, catalog) = (@behavior(id, recipe.draft), @catalog_without(id))
+  proof if @recipes.row(id) == recipe { the_search_agrees(self, behavior, catalog) }
+  tracing.reaches_sensitive_device(behavior, catalog)
+}
+
 fn State.may_release(self, person: Person, id: Str, recipe: Recipe) -> Bool {
   if person.wrote(recipe) or not person.may(:review) { return false }
   person.may(:approve_sensitive)
-    or not (recipe.was_referred
-      or tracing.reaches_sensitive_device(@behavior(id, recipe.draft), @catalog_without(id)))
+    or not (recipe.was_referred or @reaches_sensitive_device(id, recipe))
 }
 
 pub State is saved_state.Stored {

@@ -1,0 +1,159 @@
+// What a chain is in terms of the stored rows alone, so that claims can compare two states.
+part of state
+
+// One of the recipe's actions could cause the event, going by the stored devices.
+spec fn State.could_cause(self, id: Str, event: Event) -> Bool {
+  @recipes.contents().get(id) is some(recipe) and any action in recipe.draft.actions {
+    match event {
+      :device(setting) => setting == action
+      :environment(effect) => @has_effect(action, effect)
+      :time(_) | :manual => false
+    }
+  }
+}
+
+spec fn State.has_effect(self, action: Setting, effect: Effect) -> Bool {
+  @devices.contents().get(action.device) is some(device)
+    and device.states.get(action.state) is some(effects)
+    and effects.has(effect)
+}
+
+spec fn State.commands_lock_or_heater(self, id: Str) -> Bool {
+  @recipes.contents().get(id) is some(recipe) and any action in recipe.draft.actions {
+    @devices.contents().get(action.device)?.kind is some(:lock | :heater)
+  }
+}
+
+pub spec fn State.is_in_catalog(self, id: Str) -> Bool {
+  @recipes.contents().get(id) is some(recipe) and recipe.status is :released
+}
+
+// The first recipe could set off the second, which is in the catalog.
+spec fn State.links(self, from: Str, to: Str) -> Bool {
+  @recipes.contents().get(to) is some(next)
+    and next.status is :released
+    and @could_cause(from, next.draft.trigger)
+}
+
+spec data Way { ids: List<Text> }
+
+spec fn State.is_sensitive_way(self, way: Way) -> Bool {
+  way.ids.size > 0
+    and (every at in 1..way.ids.size { @links(way.ids[at - 1], way.ids[at]) })
+    and @commands_lock_or_heater(way.ids[way.ids.size - 1])
+}
+
+// The recipe has a possible chain to a lock or heater, of any length.
+pub spec fn State.has_chain(self, id: Str) -> Bool {
+  any way: Way { @is_sensitive_way(way) and way.ids[0] == id }
+}
+
+// ## The search finds just these chains
+
+// The behavior has the recipe's stored trigger, and does just what the recipe's actions do.
+pub spec fn State.describes(self, behavior: Behavior) -> Bool {
+  @recipes.contents().get(behavior.id)?.draft.trigger == behavior.trigger
+    and commands_lock_or_heater(behavior) == @commands_lock_or_heater(behavior.id)
+    and every event: Event { causes(behavior, event) == @could_cause(behavior.id, event) }
+}
+
+pub spec fn State.is_catalog_without(self, id: Str, catalog: [Behavior]) -> Bool {
+  (every other in catalog { @describes(other) and @is_in_catalog(other.id) })
+    and every other: Text {
+      if other != id and @is_in_catalog(other) {
+        any entry in catalog { entry.id == other }
+      }
+    }
+}
+
+pub proof fn the_search_agrees(state: State, recipe: Behavior, catalog: [Behavior]) {
+  require state.describes(recipe) and state.is_catalog_without(recipe.id, catalog)
+  claim has_sensitive_chain(recipe, catalog) == state.has_chain(recipe.id)
+
+  prove every chain: Chain {
+    if is_chain(recipe, chain, catalog) and commands_lock_or_heater(last(recipe, chain)) {
+      state.has_chain(recipe.id)
+    }
+  } by {
+    a_traced_chain_is_stored(0, chain, state, recipe, catalog)
+  }
+
+  prove every way: Way {
+    if state.is_sensitive_way(way) and way.ids[0] == recipe.id {
+      has_sensitive_chain(recipe, catalog)
+    }
+  } by {
+    a_stored_chain_is_traced(0, way, recipe, state, recipe, catalog)
+  }
+}
+
+proof fn a_traced_chain_is_stored(
+  count: Int,
+  chain: Chain,
+  state: State,
+  recipe: Behavior,
+  catalog: [Behavior],
+) {
+  require state.describes(recipe) and state.is_catalog_without(recipe.id, catalog)
+  require is_chain(recipe, chain, catalog) and commands_lock_or_heater(last(recipe, chain))
+  require 0 <= count <= chain.recipes.size
+  claim state.has_chain(along(count, recipe, chain).id)
+  decreases chain.recipes.size - count
+
+  here = along(count, recipe, chain)
+  prove state.describes(here)
+  if count == chain.recipes.size {
+    prove state.is_sensitive_way(Way { ids: [here.id] })
+  } else {
+    a_traced_chain_is_stored(count + 1, chain, state, recipe, catalog)
+    next = chain.recipes[count]
+    prove state.describes(next) and state.links(here.id, next.id)
+    a_link_extends_a_chain(state, here.id, next.id)
+  }
+}
+
+// A way may come back to the recipe, which isn't in `catalog`. The rest of it is then a chain.
+proof fn a_stored_chain_is_traced(
+  at: Int,
+  way: Way,
+  here: Behavior,
+  state: State,
+  recipe: Behavior,
+  catalog: [Behavior],
+) {
+  require state.describes(recipe) and state.is_catalog_without(recipe.id, catalog)
+  require state.is_sensitive_way(way) and 0 <= at < way.ids.size
+  require state.describes(here) and here.id == way.ids[at]
+  claim has_sensitive_chain(here, catalog) or has_sensitive_chain(recipe, catalog)
+  decreases way.ids.size - at
+
+  if at == way.ids.size - 1 {
+    prove is_chain(here, Chain { recipes: [] }, catalog)
+  } else if way.ids[at + 1] == recipe.id {
+    a_stored_chain_is_traced(at + 1, way, recipe, state, recipe, catalog)
+  } else {
+    prove state.links(way.ids[at], way.ids[at + 1]) and state.is_in_catalog(way.ids[at + 1])
+    if catalog.first_where(entry => entry.id == way.ids[at + 1]) is some(next) {
+      a_stored_chain_is_traced(at + 1, way, next, state, recipe, catalog)
+      prove causes(here, next.trigger)
+      prove every rest: Chain {
+        if is_chain(next, rest, catalog) and commands_lock_or_heater(last(next, rest)) {
+          has_sensitive_chain(here, catalog)
+        }
+      } by {
+        prove is_chain(here, Chain { recipes: [next] + rest.recipes }, catalog)
+      }
+    }
+  }
+}
+
+proof fn a_link_extends_a_chain(state: State, from: Text, to: Text) {
+  require state.links(from, to) and state.has_chain(to)
+  claim state.has_chain(from)
+
+  prove every way: Way {
+    if state.is_sensitive_way(way) and way.ids[0] == to { state.has_chain(from) }
+  } by {
+    prove state.is_sensitive_way(Way { ids: [from] + way.ids })
+  }
+}
