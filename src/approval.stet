@@ -9,7 +9,7 @@ import json { Json }
 import sha256
 import ./access { Person, Role }
 import ./report { Link, Warning, warns_of }
-import ./state { Recipe, State, the_search_agrees }
+import ./state { Recipe, State, a_harmless_recipe_adds_no_chain, the_search_agrees }
 import ./tracing { Behavior, has_sensitive_chain }
 
 pub data Report is Json {
@@ -113,6 +113,9 @@ pub fn release(edit state: State, approver: Person, id: Str, fingerprint: Str) -
       )
   }
 
+  // Nor does a reviewer's approval give such a chain to a recipe that's already in the catalog.
+  claim if succeeds and approver.rank != Role.engineer.rank { state.adds_no_chain_to(old state) }
+
   claim if succeeds {
     every other: Text {
       not ((old state).marks.has((id, other)) and (old state).is_released(other))
@@ -126,5 +129,6 @@ pub fn release(edit state: State, approver: Person, id: Str, fingerprint: Str) -
   if refusal(approver, recipe, current, fingerprint) is some(why) { fail why.to_error() }
   recipe.status = :released
   state.recipes.put(id, recipe)
+  proof a_harmless_recipe_adds_no_chain(old state, state)
   recipe
 }

@@ -77,52 +77,6 @@ pub proof fn a_sensitive_chain_has_an_end(recipe: Behavior, catalog: [Behavior])
   }
 }
 
-// Releasing a recipe that has no chain to a lock or heater doesn't give one to any other recipe. So
-// a reviewer's approval can't leave an older recipe in need of the engineer.
-pub proof fn a_harmless_recipe_adds_no_chain(
-  added: Behavior,
-  older: Behavior,
-  catalog: [Behavior],
-) {
-  require not has_sensitive_chain(added, catalog)
-  claim if has_sensitive_chain(older, catalog + [added]) { has_sensitive_chain(older, catalog) }
-
-  prove every chain: Chain {
-    if is_chain(older, chain, catalog + [added]) and commands_lock_or_heater(last(older, chain)) {
-      has_sensitive_chain(older, catalog)
-    }
-  } by {
-    chain_avoids(added, 0, older, chain, catalog)
-  }
-}
-
-proof fn chain_avoids(
-  added: Behavior,
-  count: Int,
-  first: Behavior,
-  chain: Chain,
-  catalog: [Behavior],
-) {
-  require not has_sensitive_chain(added, catalog) and 0 <= count <= chain.recipes.size
-  require is_chain(first, chain, catalog + [added]) and commands_lock_or_heater(last(first, chain))
-  claim has_sensitive_chain(along(count, first, chain), catalog)
-  decreases chain.recipes.size - count
-
-  here = along(count, first, chain)
-  prove is_chain(here, Chain { recipes: [] }, catalog)
-  if count < chain.recipes.size {
-    chain_avoids(added, count + 1, first, chain, catalog)
-    next = chain.recipes[count]
-    prove every rest: Chain {
-      if is_chain(next, rest, catalog) and commands_lock_or_heater(last(next, rest)) {
-        has_sensitive_chain(here, catalog)
-      }
-    } by {
-      prove is_chain(here, Chain { recipes: [next] + rest.recipes }, catalog)
-    }
-  }
-}
-
 // The set has what the recipe causes, and what any recipe that its events trigger causes.
 spec fn is_closed(events: Set<Event>, recipe: Behavior, catalog: [Behavior]) -> Bool {
   (every event: Event {

@@ -157,3 +157,73 @@ proof fn a_link_extends_a_chain(state: State, from: Text, to: Text) {
     prove state.is_sensitive_way(Way { ids: [from] + way.ids })
   }
 }
+
+// ## Changes that add no chain
+
+// Every recipe in the catalog that has a chain was already there, and already had one.
+pub spec fn State.adds_no_chain_to(self, before: State) -> Bool {
+  every id: Text {
+    if @is_in_catalog(id) and @has_chain(id) { before.is_in_catalog(id) and before.has_chain(id) }
+  }
+}
+
+// The recipe is written as it was, and its actions have the kinds and effects that they had.
+pub spec fn State.acts_as_in(self, before: State, id: Str) -> Bool {
+  @recipes.contents().get(id) is some(recipe)
+    and before.recipes.contents().get(id)?.draft == recipe.draft
+    and every action in recipe.draft.actions {
+      @devices.contents().get(action.device)?.kind
+          == before.devices.contents().get(action.device)?.kind
+        and every effect: Effect {
+          @has_effect(action, effect) == before.has_effect(action, effect)
+        }
+    }
+}
+
+// Whatever is in the catalog acts as it did, and whatever is new there had no chain.
+pub spec fn State.adds_only_harmless_recipes_to(self, before: State) -> Bool {
+  every id: Text {
+    if @is_in_catalog(id) {
+      @acts_as_in(before, id) and (before.is_in_catalog(id) or not before.has_chain(id))
+    }
+  }
+}
+
+// Releasing a recipe that has no chain to a lock or heater doesn't give one to any other recipe. So
+// a reviewer's approval can't leave an older recipe in need of the engineer.
+pub proof fn a_harmless_recipe_adds_no_chain(before: State, after: State) {
+  claim if after.adds_only_harmless_recipes_to(before) { after.adds_no_chain_to(before) }
+
+  prove every way: Way {
+    if after.adds_only_harmless_recipes_to(before)
+        and after.is_sensitive_way(way)
+        and after.is_in_catalog(way.ids[0]) {
+      before.has_chain(way.ids[0])
+    }
+  } by {
+    the_chain_was_there(0, way, before, after)
+  }
+}
+
+proof fn the_chain_was_there(at: Int, way: Way, before: State, after: State) {
+  require after.adds_only_harmless_recipes_to(before)
+  require after.is_sensitive_way(way)
+    and 0 <= at < way.ids.size
+    and after.is_in_catalog(way.ids[at])
+  claim before.has_chain(way.ids[at])
+  decreases way.ids.size - at
+
+  here = way.ids[at]
+  prove after.acts_as_in(before, here)
+  if at == way.ids.size - 1 {
+    prove before.commands_lock_or_heater(here)
+    prove before.is_sensitive_way(Way { ids: [here] })
+  } else {
+    next = way.ids[at + 1]
+    prove after.links(here, next) and after.is_in_catalog(next)
+    the_chain_was_there(at + 1, way, before, after)
+    prove after.acts_as_in(before, next) and before.is_in_catalog(next)
+    prove before.links(here, next)
+    a_link_extends_a_chain(before, here, next)
+  }
+}
