@@ -34,6 +34,12 @@ pub fn Device.has_states_of(self, other: Device) -> Bool {
 // Whether a command to enter this state means the same for both. The order of effects doesn't
 // matter.
 pub fn Device.acts_like(self, other: Device, state: Str) -> Bool {
+  claim result
+    == (@kind == other.kind
+      and @states.get(state) is some(ours)
+      and other.states.get(state) is some(theirs)
+      and every effect: Effect { ours.has(effect) == theirs.has(effect) })
+
   ours = @states.get(state) else return false
   theirs = other.states.get(state) else return false
   @kind == other.kind and Set.of(ours) == Set.of(theirs)
@@ -61,4 +67,9 @@ pub Draft is Json
 // Every device state that the recipe names, in its actions or its trigger.
 pub fn Draft.settings(self) -> List<Setting> {
   if @trigger is :device(setting) { @actions + [setting] } else { @actions }
+}
+
+// Whether one of its actions would mean something else if the device `name` were `later`.
+pub fn Draft.is_changed_by(self, name: Str, earlier: Device, later: Device) -> Bool {
+  @actions.any(action => action.device == name and not earlier.acts_like(later, action.state))
 }

@@ -123,11 +123,15 @@ pub fn State.catalog_without(self, id: Str) -> List<Behavior> {
 
 // The released recipes whose actions would be traced differently if this device were `later`.
 pub fn State.outdated(self, name: Str, earlier: Device, later: Device) -> List<Text> {
+  claim every id: Text {
+    result.has(id)
+      == (@recipes.row(id) is some(recipe)
+        and recipe.status is :released
+        and recipe.draft.is_changed_by(name, earlier, later))
+  }
+
   released = @recipes.all_with_key(it => it.status, Status.released.name).to_list()
-  released.filter_map(((id, recipe)) => {
-    actions = recipe.draft.actions.filter(action => action.device == name)
-    if actions.all(action => earlier.acts_like(later, action.state)) { none } else { id }
-  })
+  released.filter(row => row.1.draft.is_changed_by(name, earlier, later)).map(row => row.0)
 }
 
 fn State.reaches_sensitive_device(self, id: Str, recipe: Recipe) -> Bool {
