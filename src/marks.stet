@@ -52,7 +52,7 @@ fn mark_pair(
     // The note may describe the other author's recipe, so it's kept out of the histories.
     mark = Mark { by: tx.user_id, at: tx.now, note: reason.note }
     for (a, b) in [(id, other), (other, id)] {
-      state.marks.put((a, b), mark)
+      state.marks.insert((a, b), mark)
       state.record(edit tx, a, :marked, "Incompatible with {b}.")
     }
 

@@ -3,7 +3,7 @@ part stored_chains
 
 import server/saved_state { Tx }
 import server/store
-import ./access { Person }
+import ./access { Person, Role }
 import ./home { Device, Draft, Effect, Event, Setting }
 import ./tracing {
   Behavior, Chain, Command, along, causes, commands_lock_or_heater, has_sensitive_chain, is_chain,
@@ -92,6 +92,9 @@ pub fn State.blockers(self, id: Str) -> List<Text> {
     result.has(other) == (@marks.has((id, other)) and @is_released(other))
   }
 
+  claim result.is_empty()
+    == every other: Text { not (@marks.has((id, other)) and @is_released(other)) }
+
   @marks.all().under(id).keys().map(key => key.1).filter(other => @is_released(other))
 }
 
@@ -143,10 +146,32 @@ fn State.reaches_sensitive_device(self, id: Str, recipe: Recipe) -> Bool {
 }
 
 fn State.may_release(self, person: Person, id: Str, recipe: Recipe) -> Bool {
+  claim if @recipes.row(id) == recipe {
+    result
+      == (recipe.author != person.id
+        and (person.rank == Role.engineer.rank
+          or (person.rank == Role.reviewer.rank
+            and not recipe.was_referred
+            and not @has_chain(id))))
+  }
+
   if person.wrote(recipe) or not person.may(:review) { return false }
   person.may(:approve_sensitive)
     or not (recipe.was_referred or @reaches_sensitive_device(id, recipe))
 }
+
+// What's true of a new server's rows, and after every change.
+spec fn State.is_valid(self) -> Bool { @keeps_marked_pairs_apart() }
+
+spec fn State.keeps_marked_pairs_apart(self) -> Bool {
+  every a: Text, b: Text {
+    if @marks.row((a, b)) is not none {
+      a != b and @marks.row((b, a)) is not none and not (@is_in_catalog(a) and @is_in_catalog(b))
+    }
+  }
+}
+
+pub proof fn a_new_state_is_valid() { claim State {}.is_valid() }
 
 pub State is saved_state.Stored {
   keeps_members = true
@@ -157,7 +182,8 @@ pub State is saved_state.Stored {
     person = access.writer(tx)
 
     by_engineer = devices.all_changes(before.devices, (_, _, _) => person.may(:supply_effects))
-    tx.guard_rule("only the safety engineer describes a device", by_engineer)
+    kept_by_engineer = tx.keeps_rule("only the safety engineer describes a device", by_engineer)
+    proved require kept_by_engineer
 
     // With this rule and the next, every recipe can be traced.
     states_stay = devices.all_changes(before.devices, (_, was, now) => {
@@ -165,14 +191,19 @@ pub State is saved_state.Stored {
       now is some(later) and later.has_states_of(earlier)
     })
 
-    tx.guard_rule("a device keeps its states", states_stay)
+    kept_states_stay = tx.keeps_rule("a device keeps its states", states_stay)
+    proved require kept_states_stay
 
     as_reviewed = devices.all_changes(before.devices, (name, was, now) => {
       (some(earlier), some(later)) = (was, now) else return true
       after.outdated(name, earlier, later).is_empty()
     })
 
-    tx.guard_rule("a recipe leaves the catalog when the effects of its actions change", as_reviewed)
+    kept_as_reviewed = tx.keeps_rule(
+      "a recipe leaves the catalog when the effects of its actions change",
+      as_reviewed,
+    )
+    proved require kept_as_reviewed
 
     are_known = recipes.all_new_values(
       before.recipes,
@@ -180,7 +211,8 @@ pub State is saved_state.Stored {
       settings => settings.all(setting => after.knows(setting)),
     )
 
-    tx.guard_rule("a recipe names only known devices and states", are_known)
+    kept_are_known = tx.keeps_rule("a recipe names only known devices and states", are_known)
+    proved require kept_are_known
 
     by_its_author = recipes.all_changes(before.recipes, (_, was, now) => match (was, now) {
       (none, some(added)) => added.author == tx.user_id
@@ -189,17 +221,22 @@ pub State is saved_state.Stored {
       (_, none) => false
     })
 
-    tx.guard_rule("only its author writes a recipe, and nobody removes it", by_its_author)
+    kept_by_its_author =
+      tx.keeps_rule("only its author writes a recipe, and nobody removes it", by_its_author)
+    proved require kept_by_its_author
 
     edited_while_returned = recipes.all_changes(before.recipes, (_, was, now) => {
       (some(earlier), some(later)) = (was, now) else return true
       later.draft == earlier.draft or (earlier.status is :returned and later.is_waiting())
     })
 
-    tx.guard_rule(
+    kept_edited_while_returned = tx.keeps_rule(
       "a recipe is edited only while it's returned, and then reviewed again",
       edited_while_returned,
     )
+    proved require kept_edited_while_returned
+
+    proof a_harmless_recipe_adds_no_chain(before, after)
 
     // This traces the catalog as the change leaves it, so it also holds if one change releases two.
     properly_released = recipes.all_changes(before.recipes, (id, was, now) => {
@@ -209,10 +246,11 @@ pub State is saved_state.Stored {
         or after.may_release(person, id, recipe)
     })
 
-    tx.guard_rule(
+    kept_properly_released = tx.keeps_rule(
       "a recipe is released by a reviewer, or by the engineer if it needs one",
       properly_released,
     )
+    proved require kept_properly_released
 
     none_blocked = recipes.all_changes(before.recipes, (id, _, _) => {
       not after.is_released(id) or after.blockers(id).is_empty()
@@ -220,7 +258,7 @@ pub State is saved_state.Stored {
 
     marks_fit = marks.all_changes(before.marks, ((a, b), _, now) => {
       are_both_released = after.is_released(a) and after.is_released(b)
-      marks.get((b, a)) == now and (now is none or not are_both_released)
+      marks.get((b, a)) == now and (now is none or (a != b and not are_both_released))
     })
 
     tx.guard_rule(
@@ -232,15 +270,20 @@ pub State is saved_state.Stored {
       person.may(if was is none { :review } else { :lift_mark })
     })
 
-    tx.guard_rule("a mark is made by a reviewer, and lifted by the engineer", marked_by_staff)
+    kept_marked_by_staff =
+      tx.keeps_rule("a mark is made by a reviewer, and lifted by the engineer", marked_by_staff)
+    proved require kept_marked_by_staff
 
     stays_referred = recipes.all_changes(before.recipes, (_, was, now) => {
       later = now else return true
       later.was_referred or not (later.status is :referred or was?.was_referred == true)
     })
 
-    tx.guard_rule("a referral is never forgotten", stays_referred)
-    tx.guard_rule("history is only added to", history.all_old_rows(before.history, _ => false))
+    kept_stays_referred = tx.keeps_rule("a referral is never forgotten", stays_referred)
+    proved require kept_stays_referred
+    kept_history =
+      tx.keeps_rule("history is only added to", history.all_old_rows(before.history, _ => false))
+    proved require kept_history
 
     // An approval traces the whole catalog while other changes wait.
     tx.guard_rule(
@@ -255,5 +298,11 @@ pub State is saved_state.Stored {
       count <= 1_000,
       message: "You have 1,000 recipes, which is the limit.",
     )
+
+    // These never run. They're about all of the rows, and not just those that the change edits.
+    if not tx.skips_proof {
+      proved require if before.is_valid() { after.is_valid() }
+      proved require if before.is_valid() { none_blocked and marks_fit }
+    }
   }
 }

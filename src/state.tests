@@ -149,6 +149,7 @@ test "two incompatible recipes are never both in the catalog" {
   state.release("r")
   expect is_allowed("erin", next => next.mark_both(), state)
   expect not is_allowed("erin", next => next.marks.put(("r", "s"), a_mark), state)
+  expect not is_allowed("erin", next => next.marks.put(("s", "s"), a_mark), state)
 
   var marked = copy state
   marked.mark_both()
