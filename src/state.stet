@@ -161,7 +161,17 @@ fn State.may_release(self, person: Person, id: Str, recipe: Recipe) -> Bool {
 }
 
 // What's true of a new server's rows, and after every change.
-spec fn State.is_valid(self) -> Bool { @keeps_marked_pairs_apart() }
+spec fn State.is_valid(self) -> Bool { @keeps_marked_pairs_apart() and @knows_every_action() }
+
+spec fn State.knows_every_action(self) -> Bool {
+  every id: Text {
+    if @recipes.row(id) is some(recipe) {
+      every action in recipe.draft.actions {
+        @devices.row(action.device) is some(device) and device.states.has(action.state)
+      }
+    }
+  }
+}
 
 spec fn State.keeps_marked_pairs_apart(self) -> Bool {
   every a: Text, b: Text {
@@ -236,6 +246,17 @@ pub State is saved_state.Stored {
     )
     proved require kept_edited_while_returned
 
+    // A fingerprint has the revision and not the title, so this keeps an approval from outliving an
+    // edit.
+    revisions_rise = recipes.all_changes(before.recipes, (_, was, now) => {
+      (some(earlier), some(later)) = (was, now) else return true
+      later.revision > earlier.revision
+        or (later.revision == earlier.revision and later.draft == earlier.draft)
+    })
+
+    kept_revisions_rise = tx.keeps_rule("each edit makes a new revision", revisions_rise)
+    proved require kept_revisions_rise
+
     proof a_harmless_recipe_adds_no_chain(before, after)
 
     // This traces the catalog as the change leaves it, so it also holds if one change releases two.
@@ -303,6 +324,20 @@ pub State is saved_state.Stored {
     if not tx.skips_proof {
       proved require if before.is_valid() { after.is_valid() }
       proved require if before.is_valid() { none_blocked and marks_fit }
+
+      // A recipe enters the catalog as it was written before, and never changes while it's there.
+      proved require if before.is_valid() {
+        every id: Text {
+          if after.is_in_catalog(id) { after.acts_as_in(before, id) }
+        }
+      }
+
+      // The catalog gains a chain only when the engineer releases a recipe that has one.
+      proved require if before.is_valid() and not after.adds_no_chain_to(before) {
+        person.rank == Role.engineer.rank and any id: Text {
+          after.is_in_catalog(id) and not before.is_in_catalog(id) and before.has_chain(id)
+        }
+      }
     }
   }
 }

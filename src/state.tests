@@ -37,8 +37,8 @@ test "only its author writes a recipe, and nobody removes it" {
   var returned = sample_state()
   returned.edit_recipe("r", recipe => recipe.status = :returned)
   for who in ["ann", "bo", "erin"] {
-    expect is_allowed(who, state => state.recipes.put("r", by_ann("manual: lamp off")), returned)
-      == (who == "ann")
+    revised = Recipe { ..by_ann("manual: lamp off"), revision: 2 }
+    expect is_allowed(who, state => state.recipes.put("r", revised), returned) == (who == "ann")
   }
 
   expect not is_allowed("bo", state => state.edit_recipe("r", recipe => recipe.author = "bo"))
@@ -107,6 +107,7 @@ test "a recipe is edited only while it's returned, and then reviewed again" {
     "ann",
     state => state.edit_recipe("r", recipe => {
       recipe.draft.title = "New"
+      recipe.revision += 1
       recipe.status = to
       recipe.was_referred = true
     }),
@@ -114,6 +115,16 @@ test "a recipe is edited only while it's returned, and then reviewed again" {
   )
 
   expect allowed == (from is :returned and to is :in_review)
+}
+
+test "each edit makes a new revision" {
+  (title, revision) = (each("manual: lamp on", "New"), each(0..3))
+  var before = sample_state()
+  before.edit_recipe("r", recipe => recipe.status = :returned)
+  var recipe = Recipe { ..by_ann("manual: lamp on"), revision }
+  recipe.draft.title = title
+  expect is_allowed("ann", state => state.recipes.put("r", recipe), before)
+    == (revision == 2 or (revision == 1 and title != "New"))
 }
 
 test "a recipe is released by a reviewer, or by the engineer if it needs one" {
