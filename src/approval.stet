@@ -38,6 +38,14 @@ pub fn report_on(state: State, id: Str, recipe: Recipe) -> Report {
   claim result.warnings
     == report.warnings(state.behavior(id, recipe.draft), state.catalog_without(id))
 
+  claim result.blocked_by == state.blockers(id)
+
+  // The fingerprint is the hash of a text from which the revision and the warnings can be read
+  // back.
+  claim result.fingerprint == codec.hex(
+    sha256.sha256(judged_text(recipe.revision, state.behavior(id, recipe.draft), result.warnings))
+  )
+
   (behavior, catalog) = (state.behavior(id, recipe.draft), state.catalog_without(id))
   proof if state.recipes.row(id) == recipe { the_search_agrees(state, behavior, catalog) }
   warnings = report.warnings(behavior, catalog)
@@ -57,7 +65,16 @@ pub fn report_on(state: State, id: Str, recipe: Recipe) -> Report {
 data Judged is Json { revision: Int, behavior: Behavior, warnings: List<Warning> }
 
 fn fingerprint_of(revision: Int, behavior: Behavior, warnings: List<Warning>) -> Text {
-  codec.hex(sha256.sha256(json.encode(Judged { revision, behavior, warnings })))
+  codec.hex(sha256.sha256(judged_text(revision, behavior, warnings)))
+}
+
+fn judged_text(revision: Int, behavior: Behavior, warnings: List<Warning>) -> Text {
+  claim json.try_decode<Judged>(result) is some(judged)
+    and judged.revision == revision
+    and judged.behavior == behavior
+    and judged.warnings == warnings
+
+  json.encode(Judged { revision, behavior, warnings })
 }
 
 pub type Refusal = wrong_status | own_recipe | incompatible | report_changed | needs_engineer
@@ -122,6 +139,14 @@ pub fn release(edit state: State, approver: Person, id: Str, fingerprint: Str) -
     }
   }
 
+  // An approval that meets all of that is accepted, and any other changes nothing.
+  claim if (old state).recipes.row(id) is some(recipe)
+      and approver.may(:review)
+      and refusal(approver, recipe, report_on(old state, id, recipe), fingerprint) is none {
+    succeeds
+  }
+
+  claim if fails { identical(state, old state) }
   claim state.recipes.differs_only_at((old state).recipes, id)
 
   var recipe = approver.recipe_to_review(state, id)
