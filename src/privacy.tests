@@ -1,0 +1,84 @@
+// Each scene is played with a secret of Ann's and without it. The outsiders then try every route,
+// and have to be sent the same bytes both times.
+import json
+import server/scenarios { Reply, TestClient, anonymous }
+import server/two_worlds
+import ./samples
+import ./scenes {
+  hire, log_in, mark, publish, revise, send_back, send_on, sign_up, submit, with_server,
+}
+
+with scenarios
+
+const first_pages: List<Text> = ["/recipes?limit=1", "/catalog?limit=1", "/devices?limit=1"]
+
+// Bo has a recipe in the catalog, and one that he may revise. Returns that one's id.
+fn give_recipes(bo: TestClient, staff: TestClient) -> Text {
+  _ = publish(bo, staff, "manual: lamp on")
+  id = submit(bo, "light rises: chime on")
+  expect send_back(staff, id).status() == 200
+  id
+}
+
+fn post_recipe(author: TestClient, words: Str) -> Reply {
+  author.post("/recipes", json.encode(samples.draft(words)))
+}
+
+test "customers, strangers and the admin can't tell that Ann has submitted a recipe" {
+  set_time_limit(5m)
+  two_worlds.run(with_server, worlds => {
+    (ann, bo, rita) = (sign_up("ann"), sign_up("bo"), hire("rita", :reviewer))
+    own = give_recipes(bo, rita)
+    hidden = worlds.secretly(
+      owner: ann,
+      outsiders: [bo, anonymous(), log_in("boss")],
+      () => post_recipe(ann, "light rises: door unlocked"),
+    )
+
+    // Bo sends what Ann did, and tries to edit hers.
+    expect post_recipe(bo, "light rises: door unlocked").status() == 201
+    expect revise(bo, own, "door unlocked: lamp off").status() == 200
+    expect revise(bo, hidden.text_at("id"), "manual: lamp on").status() == 404
+    worlds.also_get(first_pages)
+  })
+}
+
+test "nor can they tell whether it was returned and revised, or referred" {
+  set_time_limit(5m)
+  two_worlds.run(with_server, worlds => {
+    (ann, bo, rita) = (sign_up("ann"), sign_up("bo"), hire("rita", :reviewer))
+    _ = give_recipes(bo, rita)
+    id = submit(ann, "light rises: door unlocked")
+    _ = worlds.secretly_either(
+      owner: ann,
+      outsiders: [bo, anonymous(), log_in("boss")],
+      () => {
+        expect send_back(rita, id).status() == 200
+        revise(ann, id, "lamp on: heater on")
+      },
+      () => send_on(rita, id),
+    )
+
+    worlds.also_get(first_pages)
+  })
+}
+
+test "a mark on Bo's recipe tells him nothing of Ann's but its id" {
+  set_time_limit(5m)
+  two_worlds.run(with_server, worlds => {
+    (ann, bo, rita) = (sign_up("ann"), sign_up("bo"), hire("rita", :reviewer))
+    (own, id) = (give_recipes(bo, rita), submit(ann, "manual: chime off"))
+    expect send_back(rita, id).status() == 200
+    _ = worlds.secretly_either(
+      owner: ann,
+      outsiders: [bo, anonymous()],
+      () => revise(ann, id, "lamp on: heater on"),
+      () => revise(ann, id, "manual: lamp off"),
+    )
+
+    // The reviewer's note quotes Ann's recipe.
+    note = json.object().put("note", rita.get("/recipes/{id}").text_at("recipe.title")).finish()
+    expect rita.put("/recipes/{own}/incompatible/{id}", note).status() == 204
+    expect bo.get("/recipes/{own}/history").contains(id)
+  })
+}
