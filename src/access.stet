@@ -44,6 +44,11 @@ pub fn Person.wrote(self, recipe: Recipe) -> Bool { recipe.author == @id }
 
 // A recipe that the person may not read gets 404, as if it didn't exist.
 pub fn Person.recipe(self, state: State, id: Str) -> Recipe {
+  claim succeeds
+    == (state.recipes.row(id) is some(found)
+      and (found.author == @id or @rank == Role.reviewer.rank or @rank == Role.engineer.rank))
+  claim if succeeds { state.recipes.row(id) == result }
+
   recipe = error.found(state.recipes.get(id))
   if not @wrote(recipe) and not @may(:review) { fail error.not_found() }
   recipe

@@ -14,6 +14,7 @@ import ./accounts
 import ./catalog
 import ./devices
 import ./marks
+import ./privacy
 import ./recipes
 import ./reviews
 import ./state { database }

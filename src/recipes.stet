@@ -3,10 +3,10 @@ import error
 import json { Json }
 import server/http { Created, Reply, Request, Response, SignedIn }
 import server/verbs { Verbs }
-import ./access
+import ./access { Person }
 import ./home { Draft }
 import ./paging { Listing, Wanted }
-import ./state { database, Recipe, State, Status, Step }
+import ./state { database, Entry, Recipe, State, Status, Step }
 
 pub fn add_routes(edit router: http.Router<Text>) {
   router.write("POST /recipes", submit)
@@ -72,17 +72,36 @@ fn revise(caller: SignedIn<Text>, request: Request, id: Str, draft: Draft) -> Re
 }
 
 fn list_own(caller: SignedIn<Text>, request: Request, wanted: Wanted) -> Listing<RecipeView> {
-  database.read(request, state => {
-    own = state.recipes.all_with_key(it => it.author, caller.id)
-    paging.listing(own.page(wanted.from, wanted.limit, (id, recipe) => view(id, recipe)))
-  })
+  database.read(request, state => own_recipes(state, access.reader(caller), wanted))
+}
+
+fn own_recipes(state: State, reader: Person, wanted: Wanted) -> Listing<RecipeView> {
+  claim if succeeds {
+    every item in result.items {
+      state.recipes.row(item.id) is some(recipe)
+        and recipe.author == reader.id
+        and item == view(item.id, recipe)
+    }
+  }
+
+  own = state.recipes.all_with_key(it => it.author, reader.id)
+  paging.listing(own.page(wanted.from, wanted.limit, (id, recipe) => view(id, recipe)))
 }
 
 fn show(caller: SignedIn<Text>, id: Str) -> RecipeView {
-  view(id, access.reader(caller).recipe(database.state(), id))
+  recipe_for(database.state(), access.reader(caller), id)
 }
 
-data EntryView is Json { step: Step, by: Text, at: Moment, note: Text }
+// privacy.stet proves what this and `history_for` keep hidden, so put any new logic in them.
+pub fn recipe_for(state: State, reader: Person, id: Str) -> RecipeView {
+  view(id, reader.recipe(state, id))
+}
+
+pub data EntryView is Json { step: Step, by: Text, at: Moment, note: Text }
+
+fn entry_view(entry: Entry) -> EntryView {
+  EntryView { step: entry.step, by: entry.by, at: entry.at, note: entry.note }
+}
 
 fn show_history(
   caller: SignedIn<Text>,
@@ -90,12 +109,19 @@ fn show_history(
   id: Str,
   wanted: Wanted,
 ) -> Listing<EntryView> {
-  database.read(request, state => {
-    _ = access.reader(caller).recipe(state, id)
-    page = state.history.all().under(id).page(wanted.from, wanted.limit, (_, entry) => {
-      EntryView { step: entry.step, by: entry.by, at: entry.at, note: entry.note }
-    })
+  database.read(request, state => history_for(state, access.reader(caller), id, wanted))
+}
 
-    paging.listing(page)
-  })
+pub fn history_for(state: State, reader: Person, id: Str, wanted: Wanted) -> Listing<EntryView> {
+  claim if succeeds {
+    every item in result.items {
+      any key: (Text, Text) {
+        key.0 == id and state.history.row(key) is some(entry) and item == entry_view(entry)
+      }
+    }
+  }
+
+  _ = reader.recipe(state, id)
+  entries = state.history.all().under(id)
+  paging.listing(entries.page(wanted.from, wanted.limit, (_, entry) => entry_view(entry)))
 }
