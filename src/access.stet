@@ -31,6 +31,14 @@ pub fn reader(caller: http.SignedIn<Text>) -> Person { Person { id: caller.id, r
 pub fn writer(tx: Tx) -> Person { Person { id: tx.user_id, rank: tx.role } }
 
 pub fn Person.may(self, right: Right) -> Bool {
+  // The store's rules and the routes both call this, so the rules' proofs wouldn't see a mistake in
+  // it.
+  claim result == match right {
+    :review => @rank == Role.reviewer.rank or @rank == Role.engineer.rank
+    :approve_sensitive | :lift_mark | :supply_effects => @rank == Role.engineer.rank
+    :appoint => @rank == Role.admin.rank
+  }
+
   Role.all.any(role => role.rank == @rank and has_right(role, right))
 }
 
