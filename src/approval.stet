@@ -30,8 +30,7 @@ pub fn report_on(state: State, id: Str, recipe: Recipe) -> Report {
     warns_of(:sensitive_chain, result.warnings) == state.has_chain(id)
   }
 
-  // A report always says why it needs the engineer, and never warns of a chain without needing
-  // them.
+  // The warnings and `needs_engineer` are worked out separately, and always agree.
   claim result.needs_engineer
     == (recipe.was_referred or warns_of(:sensitive_chain, result.warnings))
 
@@ -40,8 +39,7 @@ pub fn report_on(state: State, id: Str, recipe: Recipe) -> Report {
 
   claim result.blocked_by == state.blockers(id)
 
-  // The fingerprint is the hash of a text from which the revision and the warnings can be read
-  // back.
+  // What's hashed is a text from which the revision and the warnings can be read back.
   claim result.fingerprint == codec.hex(
     sha256.sha256(judged_text(recipe.revision, state.behavior(id, recipe.draft), result.warnings))
   )

@@ -231,10 +231,7 @@ proof fn no_recipe_is_missed(
   claim involved.has(along(count, first, chain))
   decreases chain.recipes.size - count
 
-  prove recipes.has(along(count, first, chain))
-
   if count < chain.recipes.size {
-    prove along(count + 1, first, chain) == chain.recipes[count]
     no_recipe_is_missed(count + 1, first, chain, goal, involved, recipes)
   }
 }

@@ -63,6 +63,8 @@ pub fn warnings(recipe: Behavior, catalog: [Behavior]) -> List<Warning> {
   events = tracing.events_after(recipe, catalog)
   downstream = set_off_by(events, recipe, catalog)
   proof tracing.a_sensitive_chain_has_an_end(recipe, catalog)
+
+  // A chain that starts downstream stays there, so the warnings needn't search the whole catalog.
   prove every other in downstream {
     has_chains_of(other, catalog, downstream)
       and (not leads_to(other, recipe.trigger, catalog) or has_loop(recipe, catalog))
@@ -150,13 +152,7 @@ fn indirect_control(recipe: Behavior, catalog: [Behavior]) -> Warning? {
 
   everyone = [recipe] + catalog
   involved = tracing.leading_to(everyone, other => other.id == recipe.id)
-  prove everyone.has(recipe) and involved.has(recipe)
   prove every other in catalog { has_chains_of(other, catalog, everyone) }
-  prove every other in catalog {
-    if leads_to(other, recipe.trigger, catalog) {
-      leads_to(other, recipe.trigger, everyone) and involved.has(other)
-    }
-  }
 
   if involved.size == 1 { return none }
   Warning {
@@ -209,6 +205,8 @@ fn subjects(recipe: Behavior) -> List<Subject> {
 
   events = recipe.events()
   found = events.filter_map(event => subject_of(event))
+
+  // It has each command's device, and each effect's quantity.
   prove every command in recipe.commands {
     causes(recipe, :device(command.setting)) and found.has(:device(command.setting.device))
   }
@@ -254,19 +252,14 @@ fn opposing_commands(subject: Subject, recipe: Behavior, catalog: [Behavior]) ->
 
   others = opponents(subject, recipe, catalog)
   rivals = others.flat_map(other => other.commands)
-  prove every other in others, command in other.commands { rivals.has(command) }
-  prove every rival in rivals {
-    any command in recipe.commands { fight_over(subject, command, rival) }
-  }
 
+  // Any opponent has a command that one of the recipe's opposes, so `own` won't be empty.
   prove if others.size > 0 {
     others[0].commands.size > 0 and rivals.has(others[0].commands[0])
   }
 
-  prove if rivals.size > 0 { others.size > 0 }
   own = opposed_by(recipe, recipe.commands + rivals, subject)
   if own.commands.is_empty() { return none }
-  prove own.commands.has(own.commands[0])
   involved = [own] + others
   Warning {
     kind: :opposing_commands,

@@ -246,8 +246,7 @@ pub State is saved_state.Stored {
     )
     proved require kept_edited_while_returned
 
-    // A fingerprint has the revision and not the title, so this keeps an approval from outliving an
-    // edit.
+    // A fingerprint has the revision and not the title, so this makes any edit change it.
     revisions_rise = recipes.all_changes(before.recipes, (_, was, now) => {
       (some(earlier), some(later)) = (was, now) else return true
       later.revision > earlier.revision
@@ -257,6 +256,7 @@ pub State is saved_state.Stored {
     kept_revisions_rise = tx.keeps_rule("each edit makes a new revision", revisions_rise)
     proved require kept_revisions_rise
 
+    // The next rule's proof needs this, and so does the last one's.
     proof a_harmless_recipe_adds_no_chain(before, after)
 
     // This traces the catalog as the change leaves it, so it also holds if one change releases two.
@@ -282,6 +282,7 @@ pub State is saved_state.Stored {
       marks.get((b, a)) == now and (now is none or (a != b and not are_both_released))
     })
 
+    // This one only follows for valid rows, so it's proved at the end.
     tx.guard_rule(
       "two incompatible recipes are never both in the catalog",
       none_blocked and marks_fit,
@@ -302,6 +303,7 @@ pub State is saved_state.Stored {
 
     kept_stays_referred = tx.keeps_rule("a referral is never forgotten", stays_referred)
     proved require kept_stays_referred
+
     kept_history =
       tx.keeps_rule("history is only added to", history.all_old_rows(before.history, _ => false))
     proved require kept_history

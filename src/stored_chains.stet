@@ -101,13 +101,11 @@ proof fn a_traced_chain_is_stored(
   decreases chain.recipes.size - count
 
   here = along(count, recipe, chain)
-  prove state.describes(here)
   if count == chain.recipes.size {
     prove state.is_sensitive_way(Way { ids: [here.id] })
   } else {
     a_traced_chain_is_stored(count + 1, chain, state, recipe, catalog)
     next = chain.recipes[count]
-    prove state.describes(next) and state.links(here.id, next.id)
     a_link_extends_a_chain(state, here.id, next.id)
   }
 }
@@ -132,10 +130,8 @@ proof fn a_stored_chain_is_traced(
   } else if way.ids[at + 1] == recipe.id {
     a_stored_chain_is_traced(at + 1, way, recipe, state, recipe, catalog)
   } else {
-    prove state.links(way.ids[at], way.ids[at + 1]) and state.is_in_catalog(way.ids[at + 1])
     if catalog.first_where(entry => entry.id == way.ids[at + 1]) is some(next) {
       a_stored_chain_is_traced(at + 1, way, next, state, recipe, catalog)
-      prove causes(here, next.trigger)
       prove every rest: Chain {
         if is_chain(next, rest, catalog) and commands_lock_or_heater(last(next, rest)) {
           has_sensitive_chain(here, catalog)
@@ -214,16 +210,11 @@ proof fn the_chain_was_there(at: Int, way: Way, before: State, after: State) {
   decreases way.ids.size - at
 
   here = way.ids[at]
-  prove after.acts_as_in(before, here)
   if at == way.ids.size - 1 {
-    prove before.commands_lock_or_heater(here)
     prove before.is_sensitive_way(Way { ids: [here] })
   } else {
     next = way.ids[at + 1]
-    prove after.links(here, next) and after.is_in_catalog(next)
     the_chain_was_there(at + 1, way, before, after)
-    prove after.acts_as_in(before, next) and before.is_in_catalog(next)
-    prove before.links(here, next)
     a_link_extends_a_chain(before, here, next)
   }
 }

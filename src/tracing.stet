@@ -52,13 +52,7 @@ fn add_steps_into(edit steps: Steps, sources: [Event], to: Event) {
     has_step(steps, a, b) == (has_step(old steps, a, b) or (sources.has(a) and b == to))
   }
 
-  for at, from in sources {
-    invariant every a: Event, b: Event {
-      has_step(steps, a, b) == (has_step(old steps, a, b) or (sources[..at].has(a) and b == to))
-    }
-
-    add_steps(edit steps, from, [to])
-  }
+  for from in sources { add_steps(edit steps, from, [to]) }
 }
 
 fn follow(steps: Steps, starts: [Event]) -> Set<Event> {
@@ -93,14 +87,7 @@ fn backward_steps(recipes: [Behavior]) -> Steps {
   }
 
   var steps = Steps()
-  for at, recipe in recipes {
-    invariant every from: Event, to: Event {
-      has_step(steps, from, to)
-        == any earlier in recipes[..at] { causes(earlier, from) and earlier.trigger == to }
-    }
-
-    add_steps_into(edit steps, recipe.events(), recipe.trigger)
-  }
+  for recipe in recipes { add_steps_into(edit steps, recipe.events(), recipe.trigger) }
 
   steps
 }
@@ -144,9 +131,10 @@ pub fn leading_to(recipes: [Behavior], is_goal: fn(Behavior) -> Bool) -> List<Be
   goals = recipes.filter(is_goal)
   events = follow(backward_steps(recipes), goals.map(goal => goal.trigger))
   involved = recipes.filter(recipe => is_goal(recipe) or recipe.causes_any(events))
+
+  // Whatever could trigger an involved recipe is involved too, and so is all of a chain to a goal.
   prove every goal in goals { events.has(goal.trigger) and involved.has(goal) }
   prove every next in involved { events.has(next.trigger) }
-  prove has_all_causes(involved, recipes)
   prove every first in recipes, goal in goals, chain: Chain {
     if is_chain(first, chain, recipes) and causes(last(first, chain), goal.trigger) {
       involved.has(first)
