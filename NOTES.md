@@ -46,8 +46,11 @@ The spec is a short brief. These are the choices that the owner should confirm.
 - Correcting a device's kind or a state's effects sends the released recipes that have such an
   action back for review, and the reply lists them as `recalled`. A device has up to 50 states, and
   neither it nor a state can be removed.
-- An author can read their recipe's history, with the notes on returns, referrals and approvals. Of a
-  mark they see just the other recipe's id. The catalog doesn't name authors.
+- A report has to be read again before an approval if the recipe was revised, or if a device was
+  corrected for one of its actions, even when the warnings are the same.
+- An author can read their recipe's history, with the notes on returns, referrals and approvals. Of
+  a mark they see just the other recipe's id, which shows when it was submitted. The catalog doesn't
+  name authors.
 - The admin appoints staff, and can't review or read others' unreleased recipes.
 - Recipes and accounts aren't deleted. An account has at most 1,000 recipes and the catalog 5,000,
   past which a write gets 409.
