@@ -37,6 +37,20 @@ test "a referred recipe needs the engineer, even once it's revised" {
   })
 }
 
+test "an approval that's sent again doesn't undo a referral" {
+  with_server(() => {
+    (ann, rita, erin) = (sign_up("ann"), hire("rita", :reviewer), log_in("erin"))
+    id = submit(ann, "manual: door unlocked")
+    seen = scenes.report(erin, id)
+    expect accept(erin, seen).status() == 200 and send_on(rita, id).status() == 200
+
+    again = accept(erin, seen)
+    expect status_of(ann, id) == "referred"
+    expect again.text_at("error") == "report_changed"
+    expect approve(erin, id).text_at("status") == "released"
+  })
+}
+
 test "nobody approves their own recipe, a returned one, or a revision that they haven't seen" {
   with_server(() => {
     (rita, erin) = (hire("rita", :reviewer), log_in("erin"))
