@@ -102,6 +102,20 @@ test "of two parallel approvals that make a chain, the second needs the engineer
   })
 }
 
+test "a referral stands, whichever comes first of it and an approval at the same time" {
+  with_server(() => {
+    (ann, rita, rob) = (sign_up("ann"), hire("rita", :reviewer), hire("rob", :reviewer))
+    approver = if each(true, false) { log_in("erin") } else { rob }
+    id = submit(ann, "manual: lamp on")
+    seen = scenes.report(approver, id)
+    replies = simulate(only: [], () => tasks.map_index(2, i => {
+      if i == 0 { send_on(rita, id) } else { accept(approver, seen) }
+    }))
+
+    expect replies[0].status() == 200 and status_of(ann, id) == "referred"
+  })
+}
+
 test "parallel approvals are both released if their link raises no warning" {
   with_server(() => {
     (ann, rita) = (sign_up("ann"), hire("rita", :reviewer))

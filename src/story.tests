@@ -12,7 +12,7 @@ import ./scenes {
 import ./tracing { Behavior }
 
 type Place = waiting | released
-data Item { id: Text, words: Text, place: Place = :waiting, is_referred: Bool = false }
+data Item { id: Text, words: Text, place: Place = :waiting, referrals: Int = 0 }
 
 // What the server should have stored.
 data World { items: List<Item>, devices: Map<Text, Device> = samples.devices() }
@@ -64,8 +64,9 @@ test "the server agrees with a plain list of recipes" (length: Length) with scen
       }),
     }
 
-    // The report that each recipe's approver last read, and what the recipe did then.
-    var seen = world.items.map(item => (report(rita, item.id), world.behavior(item)))
+    // The report that each recipe's approver last read, what the recipe did then, and how often it
+    // had been referred.
+    var seen = world.items.map(item => (report(rita, item.id), world.behavior(item), 0))
     var pairs = Set<(Int, Int)>()
     for _ in 0..length {
       (at, other) = (Sim.below(6), Sim.below(6))
@@ -79,9 +80,11 @@ test "the server agrees with a plain list of recipes" (length: Length) with scen
           world.items[at] = Item { ..item, words, place: :waiting }
         }
         1 => {
-          expect (send_on(rita, item.id).status() == 200)
-            == (item.place is :released or not item.is_referred)
-          world.items[at] = Item { ..item, place: :waiting, is_referred: true }
+          may_refer = item.place is :released or item.referrals == 0
+          expect (send_on(rita, item.id).status() == 200) == may_refer
+          if may_refer {
+            world.items[at] = Item { ..item, place: :waiting, referrals: item.referrals + 1 }
+          }
         }
         2 => {
           may_mark = at != other
@@ -108,7 +111,7 @@ test "the server agrees with a plain list of recipes" (length: Length) with scen
         else => {
           // The approver read the report some time ago, and reads it again for their next try.
           (current, is_engineer) = (report(rita, item.id), Sim.below(2) == 0)
-          (earlier, earlier_behavior) = copy seen[at]
+          (earlier, earlier_behavior, earlier_referrals) = copy seen[at]
           expect model.summarize(json.decode<Warnings>(current.body).warnings)
             == world.warnings(item)
           may_approve = item.place is :waiting
@@ -116,12 +119,13 @@ test "the server agrees with a plain list of recipes" (length: Length) with scen
               field => current.json_at(field) == earlier.json_at(field)
             )
             and earlier_behavior == world.behavior(item)
+            and earlier_referrals == item.referrals
             and not pairs.any(pair => pair.0 == at and world.items[pair.1].place is :released)
-            and (is_engineer or not (item.is_referred or world.has_chain(item)))
+            and (is_engineer or not (item.referrals > 0 or world.has_chain(item)))
 
           expect (accept(if is_engineer { erin } else { rita }, earlier).status() == 200)
             == may_approve
-          seen[at] = (current, world.behavior(item))
+          seen[at] = (current, world.behavior(item), item.referrals)
           if may_approve { world.items[at].place = :released }
           if may_approve and is_engineer {
             for kind, warning in world.warnings(item) {
