@@ -20,7 +20,7 @@ The spec is a short brief. These are the choices that the owner should confirm.
 1. No recipe with a possible chain to a lock or heater gets into the catalog without the safety
    engineer, however indirect the chain.
 2. Of two recipes that are approved in parallel, the second is checked against the first. Nobody
-   releases a recipe with a warning that they weren't shown.
+   releases a recipe with a warning or a referral that they weren't shown.
 3. Every possible loop, opposing command and chain to a lock or heater is reported, and each warning
    names the recipes and links involved.
 4. Two recipes that are marked incompatible are never both in the catalog.
@@ -46,8 +46,9 @@ The spec is a short brief. These are the choices that the owner should confirm.
 - Correcting a device's kind or a state's effects sends the released recipes that have such an
   action back for review, and the reply lists them as `recalled`. A device has up to 50 states, and
   neither it nor a state can be removed.
-- A report has to be read again before an approval if the recipe was revised, or if a device was
-  corrected for one of its actions, even when the warnings are the same.
+- A report has to be read again before an approval if the recipe was revised or referred, or if a
+  correction to a device leaves one of its actions described differently, even when the warnings are
+  the same.
 - An author can read their recipe's history, with the notes on returns, referrals and approvals. Of
   a mark they see just the other recipe's id, which shows when it was submitted. The catalog doesn't
   name authors.

@@ -2,7 +2,8 @@
 //
 // An approval quotes the fingerprint of the report that its approver read. The report is made again
 // in the change that releases the recipe, and changes run one at a time. So a recipe that was
-// released in the meantime is either of no concern, or changes the fingerprint.
+// released in the meantime is either of no concern, or changes the fingerprint. A referral in
+// the meantime always changes it.
 import codec
 import error
 import json { Json }
@@ -17,6 +18,7 @@ pub data Report is Json {
   revision: Int,
   fingerprint: Text,
   needs_engineer: Bool,
+  referrals: List<Text>,
   blocked_by: List<Text>,
   links: List<Link>,
   warnings: List<Warning>,
@@ -37,21 +39,30 @@ pub fn report_on(state: State, id: Str, recipe: Recipe) -> Report {
   claim result.warnings
     == report.warnings(state.behavior(id, recipe.draft), state.catalog_without(id))
 
+  claim result.referrals == state.referrals(id)
   claim result.blocked_by == state.blockers(id)
 
-  // What's hashed is a text from which the revision and the warnings can be read back.
+  // What's hashed is a text from which the revision, referrals and warnings can be read back.
   claim result.fingerprint == codec.hex(
-    sha256.sha256(judged_text(recipe.revision, state.behavior(id, recipe.draft), result.warnings))
+    sha256.sha256(
+      Judged {
+        revision: recipe.revision,
+        referrals: result.referrals,
+        behavior: state.behavior(id, recipe.draft),
+        warnings: result.warnings,
+      }.encoded()
+    )
   )
 
   (behavior, catalog) = (state.behavior(id, recipe.draft), state.catalog_without(id))
   proof if state.recipes.row(id) == recipe { the_search_agrees(state, behavior, catalog) }
-  warnings = report.warnings(behavior, catalog)
+  (referrals, warnings) = (state.referrals(id), report.warnings(behavior, catalog))
   Report {
     id,
     revision: recipe.revision,
-    fingerprint: fingerprint_of(recipe.revision, behavior, warnings),
+    fingerprint: Judged { revision: recipe.revision, referrals, behavior, warnings }.fingerprint(),
     needs_engineer: recipe.was_referred or tracing.reaches_sensitive_device(behavior, catalog),
+    referrals,
     blocked_by: state.blockers(id),
     links: report.direct_links(behavior, catalog),
     warnings,
@@ -60,19 +71,19 @@ pub fn report_on(state: State, id: Str, recipe: Recipe) -> Report {
 
 // What an approver agrees to. It leaves out links that are part of no warning, so that two
 // approvals get in each other's way only when there's something new to judge.
-data Judged is Json { revision: Int, behavior: Behavior, warnings: List<Warning> }
-
-fn fingerprint_of(revision: Int, behavior: Behavior, warnings: List<Warning>) -> Text {
-  codec.hex(sha256.sha256(judged_text(revision, behavior, warnings)))
+data Judged is Json {
+  revision: Int,
+  referrals: List<Text>,
+  behavior: Behavior,
+  warnings: List<Warning>,
 }
 
-fn judged_text(revision: Int, behavior: Behavior, warnings: List<Warning>) -> Text {
-  claim json.try_decode<Judged>(result) is some(judged)
-    and judged.revision == revision
-    and judged.behavior == behavior
-    and judged.warnings == warnings
+fn Judged.fingerprint(self) -> Text { codec.hex(sha256.sha256(@encoded())) }
 
-  json.encode(Judged { revision, behavior, warnings })
+fn Judged.encoded(self) -> Text {
+  claim json.try_decode<Judged>(result) == self
+
+  json.encode(self)
 }
 
 pub type Refusal = wrong_status | own_recipe | incompatible | report_changed | needs_engineer

@@ -47,7 +47,10 @@ test "an approval that's sent again doesn't undo a referral" {
     again = accept(erin, seen)
     expect status_of(ann, id) == "referred"
     expect again.text_at("error") == "report_changed"
-    expect approve(erin, id).text_at("status") == "released"
+
+    current = scenes.report(erin, id)
+    expect current.json_at("referrals") == `["Please look again."]`
+    expect accept(erin, current).text_at("status") == "released"
   })
 }
 

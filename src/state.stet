@@ -98,6 +98,18 @@ pub fn State.blockers(self, id: Str) -> List<Text> {
   @marks.all().under(id).keys().map(key => key.1).filter(other => @is_released(other))
 }
 
+// The note of each referral of the recipe, oldest first.
+pub fn State.referrals(self, id: Str) -> List<Text> {
+  claim every key: (Text, Text) {
+    if key.0 == id and @history.row(key) is some(entry) and entry.step is :referred {
+      result.has(entry.note)
+    }
+  }
+
+  entries = @history.all().under(id).to_list()
+  entries.filter(row => row.1.step is :referred).map(row => row.1.note)
+}
+
 // What the recipe with this id is checked against: every other recipe in the catalog.
 pub fn State.catalog_without(self, id: Str) -> List<Behavior> {
   claim every other: Text {

@@ -114,6 +114,7 @@ test "the server agrees with a plain list of recipes" (length: Length) with scen
           (earlier, earlier_behavior, earlier_referrals) = copy seen[at]
           expect model.summarize(json.decode<Warnings>(current.body).warnings)
             == world.warnings(item)
+          expect current.int_at("referrals.size") == item.referrals
           may_approve = item.place is :waiting
             and ["warnings", "revision"].all(
               field => current.json_at(field) == earlier.json_at(field)
