@@ -3,7 +3,7 @@ import error
 import json { Json }
 import server/http { Created, Reply, Request, Response, SignedIn }
 import server/verbs { Verbs }
-import ./access { Person }
+import ./access { Person, Role }
 import ./home { Draft }
 import ./paging { Listing, Wanted }
 import ./state { database, Entry, Recipe, State, Status, Step }
@@ -113,6 +113,14 @@ fn show_history(
 }
 
 pub fn history_for(state: State, reader: Person, id: Str, wanted: Wanted) -> Listing<EntryView> {
+  // privacy.stet hides a recipe's row and leaves its history, so it wouldn't see this check go.
+  claim if succeeds {
+    state.recipes.row(id) is some(recipe)
+      and (recipe.author == reader.id
+        or reader.rank == Role.reviewer.rank
+        or reader.rank == Role.engineer.rank)
+  }
+
   claim if succeeds {
     every item in result.items {
       any key: (Text, Text) {
