@@ -8,13 +8,22 @@ The spec is a short brief. These are the choices that the owner should confirm.
    threshold. That gives more warnings, and a customer can't hide a chain by naming another room.
 2. **What does "incompatible" forbid?** The service can't see what a home installs, so it takes the
    safer reading: the two are never in the catalog together. A mark is on the two recipes, and
-   outlasts their revisions. A copy that's submitted as a new recipe doesn't inherit it.
+   outlasts their revisions.
 3. **Who supplies the effects?** The safety engineer does, for each state of each device. If
    customers did, they could leave out the effect that makes a chain.
 4. **Which devices are sensitive?** Locks and heaters, whatever they're told to do, so locking a
    door or turning a heater off needs the engineer too.
 5. **What if a new recipe gives one in the catalog a chain?** The old one stays. The new one needs
    the engineer, whose report names every recipe that leads into it, and the approval covers them.
+   That includes any that the engineer wrote, and their histories don't record it.
+6. **Should a copy inherit a mark or a referral?** It doesn't. A customer can submit the same recipe
+   again, and a reviewer can approve the copy with no sign of what was said about the first.
+7. **Is the admin trusted?** The admin's account can't review or read others' unreleased recipes,
+   but anyone can join, so the admin can appoint a second account of their own. In the same way,
+   staff could approve a recipe that they submitted from another account.
+8. **Should a full report be shorter?** It names every recipe and link involved. With thousands of
+   recipes that share effects, that's many megabytes, and nearly any other approval changes it, so
+   approvers have to take turns.
 
 ## Rules that must always hold
 1. No recipe with a possible chain to a lock or heater gets into the catalog without the safety
@@ -52,6 +61,5 @@ The spec is a short brief. These are the choices that the owner should confirm.
 - An author can read their recipe's history, with the notes on returns, referrals and approvals. Of
   a mark they see just the other recipe's id, which shows when it was submitted. The catalog doesn't
   name authors.
-- The admin appoints staff, and can't review or read others' unreleased recipes.
 - Recipes and accounts aren't deleted. An account has at most 1,000 recipes and the catalog 5,000,
   past which a write gets 409.
