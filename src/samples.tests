@@ -26,6 +26,12 @@ pub fn devices() -> Map<Text, Device> {
   ])
 }
 
+// Devices whose states have no effects.
+pub fn plain_devices() -> Map<Text, Device> {
+  (switch, door) = (devices()["chime"], devices()["door"])
+  Map.of_pairs([("lamp", switch), ("fan", switch), ("bell", switch), ("door", door)])
+}
+
 // Reads "lamp on".
 pub fn setting(words: Str) -> Setting {
   (device, state) = words.cut(' ')

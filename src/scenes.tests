@@ -2,14 +2,19 @@
 import json
 import server/scenarios { Reply, TestClient, anonymous, as_user }
 import ./access { Role }
+import ./home { Device }
 import ./main
 import ./samples
 
 // The server starts with the sample devices, an admin called boss and an engineer called erin.
-pub fn with_server(scene: fn()) {
+pub fn with_server(scene: fn()) { with_devices(samples.devices(), scene) }
+
+pub fn with_plain_devices(scene: fn()) { with_devices(samples.plain_devices(), scene) }
+
+fn with_devices(devices: Map<Text, Device>, scene: fn()) {
   scenarios.run(main.main, settings: ["ADMIN_NAME=boss", "ADMIN_PASSWORD=boss password"], () => {
     erin = hire("erin", :engineer)
-    for id, device in samples.devices() {
+    for id, device in devices {
       expect erin.put("/devices/{id}", json.encode(device)).status() == 200
     }
 
