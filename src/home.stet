@@ -64,6 +64,12 @@ pub type Actions = List<Setting> where 1 <= it.size <= 10, "must have 1 to 10 ac
 pub data Draft { title: Title, description: Description = "", trigger: Event, actions: Actions }
 pub Draft is Json
 
+// They have the same trigger and the same set of actions.
+pub spec fn Draft.is_like(self, other: Draft) -> Bool {
+  @trigger == other.trigger
+    and every action: Setting { @actions.has(action) == other.actions.has(action) }
+}
+
 // Every device state that the recipe names, in its actions or its trigger.
 pub fn Draft.settings(self) -> List<Setting> {
   if @trigger is :device(setting) { @actions + [setting] } else { @actions }

@@ -1,5 +1,5 @@
 // The stored data, and the rules that every change to it has to pass.
-part stored_chains
+part copies, stored_chains
 
 import server/saved_state { Tx }
 import server/store
@@ -339,6 +339,15 @@ pub State is saved_state.Stored {
       proved require if before.is_valid() { after.is_valid() }
       proved require if before.is_valid() { none_blocked and marks_fit }
 
+      // No recipe enters the catalog beside one that a mark pairs it with, even through copies.
+      proved require if before.is_valid() {
+        every id: Text, other: Text {
+          if after.adds_to_catalog(before, id) and after.is_in_catalog(other) {
+            not after.are_incompatible(id, other) and not after.are_incompatible(other, id)
+          }
+        }
+      }
+
       // A recipe enters the catalog as it was written before, and never changes while it's there.
       proved require if before.is_valid() {
         every id: Text {
@@ -348,9 +357,8 @@ pub State is saved_state.Stored {
 
       // The catalog gains a chain only when the engineer releases a recipe that has one.
       proved require if before.is_valid() and not after.adds_no_chain_to(before) {
-        person.rank == Role.engineer.rank and any id: Text {
-          after.is_in_catalog(id) and not before.is_in_catalog(id) and before.has_chain(id)
-        }
+        person.rank == Role.engineer.rank
+          and any id: Text { after.adds_to_catalog(before, id) and before.has_chain(id) }
       }
     }
   }

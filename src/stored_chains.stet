@@ -28,6 +28,10 @@ pub spec fn State.is_in_catalog(self, id: Str) -> Bool {
   @recipes.contents().get(id) is some(recipe) and recipe.status is :released
 }
 
+pub spec fn State.adds_to_catalog(self, before: State, id: Str) -> Bool {
+  @is_in_catalog(id) and not before.is_in_catalog(id)
+}
+
 // The first recipe could set off the second, which is in the catalog.
 spec fn State.links(self, from: Str, to: Str) -> Bool {
   @recipes.contents().get(to) is some(next)

@@ -15,7 +15,12 @@ type Place = waiting | released
 data Item { id: Text, words: Text, place: Place = :waiting, referrals: Int = 0 }
 
 // What the server should have stored.
-data World { items: List<Item>, devices: Map<Text, Device> = samples.devices() }
+data World {
+  draws_copies: Bool,
+  items: List<Item> = [],
+  marks: Set<(Int, Int)> = Set(),
+  devices: Map<Text, Device> = samples.devices(),
+}
 
 data Warnings is Json { warnings: List<Warning> }
 
@@ -32,6 +37,36 @@ fn World.has_chain(self, item: Item) -> Bool { @warnings(item).has("sensitive_ch
 
 fn World.released_with_chains(self) -> Set<Text> {
   Set.of(@items.filter(item => item.place is :released and @has_chain(item)).map(item => item.id))
+}
+
+fn World.are_alike(self, a: Int, b: Int) -> Bool {
+  (first, second) = (samples.draft(@items[a].words), samples.draft(@items[b].words))
+  first.trigger == second.trigger and Set.of(first.actions) == Set.of(second.actions)
+}
+
+// Each pair of recipes that a mark on `a` and `b` covers.
+fn World.covered_by(self, a: Int, b: Int) -> List<(Item, Item)> {
+  var covered = List<(Item, Item)>()
+  for x, first in @items {
+    for y, second in @items {
+      if x != y and @are_alike(a, x) and @are_alike(b, y) { covered.push((first, second)) }
+    }
+  }
+
+  covered
+}
+
+fn World.blockers(self, item: Item) -> List<Text> {
+  covered = @marks.keys().flat_map(((a, b)) => @covered_by(a, b))
+  @items.filter(other => other.place is :released and covered.has((item, other))).map(it => it.id)
+}
+
+// A new recipe, or else a copy of one of these with its actions in another order and one repeated.
+fn World.random_words(self) -> Text {
+  if @items.is_empty() or not @draws_copies or Sim.below(2) == 0 { return model.random_words() }
+  words = @items[Sim.below(@items.size)].words
+  actions = samples.draft(words).actions.map(action => "{action.device} {action.state}")
+  "{words.cut(':').0}: {Set.of(actions).keys().reversed().join(", ")}, {actions[0]}"
 }
 
 // Returns the recipes that leave the catalog, which are those that now do something else.
@@ -53,29 +88,28 @@ fn World.correct(edit self, name: Str, device: Device) -> List<Text> {
 
 type Length = Int where 20 <= it <= 40
 
-test "the server agrees with a plain list of recipes" (length: Length) with scenarios {
+test "the server agrees with a plain list of recipes" (length: Length, draws_copies: Bool)
+    with scenarios {
   set_time_limit(5m)
   with_server(() => {
     (ann, rita, erin) = (sign_up("ann"), hire("rita", :reviewer), log_in("erin"))
-    var world = World {
-      items: List.filled_by(6, _ => {
-        words = model.random_words()
-        Item { id: submit(ann, words), words }
-      }),
+    var world = World { draws_copies }
+    for _ in 0..6 {
+      words = world.random_words()
+      world.items.push(Item { id: submit(ann, words), words })
     }
 
     // The report that each recipe's approver last read, what the recipe did then, and how often it
     // had been referred.
     var seen = world.items.map(item => (report(rita, item.id), world.behavior(item), 0))
-    var pairs = Set<(Int, Int)>()
     for _ in 0..length {
       (at, other) = (Sim.below(6), Sim.below(6))
-      (item, partner) = (copy world.items[at], copy world.items[other])
+      item = copy world.items[at]
       var may_have_chains = world.released_with_chains()
       match Sim.below(15) {
         0 => {
           expect send_back(rita, item.id).status() == 200
-          words = model.random_words()
+          words = world.random_words()
           expect revise(ann, item.id, words).status() == 200
           world.items[at] = Item { ..item, words, place: :waiting }
         }
@@ -88,10 +122,11 @@ test "the server agrees with a plain list of recipes" (length: Length) with scen
         }
         2 => {
           may_mark = at != other
-            and not pairs.has((at, other))
-            and not (item.place is :released and partner.place is :released)
-          expect (mark(rita, item.id, partner.id).status() == 204) == may_mark
-          if may_mark { pairs.extend([(at, other), (other, at)]) }
+            and not world.marks.has((at, other))
+            and not world.covered_by(at, other)
+              .any(((a, b)) => a.place is :released and b.place is :released)
+          expect (mark(rita, item.id, world.items[other].id).status() == 204) == may_mark
+          if may_mark { world.marks.extend([(at, other), (other, at)]) }
         }
         3 => {
           kill()
@@ -103,10 +138,10 @@ test "the server agrees with a plain list of recipes" (length: Length) with scen
           expect erin.put("/devices/{name}", json.encode(device)).json_at("recalled")
             == json.encode(world.correct(name, device))
         }
-        6 => if pairs.keys().first() is some((a, b)) {
+        6 => if world.marks.keys().first() is some((a, b)) {
           path = "/recipes/{world.items[b].id}/incompatible/{world.items[a].id}"
           expect erin.delete(path).status() == 204
-          pairs.retain(pair => pair != (a, b) and pair != (b, a))
+          world.marks.retain(pair => pair != (a, b) and pair != (b, a))
         }
         else => {
           // The approver read the report some time ago, and reads it again for their next try.
@@ -115,13 +150,14 @@ test "the server agrees with a plain list of recipes" (length: Length) with scen
           expect model.summarize(json.decode<Warnings>(current.body).warnings)
             == world.warnings(item)
           expect current.int_at("referrals.size") == item.referrals
+          expect current.json_at("blocked_by") == json.encode(world.blockers(item))
           may_approve = item.place is :waiting
             and ["warnings", "revision"].all(
               field => current.json_at(field) == earlier.json_at(field)
             )
             and earlier_behavior == world.behavior(item)
             and earlier_referrals == item.referrals
-            and not pairs.any(pair => pair.0 == at and world.items[pair.1].place is :released)
+            and world.blockers(item).is_empty()
             and (is_engineer or not (item.referrals > 0 or world.has_chain(item)))
 
           expect (accept(if is_engineer { erin } else { rita }, earlier).status() == 200)
