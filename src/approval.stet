@@ -144,7 +144,7 @@ pub fn release(edit state: State, approver: Person, id: Str, fingerprint: Str) -
 
   claim if succeeds {
     every other: Text {
-      not ((old state).marks.has((id, other)) and (old state).is_released(other))
+      not ((old state).are_incompatible(id, other) and (old state).is_released(other))
     }
   }
 

@@ -14,3 +14,101 @@ pub spec fn State.are_incompatible(self, id: Str, other: Str) -> Bool {
     @marks.row((a, b)) is not none and @are_alike(id, a) and @are_alike(b, other)
   }
 }
+
+// The recipe and its copies, in order of id.
+fn State.alike(self, id: Str) -> List<Text> {
+  claim every other: Text { result.has(other) == @are_alike(id, other) }
+
+  recipe = @recipes.get(id) else return []
+  key = recipe.draft.shape_key()
+  prove every draft: Draft {
+    if recipe.draft.is_like(draft) and draft.shape_key() returns theirs { key == theirs }
+  } by {
+    home.copies_share_a_key(recipe.draft, draft)
+  }
+
+  // The proof knows that copies share a key, but not that only copies do.
+  ids = @recipes.all_with_key(it => it.shape, key).keys()
+  ids.filter(other => @recipes.read(other, found => recipe.draft.matches(found.draft)) == true)
+}
+
+// These recipes and their copies, in order of id. Each group of copies is looked up just once.
+fn State.with_copies(self, ids: [Text]) -> List<Text> {
+  claim every other: Text {
+    result.has(other) == any id in ids { @are_alike(id, other) }
+  }
+
+  var found = Set<Text>()
+  for at, id in ids {
+    invariant every other: Text {
+      found.has(other) == any done in ids[..at] { @are_alike(done, other) }
+    }
+
+    if not found.has(id) { found.extend(@alike(id)) }
+  }
+
+  found.keys().sorted()
+}
+
+fn State.marked_with(self, id: Str) -> List<Text> {
+  claim every other: Text { result.has(other) == (@marks.row((id, other)) is not none) }
+
+  @marks.all().under(id).keys().map(key => key.1)
+}
+
+// The recipes in the catalog that a mark pairs this one with.
+pub fn State.blockers(self, id: Str) -> List<Text> {
+  claim every other: Text {
+    result.has(other) == (@are_incompatible(id, other) and @is_in_catalog(other))
+  }
+
+  claim result.is_empty()
+    == every other: Text { not (@are_incompatible(id, other) and @is_in_catalog(other)) }
+
+  marked = @alike(id).flat_map(a => @marked_with(a))
+  prove every b: Text {
+    marked.has(b) == any a: Text { @are_alike(id, a) and @marks.row((a, b)) is not none }
+  }
+
+  covered = @with_copies(marked)
+  prove every other: Text {
+    (other != id and covered.has(other)) == @are_incompatible(id, other)
+  }
+
+  found = covered.filter(other => other != id and @is_released(other))
+  prove every other: Text {
+    found.has(other) == (other != id and covered.has(other) and @is_in_catalog(other))
+  }
+
+  prove if found.size > 0 { found.has(found[0]) }
+  found
+}
+
+// Two recipes in the catalog that a mark on `a` and `b` would cover, if there are any.
+pub fn State.released_pair(self, a: Str, b: Str) -> (Text, Text)? {
+  claim if result is some((first, second)) {
+    first != second
+      and @are_alike(a, first)
+      and @are_alike(b, second)
+      and @is_in_catalog(first)
+      and @is_in_catalog(second)
+  }
+
+  claim every first: Text, second: Text {
+    if first != second
+        and @are_alike(a, first)
+        and @are_alike(b, second)
+        and @is_in_catalog(first)
+        and @is_in_catalog(second) {
+      result is not none
+    }
+  }
+
+  firsts = @alike(a).filter(id => @is_released(id))
+  seconds = @alike(b).filter(id => @is_released(id))
+  for first in firsts {
+    if seconds.first_where(id => id != first) is some(second) { return (first, second) }
+  }
+
+  none
+}

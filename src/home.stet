@@ -47,6 +47,7 @@ pub fn Device.acts_like(self, other: Device, state: Str) -> Bool {
 
 // A device in one of its states. As an action, it puts the device in that state.
 pub data Setting { device: Name, state: Name }
+pub Setting is Ordered
 
 pub data Daily { at: time.TimeOfDay }
 
@@ -68,6 +69,36 @@ pub Draft is Json
 pub spec fn Draft.is_like(self, other: Draft) -> Bool {
   @trigger == other.trigger
     and every action: Setting { @actions.has(action) == other.actions.has(action) }
+}
+
+pub fn Draft.matches(self, other: Draft) -> Bool {
+  claim result == @is_like(other)
+
+  @trigger == other.trigger
+    and @actions.all(action => other.actions.has(action))
+    and other.actions.all(action => @actions.has(action))
+}
+
+// What a draft does, with its actions in order and each just once.
+data Shape is Json { trigger: Event, actions: List<Setting> }
+
+fn Draft.shape(self) -> Shape {
+  claim result.trigger == @trigger and result.actions.strictly_sorted((a, b) => a < b)
+  claim every action: Setting { result.actions.has(action) == @actions.has(action) }
+
+  var actions = @actions.sorted()
+  actions.dedup()
+  Shape { trigger: @trigger, actions }
+}
+
+// What the store's index finds a recipe's copies by.
+pub fn Draft.shape_key(self) -> Text { json.encode(@shape()) }
+
+pub proof fn copies_share_a_key(a: Draft, b: Draft) {
+  require a.is_like(b)
+  claim a.shape_key() == b.shape_key()
+
+  same_members_sorted(a.shape().actions, b.shape().actions, (x, y) => x < y)
 }
 
 // Every device state that the recipe names, in its actions or its trigger.

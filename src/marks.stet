@@ -42,12 +42,7 @@ fn mark_pair(
       fail error.conflict("they're marked already", code: "already_marked")
     }
 
-    if state.is_released(id) and state.is_released(other) {
-      fail error.conflict(
-        "both are in the catalog, so return or refer one first",
-        code: "both_released",
-      )
-    }
+    if state.released_pair(id, other) is some((a, b)) { return both_released(a, b) }
 
     // The note may describe the other author's recipe, so it's kept out of the histories.
     mark = Mark { by: tx.user_id, at: tx.now, note: reason.note }
@@ -58,6 +53,14 @@ fn mark_pair(
 
     http.empty(204)
   })
+}
+
+data Refused is Json { error: Text, message: Text }
+
+// This is a response and not a failure, since a failure's message can't hold an id.
+fn both_released(a: Str, b: Str) -> Response {
+  message = "{a} and {b} are both in the catalog, so return or refer one first"
+  http.json(409, json.encode(Refused { error: "both_released", message }))
 }
 
 fn lift(caller: Staff<Text>, request: Request, id: Str, other: Str) -> Response {

@@ -29,12 +29,17 @@ pub fn Recipe.queue(self) -> Status {
   if @was_referred { :referred } else { :in_review }
 }
 
-pub data RecipeIndexes { author: store.Index<Text>, status: store.Index<Text> }
+pub data RecipeIndexes {
+  author: store.Index<Text>,
+  status: store.Index<Text>,
+  shape: store.Index<Text>,
+}
 
 pub RecipeIndexes is store.Indexes<Text, Recipe> {
   fn add_keys(edit self, _id: Text, recipe: Recipe) {
     @author.add(recipe.author)
     @status.add(recipe.status.name)
+    @shape.add(recipe.draft.shape_key())
   }
 }
 
@@ -85,18 +90,6 @@ pub fn State.behavior(self, id: Str, draft: Draft) -> Behavior {
 }
 
 pub fn State.is_released(self, id: Str) -> Bool { @recipes.get(id)?.status == :released }
-
-// The recipes in the catalog that this one is marked incompatible with.
-pub fn State.blockers(self, id: Str) -> List<Text> {
-  claim every other: Text {
-    result.has(other) == (@marks.has((id, other)) and @is_released(other))
-  }
-
-  claim result.is_empty()
-    == every other: Text { not (@marks.has((id, other)) and @is_released(other)) }
-
-  @marks.all().under(id).keys().map(key => key.1).filter(other => @is_released(other))
-}
 
 // The note of each referral of the recipe, oldest first.
 pub fn State.referrals(self, id: Str) -> List<Text> {
@@ -285,8 +278,10 @@ pub State is saved_state.Stored {
     )
     proved require kept_properly_released
 
+    // A revision can bring two released recipes under a mark, and they stay. So this is only about
+    // those that enter the catalog.
     none_blocked = recipes.all_changes(before.recipes, (id, _, _) => {
-      not after.is_released(id) or after.blockers(id).is_empty()
+      not after.is_released(id) or before.is_released(id) or after.blockers(id).is_empty()
     })
 
     marks_fit = marks.all_changes(before.marks, ((a, b), _, now) => {
@@ -296,7 +291,7 @@ pub State is saved_state.Stored {
 
     // This one only follows for valid rows, so it's proved at the end.
     tx.guard_rule(
-      "two incompatible recipes are never both in the catalog",
+      "no recipe is released beside one that it's incompatible with",
       none_blocked and marks_fit,
     )
 

@@ -154,7 +154,7 @@ fn State.mark_both(edit self) {
   for key in [("r", "s"), ("s", "r")] { @marks.put(key, a_mark) }
 }
 
-test "two incompatible recipes are never both in the catalog" {
+test "no recipe is released beside one that it's incompatible with" {
   var state = sample_state()
   state.recipes.insert("s", by_ann("manual: lamp off"))
   state.release("r")
@@ -165,6 +165,8 @@ test "two incompatible recipes are never both in the catalog" {
   var marked = copy state
   marked.mark_both()
   expect not is_allowed("erin", next => next.release("s"), marked)
+  marked.recipes.insert("copy", by_ann("manual: lamp off, lamp off"))
+  expect not is_allowed("erin", next => next.release("copy"), marked)
   state.release("s")
   expect not is_allowed("erin", next => next.mark_both(), state)
 }
