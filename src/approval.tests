@@ -2,7 +2,7 @@ import tasks
 import server/scenarios { TestClient }
 import ./scenes {
   accept, approve, hire, log_in, publish, revise, send_back, send_on, sign_up, status_of, submit,
-  with_server,
+  mark, with_plain_devices, with_server,
 }
 
 with scenarios
@@ -51,6 +51,55 @@ test "an approval that's sent again doesn't undo a referral" {
     current = scenes.report(erin, id)
     expect current.json_at("referrals") == `["Please look again."]`
     expect accept(erin, current).text_at("status") == "released"
+  })
+}
+
+test "a copy of a referred recipe needs the engineer, who has to be shown the referral" {
+  with_plain_devices(() => {
+    (ann, rita, erin) = (sign_up("ann"), hire("rita", :reviewer), log_in("erin"))
+    (a, c) = (submit(ann, "manual: fan on"), submit(sign_up("bo"), "manual: fan on"))
+    first = scenes.report(rita, c)
+    expect rita.post("/recipes/{a}/refer", `{"note":"Overheats"}`).status() == 200
+    expect send_back(rita, a).status() == 200 and status_of(rita, c) == "in_review"
+
+    current = scenes.report(rita, c)
+    (refused, stale) = (accept(rita, current), accept(erin, first))
+    expect refused.status() == 403 and refused.text_at("error") == "needs_engineer"
+    expect stale.status() == 409 and stale.text_at("error") == "report_changed"
+    expect current.json_at("needs_engineer") == "true" and current.json_at("referrals") == "[]"
+    expect current.json_at("copies")
+      == `[{"id":"` + a + `","status":"returned","referrals":["Overheats"]}]`
+    expect accept(erin, current).status() == 200
+  })
+}
+
+test "a referral covers the copies of a recipe as it's written now" {
+  with_plain_devices(() => {
+    (ann, rita) = (sign_up("ann"), hire("rita", :reviewer))
+    (a, c) = (submit(ann, "manual: fan on"), submit(sign_up("bo"), "manual: fan on"))
+    expect send_on(rita, a).status() == 200 and send_back(rita, a).status() == 200
+    expect revise(ann, a, "manual: bell on").status() == 200
+    expect approve(rita, submit(ann, "manual: bell on")).status() == 403
+    expect scenes.report(rita, c).json_at("copies") == "[]" and approve(rita, c).status() == 200
+  })
+}
+
+test "a report lists released, marked and referred copies, but only their referrals outdate it" {
+  with_plain_devices(() => {
+    (ann, rita, erin) = (sign_up("ann"), hire("rita", :reviewer), log_in("erin"))
+    ids = List.filled_by(6, _ => submit(ann, "manual: fan on"))
+    [released, referred, marked, later, _untouched, id] = ids else panic("there are six")
+    expect approve(rita, released).status() == 200 and send_on(rita, referred).status() == 200
+    expect status_of(ann, released) == "released"
+
+    seen = scenes.report(erin, id)
+    expect send_back(rita, referred).status() == 200 and approve(erin, later).status() == 200
+    expect mark(rita, marked, submit(ann, "manual: fan off")).status() == 204
+    current = scenes.report(erin, id)
+    expect current.int_at("copies.size") == 4
+    expect List.filled_by(4, i => current.text_at("copies.{i}.id"))
+      == [released, referred, marked, later]
+    expect accept(erin, seen).status() == 200
   })
 }
 
