@@ -15,6 +15,13 @@ pub spec fn State.are_incompatible(self, id: Str, other: Str) -> Bool {
   }
 }
 
+// The recipe or a copy of it was ever referred.
+pub spec fn State.is_under_referral(self, id: Str) -> Bool {
+  any other: Text {
+    @are_alike(id, other) and @recipes.contents().get(other)?.was_referred == true
+  }
+}
+
 // The recipe and its copies, in order of id.
 fn State.alike(self, id: Str) -> List<Text> {
   claim every other: Text { result.has(other) == @are_alike(id, other) }

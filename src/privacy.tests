@@ -82,3 +82,22 @@ test "a mark on Bo's recipe tells him nothing of Ann's but its id" {
     expect bo.get("/recipes/{own}/history").contains(id)
   })
 }
+
+test "Bo can't tell that a recipe of Ann's, which is marked and referred, is a copy of his" {
+  set_time_limit(5m)
+  two_worlds.run(with_server, worlds => {
+    (ann, bo, rita) = (sign_up("ann"), sign_up("bo"), hire("rita", :reviewer))
+    (own, id) = (give_recipes(bo, rita), submit(ann, "manual: chime off"))
+    expect mark(rita, id, publish(ann, rita, "manual: chime on")).status() == 204
+    expect send_on(rita, id).status() == 200 and send_back(rita, id).status() == 200
+    _ = worlds.secretly_either(
+      owner: ann,
+      outsiders: [bo, anonymous()],
+      () => revise(ann, id, "manual: lamp on"),
+      () => revise(ann, id, "manual: lamp off"),
+    )
+
+    expect post_recipe(bo, "manual: lamp on").text_at("status") == "in_review"
+    expect revise(bo, own, "manual: lamp on").text_at("status") == "in_review"
+  })
+}

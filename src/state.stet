@@ -343,6 +343,13 @@ pub State is saved_state.Stored {
         }
       }
 
+      // Only the engineer releases a recipe that was referred, or any copy of one.
+      proved require every id: Text {
+        if after.adds_to_catalog(before, id) and before.is_under_referral(id) {
+          person.rank == Role.engineer.rank
+        }
+      }
+
       // A recipe enters the catalog as it was written before, and never changes while it's there.
       proved require if before.is_valid() {
         every id: Text {

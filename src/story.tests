@@ -24,6 +24,8 @@ data World {
 
 data Warnings is Json { warnings: List<Warning> }
 
+data ListedCopy is Json { id: Text, status: Text, referrals: List<Text> }
+
 fn World.behavior(self, item: Item) -> Behavior {
   Behavior { ..samples.behavior(item.words, @devices), id: item.id }
 }
@@ -59,6 +61,37 @@ fn World.covered_by(self, a: Int, b: Int) -> List<(Item, Item)> {
 fn World.blockers(self, item: Item) -> List<Text> {
   covered = @marks.keys().flat_map(((a, b)) => @covered_by(a, b))
   @items.filter(other => other.place is :released and covered.has((item, other))).map(it => it.id)
+}
+
+// The id and the number of referrals, of the recipe and of each copy, if it has any.
+fn World.referrals(self, at: Int) -> List<(Text, Int)> {
+  var found = List<(Text, Int)>()
+  for other, item in @items {
+    if @are_alike(at, other) and item.referrals > 0 { found.push((item.id, item.referrals)) }
+  }
+
+  found
+}
+
+fn World.listed_copies(self, at: Int) -> List<ListedCopy> {
+  var listed = List<ListedCopy>()
+  for other, item in @items {
+    if other == at or not @are_alike(at, other) { continue }
+    status = if item.place is :released {
+      "released"
+    } else if item.referrals > 0 {
+      "referred"
+    } else {
+      "in_review"
+    }
+
+    if status != "in_review" or @marks.any(pair => pair.0 == other) {
+      referrals = List.filled_by(item.referrals, _ => Text("Please look again."))
+      listed.push(ListedCopy { id: item.id, status, referrals })
+    }
+  }
+
+  listed
 }
 
 // A new recipe, or else a copy of one of these with its actions in another order and one repeated.
@@ -100,8 +133,9 @@ test "the server agrees with a plain list of recipes" (length: Length, draws_cop
     }
 
     // The report that each recipe's approver last read, what the recipe did then, and how often it
-    // had been referred.
-    var seen = world.items.map(item => (report(rita, item.id), world.behavior(item), 0))
+    // and its copies had been referred.
+    var seen =
+      world.items.map(item => (report(rita, item.id), world.behavior(item), List<(Text, Int)>()))
     for _ in 0..length {
       (at, other) = (Sim.below(6), Sim.below(6))
       item = copy world.items[at]
@@ -151,18 +185,21 @@ test "the server agrees with a plain list of recipes" (length: Length, draws_cop
             == world.warnings(item)
           expect current.int_at("referrals.size") == item.referrals
           expect current.json_at("blocked_by") == json.encode(world.blockers(item))
+          needs_engineer = world.referrals(at).size > 0 or world.has_chain(item)
+          expect current.json_at("needs_engineer") == "{needs_engineer}"
+          expect current.json_at("copies") == json.encode(world.listed_copies(at))
           may_approve = item.place is :waiting
             and ["warnings", "revision"].all(
               field => current.json_at(field) == earlier.json_at(field)
             )
             and earlier_behavior == world.behavior(item)
-            and earlier_referrals == item.referrals
+            and earlier_referrals == world.referrals(at)
             and world.blockers(item).is_empty()
-            and (is_engineer or not (item.referrals > 0 or world.has_chain(item)))
+            and (is_engineer or not needs_engineer)
 
           expect (accept(if is_engineer { erin } else { rita }, earlier).status() == 200)
             == may_approve
-          seen[at] = (current, world.behavior(item), item.referrals)
+          seen[at] = (current, world.behavior(item), world.referrals(at))
           if may_approve { world.items[at].place = :released }
           if may_approve and is_engineer {
             for kind, warning in world.warnings(item) {
