@@ -3,15 +3,18 @@
 // An approval quotes the fingerprint of the report that its approver read. The report is made again
 // in the change that releases the recipe, and changes run one at a time. So a recipe that was
 // released in the meantime is either of no concern, or changes the fingerprint. A referral in
-// the meantime always changes it.
+// the meantime, of the recipe or of a copy, always changes it.
 import codec
 import error
 import json { Json }
 import sha256
 import ./access { Person, Role }
 import ./report { Link, Warning, warns_of }
-import ./state { Recipe, State, a_harmless_recipe_adds_no_chain, the_search_agrees }
+import ./state { Recipe, State, Status, a_harmless_recipe_adds_no_chain, the_search_agrees }
 import ./tracing { Behavior, has_sensitive_chain }
+
+// Another recipe with the same trigger and actions, which is released, marked or was ever referred.
+pub data ReviewedCopy { id: Text, status: Status, referrals: List<Text> }
 
 pub data Report is Json {
   id: Text,
@@ -20,13 +23,14 @@ pub data Report is Json {
   needs_engineer: Bool,
   referrals: List<Text>,
   blocked_by: List<Text>,
+  copies: List<ReviewedCopy>,
   links: List<Link>,
   warnings: List<Warning>,
 }
 
 pub fn report_on(state: State, id: Str, recipe: Recipe) -> Report {
   claim result.needs_engineer
-    == (recipe.was_referred
+    == (state.is_under_referral(id)
       or has_sensitive_chain(state.behavior(id, recipe.draft), state.catalog_without(id)))
   claim if state.recipes.row(id) == recipe {
     warns_of(:sensitive_chain, result.warnings) == state.has_chain(id)
@@ -34,13 +38,14 @@ pub fn report_on(state: State, id: Str, recipe: Recipe) -> Report {
 
   // The warnings and `needs_engineer` are worked out separately, and always agree.
   claim result.needs_engineer
-    == (recipe.was_referred or warns_of(:sensitive_chain, result.warnings))
+    == (state.is_under_referral(id) or warns_of(:sensitive_chain, result.warnings))
 
   claim result.warnings
     == report.warnings(state.behavior(id, recipe.draft), state.catalog_without(id))
 
   claim result.referrals == state.referrals(id)
   claim result.blocked_by == state.blockers(id)
+  claim result.copies == reviewed_copies(state, id)
 
   // What's hashed is a text from which the revision, referrals and warnings can be read back.
   claim result.fingerprint == codec.hex(
@@ -48,6 +53,7 @@ pub fn report_on(state: State, id: Str, recipe: Recipe) -> Report {
       Judged {
         revision: recipe.revision,
         referrals: result.referrals,
+        referred_copies: referred_among(state, result.copies),
         behavior: state.behavior(id, recipe.draft),
         warnings: result.warnings,
       }.encoded()
@@ -57,23 +63,67 @@ pub fn report_on(state: State, id: Str, recipe: Recipe) -> Report {
   (behavior, catalog) = (state.behavior(id, recipe.draft), state.catalog_without(id))
   proof if state.recipes.row(id) == recipe { the_search_agrees(state, behavior, catalog) }
   (referrals, warnings) = (state.referrals(id), report.warnings(behavior, catalog))
+  copies = reviewed_copies(state, id)
+  referred_copies = referred_among(state, copies)
   Report {
     id,
     revision: recipe.revision,
-    fingerprint: Judged { revision: recipe.revision, referrals, behavior, warnings }.fingerprint(),
-    needs_engineer: recipe.was_referred or tracing.reaches_sensitive_device(behavior, catalog),
+    fingerprint: Judged {
+      revision: recipe.revision,
+      referrals,
+      referred_copies,
+      behavior,
+      warnings,
+    }.fingerprint(),
+    needs_engineer: state.has_referral(id) or tracing.reaches_sensitive_device(behavior, catalog),
     referrals,
     blocked_by: state.blockers(id),
+    copies,
     links: report.direct_links(behavior, catalog),
     warnings,
   }
 }
 
-// What an approver agrees to. It leaves out links that are part of no warning, so that two
-// approvals get in each other's way only when there's something new to judge.
+fn reviewed_copies(state: State, id: Str) -> List<ReviewedCopy> {
+  claim every other: Text {
+    if other != id and state.are_alike(id, other) and state.was_referred(other) {
+      any listed in result {
+        listed.id == other and listed.referrals == state.referrals(other)
+      }
+    }
+  }
+
+  reviewed = state.alike(id).filter(other => {
+    other != id
+      and (state.is_released(other)
+        or state.was_referred(other)
+        or state.marked_with(other).size > 0)
+  })
+
+  reviewed.map(other => {
+    status = state.recipes.get(other)?.status else panic("it was just listed")
+    ReviewedCopy { id: other, status, referrals: state.referrals(other) }
+  })
+}
+
+// The id and the notes of each copy that was ever referred.
+fn referred_among(state: State, copies: [ReviewedCopy]) -> List<(Text, List<Text>)> {
+  claim every listed in copies {
+    if state.was_referred(listed.id) { result.has((listed.id, listed.referrals)) }
+  }
+
+  copies
+    .filter(listed => state.was_referred(listed.id))
+    .map(listed => (listed.id, listed.referrals))
+}
+
+// What an approver agrees to. It leaves out links that are part of no warning, and all but the
+// referrals of copies, so that two approvals get in each other's way only when there's something
+// new to judge.
 data Judged is Json {
   revision: Int,
   referrals: List<Text>,
+  referred_copies: List<(Text, List<Text>)>,
   behavior: Behavior,
   warnings: List<Warning>,
 }
@@ -128,10 +178,12 @@ pub fn release(edit state: State, approver: Person, id: Str, fingerprint: Str) -
       and state.recipes.row(id) == Recipe { ..recipe, status: :released }
   }
 
-  // A reviewer never releases a recipe that was referred, or that has a chain to a lock or heater.
+  // A reviewer never releases a recipe that was referred, a copy of one, or one that has a chain to
+  // a lock or heater.
   claim if succeeds and approver.rank != Role.engineer.rank {
     (old state).recipes.row(id) is some(recipe)
       and not recipe.was_referred
+      and not (old state).is_under_referral(id)
       and not (old state).has_chain(id)
       and not has_sensitive_chain(
         (old state).behavior(id, recipe.draft),

@@ -23,7 +23,7 @@ pub spec fn State.is_under_referral(self, id: Str) -> Bool {
 }
 
 // The recipe and its copies, in order of id.
-fn State.alike(self, id: Str) -> List<Text> {
+pub fn State.alike(self, id: Str) -> List<Text> {
   claim every other: Text { result.has(other) == @are_alike(id, other) }
 
   recipe = @recipes.get(id) else return []
@@ -57,7 +57,13 @@ fn State.with_copies(self, ids: [Text]) -> List<Text> {
   found.keys().sorted()
 }
 
-fn State.marked_with(self, id: Str) -> List<Text> {
+pub fn State.has_referral(self, id: Str) -> Bool {
+  claim result == @is_under_referral(id)
+
+  @alike(id).any(other => @was_referred(other))
+}
+
+pub fn State.marked_with(self, id: Str) -> List<Text> {
   claim every other: Text { result.has(other) == (@marks.row((id, other)) is not none) }
 
   @marks.all().under(id).keys().map(key => key.1)

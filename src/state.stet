@@ -91,6 +91,8 @@ pub fn State.behavior(self, id: Str, draft: Draft) -> Behavior {
 
 pub fn State.is_released(self, id: Str) -> Bool { @recipes.get(id)?.status == :released }
 
+pub fn State.was_referred(self, id: Str) -> Bool { @recipes.get(id)?.was_referred == true }
+
 // The note of each referral of the recipe, oldest first.
 pub fn State.referrals(self, id: Str) -> List<Text> {
   claim every key: (Text, Text) {
@@ -156,13 +158,12 @@ fn State.may_release(self, person: Person, id: Str, recipe: Recipe) -> Bool {
       == (recipe.author != person.id
         and (person.rank == Role.engineer.rank
           or (person.rank == Role.reviewer.rank
-            and not recipe.was_referred
+            and not @is_under_referral(id)
             and not @has_chain(id))))
   }
 
   if person.wrote(recipe) or not person.may(:review) { return false }
-  person.may(:approve_sensitive)
-    or not (recipe.was_referred or @reaches_sensitive_device(id, recipe))
+  person.may(:approve_sensitive) or not (@has_referral(id) or @reaches_sensitive_device(id, recipe))
 }
 
 // What's true of a new server's rows, and after every change.
