@@ -24,6 +24,22 @@ test "an indirect chain to a lock needs the engineer" {
   })
 }
 
+test "a released recipe's history says when it gains a chain, and not when it gains a second" {
+  with_plain_devices(() => {
+    (ann, rita, erin) = (sign_up("ann"), hire("rita", :reviewer), log_in("erin"))
+    (p, q) = (publish(erin, rita, "manual: lamp on"), publish(ann, rita, "lamp on: fan on"))
+    r = publish(ann, erin, "fan on: door unlocked")
+    entry =
+      (erin.get("/recipes/{p}").text_at("author"), "Now reaches a lock or heater through {r}.")
+    for id in [p, q] {
+      expect status_of(rita, id) == "released" and scenes.gained_chains(rita, id) == [entry]
+    }
+
+    s = publish(ann, erin, "lamp on: door locked")
+    expect [p, q, r, s].map(id => scenes.gained_chains(rita, id).size) == [1, 1, 0, 0]
+  })
+}
+
 test "a referred recipe needs the engineer, even once it's revised" {
   with_server(() => {
     (ann, rita, erin) = (sign_up("ann"), hire("rita", :reviewer), log_in("erin"))

@@ -4,6 +4,8 @@ import server/scenarios { Reply, TestClient, anonymous, as_user }
 import ./access { Role }
 import ./home { Device }
 import ./main
+import ./paging { Listing }
+import ./recipes { EntryView }
 import ./samples
 
 // The server starts with the sample devices, an admin called boss and an engineer called erin.
@@ -77,4 +79,10 @@ pub fn publish(author: TestClient, staff: TestClient, words: Str) -> Text {
 
 pub fn mark(staff: TestClient, id: Str, other: Str) -> Reply {
   staff.put("/recipes/{id}/incompatible/{other}", reason)
+}
+
+// Who made each `gained_chain` entry in the recipe's history, and its note.
+pub fn gained_chains(client: TestClient, id: Str) -> List<(Text, Text)> {
+  history = json.decode<Listing<EntryView>>(client.get("/recipes/{id}/history?limit=200").body)
+  history.items.filter(entry => entry.step.name == "gained_chain").map(entry => (entry.by, entry.note))
 }
