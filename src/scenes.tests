@@ -84,5 +84,5 @@ pub fn mark(staff: TestClient, id: Str, other: Str) -> Reply {
 // Who made each `gained_chain` entry in the recipe's history, and its note.
 pub fn gained_chains(client: TestClient, id: Str) -> List<(Text, Text)> {
   history = json.decode<Listing<EntryView>>(client.get("/recipes/{id}/history?limit=200").body)
-  history.items.filter(entry => entry.step.name == "gained_chain").map(entry => (entry.by, entry.note))
+  history.items.filter(entry => entry.step is :gained_chain).map(entry => (entry.by, entry.note))
 }

@@ -43,7 +43,16 @@ pub RecipeIndexes is store.Indexes<Text, Recipe> {
   }
 }
 
-pub type Step = submitted | revised | returned | referred | approved | marked | unmarked | recalled
+pub type Step =
+  | submitted
+  | revised
+  | returned
+  | referred
+  | approved
+  | marked
+  | unmarked
+  | recalled
+  | gained_chain
 
 // One step in a recipe's history, which its author can read too.
 pub data Entry { step: Step, by: Text, at: Moment, note: Text }
@@ -355,6 +364,13 @@ pub State is saved_state.Stored {
       proved require if before.is_valid() {
         every id: Text {
           if after.is_in_catalog(id) { after.acts_as_in(before, id) }
+        }
+      }
+
+      // Whenever a released recipe gains a chain, its history says so.
+      proved require if before.is_valid() {
+        every id: Text {
+          if after.gives_chain(before, id) { after.records_gain(before, id, tx.user_id) }
         }
       }
 

@@ -158,6 +158,24 @@ proof fn a_link_extends_a_chain(state: State, from: Text, to: Text) {
   }
 }
 
+// ## Changes that add a chain
+
+// The recipe was in the catalog with no chain, and is there now with one.
+pub spec fn State.gives_chain(self, before: State, id: Str) -> Bool {
+  before.is_in_catalog(id) and not before.has_chain(id) and @is_in_catalog(id) and @has_chain(id)
+}
+
+// The recipe's history has a new `gained_chain` entry by this person.
+pub spec fn State.records_gain(self, before: State, id: Str, by: Str) -> Bool {
+  any key: (Text, Text) {
+    key.0 == id
+      and before.history.contents().get(key) is none
+      and @history.contents().get(key) is some(entry)
+      and entry.step is :gained_chain
+      and entry.by == by
+  }
+}
+
 // ## Changes that add no chain
 
 // Every recipe in the catalog that has a chain was already there, and already had one.

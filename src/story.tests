@@ -12,7 +12,15 @@ import ./scenes {
 import ./tracing { Behavior }
 
 type Place = waiting | released
-data Item { id: Text, words: Text, place: Place = :waiting, referrals: Int = 0 }
+
+// `gains` has the note for each time that it gained a chain while it was released.
+data Item {
+  id: Text,
+  words: Text,
+  place: Place = :waiting,
+  referrals: Int = 0,
+  gains: List<Text> = [],
+}
 
 // What the server should have stored.
 data World {
@@ -140,6 +148,8 @@ test "the server agrees with a plain list of recipes" (length: Length, draws_cop
       (at, other) = (Sim.below(6), Sim.below(6))
       item = copy world.items[at]
       var may_have_chains = world.released_with_chains()
+      were_harmless =
+        world.items.map(one => one.place is :released and not may_have_chains.has(one.id))
       match Sim.below(15) {
         0 => {
           expect send_back(rita, item.id).status() == 200
@@ -212,10 +222,20 @@ test "the server agrees with a plain list of recipes" (length: Length, draws_cop
       }
 
       // Whatever happened, a released recipe gained a chain only if the engineer was warned of it.
-      expect world.released_with_chains().all(id => may_have_chains.has(id))
+      have_chains = world.released_with_chains()
+      expect have_chains.all(id => may_have_chains.has(id))
+      for i, edit one in world.items {
+        if were_harmless[i] and have_chains.has(one.id) {
+          one.gains.push("Now reaches a lock or heater through {item.id}.")
+        }
+      }
 
       listed = anonymous().get("/catalog")
       expect world.items.all(one => listed.contains(one.id) == (one.place is :released))
+    }
+
+    for item in world.items {
+      expect scenes.gained_chains(ann, item.id).map(entry => entry.1) == item.gains
     }
   })
 }

@@ -14,6 +14,9 @@ data Approval is Json { fingerprint: Text }
 data Warning is Json { recipes: List<Text>, shortest: List<Text>? }
 data Report is Json { fingerprint: Text, needs_engineer: Bool, warnings: List<Warning> }
 
+data Entry is Json { step: Text, note: Text }
+data History is Json { items: List<Entry> }
+
 // Starts the server, and waits until it says that it's ready.
 fn start() -> exec.Child {
   program = settings.program("PROGRAM") else panic("PROGRAM isn't set")
@@ -61,8 +64,9 @@ fn submit(author: web.Client, trigger: Event, action: Setting) -> Text {
   author.post_json<Submitted>("/recipes", json.encode(draft)).id
 }
 
-// Fills the catalog with one chain of `size` recipes, whose last unlocks a door. After a crash, a
-// recipe that starts the chain has to be traced all the way to the lock.
+// Fills the catalog with one chain of `size` recipes, whose last unlocks a door. After a crash, the
+// others' histories have to say that they gained that chain, and a recipe that starts the chain has
+// to be traced all the way to the lock.
 pub fn trace_a_chain(size: Int) {
   var server = start()
   (boss, erin) = (client("/login", "boss"), client("/join", "erin"))
@@ -90,6 +94,17 @@ pub fn trace_a_chain(size: Int) {
 
   _ = exec.stop(server, :kill, 0s)
   server = start()
+
+  gain = Entry {
+    step: "gained_chain",
+    note: "Now reaches a lock or heater through {chain[size - 1]}.",
+  }
+
+  for id in chain[..size - 1] {
+    if erin.get_json<History>("/recipes/{id}/history").items[2..] != [gain] {
+      panic("a gained chain wasn't recorded just once")
+    }
+  }
 
   first = submit(client("/join", "ann"), :manual, relay(0))
   report = erin.get_json<Report>("/recipes/{first}/report")
