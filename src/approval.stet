@@ -168,8 +168,12 @@ fn Refusal.to_error(self) -> error.Error {
   }
 }
 
-// Puts the recipe in the catalog, and returns it.
-pub fn release(edit state: State, approver: Person, id: Str, fingerprint: Str) -> Recipe {
+// `gained_chains` has the recipes in the catalog that it gave their first chain to a lock or
+// heater.
+pub data Released { recipe: Recipe, gained_chains: List<Text> }
+
+// Puts the recipe in the catalog.
+pub fn release(edit state: State, approver: Person, id: Str, fingerprint: Str) -> Released {
   claim if succeeds {
     (old state).recipes.row(id) is some(recipe)
       and recipe.author != approver.id
@@ -200,6 +204,12 @@ pub fn release(edit state: State, approver: Person, id: Str, fingerprint: Str) -
     }
   }
 
+  claim if succeeds {
+    every other: Text {
+      result.gained_chains.has(other) == state.gives_chain(old state, other)
+    }
+  }
+
   // An approval that meets all of that is accepted, and any other changes nothing.
   claim if (old state).recipes.row(id) is some(recipe)
       and approver.may(:review)
@@ -213,8 +223,12 @@ pub fn release(edit state: State, approver: Person, id: Str, fingerprint: Str) -
   var recipe = approver.recipe_to_review(state, id)
   current = report_on(state, id, recipe)
   if refusal(approver, recipe, current, fingerprint) is some(why) { fail why.to_error() }
+  before = copy state
   recipe.status = :released
   state.recipes.put(id, recipe)
+
+  // Only a recipe that has a chain can give one, so most approvals needn't search again.
   proof a_harmless_recipe_adds_no_chain(old state, state)
-  recipe
+  gained_chains = if current.needs_engineer { state.gained_chains(before) } else { [] }
+  Released { recipe, gained_chains }
 }

@@ -235,3 +235,46 @@ proof fn no_recipe_is_missed(
     no_recipe_is_missed(count + 1, first, chain, goal, involved, recipes)
   }
 }
+
+// Each event triggers a goal, or a recipe that causes an earlier event.
+spec fn is_on_the_way(events: [Event], goals: [Behavior], recipes: [Behavior]) -> Bool {
+  every at, event in events {
+    (any goal in goals { goal.trigger == event }) or any earlier in 0..at {
+      any next in recipes { causes(next, events[earlier]) and next.trigger == event }
+    }
+  }
+}
+
+spec fn leads_to_one_of(first: Behavior, goals: [Behavior], recipes: [Behavior]) -> Bool {
+  any goal in goals { leads_to(first, goal.trigger, recipes) }
+}
+
+// A search backward from the goals finds only recipes that have a chain to one.
+proof fn no_recipe_is_made_up(
+  first: Behavior,
+  at: Int,
+  events: [Event],
+  goals: [Behavior],
+  recipes: [Behavior],
+) {
+  require is_on_the_way(events, goals, recipes) and 0 <= at < events.size
+  require causes(first, events[at])
+  claim leads_to_one_of(first, goals, recipes)
+  decreases at
+
+  prove is_chain(first, Chain { recipes: [] }, recipes)
+  prove every earlier in 0..at, next in recipes {
+    if causes(next, events[earlier]) and next.trigger == events[at] {
+      leads_to_one_of(first, goals, recipes)
+    }
+  } by {
+    no_recipe_is_made_up(next, earlier, events, goals, recipes)
+    prove every goal in goals, chain: Chain {
+      if is_chain(next, chain, recipes) and causes(last(next, chain), goal.trigger) {
+        leads_to(first, goal.trigger, recipes)
+      }
+    } by {
+      prove is_chain(first, Chain { recipes: [next] + chain.recipes }, recipes)
+    }
+  }
+}

@@ -15,6 +15,14 @@ pub spec fn State.are_incompatible(self, id: Str, other: Str) -> Bool {
   }
 }
 
+proof fn a_mark_goes_both_ways(state: State) {
+  claim if state.is_valid() {
+    every a: Text, b: Text {
+      if state.are_incompatible(a, b) { state.are_incompatible(b, a) }
+    }
+  }
+}
+
 // The recipe or a copy of it was ever referred.
 pub spec fn State.is_under_referral(self, id: Str) -> Bool {
   any other: Text {

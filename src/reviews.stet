@@ -80,8 +80,15 @@ data Approval is Json { fingerprint: Text, note: Note? }
 
 fn approve(caller: Staff<Text>, request: Request, id: Str, sent: Approval) -> Response {
   database.write(request, caller, (state, tx) => {
-    recipe = approval.release(edit state, access.writer(tx), id, sent.fingerprint)
+    spec before = state
+    released = approval.release(edit state, access.writer(tx), id, sent.fingerprint)
     state.record(edit tx, id, :approved, sent.note else "")
-    http.json_of(200, recipes.view(id, recipe))
+    state.record_gains(edit tx, released.gained_chains, id)
+    prove every other: Text {
+      released.gained_chains.has(other) == state.gives_chain(before, other)
+    }
+
+    prove every other in released.gained_chains { state.records_gain(before, other, tx.user_id) }
+    http.json_of(200, recipes.view(id, released.recipe))
   })
 }

@@ -75,6 +75,26 @@ pub fn State.record(edit self, edit tx: Tx, id: Str, step: Step, note: Str = "")
   @history.insert((id, tx.new_id()), Entry { step, by: tx.user_id, at: tx.now, note })
 }
 
+// Tells each recipe's history that it gained a chain when `approved` was released.
+pub fn State.record_gains(edit self, edit tx: Tx, ids: [Text], approved: Str) {
+  claim every id in ids { @records_gain(old self, id, tx.user_id) }
+  claim every key: (Text, Text) {
+    if (old self).history.row(key) is some(entry) { @history.row(key) == entry }
+  }
+
+  note = "Now reaches a lock or heater through {approved}."
+  for at, id in ids {
+    invariant tx.user_id == old tx.user_id
+    invariant every key: (Text, Text) {
+      if (old self).history.row(key) is some(entry) { @history.row(key) == entry }
+    }
+
+    invariant every done in ids[..at] { @records_gain(old self, done, tx.user_id) }
+
+    @record(edit tx, id, :gained_chain, note)
+  }
+}
+
 pub fn State.knows(self, setting: Setting) -> Bool {
   @devices.get(setting.device) is some(device) and device.states.has(setting.state)
 }
@@ -112,6 +132,18 @@ pub fn State.referrals(self, id: Str) -> List<Text> {
 
   entries = @history.all().under(id).to_list()
   entries.filter(row => row.1.step is :referred).map(row => row.1.note)
+}
+
+fn State.catalog(self) -> List<Behavior> {
+  claim every recipe in result { @describes(recipe) and @is_in_catalog(recipe.id) }
+  claim every id: Text {
+    if @is_in_catalog(id) {
+      any recipe in result { recipe.id == id }
+    }
+  }
+
+  released = @recipes.all_with_key(it => it.status, Status.released.name).to_list()
+  released.map(row => @behavior(row.0, row.1.draft))
 }
 
 // What the recipe with this id is checked against: every other recipe in the catalog.
@@ -159,6 +191,27 @@ fn State.reaches_sensitive_device(self, id: Str, recipe: Recipe) -> Bool {
   (behavior, catalog) = (@behavior(id, recipe.draft), @catalog_without(id))
   proof if @recipes.row(id) == recipe { the_search_agrees(self, behavior, catalog) }
   tracing.reaches_sensitive_device(behavior, catalog)
+}
+
+fn State.released_with_chains(self) -> Set<Text> {
+  claim every id: Text { result.has(id) == (@is_in_catalog(id) and @has_chain(id)) }
+
+  catalog = @catalog()
+  prove every recipe in catalog {
+    has_sensitive_chain(recipe, catalog) == @has_chain(recipe.id)
+  } by {
+    the_search_agrees(self, recipe, catalog)
+  }
+
+  Set.of(tracing.with_sensitive_chains(catalog).map(recipe => recipe.id))
+}
+
+// The recipes that were in the catalog with no chain to a lock or heater, and now have one.
+pub fn State.gained_chains(self, before: State) -> List<Text> {
+  claim every id: Text { result.has(id) == @gives_chain(before, id) }
+
+  had_chains = before.released_with_chains()
+  @released_with_chains().keys().filter(id => before.is_released(id) and not had_chains.has(id))
 }
 
 fn State.may_release(self, person: Person, id: Str, recipe: Recipe) -> Bool {
@@ -345,6 +398,7 @@ pub State is saved_state.Stored {
       proved require if before.is_valid() { none_blocked and marks_fit }
 
       // No recipe enters the catalog beside one that a mark pairs it with, even through copies.
+      proof a_mark_goes_both_ways(after)
       proved require if before.is_valid() {
         every id: Text, other: Text {
           if after.adds_to_catalog(before, id) and after.is_in_catalog(other) {

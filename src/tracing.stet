@@ -128,6 +128,12 @@ pub fn leading_to(recipes: [Behavior], is_goal: fn(Behavior) -> Bool) -> List<Be
     }
   }
 
+  claim every first in result {
+    recipes.has(first)
+      and (is_goal(first)
+        or any goal in recipes { is_goal(goal) and leads_to(first, goal.trigger, recipes) })
+  }
+
   goals = recipes.filter(is_goal)
   events = follow(backward_steps(recipes), goals.map(goal => goal.trigger))
   involved = recipes.filter(recipe => is_goal(recipe) or recipe.causes_any(events))
@@ -143,5 +149,29 @@ pub fn leading_to(recipes: [Behavior], is_goal: fn(Behavior) -> Bool) -> List<Be
     no_recipe_is_missed(0, first, chain, goal, involved, recipes)
   }
 
+  // And whatever causes one of the events has a chain to a goal.
+  prove is_on_the_way(events.keys(), goals, recipes)
+  prove every first in recipes, at in 0..events.size {
+    if causes(first, events.keys()[at]) { leads_to_one_of(first, goals, recipes) }
+  } by {
+    no_recipe_is_made_up(first, at, events.keys(), goals, recipes)
+  }
+
+  prove every first in involved { is_goal(first) or leads_to_one_of(first, goals, recipes) }
+
   involved
+}
+
+// The recipes that have a chain to a lock or heater, all found by one search.
+pub fn with_sensitive_chains(catalog: [Behavior]) -> List<Behavior> {
+  claim every recipe: Behavior {
+    result.has(recipe) == (catalog.has(recipe) and has_sensitive_chain(recipe, catalog))
+  }
+
+  found = leading_to(catalog, recipe => recipe.is_sensitive())
+  prove every recipe in catalog { found.has(recipe) == has_sensitive_chain(recipe, catalog) } by {
+    a_sensitive_chain_has_an_end(recipe, catalog)
+  }
+
+  found
 }
