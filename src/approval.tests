@@ -136,6 +136,38 @@ test "nobody approves their own recipe, a returned one, or a revision that they 
   })
 }
 
+// It finds the routes by itself, so it also tries any that's added later.
+test "no route releases a recipe without the fingerprint of its current report" {
+  with_plain_devices(() => {
+    (ann, rita) = (sign_up("ann"), hire("rita", :reviewer))
+    staff = if each(true, false) { rita } else { log_in("erin") }
+
+    // Each route gets a copy of its own, since some take it out of the queue. Referring and logging
+    // out come last, or they'd have the later routes refuse for another reason.
+    routes = scenarios.served_routes()
+      .sorted_by(((_, path)) => (path == "/logout", path.ends_with("/refer")))
+    seen = routes.map(_ => scenes.report(rita, submit(ann, "fan on: lamp on")))
+    first = scenes.report(rita, submit(ann, "lamp on: fan on"))
+    expect (seen + [first]).all(one => one.json_at("warnings") == "[]")
+    expect accept(rita, first).status() == 200
+
+    refused = accept(staff, seen[0])
+    expect refused.status() == 409 and refused.text_at("error") == "report_changed"
+    expect scenes.report(rita, seen[0].text_at("id")).text_at("warnings.0.kind") == "possible_loop"
+
+    for at, (method, pattern) in routes {
+      id = seen[at].text_at("id")
+      stale = json.object().put("fingerprint", seen[at].text_at("fingerprint")).finish()
+      for path in scenarios.fill_in_path(pattern, [id]) {
+        for body in ["", `{}`, `{"fingerprint":""}`, stale, scenes.reason] {
+          _ = staff.call(method, path, if method == "GET" { "" } else { body })
+          expect status_of(ann, id) != "released"
+        }
+      }
+    }
+  })
+}
+
 // Two people read their reports, and then approve at the same time. Returns the two ids, the
 // winner's first.
 fn race(ann: TestClient, staff: [TestClient], words: [Str]) -> (Text, Text) {
