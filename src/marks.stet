@@ -10,8 +10,12 @@ import ./state { database, Mark }
 
 pub fn add_routes(edit router: http.Router<Text>) {
   router.read("GET /recipes/:id/incompatible", list)
-  router.write("PUT /recipes/:id/incompatible/:other", mark_pair)
   router.write("DELETE /recipes/:id/incompatible/:other", lift)
+
+  // This visits every copy of both recipes.
+  router.with(http.Options { cpu: 5s }, group => {
+    group.write("PUT /recipes/:id/incompatible/:other", mark_pair)
+  })
 }
 
 data MarkView is Json { other: Text, by: Text, at: Moment, note: Text }
