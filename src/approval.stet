@@ -9,6 +9,7 @@ import error
 import json { Json }
 import sha256
 import ./access { Person, Role }
+import ./consent { Approval }
 import ./report { Link, Warning, warns_of }
 import ./state { Recipe, State, Status, a_harmless_recipe_adds_no_chain, the_search_agrees }
 import ./tracing { Behavior, has_sensitive_chain }
@@ -173,12 +174,12 @@ fn Refusal.to_error(self) -> error.Error {
 pub data Released { recipe: Recipe, gained_chains: List<Text> }
 
 // Puts the recipe in the catalog.
-pub fn release(edit state: State, approver: Person, id: Str, fingerprint: Str) -> Released {
+pub fn release(edit state: State, approver: Person, id: Str, sent: Approval) -> Released {
   claim if succeeds {
     (old state).recipes.row(id) is some(recipe)
       and recipe.author != approver.id
       and (approver.rank == Role.reviewer.rank or approver.rank == Role.engineer.rank)
-      and fingerprint == report_on(old state, id, recipe).fingerprint
+      and sent.fingerprint == report_on(old state, id, recipe).fingerprint
       and state.recipes.row(id) == Recipe { ..recipe, status: :released }
   }
 
@@ -213,7 +214,7 @@ pub fn release(edit state: State, approver: Person, id: Str, fingerprint: Str) -
   // An approval that meets all of that is accepted, and any other changes nothing.
   claim if (old state).recipes.row(id) is some(recipe)
       and approver.may(:review)
-      and refusal(approver, recipe, report_on(old state, id, recipe), fingerprint) is none {
+      and refusal(approver, recipe, report_on(old state, id, recipe), sent.fingerprint) is none {
     succeeds
   }
 
@@ -222,10 +223,11 @@ pub fn release(edit state: State, approver: Person, id: Str, fingerprint: Str) -
 
   var recipe = approver.recipe_to_review(state, id)
   current = report_on(state, id, recipe)
-  if refusal(approver, recipe, current, fingerprint) is some(why) { fail why.to_error() }
+  if refusal(approver, recipe, current, sent.fingerprint) is some(why) { fail why.to_error() }
   before = copy state
   recipe.status = :released
   state.recipes.put(id, recipe)
+  state.approvals.put(id, proof_only(sent))
 
   // Only a recipe that has a chain can give one, so most approvals needn't search again.
   proof a_harmless_recipe_adds_no_chain(old state, state)

@@ -5,6 +5,7 @@ import server/http { Request, Response, Staff }
 import server/verbs { Verbs }
 import ./access
 import ./approval { Report }
+import ./consent { Approval }
 import ./paging { Listing, Wanted }
 import ./recipes { RecipeView }
 import ./state { database, Status }
@@ -76,12 +77,10 @@ fn show_report(caller: Staff<Text>, request: Request, id: Str) -> Report {
   database.read(request, state => approval.report_on(state, id, reader.recipe_to_review(state, id)))
 }
 
-data Approval is Json { fingerprint: Text, note: Note? }
-
 fn approve(caller: Staff<Text>, request: Request, id: Str, sent: Approval) -> Response {
   database.write(request, caller, (state, tx) => {
     spec before = state
-    released = approval.release(edit state, access.writer(tx), id, sent.fingerprint)
+    released = approval.release(edit state, access.writer(tx), id, sent)
     state.record(edit tx, id, :approved, sent.note else "")
     state.record_gains(edit tx, released.gained_chains, id)
     prove every other: Text {

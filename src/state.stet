@@ -4,6 +4,8 @@ part copies, stored_chains
 import server/saved_state { Tx }
 import server/store
 import ./access { Person, Role }
+import ./approval
+import ./consent { Approval }
 import ./home { Device, Draft, Effect, Event, Setting }
 import ./tracing {
   Behavior, Chain, Command, along, causes, commands_lock_or_heater, has_sensitive_chain, is_chain,
@@ -65,6 +67,9 @@ pub type State {
   pub recipes: store.Table<Text, Recipe, store.InMemory, RecipeIndexes> = store.Table(),
   pub history: store.Table<(Text, Text), Entry> = store.Table(),  // by recipe, and then in order
   pub marks: store.Table<(Text, Text), Mark> = store.Table(),  // Each pair is here in both orders.
+
+  // The approval that last released each recipe, so that the rules' proofs can see its fingerprint.
+  pub approvals: store.Table<Text, ProofOnly<Approval>, store.Unsaved> = store.Table(),
 }
 
 pub State is store.Tables
@@ -256,7 +261,7 @@ pub State is saved_state.Stored {
 
   fn rules(before: State, after: State, edit tx: Tx) {
     // A new table won't compile until it's listed here.
-    State { devices, recipes, history, marks } = after
+    State { devices, recipes, history, marks, approvals } = after
     person = access.writer(tx)
 
     by_engineer = devices.all_changes(before.devices, (_, _, _) => person.may(:supply_effects))
@@ -404,6 +409,15 @@ pub State is saved_state.Stored {
           if after.adds_to_catalog(before, id) and after.is_in_catalog(other) {
             not after.are_incompatible(id, other) and not after.are_incompatible(other, id)
           }
+        }
+      }
+
+      // Nobody releases a recipe without sending the fingerprint of its current report.
+      proved require every id: Text {
+        if after.adds_to_catalog(before, id) {
+          before.recipes.row(id) is some(recipe)
+            and approvals.row(id) is some(sent)
+            and sent.fingerprint == approval.report_on(before, id, recipe).fingerprint
         }
       }
 
