@@ -143,6 +143,8 @@ test "a recipe is released by a reviewer, or by the engineer if it needs one" {
 
   referred.edit_recipe("r", recipe => recipe.was_referred = true)
   expect is_allowed(who, state => state.release("r"), referred) == (who == "erin")
+  referred.recipes.insert("copy", by_ann("manual: lamp on, lamp on"))
+  expect is_allowed(who, state => state.release("copy"), referred) == (who == "erin")
 
   own.edit_recipe("r", recipe => recipe.author = who)
   expect not is_allowed(who, state => state.release("r"), own)
