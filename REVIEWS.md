@@ -25,8 +25,8 @@ referral.
 **Gap in a proof, now closed.** With the access check deleted from a recipe's history, every claim
 was still proved. The check itself was right.
 
-**For the owner to decide.** Each of these was tried, and is left as it is. The numbers are those of
-the questions in NOTES.md.
+**For the owner to decide.** Each of these was tried, and was left as it was. The owner has since
+settled them, and NOTES.md has the answers as rules. The numbers were those of its questions.
 - A copy of a marked recipe was released beside the one that it's incompatible with, and a reviewer
   released a copy of a referred one (6). The report could name recipes with the same trigger and
   actions, or the copy could inherit their marks and referrals.

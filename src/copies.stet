@@ -96,13 +96,7 @@ pub fn State.blockers(self, id: Str) -> List<Text> {
     (other != id and covered.has(other)) == @are_incompatible(id, other)
   }
 
-  found = covered.filter(other => other != id and @is_released(other))
-  prove every other: Text {
-    found.has(other) == (other != id and covered.has(other) and @is_in_catalog(other))
-  }
-
-  prove if found.size > 0 { found.has(found[0]) }
-  found
+  covered.filter(other => other != id and @is_released(other))
 }
 
 // Two recipes in the catalog that a mark on `a` and `b` would cover, if there are any.

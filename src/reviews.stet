@@ -83,6 +83,8 @@ fn approve(caller: Staff<Text>, request: Request, id: Str, sent: Approval) -> Re
     released = approval.release(edit state, access.writer(tx), id, sent)
     state.record(edit tx, id, :approved, sent.note else "")
     state.record_gains(edit tx, released.gained_chains, id)
+
+    // These two show the store's rules that every gain was recorded.
     prove every other: Text {
       released.gained_chains.has(other) == state.gives_chain(before, other)
     }

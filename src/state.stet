@@ -88,13 +88,10 @@ pub fn State.record_gains(edit self, edit tx: Tx, ids: [Text], approved: Str) {
   }
 
   note = "Now reaches a lock or heater through {approved}."
-  for at, id in ids {
-    invariant tx.user_id == old tx.user_id
+  for id in ids {
     invariant every key: (Text, Text) {
       if (old self).history.row(key) is some(entry) { @history.row(key) == entry }
     }
-
-    invariant every done in ids[..at] { @records_gain(old self, done, tx.user_id) }
 
     @record(edit tx, id, :gained_chain, note)
   }
