@@ -5,7 +5,7 @@ None.
 
 ## Rules that must always hold
 1. No recipe with a possible chain to a lock or heater gets into the catalog without the safety
-   engineer, however indirect the chain.
+   engineer, however indirect the chain, and whatever rooms and spills it passes through.
 2. Of two recipes that are approved in parallel, the second is checked against the first. Nobody
    releases a recipe with a warning or a referral that they weren't shown.
 3. Every possible loop, opposing command and chain to a lock or heater is reported, and each warning
@@ -13,19 +13,32 @@ None.
 4. Two recipes that are marked incompatible are never both in the catalog. No approval releases a
    recipe beside one that a mark pairs it with, even through copies.
 5. What's in the catalog is what was reviewed. A recipe leaves it before it's edited, and when the
-   effects of its actions change.
+   effects of its actions change, or the rooms where they're felt. So no change to a room gives the
+   catalog a chain, a loop or opposing commands that nobody reviewed.
 6. A recipe that was referred to the safety engineer is approved by nobody else, and nobody approves
    their own. Only the engineer releases a copy of a referred recipe, and only after being shown
    that referral.
 7. Until my recipe is released, only the staff and I can read it, and only I can ever edit it.
    Customers are told nothing of copies.
 8. Whenever a released recipe gains a chain to a lock or heater, its history says so.
+9. Leaving a room off a trigger or an action never hides a chain, a loop or an opposing recipe.
 
 ## Other rules
-- There are no rooms. Every two recipes are taken to share a room and their devices, and any rise or
-  fall may cross a trigger's threshold.
-- The safety engineer supplies the effects, for each state of each device.
-- Every command to a lock or heater is sensitive, even locking a door or turning a heater off.
+- Every two recipes are taken to share one home and its devices, and any rise or fall may cross a
+  trigger's threshold.
+- The safety engineer supplies the effects, for each state of each device, and the rooms with their
+  spills. There are at most 20 rooms, and none is removed. A spill goes one way and one step, to
+  another known room. A room's `spills` has to be sent even if it's empty, and is listed as sent.
+- An action with no room acts in every room, wherever its recipe was set off, and a trigger with none
+  hears every room. Two places meet when they're the same room, or either has none.
+- An action sets off a device trigger only if their places meet. An effect is felt in its action's
+  place and wherever that room spills its quantity, and sets off a trigger that meets one of those.
+- Different states of one device fight over it if their places meet. Opposite effects fight if
+  places where they're felt meet, and they come from different devices, or from different states of
+  one device in two different rooms. One state never fights itself, even from two rooms.
+- Every command to a lock or heater is sensitive, in any room, even locking a door or turning a
+  heater off.
+- Rooms are ignored in deciding which recipes are copies.
 - The admin is trusted. That account can't review or read others' unreleased recipes, but can appoint
   any other, even a second of their own. Nor are staff stopped from approving a recipe that they
   submitted from another account.
@@ -41,9 +54,9 @@ None.
 - A recipe that gains a chain stays released, even the engineer's own. It gets no entry for a second
   chain, but does if it loses them all and gains one again. Approvals from before `gained_chain`
   existed have no entries.
-- A recipe has one trigger and 1 to 10 actions, and names only devices and states that the engineer
-  has described. A title has up to 120 characters, and a description or a note 2,000. The name of a
-  device or a state has up to 40 lower-case letters, digits, - or _.
+- A recipe has one trigger and 1 to 10 actions, and names only devices, states and rooms that the
+  engineer has described. A title has up to 120 characters, and a description or a note 2,000. The
+  name of a device, a state or a room has up to 40 lower-case letters, digits, - or _.
 - An action causes only the state that it names, and that state's effects.
 - Only recipes in the catalog are links in a chain. One that's waiting counts once it's released.
 - A loop is reported for the recipes that are on it, and not for one that only starts it.
@@ -54,12 +67,15 @@ None.
 - Returning or referring a released recipe takes it out of the catalog. A pair can't be marked if that
   would cover two released recipes, so one has to be taken out first.
 - Correcting a device's kind or a state's effects sends the released recipes that have such an
-  action back for review, and the reply lists them as `recalled`. A device has up to 50 states, and
-  neither it nor a state can be removed.
+  action, in any room, back for review, and the reply lists them as `recalled`. A device has up to 50
+  states, and neither it nor a state can be removed.
+- Changing a room's spills recalls in the same way just the released recipes with an action that
+  names that room and has an effect that's now felt in more, fewer or other rooms. Adding a room, or
+  reordering spills, recalls nothing and changes no fingerprint.
 - A report has to be read again before an approval if the recipe was revised or referred, or if a
-  correction to a device leaves one of its actions described differently, even when the warnings are
-  the same. So it does if its referred copies or their notes have changed, but not for any other
-  change in `copies`.
+  correction leaves one of its actions described differently or one of its effects felt in other
+  rooms, even when the warnings are the same. So it does if its referred copies or their notes have
+  changed, but not for any other change in `copies`.
 - An author can read their recipe's history, with the notes on returns, referrals and approvals. Of
   a mark they see just the other recipe's id, which shows when it was submitted. The catalog doesn't
   name authors.
