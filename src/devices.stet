@@ -27,7 +27,7 @@ fn list(_: Anyone, request: Request, wanted: Wanted) -> Listing<DeviceView> {
   })
 }
 
-data Described is Json { recalled: List<Text> }
+pub data Described is Json { recalled: List<Text> }
 
 fn describe(caller: Staff<Text>, request: Request, id: Name, device: Device) -> Response {
   database.write(request, caller, (state, tx) => {

@@ -2,7 +2,7 @@
 import json { Json }
 import time
 
-// The name of a device or of a state. It has one spelling, so two names can be compared as text.
+// The name of a device, a state or a room. It has one spelling, so names can be compared as text.
 pub type Name = Text where is_name(it), "must be 1 to 40 lower-case letters, digits, - or _"
 
 fn is_name(text: Str) -> Bool {
@@ -44,6 +44,14 @@ pub fn Device.acts_like(self, other: Device, state: Str) -> Bool {
   theirs = other.states.get(state) else return false
   @kind == other.kind and Set.of(ours) == Set.of(theirs)
 }
+
+// A change of this quantity is also felt in that room.
+pub data Spill { quantity: Quantity, room: Name }
+pub Spill is Json
+pub type Spills = List<Spill> where Set.of(it).size == it.size, "must not repeat a spill"
+
+pub data Room { spills: Spills }
+pub Room is Json
 
 // A device in one of its states. As an action, it puts the device in that state.
 pub data Setting { device: Name, state: Name }

@@ -17,11 +17,13 @@ import ./marks
 import ./privacy
 import ./recipes
 import ./reviews
+import ./rooms
 import ./state { database }
 
 fn add_routes(edit router: http.Router<Text>) {
   accounts.add_routes(edit router)
   devices.add_routes(edit router)
+  rooms.add_routes(edit router)
   recipes.add_routes(edit router)
   reviews.add_routes(edit router)
   marks.add_routes(edit router)

@@ -23,6 +23,8 @@ fn set_up_customer(name: Str) -> Customer {
   }
 
   (engineer, reviewer) = (hire("{name}-engineer", :engineer), hire("{name}-reviewer", :reviewer))
+  expect scenes.set_spills(engineer, "hall", []).status() == 200
+  expect scenes.set_spills(engineer, "den", ["light hall"]).status() == 200
   released = publish(owner, engineer, "motion rises: heater on")
   returned = submit(owner, "manual: chime on")
   expect send_back(reviewer, returned).status() == 200
@@ -34,8 +36,9 @@ fn set_up_customer(name: Str) -> Customer {
     people: [owner],
     staff: [engineer, reviewer, log_in("boss")],
     staff_only: [
-      "/members/*", "/devices/:id", "/queue", "/recipes/:id/return", "/recipes/:id/refer",
-      "/recipes/:id/report", "/recipes/:id/approve", "/recipes/:id/incompatible/*",
+      "/members/*", "/devices/:id", "/rooms/:id", "/queue", "/recipes/:id/return",
+      "/recipes/:id/refer", "/recipes/:id/report", "/recipes/:id/approve",
+      "/recipes/:id/incompatible/*",
     ],
     leavers: [(spare, spare.new_request("POST", "/logout", ""))],
   }
@@ -45,6 +48,7 @@ test "each route keeps customers apart" {
   set_time_limit(5m)
   access_test.run(with_server, set_up_customer, [
     :shared("GET /devices"),
+    :shared("GET /rooms"),
     :shared("/catalog/*"),
     :shared_reply("GET /recipes/:id/report"),  // It's for staff, and names any author's copies.
   ])

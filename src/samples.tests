@@ -1,5 +1,5 @@
 // The devices and recipes that tests use.
-import ./home { Device, Direction, Draft, Effect, Event, Kind, Quantity, Setting }
+import ./home { Device, Direction, Draft, Effect, Event, Kind, Quantity, Room, Setting, Spill }
 import ./state { State }
 import ./tracing { Behavior }
 
@@ -30,6 +30,32 @@ pub fn devices() -> Map<Text, Device> {
 pub fn plain_devices() -> Map<Text, Device> {
   (switch, door) = (devices()["chime"], devices()["door"])
   Map.of_pairs([("lamp", switch), ("fan", switch), ("bell", switch), ("door", door)])
+}
+
+// The devices of the tests about rooms. Only the lamp has an effect when it's turned off.
+pub fn room_devices() -> Map<Text, Device> {
+  var known = plain_devices()
+  known["lamp"] = devices()["lamp"]
+  for (name, model) in [("fan", "cooler"), ("heater", "heater")] {
+    var device = copy devices()[model]
+    device.states["off"] = []
+    known[name] = device
+  }
+
+  known
+}
+
+pub const room_names: List<Text> = ["den", "hall", "attic"]
+
+// Reads spills such as "temperature hall".
+pub fn room(spills: [Str]) -> Room { Room { spills: spills.map(words => spill(words)) } }
+
+pub fn spill(words: Str) -> Spill {
+  (quantity, name) = words.cut(' ')
+  Spill {
+    quantity: Quantity.from_name(quantity) else panic("a spill starts with a quantity"),
+    room: name else panic("a spill has two words"),
+  }
 }
 
 // Reads "lamp on".

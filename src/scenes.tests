@@ -13,6 +13,25 @@ pub fn with_server(scene: fn()) { with_devices(samples.devices(), scene) }
 
 pub fn with_plain_devices(scene: fn()) { with_devices(samples.plain_devices(), scene) }
 
+// The server also starts with a den, a hall and an attic, which have no spills.
+pub fn with_rooms(scene: fn()) {
+  with_devices(samples.room_devices(), () => {
+    add_rooms()
+    scene()
+  })
+}
+
+pub fn add_rooms() {
+  erin = log_in("erin")
+  for name in samples.room_names { expect set_spills(erin, name, []).status() == 200 }
+}
+
+// Describes a room, with spills such as "temperature hall".
+pub fn set_spills(client: TestClient, room: Str, spills: [Str]) -> Reply {
+  listed = json.encode(spills.map(words => samples.spill(words)))
+  client.put("/rooms/{room}", `{"spills":` + listed + "}")
+}
+
 fn with_devices(devices: Map<Text, Device>, scene: fn()) {
   scenarios.run(main.main, settings: ["ADMIN_NAME=boss", "ADMIN_PASSWORD=boss password"], () => {
     erin = hire("erin", :engineer)

@@ -6,7 +6,7 @@ import server/store
 import ./access { Person, Role }
 import ./approval
 import ./consent { Approval }
-import ./home { Device, Draft, Effect, Event, Setting }
+import ./home { Device, Draft, Effect, Event, Room, Setting }
 import ./tracing {
   Behavior, Chain, Command, along, causes, commands_lock_or_heater, has_sensitive_chain, is_chain,
   last,
@@ -64,6 +64,7 @@ pub data Mark { by: Text, at: Moment, note: Text }
 
 pub type State {
   pub devices: store.Table<Text, Device> = store.Table(),
+  pub rooms: store.Table<Text, Room> = store.Table(),
   pub recipes: store.Table<Text, Recipe, store.InMemory, RecipeIndexes> = store.Table(),
   pub history: store.Table<(Text, Text), Entry> = store.Table(),  // by recipe, and then in order
   pub marks: store.Table<(Text, Text), Mark> = store.Table(),  // Each pair is here in both orders.
@@ -258,7 +259,7 @@ pub State is saved_state.Stored {
 
   fn rules(before: State, after: State, edit tx: Tx) {
     // A new table won't compile until it's listed here.
-    State { devices, recipes, history, marks, approvals } = after
+    State { devices, rooms, recipes, history, marks, approvals } = after
     person = access.writer(tx)
 
     by_engineer = devices.all_changes(before.devices, (_, _, _) => person.may(:supply_effects))
@@ -284,6 +285,24 @@ pub State is saved_state.Stored {
       as_reviewed,
     )
     proved require kept_as_reviewed
+
+    rooms_by_engineer = rooms.all_changes(before.rooms, (_, _, now) => {
+      person.may(:supply_effects) and now is not none
+    })
+
+    kept_rooms_by_engineer = tx.keeps_rule(
+      "only the safety engineer describes a room, and nobody removes it",
+      rooms_by_engineer,
+    )
+    proved require kept_rooms_by_engineer
+
+    spills_fit = rooms.all_changes(before.rooms, (name, _, now) => {
+      room = now else return true
+      room.spills.all(spill => spill.room != name and rooms.has(spill.room))
+    })
+
+    kept_spills_fit = tx.keeps_rule("a room spills only to other known rooms", spills_fit)
+    proved require kept_spills_fit
 
     are_known = recipes.all_new_values(
       before.recipes,
@@ -385,6 +404,12 @@ pub State is saved_state.Stored {
       "the catalog has at most 5,000 recipes",
       recipes.count_by(it => it.status, Status.released.name) <= 5_000,
       message: "The catalog is full.",
+    )
+
+    tx.guard_rule(
+      "there are at most 20 rooms",
+      rooms.size() <= 20,
+      message: "There are 20 rooms, which is the limit.",
     )
 
     count = recipes.count_by(it => it.author, tx.user_id)

@@ -4,10 +4,11 @@
 import ./access { Role }
 import ./samples { draft }
 
-// The sample devices, and one recipe of Ann's.
+// The sample devices and rooms, and one recipe of Ann's.
 fn sample_state() -> State {
   var state = State {}
   for id, device in samples.devices() { state.devices.insert(id, device) }
+  for name in samples.room_names { state.rooms.insert(name, samples.room([])) }
   state.recipes.insert("r", by_ann("manual: lamp on"))
   state
 }
@@ -56,6 +57,25 @@ test "only the safety engineer describes a device" {
 test "a device keeps its states" {
   expect not is_allowed("erin", state => state.devices.remove("chime"))
   expect not is_allowed("erin", state => state.devices.put("chime", samples.devices()["door"]))
+}
+
+test "only the safety engineer describes a room, and nobody removes it" {
+  (who, name) = (each("ann", "rita", "erin", "boss"), each("den", "cellar"))
+  expect is_allowed(who, state => state.rooms.put(name, samples.room(["light hall"])))
+    == (who == "erin")
+  expect not is_allowed(who, state => state.rooms.remove("den"))
+}
+
+test "a room spills only to other known rooms" {
+  to = each("den", "hall", "cellar")
+  expect is_allowed("erin", state => state.rooms.put("den", samples.room(["light {to}"])))
+    == (to == "hall")
+}
+
+test "there are at most 20 rooms" {
+  total = each(20, 21)
+  expect is_allowed("erin", state => for i in 3..total { state.rooms.put("{i}", samples.room([])) })
+    == (total == 20)
 }
 
 test "a recipe names only known devices and states" {

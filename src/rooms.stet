@@ -1,0 +1,52 @@
+// The routes for the rooms of a home and their spills.
+import error
+import json { Json }
+import server/http { Anyone, Request, Response, Staff }
+import server/verbs { Verbs }
+import ./access
+import ./devices { Described }
+import ./home { Name, Room, Spills }
+import ./paging { Listing, Wanted }
+import ./state { database, State }
+
+pub fn add_routes(edit router: http.Router<Text>) {
+  router.read("GET /rooms", list)
+
+  // allow(mass-assignment): The engineer supplies all of a room.
+  router.write("PUT /rooms/:id", describe)
+}
+
+data RoomView is Json { id: Text, spills: Spills }
+
+fn list(_: Anyone, request: Request, wanted: Wanted) -> Listing<RoomView> {
+  database.read(request, state => {
+    page = state.rooms.all()
+      .page(wanted.from, wanted.limit, (id, room) => { RoomView { id, spills: room.spills } })
+
+    paging.listing(page)
+  })
+}
+
+fn describe(caller: Staff<Text>, request: Request, id: Name, room: Room) -> Response {
+  database.write(request, caller, (state, tx) => {
+    access.writer(tx).require_right(:supply_effects)
+    require_other_rooms(state, id, room)
+    state.rooms.put(id, room)
+    http.json_of(200, Described { recalled: [] })
+  })
+}
+
+fn require_other_rooms(state: State, id: Str, room: Room) {
+  for at, spill in room.spills {
+    field = "spills[{at}].room"
+    if spill.room == id {
+      fail error.with_field(error.bad_request("a room can't spill to itself"), field)
+    }
+
+    if not state.rooms.has(spill.room) { fail unknown_room(field) }
+  }
+}
+
+pub fn unknown_room(field: Str) -> error.Error {
+  error.with_field(error.bad_request("no such room", code: "unknown_room"), field)
+}
