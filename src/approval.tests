@@ -2,7 +2,7 @@ import tasks
 import server/scenarios { TestClient }
 import ./scenes {
   accept, approve, hire, log_in, publish, revise, send_back, send_on, sign_up, status_of, submit,
-  mark, with_plain_devices, with_server,
+  mark, with_plain_devices, with_rooms, with_server,
 }
 
 with scenarios
@@ -86,6 +86,21 @@ test "a copy of a referred recipe needs the engineer, who has to be shown the re
     expect current.json_at("copies")
       == `[{"id":"` + a + `","status":"returned","referrals":["Overheats"]}]`
     expect accept(erin, current).status() == 200
+  })
+}
+
+test "moving a recipe to other rooms escapes no referral" {
+  with_rooms(() => {
+    (ann, rita) = (sign_up("ann"), hire("rita", :reviewer))
+    for (referred, moved) in [
+      ("manual: fan on@den", "manual: fan on@hall, fan on@attic"),
+      ("lamp on@den: bell on", "lamp on: bell on@den"),
+      ("light rises@den: bell on", "light rises@hall: bell on"),
+    ] {
+      expect send_on(rita, submit(ann, referred)).status() == 200
+      refused = approve(rita, submit(ann, moved))
+      expect refused.status() == 403 and refused.text_at("error") == "needs_engineer"
+    }
   })
 }
 

@@ -5,7 +5,8 @@ pub spec fn causes(recipe: Behavior, event: Event) -> Bool {
   any command in recipe.commands {
     match event {
       :device(setting) => setting == command.setting
-      :environment(effect) => command.effects.has(effect)
+      :environment(change) =>
+        change.room == command.setting.room and command.effects.has(change.effect())
       :time(_) | :manual => false
     }
   }

@@ -12,7 +12,7 @@ fn is_name(text: Str) -> Bool {
 pub type Quantity = temperature | light | motion
 pub type Direction = rises | falls
 
-// A change in the room.
+// A change that a device makes where it is.
 pub data Effect { quantity: Quantity, direction: Direction }
 
 pub fn Effect.opposite(self) -> Effect {
@@ -23,7 +23,7 @@ pub type Kind = lock | heater | other
 pub type Effects = List<Effect> where Set.of(it).size == it.size, "must not repeat an effect"
 pub type States = Map<Name, Effects> where 1 <= it.size <= 50, "must have 1 to 50 states"
 
-// A product of the maker's, with what entering each of its states may do to the room.
+// A product of the maker's, with what entering each of its states may do around it.
 pub data Device { kind: Kind, states: States }
 pub Device is Json
 
@@ -53,15 +53,45 @@ pub type Spills = List<Spill> where Set.of(it).size == it.size, "must not repeat
 pub data Room { spills: Spills }
 pub Room is Json
 
+// A room, or none for every room.
+pub type Place = Name?
+
 // A device in one of its states. As an action, it puts the device in that state.
-pub data Setting { device: Name, state: Name }
-pub Setting is Ordered
+pub data Setting { device: Name, state: Name, room: Place = none }
+
+pub fn Setting.anywhere(self) -> Setting { Setting { ..self, room: none } }
+
+// An effect in a place.
+pub data Change { quantity: Quantity, direction: Direction, room: Place = none }
+
+pub fn Change.effect(self) -> Effect { Effect { quantity: @quantity, direction: @direction } }
+
+pub fn Effect.at(self, room: Place) -> Change {
+  Change { quantity: @quantity, direction: @direction, room }
+}
 
 pub data Daily { at: time.TimeOfDay }
 
 // What can trigger a recipe. Actions cause the first two kinds, and never the others.
-pub type Event = device(Setting) | environment(Effect) | time(Daily) | manual
+pub type Event = device(Setting) | environment(Change) | time(Daily) | manual
 pub Event is Json { tag = :member("type") }
+
+pub fn Event.room(self) -> Place {
+  match self {
+    :device(setting) => setting.room
+    :environment(change) => change.room
+    :time(_) | :manual => none
+  }
+}
+
+// The same event, with no room.
+pub fn Event.anywhere(self) -> Event {
+  match self {
+    :device(setting) => :device(setting.anywhere())
+    :environment(change) => :environment(change.effect().at(none))
+    :time(_) | :manual => self
+  }
+}
 
 pub type Title = Text
   where not it.is_blank() and it.char_count() <= 120, "must be 1 to 120 characters, and not blank"
@@ -73,30 +103,47 @@ pub type Actions = List<Setting> where 1 <= it.size <= 10, "must have 1 to 10 ac
 pub data Draft { title: Title, description: Description = "", trigger: Event, actions: Actions }
 pub Draft is Json
 
-// They have the same trigger and the same set of actions.
+pub spec fn Draft.commands(self, device: Name, state: Name) -> Bool {
+  any action in @actions { action.device == device and action.state == state }
+}
+
+// They have the same trigger and the same set of actions, but for their rooms.
 pub spec fn Draft.is_like(self, other: Draft) -> Bool {
-  @trigger == other.trigger
-    and every action: Setting { @actions.has(action) == other.actions.has(action) }
+  @trigger.anywhere() == other.trigger.anywhere() and every device: Name, state: Name {
+    @commands(device, state) == other.commands(device, state)
+  }
 }
 
 pub fn Draft.matches(self, other: Draft) -> Bool {
   claim result == @is_like(other)
 
-  @trigger == other.trigger
-    and @actions.all(action => other.actions.has(action))
-    and other.actions.all(action => @actions.has(action))
+  @trigger.anywhere() == other.trigger.anywhere()
+    and @has_actions_of(other)
+    and other.has_actions_of(self)
 }
 
-// What a draft does, with its actions in order and each just once.
-data Shape is Json { trigger: Event, actions: List<Setting> }
+fn Draft.has_actions_of(self, other: Draft) -> Bool {
+  other.actions.all(theirs => {
+    @actions.any(ours => ours.device == theirs.device and ours.state == theirs.state)
+  })
+}
+
+// An action without its room.
+data Deed { device: Name, state: Name }
+Deed is Ordered
+
+// What a draft does wherever it is, with its actions in order and each just once.
+data Shape is Json { trigger: Event, actions: List<Deed> }
 
 fn Draft.shape(self) -> Shape {
-  claim result.trigger == @trigger and result.actions.strictly_sorted((a, b) => a < b)
-  claim every action: Setting { result.actions.has(action) == @actions.has(action) }
+  claim result.trigger == @trigger.anywhere() and result.actions.strictly_sorted((a, b) => a < b)
+  claim every deed: Deed {
+    result.actions.has(deed) == @commands(deed.device, deed.state)
+  }
 
-  var actions = @actions.sorted()
+  var actions = @actions.map(action => Deed { device: action.device, state: action.state }).sorted()
   actions.dedup()
-  Shape { trigger: @trigger, actions }
+  Shape { trigger: @trigger.anywhere(), actions }
 }
 
 // What the store's index finds a recipe's copies by.
@@ -112,6 +159,11 @@ pub proof fn copies_share_a_key(a: Draft, b: Draft) {
 // Every device state that the recipe names, in its actions or its trigger.
 pub fn Draft.settings(self) -> List<Setting> {
   if @trigger is :device(setting) { @actions + [setting] } else { @actions }
+}
+
+// Every room that the recipe names.
+pub fn Draft.rooms(self) -> List<Name> {
+  (@actions.map(action => action.room) + [@trigger.room()]).filter_map(place => place)
 }
 
 // Whether one of its actions would mean something else if the device `name` were `later`.

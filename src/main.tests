@@ -25,11 +25,12 @@ fn set_up_customer(name: Str) -> Customer {
   (engineer, reviewer) = (hire("{name}-engineer", :engineer), hire("{name}-reviewer", :reviewer))
   expect scenes.set_spills(engineer, "hall", []).status() == 200
   expect scenes.set_spills(engineer, "den", ["light hall"]).status() == 200
-  released = publish(owner, engineer, "motion rises: heater on")
+  released = publish(owner, engineer, "motion rises@den: heater on@hall")
+  _ = submit(owner, "lamp off@den: chime on")
   returned = submit(owner, "manual: chime on")
   expect send_back(reviewer, returned).status() == 200
   expect mark(reviewer, released, returned).status() == 204
-  expect revise(owner, returned, "manual: chime off").status() == 200
+  expect revise(owner, returned, "lamp on@hall: chime off@den").status() == 200
   expect send_back(reviewer, returned).status() == 200
 
   Customer {

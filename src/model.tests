@@ -7,7 +7,8 @@ import ./samples
 import ./tracing { Behavior, Command }
 
 fn could_cause(command: Command, event: Event) -> Bool {
-  event == :device(command.setting) or command.effects.any(effect => event == :environment(effect))
+  event == :device(command.setting)
+    or command.effects.any(effect => event == :environment(effect.at(none)))
 }
 
 fn could_trigger(a: Behavior, b: Behavior) -> Bool {
@@ -19,7 +20,8 @@ fn is_sensitive(recipe: Behavior) -> Bool {
 }
 
 fn events_of(command: Command) -> List<Event> {
-  command.effects.map(effect => Event.environment(effect)) + [Event.device(command.setting)]
+  command.effects.map(effect => Event.environment(effect.at(none)))
+    + [Event.device(command.setting)]
 }
 
 // Each fight between two commands, as its warning's message and the events of `a` that it shows.
@@ -34,7 +36,7 @@ fn fights(a: Command, b: Command) -> List<(Text, Event)> {
     .map(x => x.quantity)
 
   a.effects.filter(x => contested.has(x.quantity)).map(x => {
-    ("These commands have opposite effects on {x.quantity.name}.", Event.environment(x))
+    ("These commands have opposite effects on {x.quantity.name}.", Event.environment(x.at(none)))
   })
 }
 

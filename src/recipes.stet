@@ -6,6 +6,7 @@ import server/verbs { Verbs }
 import ./access { Person, Role }
 import ./home { Draft }
 import ./paging { Listing, Wanted }
+import ./rooms { unknown_room }
 import ./state { database, Entry, Recipe, State, Status, Step }
 
 pub fn add_routes(edit router: http.Router<Text>) {
@@ -28,15 +29,18 @@ pub fn view(id: Str, recipe: Recipe) -> RecipeView {
   }
 }
 
-// An action with unknown effects can't be traced, so it's refused.
-fn require_known_devices(state: State, draft: Draft) {
+// An action with unknown effects or spills can't be traced, so it's refused.
+fn require_known_names(state: State, draft: Draft) {
   for at, action in draft.actions {
     if not state.knows(action) { fail unknown_device("actions[{at}]") }
+    if not state.knows_place(action.room) { fail unknown_room("actions[{at}].room") }
   }
 
   if draft.trigger is :device(setting) and not state.knows(setting) {
     fail unknown_device("trigger")
   }
+
+  if not state.knows_place(draft.trigger.room()) { fail unknown_room("trigger.room") }
 }
 
 fn unknown_device(field: Str) -> error.Error {
@@ -45,7 +49,7 @@ fn unknown_device(field: Str) -> error.Error {
 
 fn submit(caller: SignedIn<Text>, request: Request, draft: Draft) -> Response {
   database.write(request, caller, (state, tx) => {
-    require_known_devices(state, draft)
+    require_known_names(state, draft)
     id = tx.new_id()
     recipe = Recipe { author: tx.user_id, draft }
     state.recipes.insert(id, recipe)
@@ -61,7 +65,7 @@ fn revise(caller: SignedIn<Text>, request: Request, id: Str, draft: Draft) -> Re
       fail error.conflict("only a returned recipe can be revised", code: "wrong_status")
     }
 
-    require_known_devices(state, draft)
+    require_known_names(state, draft)
     recipe.draft = draft
     recipe.revision += 1
     recipe.status = recipe.queue()

@@ -1,5 +1,5 @@
 import server/scenarios { anonymous, kill, start }
-import ./scenes { hire, log_in, role_body, sign_up, with_server }
+import ./scenes { hire, log_in, role_body, send_back, sign_up, with_rooms, with_server }
 import ./samples
 
 with scenarios
@@ -78,5 +78,66 @@ test "a recipe with an unknown device or state is refused, and the reply says wh
       reply = ann.post("/recipes", json.encode(samples.draft(words)))
       expect reply.text_at("error") == "unknown_device" and reply.text_at("field") == field
     }
+  })
+}
+
+test "a recipe's rooms are shown wherever it is" {
+  with_rooms(() => {
+    (ann, erin) = (sign_up("ann"), log_in("erin"))
+    for trigger in [
+      `{"type":"device","device":"lamp","state":"on","room":"den"}`,
+      `{"type":"environment","quantity":"light","direction":"rises","room":"attic"}`,
+    ] {
+      body = `{"title":"A","description":"","trigger":`
+        + trigger
+        + `,"actions":[{"device":"bell","state":"on","room":"hall"},{"device":"fan","state":"on"}]}`
+      id = ann.post("/recipes", body).text_at("id")
+      expect erin.get("/queue").json_at("items.0.recipe") == body
+      expect scenes.approve(erin, id).json_at("recipe") == body
+      kill()
+      start([])
+      for path in ["/recipes/{id}", "/catalog/{id}"] {
+        expect ann.get(path).json_at("recipe") == body
+      }
+    }
+  })
+}
+
+test "a recipe with an unknown room is refused, and the reply says where" {
+  with_rooms(() => {
+    ann = sign_up("ann")
+    id = scenes.submit(ann, "manual: lamp on@den")
+    expect send_back(log_in("erin"), id).status() == 200
+    for (words, field) in [
+      ("manual: lamp on@cellar", "actions[0].room"),
+      ("manual: lamp on@den, bell on@cellar", "actions[1].room"),
+      ("lamp on@cellar: bell on", "trigger.room"),
+      ("light rises@cellar: bell on", "trigger.room"),
+    ] {
+      for reply in [
+        ann.post("/recipes", json.encode(samples.draft(words))),
+        scenes.revise(ann, id, words),
+      ] {
+        expect reply.status() == 400
+        expect reply.text_at("error") == "unknown_room" and reply.text_at("field") == field
+      }
+    }
+  })
+}
+
+test "a manual or timed trigger has no room, and nor does a device's effect" {
+  with_rooms(() => {
+    erin = log_in("erin")
+    for trigger in [
+      `{"type":"manual","room":"den"}`,
+      `{"type":"time","at":"07:30:00","room":"den"}`,
+    ] {
+      body = `{"title":"A","actions":[{"device":"lamp","state":"on"}],"trigger":` + trigger + "}"
+      expect erin.post("/recipes", body).status() == 400
+    }
+
+    blinds =
+      `{"kind":"other","states":{"up":[{"quantity":"light","direction":"rises","room":"den"}]}}`
+    expect erin.put("/devices/blinds", blinds).status() == 400
   })
 }

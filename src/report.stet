@@ -212,7 +212,8 @@ fn subjects(recipe: Behavior) -> List<Subject> {
   }
 
   prove every command in recipe.commands, effect in command.effects {
-    causes(recipe, :environment(effect)) and found.has(:quantity(effect.quantity))
+    causes(recipe, :environment(effect.at(command.setting.room)))
+      and found.has(:quantity(effect.quantity))
   }
 
   Set.of(found).keys()
@@ -221,7 +222,7 @@ fn subjects(recipe: Behavior) -> List<Subject> {
 fn subject_of(event: Event) -> Subject? {
   match event {
     :device(setting) => :device(setting.device)
-    :environment(effect) => :quantity(effect.quantity)
+    :environment(change) => :quantity(change.quantity)
     :time(_) | :manual => none
   }
 }
@@ -357,7 +358,7 @@ fn links_from(
 
   var links = Map<Event, Link>()
   for command, recipes in takers {
-    Setting { device, state } = command.setting
+    Setting { device, state, .. } = command.setting
     for event in command.events().filter(event => is_wanted(command, event)) {
       edit link = links.get_or_insert(event, Link { event, caused_by: [], triggers: [] })
       link.caused_by.push(Cause { device, state, recipes: copy recipes })

@@ -1,5 +1,7 @@
 // The devices and recipes that tests use.
-import ./home { Device, Direction, Draft, Effect, Event, Kind, Quantity, Room, Setting, Spill }
+import ./home {
+  Change, Device, Direction, Draft, Effect, Event, Kind, Quantity, Room, Setting, Spill,
+}
 import ./state { State }
 import ./tracing { Behavior }
 
@@ -58,19 +60,20 @@ pub fn spill(words: Str) -> Spill {
   }
 }
 
-// Reads "lamp on".
+// Reads "lamp on" or "lamp on@den".
 pub fn setting(words: Str) -> Setting {
-  (device, state) = words.cut(' ')
-  Setting { device, state: state else panic("a setting has two words") }
+  (command, room) = words.cut('@')
+  (device, state) = command.cut(' ')
+  Setting { device, state: state else panic("a setting has two words"), room }
 }
 
-// Reads "lamp on", "light rises" or "manual".
+// Reads "lamp on", "light rises@den" or "manual".
 pub fn event(words: Str) -> Event {
   if words == "manual" { return :manual }
   named = setting(words)
   quantity = Quantity.from_name(named.device) else return :device(named)
   direction = Direction.from_name(named.state) else panic("a quantity rises or falls")
-  :environment(Effect { quantity, direction })
+  :environment(Change { quantity, direction, room: named.room })
 }
 
 // Reads "light falls: lamp on, door locked".

@@ -6,7 +6,7 @@ import server/store
 import ./access { Person, Role }
 import ./approval
 import ./consent { Approval }
-import ./home { Device, Draft, Effect, Event, Room, Setting }
+import ./home { Device, Draft, Effect, Event, Place, Room, Setting }
 import ./tracing {
   Behavior, Chain, Command, along, causes, commands_lock_or_heater, has_sensitive_chain, is_chain,
   last,
@@ -102,6 +102,8 @@ pub fn State.knows(self, setting: Setting) -> Bool {
   @devices.get(setting.device) is some(device) and device.states.has(setting.state)
 }
 
+pub fn State.knows_place(self, place: Place) -> Bool { @rooms.has(place else return true) }
+
 pub fn State.command(self, action: Setting) -> Command {
   claim result.setting == action
   claim @devices.row(action.device) is some(device)
@@ -114,11 +116,13 @@ pub fn State.command(self, action: Setting) -> Command {
 }
 
 pub fn State.behavior(self, id: Str, draft: Draft) -> Behavior {
-  claim result.id == id and result.trigger == draft.trigger
-  claim result.commands == draft.actions.map(action => @command(action))
+  claim result.id == id and result.trigger == draft.trigger.anywhere()
+  claim result.commands == draft.actions.map(action => @command(action.anywhere()))
   claim if @recipes.row(id)?.draft == draft { @describes(result) }
 
-  Behavior { id, trigger: draft.trigger, commands: draft.actions.map(action => @command(action)) }
+  // Tracing doesn't follow rooms yet, so it takes each recipe to be in all of them.
+  commands = draft.actions.map(action => @command(action.anywhere()))
+  Behavior { id, trigger: draft.trigger.anywhere(), commands }
 }
 
 pub fn State.is_released(self, id: Str) -> Bool { @recipes.get(id)?.status == :released }
@@ -312,6 +316,15 @@ pub State is saved_state.Stored {
 
     kept_are_known = tx.keeps_rule("a recipe names only known devices and states", are_known)
     proved require kept_are_known
+
+    rooms_are_known = recipes.all_new_values(
+      before.recipes,
+      recipe => recipe.draft.rooms(),
+      names => names.all(name => rooms.has(name)),
+    )
+
+    kept_rooms_are_known = tx.keeps_rule("a recipe names only known rooms", rooms_are_known)
+    proved require kept_rooms_are_known
 
     by_its_author = recipes.all_changes(before.recipes, (_, was, now) => match (was, now) {
       (none, some(added)) => added.author == tx.user_id

@@ -84,6 +84,12 @@ test "a recipe names only known devices and states" {
   expect not is_allowed("ann", state => state.recipes.insert("s", by_ann("lamp dim: lamp on")))
 }
 
+test "a recipe names only known rooms" {
+  (room, words) = (each("den", "cellar"), each("lamp on@_: lamp off", "manual: lamp off@_"))
+  recipe = by_ann(words.replace("_", room))
+  expect is_allowed("ann", state => state.recipes.insert("s", recipe)) == (room == "den")
+}
+
 test "a customer has at most 1,000 recipes" {
   total = each(1_000, 1_001)
   recipe = by_ann("manual: lamp on")

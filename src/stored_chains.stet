@@ -6,7 +6,7 @@ spec fn State.could_cause(self, id: Str, event: Event) -> Bool {
   @recipes.contents().get(id) is some(recipe) and any action in recipe.draft.actions {
     match event {
       :device(setting) => setting == action
-      :environment(effect) => @has_effect(action, effect)
+      :environment(change) => change.room == action.room and @has_effect(action, change.effect())
       :time(_) | :manual => false
     }
   }

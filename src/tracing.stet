@@ -15,7 +15,7 @@ pub fn Command.is_sensitive(self) -> Bool { @kind is not :other }
 pub fn Behavior.is_sensitive(self) -> Bool { @commands.any(command => command.is_sensitive()) }
 
 pub fn Command.events(self) -> List<Event> {
-  @effects.map(effect => Event.environment(effect)) + [Event.device(@setting)]
+  @effects.map(effect => Event.environment(effect.at(@setting.room))) + [Event.device(@setting)]
 }
 
 // The events that the recipe's actions could cause.
