@@ -10,6 +10,7 @@ import json { Json }
 import sha256
 import ./access { Person, Role }
 import ./consent { Approval }
+import ./home { Draft, Name }
 import ./report { Link, Warning, warns_of }
 import ./state { Recipe, State, Status, a_harmless_recipe_adds_no_chain, the_search_agrees }
 import ./tracing { Behavior, has_sensitive_chain }
@@ -56,6 +57,7 @@ pub fn report_on(state: State, id: Str, recipe: Recipe) -> Report {
         referrals: result.referrals,
         referred_copies: referred_among(state, result.copies),
         behavior: state.behavior(id, recipe.draft),
+        also_in: spills_of(state, recipe.draft),
         warnings: result.warnings,
       }.encoded()
     )
@@ -74,6 +76,7 @@ pub fn report_on(state: State, id: Str, recipe: Recipe) -> Report {
       referrals,
       referred_copies,
       behavior,
+      also_in: spills_of(state, recipe.draft),
       warnings,
     }.fingerprint(),
     needs_engineer: state.has_referral(id) or tracing.reaches_sensitive_device(behavior, catalog),
@@ -118,6 +121,14 @@ fn referred_among(state: State, copies: [ReviewedCopy]) -> List<(Text, List<Text
     .map(listed => (listed.id, listed.referrals))
 }
 
+// For each of the recipe's events, the rooms that it spills to.
+fn spills_of(state: State, draft: Draft) -> List<List<Name>> {
+  layout = state.layout()
+  draft.actions
+    .flat_map(action => state.command(action).events())
+    .map(event => layout.also_in(event))
+}
+
 // What an approver agrees to. It leaves out links that are part of no warning, and all but the
 // referrals of copies, so that two approvals get in each other's way only when there's something
 // new to judge.
@@ -126,6 +137,7 @@ data Judged is Json {
   referrals: List<Text>,
   referred_copies: List<(Text, List<Text>)>,
   behavior: Behavior,
+  also_in: List<List<Name>>,
   warnings: List<Warning>,
 }
 

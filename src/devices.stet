@@ -81,11 +81,7 @@ fn save(edit state: State, name: Str, device: Device) -> List<Text> {
   }
 
   state.devices.put(name, device)
-  for id in recalled {
-    was_found = state.recipes.update(id, recipe => recipe.status = recipe.queue())
-    if not was_found { panic("it was just listed") }
-  }
-
+  state.recall(recalled)
   proof a_harmless_recipe_adds_no_chain(old state, state)
   recalled
 }

@@ -53,6 +53,27 @@ pub type Spills = List<Spill> where Set.of(it).size == it.size, "must not repeat
 pub data Room { spills: Spills }
 pub Room is Json
 
+// The rooms where a change of this quantity is also felt.
+pub fn Room.spills_of(self, quantity: Quantity) -> Set<Name> {
+  claim every name: Name {
+    result.has(name) == @spills.has(Spill { quantity, room: name })
+  }
+
+  Set.of(@spills.filter(spill => spill.quantity == quantity).map(spill => spill.room))
+}
+
+// The quantities that spill to more, fewer or other rooms in `later`.
+pub fn Room.changes_in(self, later: Room) -> List<Quantity> {
+  claim every quantity: Quantity {
+    result.has(quantity) == any name: Name {
+      @spills.has(Spill { quantity, room: name })
+        != later.spills.has(Spill { quantity, room: name })
+    }
+  }
+
+  Quantity.all.filter(quantity => @spills_of(quantity) != later.spills_of(quantity))
+}
+
 // A room, or none for every room.
 pub type Place = Name?
 

@@ -31,9 +31,24 @@ fn describe(caller: Staff<Text>, request: Request, id: Name, room: Room) -> Resp
   database.write(request, caller, (state, tx) => {
     access.writer(tx).require_right(:supply_effects)
     require_other_rooms(state, id, room)
-    state.rooms.put(id, room)
-    http.json_of(200, Described { recalled: [] })
+    recalled = save(edit state, id, room)
+    for recipe_id in recalled {
+      state.record(edit tx, recipe_id, :recalled, "The description of room {id} has changed.")
+    }
+
+    http.json_of(200, Described { recalled })
   })
+}
+
+// Adds a room or corrects one. A recipe whose effects are now felt elsewhere goes back for review,
+// since it may have a chain, a loop or an opponent that nobody has seen. Returns those recipes.
+fn save(edit state: State, name: Str, room: Room) -> List<Text> {
+  var recalled = List<Text>()
+  if state.rooms.get(name) is some(earlier) { recalled = state.felt_elsewhere(name, earlier, room) }
+
+  state.rooms.put(name, room)
+  state.recall(recalled)
+  recalled
 }
 
 fn require_other_rooms(state: State, id: Str, room: Room) {

@@ -6,7 +6,8 @@ import server/store
 import ./access { Person, Role }
 import ./approval
 import ./consent { Approval }
-import ./home { Device, Draft, Effect, Event, Place, Room, Setting }
+import ./home { Device, Draft, Effect, Event, Place, Quantity, Room, Setting }
+import ./layout { Layout }
 import ./tracing {
   Behavior, Chain, Command, along, causes, commands_lock_or_heater, has_sensitive_chain, is_chain,
   last,
@@ -125,6 +126,8 @@ pub fn State.behavior(self, id: Str, draft: Draft) -> Behavior {
   Behavior { id, trigger: draft.trigger.anywhere(), commands }
 }
 
+pub fn State.layout(self) -> Layout { Layout(@rooms.all().to_list()) }
+
 pub fn State.is_released(self, id: Str) -> Bool { @recipes.get(id)?.status == :released }
 
 pub fn State.was_referred(self, id: Str) -> Bool { @recipes.get(id)?.was_referred == true }
@@ -190,6 +193,30 @@ pub fn State.outdated(self, name: Str, earlier: Device, later: Device) -> List<T
 
   released = @recipes.all_with_key(it => it.status, Status.released.name).to_list()
   released.filter(row => row.1.draft.is_changed_by(name, earlier, later)).map(row => row.0)
+}
+
+// The released recipes whose effects would be felt elsewhere if this room were `later`.
+pub fn State.felt_elsewhere(self, name: Str, earlier: Room, later: Room) -> List<Text> {
+  changed = earlier.changes_in(later)
+  released = @recipes.all_with_key(it => it.status, Status.released.name).to_list()
+  released.filter(row => @affects(row.1.draft, name, changed)).map(row => row.0)
+}
+
+// One of its actions names the room, and has an effect on one of the quantities.
+fn State.affects(self, draft: Draft, room: Str, quantities: [Quantity]) -> Bool {
+  draft.actions.any(action => {
+    action.room is some(name)
+      and name == room
+      and @command(action).effects.any(effect => quantities.has(effect.quantity))
+  })
+}
+
+// Sends these recipes back for review.
+pub fn State.recall(edit self, ids: [Text]) {
+  for id in ids {
+    was_found = @recipes.update(id, recipe => recipe.status = recipe.queue())
+    if not was_found { panic("it was just listed") }
+  }
 }
 
 fn State.reaches_sensitive_device(self, id: Str, recipe: Recipe) -> Bool {
@@ -307,6 +334,17 @@ pub State is saved_state.Stored {
 
     kept_spills_fit = tx.keeps_rule("a room spills only to other known rooms", spills_fit)
     proved require kept_spills_fit
+
+    felt_as_reviewed = rooms.all_changes(before.rooms, (name, was, now) => {
+      (some(earlier), some(later)) = (was, now) else return true
+      after.felt_elsewhere(name, earlier, later).is_empty()
+    })
+
+    kept_felt_as_reviewed = tx.keeps_rule(
+      "a recipe leaves the catalog when its effects are felt in other rooms",
+      felt_as_reviewed,
+    )
+    proved require kept_felt_as_reviewed
 
     are_known = recipes.all_new_values(
       before.recipes,

@@ -215,6 +215,16 @@ test "a recipe leaves the catalog when the effects of its actions change" {
   expect not is_allowed("erin", next => next.devices.put("lamp", changed), state)
 }
 
+test "a recipe leaves the catalog when its effects are felt in other rooms" {
+  var state = sample_state()
+  state.recipes.insert("s", by_ann("manual: lamp on@den"))
+  (name, spill) = (each("den", "hall"), each("light attic", "motion attic"))
+  expect is_allowed("erin", next => next.rooms.put(name, samples.room([spill])), state)
+  state.release("s")
+  expect is_allowed("erin", next => next.rooms.put(name, samples.room([spill])), state)
+    == (name != "den" or spill != "light attic")
+}
+
 test "the catalog has at most 5,000 recipes" {
   size = each(4_999, 5_000)
   var state = sample_state()
