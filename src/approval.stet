@@ -10,7 +10,8 @@ import json { Json }
 import sha256
 import ./access { Person, Role }
 import ./consent { Approval }
-import ./home { Draft, Name }
+import ./home { Name }
+import ./layout { Layout }
 import ./report { Link, Warning, warns_of }
 import ./state { Recipe, State, Status, a_harmless_recipe_adds_no_chain, the_search_agrees }
 import ./tracing { Behavior, has_sensitive_chain }
@@ -33,7 +34,11 @@ pub data Report is Json {
 pub fn report_on(state: State, id: Str, recipe: Recipe) -> Report {
   claim result.needs_engineer
     == (state.is_under_referral(id)
-      or has_sensitive_chain(state.behavior(id, recipe.draft), state.catalog_without(id)))
+      or has_sensitive_chain(
+        state.behavior(id, recipe.draft),
+        state.catalog_without(id),
+        state.layout(),
+      ))
   claim if state.recipes.row(id) == recipe {
     warns_of(:sensitive_chain, result.warnings) == state.has_chain(id)
   }
@@ -43,7 +48,7 @@ pub fn report_on(state: State, id: Str, recipe: Recipe) -> Report {
     == (state.is_under_referral(id) or warns_of(:sensitive_chain, result.warnings))
 
   claim result.warnings
-    == report.warnings(state.behavior(id, recipe.draft), state.catalog_without(id))
+    == report.warnings(state.behavior(id, recipe.draft), state.catalog_without(id), state.layout())
 
   claim result.referrals == state.referrals(id)
   claim result.blocked_by == state.blockers(id)
@@ -57,15 +62,16 @@ pub fn report_on(state: State, id: Str, recipe: Recipe) -> Report {
         referrals: result.referrals,
         referred_copies: referred_among(state, result.copies),
         behavior: state.behavior(id, recipe.draft),
-        also_in: spills_of(state, recipe.draft),
+        also_in: spills_of(state.behavior(id, recipe.draft), state.layout()),
         warnings: result.warnings,
       }.encoded()
     )
   )
 
   (behavior, catalog) = (state.behavior(id, recipe.draft), state.catalog_without(id))
-  proof if state.recipes.row(id) == recipe { the_search_agrees(state, behavior, catalog) }
-  (referrals, warnings) = (state.referrals(id), report.warnings(behavior, catalog))
+  layout = state.layout()
+  proof if state.recipes.row(id) == recipe { the_search_agrees(state, behavior, catalog, layout) }
+  (referrals, warnings) = (state.referrals(id), report.warnings(behavior, catalog, layout))
   copies = reviewed_copies(state, id)
   referred_copies = referred_among(state, copies)
   Report {
@@ -76,14 +82,15 @@ pub fn report_on(state: State, id: Str, recipe: Recipe) -> Report {
       referrals,
       referred_copies,
       behavior,
-      also_in: spills_of(state, recipe.draft),
+      also_in: spills_of(behavior, layout),
       warnings,
     }.fingerprint(),
-    needs_engineer: state.has_referral(id) or tracing.reaches_sensitive_device(behavior, catalog),
+    needs_engineer: state.has_referral(id)
+      or tracing.reaches_sensitive_device(behavior, catalog, layout),
     referrals,
     blocked_by: state.blockers(id),
     copies,
-    links: report.direct_links(behavior, catalog),
+    links: report.direct_links(behavior, catalog, layout),
     warnings,
   }
 }
@@ -122,11 +129,8 @@ fn referred_among(state: State, copies: [ReviewedCopy]) -> List<(Text, List<Text
 }
 
 // For each of the recipe's events, the rooms that it spills to.
-fn spills_of(state: State, draft: Draft) -> List<List<Name>> {
-  layout = state.layout()
-  draft.actions
-    .flat_map(action => state.command(action).events())
-    .map(event => layout.also_in(event))
+fn spills_of(behavior: Behavior, layout: Layout) -> List<List<Name>> {
+  behavior.events().map(event => layout.also_in(event))
 }
 
 // What an approver agrees to. It leaves out links that are part of no warning, and all but the
@@ -205,6 +209,7 @@ pub fn release(edit state: State, approver: Person, id: Str, sent: Approval) -> 
       and not has_sensitive_chain(
         (old state).behavior(id, recipe.draft),
         (old state).catalog_without(id),
+        (old state).layout(),
       )
   }
 

@@ -1,6 +1,7 @@
 // What a chain of recipes is, in the terms of the spec, and the lemmas that tie the search to it.
 part of tracing
 
+// The event has the room of the action that causes it.
 pub spec fn causes(recipe: Behavior, event: Event) -> Bool {
   any command in recipe.commands {
     match event {
@@ -10,6 +11,11 @@ pub spec fn causes(recipe: Behavior, event: Event) -> Bool {
       :time(_) | :manual => false
     }
   }
+}
+
+// One of the recipe's actions could set off a recipe that has this trigger.
+pub spec fn sets_off(recipe: Behavior, trigger: Event, layout: Layout) -> Bool {
+  any event: Event { causes(recipe, event) and layout.carries(event, trigger) }
 }
 
 pub spec fn commands_lock_or_heater(recipe: Behavior) -> Bool {
@@ -29,63 +35,73 @@ pub spec fn last(first: Behavior, chain: Chain) -> Behavior {
 }
 
 // Each recipe in the chain is in the catalog, and could be triggered by the one before it.
-pub spec fn is_chain(first: Behavior, chain: Chain, catalog: [Behavior]) -> Bool {
+pub spec fn is_chain(first: Behavior, chain: Chain, catalog: [Behavior], layout: Layout) -> Bool {
   every at, next in chain.recipes {
-    catalog.has(next) and causes(along(at, first, chain), next.trigger)
+    catalog.has(next) and sets_off(along(at, first, chain), next.trigger, layout)
   }
 }
 
-pub spec fn leads_to(recipe: Behavior, event: Event, catalog: [Behavior]) -> Bool {
+pub spec fn leads_to(recipe: Behavior, event: Event, catalog: [Behavior], layout: Layout) -> Bool {
   any chain: Chain {
-    is_chain(recipe, chain, catalog) and causes(last(recipe, chain), event)
+    is_chain(recipe, chain, catalog, layout) and sets_off(last(recipe, chain), event, layout)
   }
 }
 
-pub spec fn has_sensitive_chain(recipe: Behavior, catalog: [Behavior]) -> Bool {
+pub spec fn has_sensitive_chain(recipe: Behavior, catalog: [Behavior], layout: Layout) -> Bool {
   any chain: Chain {
-    is_chain(recipe, chain, catalog) and commands_lock_or_heater(last(recipe, chain))
+    is_chain(recipe, chain, catalog, layout) and commands_lock_or_heater(last(recipe, chain))
   }
 }
 
-pub spec fn has_loop(recipe: Behavior, catalog: [Behavior]) -> Bool {
-  leads_to(recipe, recipe.trigger, catalog)
+pub spec fn has_loop(recipe: Behavior, catalog: [Behavior], layout: Layout) -> Bool {
+  leads_to(recipe, recipe.trigger, catalog, layout)
 }
 
 // A sensitive chain is empty, or is a chain to some trigger with that trigger's recipe on its end.
-pub proof fn a_sensitive_chain_has_an_end(recipe: Behavior, catalog: [Behavior]) {
-  claim has_sensitive_chain(recipe, catalog)
+pub proof fn a_sensitive_chain_has_an_end(recipe: Behavior, catalog: [Behavior], layout: Layout) {
+  claim has_sensitive_chain(recipe, catalog, layout)
     == (commands_lock_or_heater(recipe) or any end in catalog {
-      commands_lock_or_heater(end) and leads_to(recipe, end.trigger, catalog)
+      commands_lock_or_heater(end) and leads_to(recipe, end.trigger, catalog, layout)
     })
 
-  prove is_chain(recipe, Chain { recipes: [] }, catalog)
+  prove is_chain(recipe, Chain { recipes: [] }, catalog, layout)
   prove every chain: Chain {
-    if is_chain(recipe, chain, catalog) and chain.recipes.size > 0 {
-      leads_to(recipe, last(recipe, chain).trigger, catalog)
+    if is_chain(recipe, chain, catalog, layout) and chain.recipes.size > 0 {
+      leads_to(recipe, last(recipe, chain).trigger, catalog, layout)
     }
   } by {
-    prove is_chain(recipe, Chain { recipes: chain.recipes[..chain.recipes.size - 1] }, catalog)
+    prove is_chain(
+      recipe,
+      Chain { recipes: chain.recipes[..chain.recipes.size - 1] },
+      catalog,
+      layout,
+    )
   }
 
   prove every other in catalog, chain: Chain {
     if commands_lock_or_heater(other)
-        and is_chain(recipe, chain, catalog)
-        and causes(last(recipe, chain), other.trigger) {
-      has_sensitive_chain(recipe, catalog)
+        and is_chain(recipe, chain, catalog, layout)
+        and sets_off(last(recipe, chain), other.trigger, layout) {
+      has_sensitive_chain(recipe, catalog, layout)
     }
   } by {
-    prove is_chain(recipe, Chain { recipes: chain.recipes + [other] }, catalog)
+    prove is_chain(recipe, Chain { recipes: chain.recipes + [other] }, catalog, layout)
   }
 }
 
 // The set has what the recipe causes, and what any recipe that its events trigger causes.
-spec fn is_closed(events: Set<Event>, recipe: Behavior, catalog: [Behavior]) -> Bool {
+spec fn is_closed(
+  events: Set<Event>,
+  recipe: Behavior,
+  catalog: [Behavior],
+  layout: Layout,
+) -> Bool {
   (every event: Event {
-    if causes(recipe, event) { events.has(event) }
+    if sets_off(recipe, event, layout) { events.has(event) }
   })
     and every other in catalog {
       every event: Event {
-        if events.has(other.trigger) and causes(other, event) { events.has(event) }
+        if events.has(other.trigger) and sets_off(other, event, layout) { events.has(event) }
       }
     }
 }
@@ -97,52 +113,80 @@ proof fn no_event_is_missed(
   events: Set<Event>,
   recipe: Behavior,
   catalog: [Behavior],
+  layout: Layout,
 ) {
-  require is_closed(events, recipe, catalog) and is_chain(recipe, chain, catalog)
-  require 0 <= count <= chain.recipes.size and causes(along(count, recipe, chain), event)
+  require is_closed(events, recipe, catalog, layout) and is_chain(recipe, chain, catalog, layout)
+  require 0 <= count <= chain.recipes.size and sets_off(along(count, recipe, chain), event, layout)
   claim events.has(event)
   decreases count
 
   if count > 0 {
-    no_event_is_missed(chain.recipes[count - 1].trigger, count - 1, chain, events, recipe, catalog)
+    no_event_is_missed(
+      chain.recipes[count - 1].trigger,
+      count - 1,
+      chain,
+      events,
+      recipe,
+      catalog,
+      layout,
+    )
   }
 }
 
 // Each event is caused by the recipe, or by one that an earlier event triggers.
-spec fn is_grounded(events: [Event], recipe: Behavior, catalog: [Behavior]) -> Bool {
+spec fn is_grounded(
+  events: [Event],
+  recipe: Behavior,
+  catalog: [Behavior],
+  layout: Layout,
+) -> Bool {
   every at, event in events {
-    causes(recipe, event) or any earlier in 0..at {
-      any other in catalog { other.trigger == events[earlier] and causes(other, event) }
+    sets_off(recipe, event, layout) or any earlier in 0..at {
+      any other in catalog {
+        other.trigger == events[earlier] and sets_off(other, event, layout)
+      }
     }
   }
 }
 
-proof fn no_event_is_made_up(events: [Event], at: Int, recipe: Behavior, catalog: [Behavior]) {
-  require is_grounded(events, recipe, catalog) and 0 <= at < events.size
-  claim leads_to(recipe, events[at], catalog)
+proof fn no_event_is_made_up(
+  events: [Event],
+  at: Int,
+  recipe: Behavior,
+  catalog: [Behavior],
+  layout: Layout,
+) {
+  require is_grounded(events, recipe, catalog, layout) and 0 <= at < events.size
+  claim leads_to(recipe, events[at], catalog, layout)
   decreases at
 
-  prove is_chain(recipe, Chain { recipes: [] }, catalog)
+  prove is_chain(recipe, Chain { recipes: [] }, catalog, layout)
   prove every earlier in 0..at, other in catalog {
-    if other.trigger == events[earlier] and causes(other, events[at]) {
-      leads_to(recipe, events[at], catalog)
+    if other.trigger == events[earlier] and sets_off(other, events[at], layout) {
+      leads_to(recipe, events[at], catalog, layout)
     }
   } by {
-    no_event_is_made_up(events, earlier, recipe, catalog)
+    no_event_is_made_up(events, earlier, recipe, catalog, layout)
     prove every chain: Chain {
-      if is_chain(recipe, chain, catalog) and causes(last(recipe, chain), other.trigger) {
-        leads_to(recipe, events[at], catalog)
+      if is_chain(recipe, chain, catalog, layout)
+          and sets_off(last(recipe, chain), other.trigger, layout) {
+        leads_to(recipe, events[at], catalog, layout)
       }
     } by {
-      prove is_chain(recipe, Chain { recipes: chain.recipes + [other] }, catalog)
+      prove is_chain(recipe, Chain { recipes: chain.recipes + [other] }, catalog, layout)
     }
   }
 }
 
 // A chain of the catalog's recipes is also a chain in any list that has them.
-pub spec fn has_chains_of(first: Behavior, catalog: [Behavior], among: [Behavior]) -> Bool {
+pub spec fn has_chains_of(
+  first: Behavior,
+  catalog: [Behavior],
+  among: [Behavior],
+  layout: Layout,
+) -> Bool {
   every chain: Chain {
-    if is_chain(first, chain, catalog) { is_chain(first, chain, among) }
+    if is_chain(first, chain, catalog, layout) { is_chain(first, chain, among, layout) }
   }
 }
 
@@ -152,29 +196,32 @@ pub proof fn chains_stay_downstream(
   recipe: Behavior,
   downstream: [Behavior],
   catalog: [Behavior],
+  layout: Layout,
 ) {
-  require first == recipe or (catalog.has(first) and leads_to(recipe, first.trigger, catalog))
+  require first == recipe
+    or (catalog.has(first) and leads_to(recipe, first.trigger, catalog, layout))
   require every other in catalog {
-    if leads_to(recipe, other.trigger, catalog) { downstream.has(other) }
+    if leads_to(recipe, other.trigger, catalog, layout) { downstream.has(other) }
   }
 
-  claim has_chains_of(first, catalog, downstream)
-  claim if leads_to(first, recipe.trigger, catalog) { has_loop(recipe, catalog) }
+  claim has_chains_of(first, catalog, downstream, layout)
+  claim if leads_to(first, recipe.trigger, catalog, layout) { has_loop(recipe, catalog, layout) }
 
   prove every chain: Chain {
-    if is_chain(first, chain, catalog) { is_chain(first, chain, downstream) }
+    if is_chain(first, chain, catalog, layout) { is_chain(first, chain, downstream, layout) }
   } by {
-    prove every at, next in chain.recipes { leads_to(recipe, next.trigger, catalog) } by {
-      chains_join(next.trigger, at, first, chain, recipe, catalog)
+    prove every at, next in chain.recipes { leads_to(recipe, next.trigger, catalog, layout) } by {
+      chains_join(next.trigger, at, first, chain, recipe, catalog, layout)
     }
   }
 
   prove every chain: Chain {
-    if is_chain(first, chain, catalog) and causes(last(first, chain), recipe.trigger) {
-      has_loop(recipe, catalog)
+    if is_chain(first, chain, catalog, layout)
+        and sets_off(last(first, chain), recipe.trigger, layout) {
+      has_loop(recipe, catalog, layout)
     }
   } by {
-    chains_join(recipe.trigger, chain.recipes.size, first, chain, recipe, catalog)
+    chains_join(recipe.trigger, chain.recipes.size, first, chain, recipe, catalog, layout)
   }
 }
 
@@ -186,34 +233,36 @@ proof fn chains_join(
   chain: Chain,
   recipe: Behavior,
   catalog: [Behavior],
+  layout: Layout,
 ) {
-  require first == recipe or (catalog.has(first) and leads_to(recipe, first.trigger, catalog))
-  require is_chain(first, chain, catalog) and 0 <= count <= chain.recipes.size
-  require causes(along(count, first, chain), event)
-  claim leads_to(recipe, event, catalog)
+  require first == recipe
+    or (catalog.has(first) and leads_to(recipe, first.trigger, catalog, layout))
+  require is_chain(first, chain, catalog, layout) and 0 <= count <= chain.recipes.size
+  require sets_off(along(count, first, chain), event, layout)
+  claim leads_to(recipe, event, catalog, layout)
   decreases count
 
   source = along(count, first, chain)
   if count > 0 {
-    chains_join(source.trigger, count - 1, first, chain, recipe, catalog)
+    chains_join(source.trigger, count - 1, first, chain, recipe, catalog, layout)
   }
 
-  prove is_chain(recipe, Chain { recipes: [] }, catalog)
+  prove is_chain(recipe, Chain { recipes: [] }, catalog, layout)
   prove every way: Chain {
     if catalog.has(source)
-        and is_chain(recipe, way, catalog)
-        and causes(last(recipe, way), source.trigger) {
-      leads_to(recipe, event, catalog)
+        and is_chain(recipe, way, catalog, layout)
+        and sets_off(last(recipe, way), source.trigger, layout) {
+      leads_to(recipe, event, catalog, layout)
     }
   } by {
-    prove is_chain(recipe, Chain { recipes: way.recipes + [source] }, catalog)
+    prove is_chain(recipe, Chain { recipes: way.recipes + [source] }, catalog, layout)
   }
 }
 
 // `involved` has every one of the recipes that could trigger one of its own.
-spec fn has_all_causes(involved: [Behavior], recipes: [Behavior]) -> Bool {
+spec fn has_all_causes(involved: [Behavior], recipes: [Behavior], layout: Layout) -> Bool {
   every source in recipes, next in involved {
-    if causes(source, next.trigger) { involved.has(source) }
+    if sets_off(source, next.trigger, layout) { involved.has(source) }
   }
 }
 
@@ -225,29 +274,43 @@ proof fn no_recipe_is_missed(
   goal: Behavior,
   involved: [Behavior],
   recipes: [Behavior],
+  layout: Layout,
 ) {
-  require has_all_causes(involved, recipes) and involved.has(goal) and recipes.has(first)
-  require is_chain(first, chain, recipes) and causes(last(first, chain), goal.trigger)
+  require has_all_causes(involved, recipes, layout) and involved.has(goal) and recipes.has(first)
+  require is_chain(first, chain, recipes, layout)
+    and sets_off(last(first, chain), goal.trigger, layout)
   require 0 <= count <= chain.recipes.size
   claim involved.has(along(count, first, chain))
   decreases chain.recipes.size - count
 
   if count < chain.recipes.size {
-    no_recipe_is_missed(count + 1, first, chain, goal, involved, recipes)
+    no_recipe_is_missed(count + 1, first, chain, goal, involved, recipes, layout)
   }
 }
 
 // Each event triggers a goal, or a recipe that causes an earlier event.
-spec fn is_on_the_way(events: [Event], goals: [Behavior], recipes: [Behavior]) -> Bool {
+spec fn is_on_the_way(
+  events: [Event],
+  goals: [Behavior],
+  recipes: [Behavior],
+  layout: Layout,
+) -> Bool {
   every at, event in events {
     (any goal in goals { goal.trigger == event }) or any earlier in 0..at {
-      any next in recipes { causes(next, events[earlier]) and next.trigger == event }
+      any next in recipes {
+        sets_off(next, events[earlier], layout) and next.trigger == event
+      }
     }
   }
 }
 
-spec fn leads_to_one_of(first: Behavior, goals: [Behavior], recipes: [Behavior]) -> Bool {
-  any goal in goals { leads_to(first, goal.trigger, recipes) }
+spec fn leads_to_one_of(
+  first: Behavior,
+  goals: [Behavior],
+  recipes: [Behavior],
+  layout: Layout,
+) -> Bool {
+  any goal in goals { leads_to(first, goal.trigger, recipes, layout) }
 }
 
 // A search backward from the goals finds only recipes that have a chain to one.
@@ -257,25 +320,27 @@ proof fn no_recipe_is_made_up(
   events: [Event],
   goals: [Behavior],
   recipes: [Behavior],
+  layout: Layout,
 ) {
-  require is_on_the_way(events, goals, recipes) and 0 <= at < events.size
-  require causes(first, events[at])
-  claim leads_to_one_of(first, goals, recipes)
+  require is_on_the_way(events, goals, recipes, layout) and 0 <= at < events.size
+  require sets_off(first, events[at], layout)
+  claim leads_to_one_of(first, goals, recipes, layout)
   decreases at
 
-  prove is_chain(first, Chain { recipes: [] }, recipes)
+  prove is_chain(first, Chain { recipes: [] }, recipes, layout)
   prove every earlier in 0..at, next in recipes {
-    if causes(next, events[earlier]) and next.trigger == events[at] {
-      leads_to_one_of(first, goals, recipes)
+    if sets_off(next, events[earlier], layout) and next.trigger == events[at] {
+      leads_to_one_of(first, goals, recipes, layout)
     }
   } by {
-    no_recipe_is_made_up(next, earlier, events, goals, recipes)
+    no_recipe_is_made_up(next, earlier, events, goals, recipes, layout)
     prove every goal in goals, chain: Chain {
-      if is_chain(next, chain, recipes) and causes(last(next, chain), goal.trigger) {
-        leads_to(first, goal.trigger, recipes)
+      if is_chain(next, chain, recipes, layout)
+          and sets_off(last(next, chain), goal.trigger, layout) {
+        leads_to(first, goal.trigger, recipes, layout)
       }
     } by {
-      prove is_chain(first, Chain { recipes: [next] + chain.recipes }, recipes)
+      prove is_chain(first, Chain { recipes: [next] + chain.recipes }, recipes, layout)
     }
   }
 }

@@ -77,6 +77,9 @@ pub fn Room.changes_in(self, later: Room) -> List<Quantity> {
 // A room, or none for every room.
 pub type Place = Name?
 
+// They're the same room, or either is every room.
+pub fn meet(a: Place, b: Place) -> Bool { a is none or b is none or a == b }
+
 // A device in one of its states. As an action, it puts the device in that state.
 pub data Setting { device: Name, state: Name, room: Place = none }
 

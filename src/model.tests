@@ -220,11 +220,11 @@ test "the warnings agree with the model" (size: CatalogSize, are_corrected: Bool
   })
 
   by_id = Map.of(recipes, recipe => (recipe.id, recipe))
-  warnings = report.warnings(recipes[0], recipes[1..])
+  warnings = report.warnings(recipes[0], recipes[1..], samples.no_rooms())
   expect summarize(warnings) == expected(recipes)
 
   own_acts = acts_of(recipes[..1], (_, _) => true)
-  expect summary_of(report.direct_links(recipes[0], recipes[1..]))
+  expect summary_of(report.direct_links(recipes[0], recipes[1..], samples.no_rooms()))
     == Summary { acts: Set.of(own_acts), triggered: triggered_by(own_acts, recipes) }
 
   for warning in warnings {

@@ -2,7 +2,8 @@
 part hazards
 
 import json { Json }
-import ./home { Effect, Event, Quantity, Setting }
+import ./home { Event, Name, Quantity, Setting }
+import ./layout { Layout }
 import ./tracing {
   Behavior, Command, causes, has_chains_of, has_loop, has_sensitive_chain, leads_to,
 }
@@ -11,8 +12,14 @@ import ./tracing {
 pub data Cause { device: Text, state: Text, recipes: List<Text> }
 
 // Each of the actions could cause the event, which triggers each of the recipes. That's shorter
-// than a link for every pair, and says the same.
-pub data Link { event: Event, caused_by: List<Cause>, triggers: List<Text> }
+// than a link for every pair, and says the same. The event has the actions' room, and `also_in`
+// has the rooms that it spills to, if there are any.
+pub data Link {
+  event: Event,
+  also_in: List<Name>? = none,
+  caused_by: List<Cause>,
+  triggers: List<Text>,
+}
 
 pub type WarningKind = sensitive_chain | indirect_control | possible_loop | opposing_commands
 
@@ -29,29 +36,31 @@ pub data Warning {
 pub Warning is Json
 
 // `catalog` doesn't have the recipe itself.
-pub fn warnings(recipe: Behavior, catalog: [Behavior]) -> List<Warning> {
-  claim warns_of(:sensitive_chain, result) == has_sensitive_chain(recipe, catalog)
-  claim warns_of(:possible_loop, result) == has_loop(recipe, catalog)
+pub fn warnings(recipe: Behavior, catalog: [Behavior], layout: Layout) -> List<Warning> {
+  claim warns_of(:sensitive_chain, result) == has_sensitive_chain(recipe, catalog, layout)
+  claim warns_of(:possible_loop, result) == has_loop(recipe, catalog, layout)
   claim warns_of(:opposing_commands, result)
     == (clash(recipe, recipe) or any other in catalog { clash(recipe, other) })
 
   // No recipe that's involved is left out.
   claim every other in catalog {
-    if leads_to(recipe, other.trigger, catalog) and has_sensitive_chain(other, catalog) {
+    if leads_to(recipe, other.trigger, catalog, layout)
+        and has_sensitive_chain(other, catalog, layout) {
       names(:sensitive_chain, other, result)
     }
   }
 
   claim every other in catalog {
-    if has_sensitive_chain(recipe, catalog)
+    if has_sensitive_chain(recipe, catalog, layout)
         and other.id != recipe.id
-        and leads_to(other, recipe.trigger, catalog) {
+        and leads_to(other, recipe.trigger, catalog, layout) {
       names(:indirect_control, other, result)
     }
   }
 
   claim every other in catalog {
-    if leads_to(recipe, other.trigger, catalog) and leads_to(other, recipe.trigger, catalog) {
+    if leads_to(recipe, other.trigger, catalog, layout)
+        and leads_to(other, recipe.trigger, catalog, layout) {
       names(:possible_loop, other, result)
     }
   }
@@ -60,73 +69,73 @@ pub fn warnings(recipe: Behavior, catalog: [Behavior]) -> List<Warning> {
     if clash(recipe, other) { names(:opposing_commands, other, result) }
   }
 
-  events = tracing.events_after(recipe, catalog)
-  downstream = set_off_by(events, recipe, catalog)
-  proof tracing.a_sensitive_chain_has_an_end(recipe, catalog)
+  triggers = tracing.triggers_after(recipe, catalog, layout)
+  downstream = set_off_by(triggers, recipe, catalog)
+  proof tracing.a_sensitive_chain_has_an_end(recipe, catalog, layout)
 
   // A chain that starts downstream stays there, so the warnings needn't search the whole catalog.
   prove every other in downstream {
-    has_chains_of(other, catalog, downstream)
-      and (not leads_to(other, recipe.trigger, catalog) or has_loop(recipe, catalog))
+    has_chains_of(other, catalog, downstream, layout)
+      and (not leads_to(other, recipe.trigger, catalog, layout)
+        or has_loop(recipe, catalog, layout))
   } by {
-    tracing.chains_stay_downstream(other, recipe, downstream, catalog)
+    tracing.chains_stay_downstream(other, recipe, downstream, catalog, layout)
   }
 
   prove every other in downstream {
-    if has_sensitive_chain(other, catalog) {
-      has_sensitive_chain(other, downstream) and downstream.any(one => one.is_sensitive())
+    if has_sensitive_chain(other, catalog, layout) {
+      has_sensitive_chain(other, downstream, layout) and downstream.any(one => one.is_sensitive())
     }
   }
 
   prove every other in downstream {
-    if leads_to(other, recipe.trigger, catalog) {
-      leads_to(other, recipe.trigger, downstream) and events.has(recipe.trigger)
+    if leads_to(other, recipe.trigger, catalog, layout) {
+      leads_to(other, recipe.trigger, downstream, layout) and triggers.has(recipe.trigger)
     }
   }
 
   var found = List<Warning>()
   if downstream.any(other => other.is_sensitive()) {
-    found.push(sensitive_chain(downstream))
-    if indirect_control(recipe, catalog) is some(warning) { found.push(warning) }
+    found.push(sensitive_chain(downstream, layout))
+    if indirect_control(recipe, catalog, layout) is some(warning) { found.push(warning) }
   }
 
-  if events.has(recipe.trigger) { found.push(possible_loop(downstream)) }
-  found + oppositions(recipe, catalog)
+  if triggers.has(recipe.trigger) { found.push(possible_loop(downstream, layout)) }
+  found + oppositions(recipe, catalog, layout)
 }
 
-// The recipe, and then all that its `events` could set off, nearest first.
-fn set_off_by(events: Set<Event>, recipe: Behavior, catalog: [Behavior]) -> List<Behavior> {
+// The recipe, and then all that have one of the `triggers` that it could set off, nearest first.
+fn set_off_by(triggers: Set<Event>, recipe: Behavior, catalog: [Behavior]) -> List<Behavior> {
   claim result.first() == recipe
   claim every other: Behavior {
-    result.has(other) == (other == recipe or (catalog.has(other) and events.has(other.trigger)))
+    result.has(other) == (other == recipe or (catalog.has(other) and triggers.has(other.trigger)))
   }
 
   [recipe] + catalog
-    .filter(other => events.has(other.trigger))
-    .sorted_by(other => events.position(other.trigger) else panic("it was just found"))
+    .filter(other => triggers.has(other.trigger))
+    .sorted_by(other => triggers.position(other.trigger) else panic("it was just found"))
 }
 
 // Each event that the recipe's actions could cause, with the recipes that it would trigger.
-pub fn direct_links(recipe: Behavior, catalog: [Behavior]) -> List<Link> {
-  links_from([recipe], [recipe] + catalog, (_, _) => true)
+pub fn direct_links(recipe: Behavior, catalog: [Behavior], layout: Layout) -> List<Link> {
+  links_from([recipe], [recipe] + catalog, layout, (_, _) => true)
 }
 
-fn sensitive_chain(downstream: [Behavior]) -> Warning {
+fn sensitive_chain(downstream: [Behavior], layout: Layout) -> Warning {
   claim result.kind is :sensitive_chain
   claim every other in downstream {
-    if has_sensitive_chain(other, downstream) { result.recipes.has(other.id) }
+    if has_sensitive_chain(other, downstream, layout) { result.recipes.has(other.id) }
   }
 
-  involved = tracing.leading_to(downstream, other => other.is_sensitive())
+  involved = tracing.leading_to(downstream, layout, other => other.is_sensitive())
   prove every other in downstream {
-    if has_sensitive_chain(other, downstream) { involved.has(other) }
+    if has_sensitive_chain(other, downstream, layout) { involved.has(other) }
   } by {
-    tracing.a_sensitive_chain_has_an_end(other, downstream)
+    tracing.a_sensitive_chain_has_an_end(other, downstream, layout)
   }
 
-  triggers = Set.of(involved.map(other => other.trigger))
-  links = links_from(involved, involved, (command, event) => {
-    triggers.has(event) or (command.is_sensitive() and event is :device(_))
+  links = links_from(involved, involved, layout, (command, link) => {
+    link.triggers.size > 0 or (command.is_sensitive() and link.event is :device(_))
   })
 
   commands = involved.flat_map(other => other.commands.filter(command => command.is_sensitive()))
@@ -137,49 +146,49 @@ fn sensitive_chain(downstream: [Behavior]) -> Warning {
     message: "This recipe could control a lock or heater: {devices.join(", ")}.",
     recipes: ids(involved),
     links,
-    shortest: shortest_chain(involved, nearest),
+    shortest: shortest_chain(involved, nearest, layout),
   }
 }
 
 // Releasing a recipe that has a sensitive chain gives one to each recipe that could set it off.
-fn indirect_control(recipe: Behavior, catalog: [Behavior]) -> Warning? {
+fn indirect_control(recipe: Behavior, catalog: [Behavior], layout: Layout) -> Warning? {
   claim if result is some(warning) { warning.kind is :indirect_control }
   claim every other in catalog {
-    if other.id != recipe.id and leads_to(other, recipe.trigger, catalog) {
+    if other.id != recipe.id and leads_to(other, recipe.trigger, catalog, layout) {
       result is some(warning) and warning.recipes.has(other.id)
     }
   }
 
   everyone = [recipe] + catalog
-  involved = tracing.leading_to(everyone, other => other.id == recipe.id)
-  prove every other in catalog { has_chains_of(other, catalog, everyone) }
+  involved = tracing.leading_to(everyone, layout, other => other.id == recipe.id)
+  prove every other in catalog { has_chains_of(other, catalog, everyone, layout) }
 
   if involved.size == 1 { return none }
   Warning {
     kind: :indirect_control,
     message: "Recipes in the catalog could set this one off, and so control a lock or heater.",
     recipes: ids(involved),
-    links: links_among(involved),
+    links: links_among(involved, layout),
   }
 }
 
-fn possible_loop(downstream: [Behavior]) -> Warning {
+fn possible_loop(downstream: [Behavior], layout: Layout) -> Warning {
   claim result.kind is :possible_loop
   claim every other in downstream {
-    if leads_to(other, downstream[0].trigger, downstream) { result.recipes.has(other.id) }
+    if leads_to(other, downstream[0].trigger, downstream, layout) { result.recipes.has(other.id) }
   }
 
   recipe = downstream[0]
-  involved = tracing.leading_to(downstream, other => other.id == recipe.id)
-  closing = involved.first_where(other => other.events().has(recipe.trigger))
+  involved = tracing.leading_to(downstream, layout, other => other.id == recipe.id)
+  closing = involved.first_where(other => other.could_set_off(recipe.trigger, layout))
     else panic("something closes the loop")
 
   Warning {
     kind: :possible_loop,
     message: "This recipe could set itself off again.",
     recipes: ids(involved),
-    links: links_among(involved),
-    shortest: shortest_chain(involved, closing) + [recipe.id],
+    links: links_among(involved, layout),
+    shortest: shortest_chain(involved, closing, layout) + [recipe.id],
   }
 }
 
@@ -187,7 +196,7 @@ fn possible_loop(downstream: [Behavior]) -> Warning {
 type Subject = device(Text) | quantity(Quantity)
 
 // A warning for each device or quantity that the recipe fights over.
-fn oppositions(recipe: Behavior, catalog: [Behavior]) -> List<Warning> {
+fn oppositions(recipe: Behavior, catalog: [Behavior], layout: Layout) -> List<Warning> {
   claim every warning in result { warning.kind is :opposing_commands }
   claim (result.size > 0)
     == (clash(recipe, recipe) or any other in catalog { clash(recipe, other) })
@@ -195,7 +204,7 @@ fn oppositions(recipe: Behavior, catalog: [Behavior]) -> List<Warning> {
     if clash(recipe, other) { names(:opposing_commands, other, result) }
   }
 
-  subjects(recipe).filter_map(subject => opposing_commands(subject, recipe, catalog))
+  subjects(recipe).filter_map(subject => opposing_commands(subject, recipe, catalog, layout))
 }
 
 fn subjects(recipe: Behavior) -> List<Subject> {
@@ -241,7 +250,12 @@ fn are_opposed(a: Command, b: Command, subject: Subject) -> Bool {
 }
 
 // Any two recipes may run close together, so their triggers don't matter here.
-fn opposing_commands(subject: Subject, recipe: Behavior, catalog: [Behavior]) -> Warning? {
+fn opposing_commands(
+  subject: Subject,
+  recipe: Behavior,
+  catalog: [Behavior],
+  layout: Layout,
+) -> Warning? {
   claim (result is not none)
     == (clash_over(subject, recipe, recipe)
       or any other in catalog { clash_over(subject, recipe, other) })
@@ -269,7 +283,7 @@ fn opposing_commands(subject: Subject, recipe: Behavior, catalog: [Behavior]) ->
       :quantity(quantity) => "These commands have opposite effects on {quantity.name}."
     },
     recipes: ids(involved),
-    links: links_from(involved, involved, (_, event) => subject_of(event) == subject),
+    links: links_from(involved, involved, layout, (_, link) => subject_of(link.event) == subject),
   }
 }
 
@@ -312,16 +326,20 @@ fn opposed_by(recipe: Behavior, rivals: [Command], subject: Subject) -> Behavior
 }
 
 // A chain from the first of `nearest_first` to `end`. It's found backward, by always taking the
-// nearest recipe that causes the trigger.
-fn shortest_chain(nearest_first: [Behavior], end: Behavior) -> List<Text> {
+// nearest recipe that sets off the trigger.
+fn shortest_chain(nearest_first: [Behavior], end: Behavior, layout: Layout) -> List<Text> {
   var first_cause = Map<Event, Int>()
   for at, recipe in nearest_first {
     for event in recipe.events() { _ = first_cause.get_or_insert(event, at) }
   }
 
+  // Each group keeps that order, so its first match is the nearest.
+  alike = first_cause.keys().group_by(event => event.anywhere())
   var chain: List<Text> = [end.id], trigger = end.trigger
   while chain[chain.size - 1] != nearest_first[0].id {
-    earlier = nearest_first[first_cause[trigger]]
+    cause = alike[trigger.anywhere()].first_where(event => layout.carries(event, trigger))
+      else panic("something sets it off")
+    earlier = nearest_first[first_cause[cause]]
     chain.push(earlier.id)
     trigger = earlier.trigger
   }
@@ -337,16 +355,16 @@ fn ids(recipes: [Behavior]) -> List<Text> {
   recipes.map(recipe => recipe.id)
 }
 
-fn links_among(recipes: [Behavior]) -> List<Link> {
-  triggers = Set.of(recipes.map(recipe => recipe.trigger))
-  links_from(recipes, recipes, (_, event) => triggers.has(event))
+fn links_among(recipes: [Behavior], layout: Layout) -> List<Link> {
+  links_from(recipes, recipes, layout, (_, link) => link.triggers.size > 0)
 }
 
 // A link for each wanted event that `sources` could cause, with the `listeners` that it triggers.
 fn links_from(
   sources: [Behavior],
   listeners: [Behavior],
-  is_wanted: fn(Command, Event) -> Bool,
+  layout: Layout,
+  is_wanted: fn(Command, Link) -> Bool,
 ) -> List<Link> {
   var takers = Map<Command, List<Text>>()
   for recipe in sources {
@@ -356,18 +374,35 @@ fn links_from(
     }
   }
 
+  alike = listeners.map(recipe => (recipe.trigger, recipe.id)).group_by(it => it.0.anywhere())
   var links = Map<Event, Link>()
   for command, recipes in takers {
     Setting { device, state, .. } = command.setting
-    for event in command.events().filter(event => is_wanted(command, event)) {
-      edit link = links.get_or_insert(event, Link { event, caused_by: [], triggers: [] })
-      link.caused_by.push(Cause { device, state, recipes: copy recipes })
+    for event in command.events() {
+      edit link = links.get_or_insert_by(event, () => link_for(event, alike, layout))
+      if is_wanted(command, link) {
+        link.caused_by.push(Cause { device, state, recipes: copy recipes })
+      }
     }
   }
 
-  for recipe in listeners {
-    if edit links.get(recipe.trigger) is some(link) { link.triggers.push(recipe.id) }
+  links.retain((_, link) => link.caused_by.size > 0)
+  links.values()
+}
+
+// The trigger and the id of each recipe, under the same trigger with no room.
+type Listeners = Map<Event, List<(Event, Text)>>
+
+// A link that has no causes yet.
+fn link_for(event: Event, listeners: Listeners, layout: Layout) -> Link {
+  var link = Link { event, caused_by: [], triggers: [] }
+  rooms = layout.also_in(event)
+  if rooms.size > 0 { link.also_in = rooms }
+  if listeners.get(event.anywhere()) is some(alike) {
+    for (trigger, id) in alike {
+      if layout.carries(event, trigger) { link.triggers.push(id) }
+    }
   }
 
-  links.values()
+  link
 }

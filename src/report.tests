@@ -1,8 +1,8 @@
-import ./samples { behavior, event }
+import ./samples { behavior, event, no_rooms }
 
 // Each recipe's id is its words.
 fn warning(kind: WarningKind, recipe: Str, catalog: [Str]) -> Warning? {
-  warnings(behavior(recipe), catalog.map(words => behavior(words)))
+  warnings(behavior(recipe), catalog.map(words => behavior(words)), no_rooms())
     .first_where(it => it.kind == kind)
 }
 
@@ -62,7 +62,7 @@ test "two recipes loop through the temperature, and one that only starts them is
 
 test "two states of one device oppose each other, in one warning" {
   (on, off) = ("manual: lamp on, chime on", "door locked: lamp off")
-  expect warnings(behavior(on), [behavior("manual: lamp on"), behavior(off)]) == [
+  expect warnings(behavior(on), [behavior("manual: lamp on"), behavior(off)], no_rooms()) == [
     Warning {
       kind: :opposing_commands,
       message: "These commands put lamp in different states.",

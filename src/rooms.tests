@@ -123,3 +123,100 @@ test "a device's correction applies in every room" {
       == json.encode(ids)
   })
 }
+
+test "a link has its actions' room and the rooms that it spills to, and a chain follows it" {
+  with_rooms(() => {
+    (ann, rita, erin) = (sign_up("ann"), hire("rita", :reviewer), log_in("erin"))
+    expect set_spills(erin, "attic", ["temperature hall"]).status() == 200
+    expect set_spills(erin, "hall", ["temperature den"]).status() == 200
+    h = publish(ann, erin, "temperature falls@den: heater on@den")
+    f = submit(ann, "manual: fan on@hall")
+
+    seen = report(rita, f)
+    expect seen.json_at("links.0.event")
+      == `{"type":"environment","quantity":"temperature","direction":"falls","room":"hall"}`
+    expect seen.json_at("links.0.also_in") == `["den"]`
+    expect seen.json_at("links.0.triggers") == json.encode([h])
+    expect not seen.json_at("links.1").contains("also_in")
+    refused = accept(rita, seen)
+    expect refused.status() == 403 and refused.text_at("error") == "needs_engineer"
+  })
+}
+
+test "actions in different rooms, or in none, get separate links" {
+  with_rooms(() => {
+    (ann, erin) = (sign_up("ann"), log_in("erin"))
+    expect set_spills(erin, "hall", ["light den", "motion den", "light attic"]).status() == 200
+    seen = report(erin, submit(ann, "manual: lamp on@hall, lamp on@den, lamp on"))
+    expect seen.int_at("links.size") == 6 and seen.json_at("links.0.also_in") == `["attic","den"]`
+    expect [0, 1, 2, 3].map(i => seen.text_at("links.{i}.event.room"))
+      == ["hall", "hall", "den", "den"]
+    expect seen.json_at("links.5.event") == `{"type":"device","device":"lamp","state":"on"}`
+    expect seen.body.count("also_in") == 1
+  })
+}
+
+test "a recalled recipe needs the engineer once a spill gives it a chain" {
+  with_rooms(() => {
+    (ann, rita, erin) = (sign_up("ann"), hire("rita", :reviewer), log_in("erin"))
+    [h, f, l] = [
+      "temperature falls@den: heater on@den",
+      "manual: fan on@hall",
+      "manual: lamp on@hall",
+    ].map(words => publish(ann, erin, words)) else panic("there are three")
+    w = submit(ann, "manual: fan on@hall, bell on@hall")
+    first = report(rita, w)
+
+    expect set_spills(erin, "hall", ["temperature attic"]).json_at("recalled") == json.encode([f])
+    expect status_of(ann, f) == "in_review"
+    stale = accept(rita, first)
+    expect stale.status() == 409 and stale.text_at("error") == "report_changed"
+    expect approve(rita, f).status() == 200
+
+    expect set_spills(erin, "hall", ["temperature attic", "temperature den"]).json_at("recalled")
+      == json.encode([f])
+    expect approve(rita, f).text_at("error") == "needs_engineer"
+    expect approve(erin, f).status() == 200
+    expect set_spills(erin, "hall", ["temperature den", "temperature attic"]).json_at("recalled")
+      == "[]"
+    for id in [h, l] {
+      expect status_of(ann, id) == "released"
+        and not ann.get("/recipes/{id}/history").contains("recalled")
+    }
+  })
+}
+
+test "indirect control and gained chains stop at a room that the trigger doesn't hear" {
+  with_rooms(() => {
+    (ann, erin) = (sign_up("ann"), log_in("erin"))
+    [p, p2, q] = ["manual: lamp on@den", "manual: lamp on@attic", "lamp on@den: bell on"].map(
+      words => publish(ann, erin, words)
+    ) else panic("there are three")
+    r = submit(ann, "bell on@hall: door unlocked@hall")
+
+    seen = report(erin, r)
+    expect seen.text_at("warnings.1.kind") == "indirect_control"
+    expect seen.json_at("warnings.1.recipes") == json.encode([r, p, q])
+    expect accept(erin, seen).status() == 200
+    expect [p, q, p2].map(id => scenes.gained_chains(ann, id).size) == [1, 1, 0]
+  })
+}
+
+test "of parallel approvals, only one that closes a loop through its rooms is refused" {
+  with_rooms(() => {
+    (ann, erin) = (sign_up("ann"), log_in("erin"))
+    [x, y, z] = [
+      "lamp on@den: bell on@hall",
+      "bell on@hall: lamp on@den",
+      "bell on@attic: lamp on@den",
+    ].map(words => report(erin, submit(ann, words))) else panic("there are three")
+    expect [x, y, z].all(seen => seen.json_at("warnings") == "[]")
+    expect accept(erin, x).status() == 200 and accept(erin, z).status() == 200
+    refused = accept(erin, y)
+    expect refused.status() == 409 and refused.text_at("error") == "report_changed"
+
+    current = report(erin, y.text_at("id"))
+    expect current.text_at("warnings.0.kind") == "possible_loop"
+    expect current.json_at("warnings.0.recipes") == json.encode([y.text_at("id"), x.text_at("id")])
+  })
+}

@@ -2,6 +2,7 @@
 import ./home {
   Change, Device, Direction, Draft, Effect, Event, Kind, Quantity, Room, Setting, Spill,
 }
+import ./layout { Layout }
 import ./state { State }
 import ./tracing { Behavior }
 
@@ -51,6 +52,8 @@ pub const room_names: List<Text> = ["den", "hall", "attic"]
 
 // Reads spills such as "temperature hall".
 pub fn room(spills: [Str]) -> Room { Room { spills: spills.map(words => spill(words)) } }
+
+pub fn no_rooms() -> Layout { Layout([]) }
 
 pub fn spill(words: Str) -> Spill {
   (quantity, name) = words.cut(' ')

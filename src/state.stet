@@ -117,13 +117,11 @@ pub fn State.command(self, action: Setting) -> Command {
 }
 
 pub fn State.behavior(self, id: Str, draft: Draft) -> Behavior {
-  claim result.id == id and result.trigger == draft.trigger.anywhere()
-  claim result.commands == draft.actions.map(action => @command(action.anywhere()))
+  claim result.id == id and result.trigger == draft.trigger
+  claim result.commands == draft.actions.map(action => @command(action))
   claim if @recipes.row(id)?.draft == draft { @describes(result) }
 
-  // Tracing doesn't follow rooms yet, so it takes each recipe to be in all of them.
-  commands = draft.actions.map(action => @command(action.anywhere()))
-  Behavior { id, trigger: draft.trigger.anywhere(), commands }
+  Behavior { id, trigger: draft.trigger, commands: draft.actions.map(action => @command(action)) }
 }
 
 pub fn State.layout(self) -> Layout { Layout(@rooms.all().to_list()) }
@@ -222,22 +220,22 @@ pub fn State.recall(edit self, ids: [Text]) {
 fn State.reaches_sensitive_device(self, id: Str, recipe: Recipe) -> Bool {
   claim if @recipes.row(id) == recipe { result == @has_chain(id) }
 
-  (behavior, catalog) = (@behavior(id, recipe.draft), @catalog_without(id))
-  proof if @recipes.row(id) == recipe { the_search_agrees(self, behavior, catalog) }
-  tracing.reaches_sensitive_device(behavior, catalog)
+  (behavior, catalog, layout) = (@behavior(id, recipe.draft), @catalog_without(id), @layout())
+  proof if @recipes.row(id) == recipe { the_search_agrees(self, behavior, catalog, layout) }
+  tracing.reaches_sensitive_device(behavior, catalog, layout)
 }
 
 fn State.released_with_chains(self) -> Set<Text> {
   claim every id: Text { result.has(id) == (@is_in_catalog(id) and @has_chain(id)) }
 
-  catalog = @catalog()
+  (catalog, layout) = (@catalog(), @layout())
   prove every recipe in catalog {
-    has_sensitive_chain(recipe, catalog) == @has_chain(recipe.id)
+    has_sensitive_chain(recipe, catalog, layout) == @has_chain(recipe.id)
   } by {
-    the_search_agrees(self, recipe, catalog)
+    the_search_agrees(self, recipe, catalog, layout)
   }
 
-  Set.of(tracing.with_sensitive_chains(catalog).map(recipe => recipe.id))
+  Set.of(tracing.with_sensitive_chains(catalog, layout).map(recipe => recipe.id))
 }
 
 // The recipes that were in the catalog with no chain to a lock or heater, and now have one.

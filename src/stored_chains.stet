@@ -70,24 +70,29 @@ pub spec fn State.is_catalog_without(self, id: Str, catalog: [Behavior]) -> Bool
     }
 }
 
-pub proof fn the_search_agrees(state: State, recipe: Behavior, catalog: [Behavior]) {
+pub proof fn the_search_agrees(
+  state: State,
+  recipe: Behavior,
+  catalog: [Behavior],
+  layout: Layout,
+) {
   require state.describes(recipe) and state.is_catalog_without(recipe.id, catalog)
-  claim has_sensitive_chain(recipe, catalog) == state.has_chain(recipe.id)
+  claim has_sensitive_chain(recipe, catalog, layout) == state.has_chain(recipe.id)
 
   prove every chain: Chain {
-    if is_chain(recipe, chain, catalog) and commands_lock_or_heater(last(recipe, chain)) {
+    if is_chain(recipe, chain, catalog, layout) and commands_lock_or_heater(last(recipe, chain)) {
       state.has_chain(recipe.id)
     }
   } by {
-    a_traced_chain_is_stored(0, chain, state, recipe, catalog)
+    a_traced_chain_is_stored(0, chain, state, recipe, catalog, layout)
   }
 
   prove every way: Way {
     if state.is_sensitive_way(way) and way.ids[0] == recipe.id {
-      has_sensitive_chain(recipe, catalog)
+      has_sensitive_chain(recipe, catalog, layout)
     }
   } by {
-    a_stored_chain_is_traced(0, way, recipe, state, recipe, catalog)
+    a_stored_chain_is_traced(0, way, recipe, state, recipe, catalog, layout)
   }
 }
 
@@ -97,9 +102,10 @@ proof fn a_traced_chain_is_stored(
   state: State,
   recipe: Behavior,
   catalog: [Behavior],
+  layout: Layout,
 ) {
   require state.describes(recipe) and state.is_catalog_without(recipe.id, catalog)
-  require is_chain(recipe, chain, catalog) and commands_lock_or_heater(last(recipe, chain))
+  require is_chain(recipe, chain, catalog, layout) and commands_lock_or_heater(last(recipe, chain))
   require 0 <= count <= chain.recipes.size
   claim state.has_chain(along(count, recipe, chain).id)
   decreases chain.recipes.size - count
@@ -108,7 +114,7 @@ proof fn a_traced_chain_is_stored(
   if count == chain.recipes.size {
     prove state.is_sensitive_way(Way { ids: [here.id] })
   } else {
-    a_traced_chain_is_stored(count + 1, chain, state, recipe, catalog)
+    a_traced_chain_is_stored(count + 1, chain, state, recipe, catalog, layout)
     next = chain.recipes[count]
     a_link_extends_a_chain(state, here.id, next.id)
   }
@@ -122,26 +128,27 @@ proof fn a_stored_chain_is_traced(
   state: State,
   recipe: Behavior,
   catalog: [Behavior],
+  layout: Layout,
 ) {
   require state.describes(recipe) and state.is_catalog_without(recipe.id, catalog)
   require state.is_sensitive_way(way) and 0 <= at < way.ids.size
   require state.describes(here) and here.id == way.ids[at]
-  claim has_sensitive_chain(here, catalog) or has_sensitive_chain(recipe, catalog)
+  claim has_sensitive_chain(here, catalog, layout) or has_sensitive_chain(recipe, catalog, layout)
   decreases way.ids.size - at
 
   if at == way.ids.size - 1 {
-    prove is_chain(here, Chain { recipes: [] }, catalog)
+    prove is_chain(here, Chain { recipes: [] }, catalog, layout)
   } else if way.ids[at + 1] == recipe.id {
-    a_stored_chain_is_traced(at + 1, way, recipe, state, recipe, catalog)
+    a_stored_chain_is_traced(at + 1, way, recipe, state, recipe, catalog, layout)
   } else {
     if catalog.first_where(entry => entry.id == way.ids[at + 1]) is some(next) {
-      a_stored_chain_is_traced(at + 1, way, next, state, recipe, catalog)
+      a_stored_chain_is_traced(at + 1, way, next, state, recipe, catalog, layout)
       prove every rest: Chain {
-        if is_chain(next, rest, catalog) and commands_lock_or_heater(last(next, rest)) {
-          has_sensitive_chain(here, catalog)
+        if is_chain(next, rest, catalog, layout) and commands_lock_or_heater(last(next, rest)) {
+          has_sensitive_chain(here, catalog, layout)
         }
       } by {
-        prove is_chain(here, Chain { recipes: [next] + rest.recipes }, catalog)
+        prove is_chain(here, Chain { recipes: [next] + rest.recipes }, catalog, layout)
       }
     }
   }

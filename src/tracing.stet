@@ -1,8 +1,8 @@
 // Follows the links from one recipe's actions to other recipes' triggers.
 part chains
 
-import graph
 import ./home { Effect, Event, Kind, Setting }
+import ./layout { Layout }
 
 // An action, with what the maker says about its device and state.
 pub data Command { setting: Setting, kind: Kind, effects: List<Effect> }
@@ -25,14 +25,20 @@ pub fn Behavior.events(self) -> List<Event> {
   @commands.flat_map(command => command.events())
 }
 
+pub fn Behavior.could_set_off(self, trigger: Event, layout: Layout) -> Bool {
+  claim result == sets_off(self, trigger, layout)
+
+  @events().any(event => layout.carries(event, trigger))
+}
+
 fn Behavior.causes_any(self, events: Set<Event>) -> Bool {
   claim result == any event: Event { causes(self, event) and events.has(event) }
 
   @events().any(event => events.has(event))
 }
 
-// For each event, the events that are one recipe away from it. The search runs over events and not
-// over pairs of recipes, of which there may be millions.
+// From each trigger to the events that its recipes cause, or back. The search runs over triggers
+// and events, and not over pairs of recipes, of which there may be millions.
 type Steps = Map<Event, Set<Event>>
 
 spec fn has_step(steps: Steps, from: Event, to: Event) -> Bool {
@@ -55,17 +61,53 @@ fn add_steps_into(edit steps: Steps, sources: [Event], to: Event) {
   for from in sources { add_steps(edit steps, from, [to]) }
 }
 
-fn follow(steps: Steps, starts: [Event]) -> Set<Event> {
-  claim every start in starts { result.has(start) }
+// From the same event with no room, to each of these.
+fn by_what_happens(events: [Event]) -> Steps {
   claim every from: Event, to: Event {
-    if result.has(from) and has_step(steps, from, to) { result.has(to) }
+    has_step(result, from, to) == (events.has(to) and to.anywhere() == from)
   }
 
-  claim every at, event in result.keys() {
-    starts.has(event) or any earlier in 0..at { has_step(steps, result.keys()[earlier], event) }
+  var groups = Steps()
+  for event in events { add_steps(edit groups, event.anywhere(), [event]) }
+
+  groups
+}
+
+// A search goes forward from events to the triggers that they set off, or backward.
+type Heading = forward | backward
+
+fn Heading.links(self, from: Event, to: Event, layout: Layout) -> Bool {
+  if self is :forward { layout.carries(from, to) } else { layout.carries(to, from) }
+}
+
+// Those of the grouped events that one of `sources` is linked to.
+fn linked_to(sources: [Event], groups: Steps, heading: Heading, layout: Layout) -> List<Event> {
+  sources.flat_map(from => {
+    alike = groups.get(from.anywhere())?.keys() else []
+    alike.filter(to => heading.links(from, to, layout))
+  })
+}
+
+// Goes across a link and then through a recipe, in turn, and returns the `ends` of the links that
+// it crossed, nearest first. It crosses from each event just once, however many recipes share it.
+fn follow(
+  starts: [Event],
+  ends: [Event],
+  steps: Steps,
+  heading: Heading,
+  layout: Layout,
+) -> Set<Event> {
+  groups = by_what_happens(ends)
+  var crossed = Set.of(starts), found = Set.of(linked_to(starts, groups, heading, layout)), at = 0
+  while at < found.size {
+    next = steps.get(found.key_at(at))?.keys() else []
+    fresh = next.filter(event => not crossed.has(event))
+    crossed.extend(fresh)
+    found.extend(linked_to(fresh, groups, heading, layout))
+    at += 1
   }
 
-  graph.reachable(starts, event => steps.get(event)?.keys() else [])
+  found
 }
 
 fn forward_steps(catalog: [Behavior]) -> Steps {
@@ -92,85 +134,89 @@ fn backward_steps(recipes: [Behavior]) -> Steps {
   steps
 }
 
-// The events that could follow when the recipe runs, directly or through the catalog's recipes.
-pub fn events_after(recipe: Behavior, catalog: [Behavior]) -> Set<Event> {
-  claim every event: Event { result.has(event) == leads_to(recipe, event, catalog) }
-
-  events = follow(forward_steps(catalog), recipe.events())
-
-  // Every chain stays inside the set, and every event in the set has a chain.
-  prove every chain: Chain, event: Event {
-    if is_chain(recipe, chain, catalog) and causes(last(recipe, chain), event) { events.has(event) }
-  } by {
-    no_event_is_missed(event, chain.recipes.size, chain, events, recipe, catalog)
+// The triggers that the recipe could set off, directly or through the catalog's recipes. It looks
+// for their triggers and its own.
+pub fn triggers_after(recipe: Behavior, catalog: [Behavior], layout: Layout) -> Set<Event> {
+  claim result.has(recipe.trigger) == has_loop(recipe, catalog, layout)
+  claim every other in catalog {
+    result.has(other.trigger) == leads_to(recipe, other.trigger, catalog, layout)
   }
 
-  prove every at in 0..events.size { leads_to(recipe, events.keys()[at], catalog) } by {
-    no_event_is_made_up(events.keys(), at, recipe, catalog)
-  }
-
-  events
+  wanted = catalog.map(other => other.trigger) + [recipe.trigger]
+  follow(recipe.events(), wanted, forward_steps(catalog), :forward, layout)
 }
 
-pub fn reaches_sensitive_device(recipe: Behavior, catalog: [Behavior]) -> Bool {
-  claim result == has_sensitive_chain(recipe, catalog)
+pub fn reaches_sensitive_device(recipe: Behavior, catalog: [Behavior], layout: Layout) -> Bool {
+  claim result == has_sensitive_chain(recipe, catalog, layout)
 
-  events = events_after(recipe, catalog)
-  proof a_sensitive_chain_has_an_end(recipe, catalog)
-  recipe.is_sensitive() or catalog.any(other => other.is_sensitive() and events.has(other.trigger))
+  triggers = triggers_after(recipe, catalog, layout)
+  proof a_sensitive_chain_has_an_end(recipe, catalog, layout)
+  recipe.is_sensitive()
+    or catalog.any(other => other.is_sensitive() and triggers.has(other.trigger))
 }
 
 // The goals, and the recipes that could set one off through the others, in their given order.
-pub fn leading_to(recipes: [Behavior], is_goal: fn(Behavior) -> Bool) -> List<Behavior> {
+pub fn leading_to(
+  recipes: [Behavior],
+  layout: Layout,
+  is_goal: fn(Behavior) -> Bool,
+) -> List<Behavior> {
   claim every first in recipes, goal in recipes {
-    if is_goal(goal) and (first == goal or leads_to(first, goal.trigger, recipes)) {
+    if is_goal(goal) and (first == goal or leads_to(first, goal.trigger, recipes, layout)) {
       result.has(first)
     }
   }
 
   claim every first in result {
     recipes.has(first)
-      and (is_goal(first)
-        or any goal in recipes { is_goal(goal) and leads_to(first, goal.trigger, recipes) })
+      and (is_goal(first) or any goal in recipes {
+        is_goal(goal) and leads_to(first, goal.trigger, recipes, layout)
+      })
   }
 
   goals = recipes.filter(is_goal)
-  events = follow(backward_steps(recipes), goals.map(goal => goal.trigger))
+  steps = backward_steps(recipes)
+  events = follow(goals.map(goal => goal.trigger), steps.keys(), steps, :backward, layout)
   involved = recipes.filter(recipe => is_goal(recipe) or recipe.causes_any(events))
 
   // Whatever could trigger an involved recipe is involved too, and so is all of a chain to a goal.
   prove every goal in goals { events.has(goal.trigger) and involved.has(goal) }
   prove every next in involved { events.has(next.trigger) }
   prove every first in recipes, goal in goals, chain: Chain {
-    if is_chain(first, chain, recipes) and causes(last(first, chain), goal.trigger) {
+    if is_chain(first, chain, recipes, layout)
+        and sets_off(last(first, chain), goal.trigger, layout) {
       involved.has(first)
     }
   } by {
-    no_recipe_is_missed(0, first, chain, goal, involved, recipes)
+    no_recipe_is_missed(0, first, chain, goal, involved, recipes, layout)
   }
 
   // And whatever causes one of the events has a chain to a goal.
-  prove is_on_the_way(events.keys(), goals, recipes)
+  prove is_on_the_way(events.keys(), goals, recipes, layout)
   prove every first in recipes, at in 0..events.size {
-    if causes(first, events.keys()[at]) { leads_to_one_of(first, goals, recipes) }
+    if causes(first, events.keys()[at]) { leads_to_one_of(first, goals, recipes, layout) }
   } by {
-    no_recipe_is_made_up(first, at, events.keys(), goals, recipes)
+    no_recipe_is_made_up(first, at, events.keys(), goals, recipes, layout)
   }
 
-  prove every first in involved { is_goal(first) or leads_to_one_of(first, goals, recipes) }
+  prove every first in involved {
+    is_goal(first) or leads_to_one_of(first, goals, recipes, layout)
+  }
 
   involved
 }
 
 // The recipes that have a chain to a lock or heater, all found by one search.
-pub fn with_sensitive_chains(catalog: [Behavior]) -> List<Behavior> {
+pub fn with_sensitive_chains(catalog: [Behavior], layout: Layout) -> List<Behavior> {
   claim every recipe: Behavior {
-    result.has(recipe) == (catalog.has(recipe) and has_sensitive_chain(recipe, catalog))
+    result.has(recipe) == (catalog.has(recipe) and has_sensitive_chain(recipe, catalog, layout))
   }
 
-  found = leading_to(catalog, recipe => recipe.is_sensitive())
-  prove every recipe in catalog { found.has(recipe) == has_sensitive_chain(recipe, catalog) } by {
-    a_sensitive_chain_has_an_end(recipe, catalog)
+  found = leading_to(catalog, layout, recipe => recipe.is_sensitive())
+  prove every recipe in catalog {
+    found.has(recipe) == has_sensitive_chain(recipe, catalog, layout)
+  } by {
+    a_sensitive_chain_has_an_end(recipe, catalog, layout)
   }
 
   found
