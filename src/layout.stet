@@ -12,14 +12,32 @@ fn by_quantity(room: Room) -> Map<Quantity, Set<Name>> {
   Map.of(Quantity.all, quantity => (quantity, room.spills_of(quantity)))
 }
 
+fn Layout.near(self, room: Str, quantity: Quantity) -> read Set<Name>? {
+  (try @rooms.get(room)).get(quantity)
+}
+
 pub fn Layout.spills(self, from: Str, quantity: Quantity, to: Str) -> Bool {
-  @rooms.get(from) is some(room) and room.get(quantity) is some(near) and near.has(to)
+  @near(from, quantity) is some(near) and near.has(to)
 }
 
 // A change of the quantity in `source` is felt in a place that meets `place`.
-fn Layout.is_felt(self, quantity: Quantity, source: Place, place: Place) -> Bool {
+pub fn Layout.is_felt(self, quantity: Quantity, source: Place, place: Place) -> Bool {
   meet(source, place)
     or (source is some(from) and place is some(to) and @spills(from, quantity, to))
+}
+
+// Changes of the quantity in these two places are felt in places that meet.
+pub fn Layout.overlap(self, quantity: Quantity, a: Place, b: Place) -> Bool {
+  claim result == any room: Name { @is_felt(quantity, a, room) and @is_felt(quantity, b, room) }
+
+  (some(first), some(second)) = (a, b) else return true
+  if first == second { return true }
+  match (@near(first, quantity), @near(second, quantity)) {
+    (some(ours), some(theirs)) => ours.has(second) or theirs.has(first) or ours.has_any(theirs)
+    (some(ours), none) => ours.has(second)
+    (none, some(theirs)) => theirs.has(first)
+    (none, none) => false
+  }
 }
 
 // Whether an event, which has the room of the action that causes it, sets off the trigger.
@@ -46,7 +64,6 @@ pub fn Layout.also_in(self, event: Event) -> List<Name> {
   }
 
   :environment(change) = event else return []
-  room = @rooms.get(change.room else return []) else return []
-  near = room.get(change.quantity) else return []
+  near = @near(change.room else return [], change.quantity) else return []
   near.keys().sorted()
 }

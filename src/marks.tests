@@ -2,7 +2,7 @@ import tasks
 import server/scenarios
 import ./scenes {
   accept, approve, hire, log_in, mark, publish, report, revise, send_back, sign_up, submit,
-  status_of, with_plain_devices, with_server,
+  status_of, with_plain_devices, with_rooms, with_server,
 }
 
 with scenarios
@@ -131,5 +131,18 @@ test "a mark follows a revision, which takes no other recipe out of the catalog"
     // Once either has left the catalog, it can't go back beside the other.
     expect send_back(rita, d).status() == 200 and revise(ann, d, "manual: bell on").status() == 200
     expect approve(rita, d).text_at("error") == "incompatible"
+  })
+}
+
+test "moving a recipe to another room escapes no mark" {
+  with_rooms(() => {
+    (ann, rita) = (sign_up("ann"), hire("rita", :reviewer))
+    (a, b) = (submit(ann, "manual: lamp on@den"), submit(ann, "manual: lamp off@den"))
+    expect mark(rita, a, b).status() == 204 and approve(rita, b).status() == 200
+
+    seen = report(rita, submit(ann, "manual: lamp on@hall"))
+    expect seen.json_at("warnings") == "[]" and seen.json_at("blocked_by") == json.encode([b])
+    refused = accept(rita, seen)
+    expect refused.status() == 409 and refused.text_at("error") == "incompatible"
   })
 }

@@ -2,7 +2,7 @@
 part hazards
 
 import json { Json }
-import ./home { Event, Name, Quantity, Setting }
+import ./home { Event, Name, Quantity, Setting, meet }
 import ./layout { Layout }
 import ./tracing {
   Behavior, Command, causes, has_chains_of, has_loop, has_sensitive_chain, leads_to,
@@ -40,7 +40,7 @@ pub fn warnings(recipe: Behavior, catalog: [Behavior], layout: Layout) -> List<W
   claim warns_of(:sensitive_chain, result) == has_sensitive_chain(recipe, catalog, layout)
   claim warns_of(:possible_loop, result) == has_loop(recipe, catalog, layout)
   claim warns_of(:opposing_commands, result)
-    == (clash(recipe, recipe) or any other in catalog { clash(recipe, other) })
+    == (clash(recipe, recipe, layout) or any other in catalog { clash(recipe, other, layout) })
 
   // No recipe that's involved is left out.
   claim every other in catalog {
@@ -66,7 +66,7 @@ pub fn warnings(recipe: Behavior, catalog: [Behavior], layout: Layout) -> List<W
   }
 
   claim every other in catalog {
-    if clash(recipe, other) { names(:opposing_commands, other, result) }
+    if clash(recipe, other, layout) { names(:opposing_commands, other, result) }
   }
 
   triggers = tracing.triggers_after(recipe, catalog, layout)
@@ -199,17 +199,17 @@ type Subject = device(Text) | quantity(Quantity)
 fn oppositions(recipe: Behavior, catalog: [Behavior], layout: Layout) -> List<Warning> {
   claim every warning in result { warning.kind is :opposing_commands }
   claim (result.size > 0)
-    == (clash(recipe, recipe) or any other in catalog { clash(recipe, other) })
+    == (clash(recipe, recipe, layout) or any other in catalog { clash(recipe, other, layout) })
   claim every other in catalog {
-    if clash(recipe, other) { names(:opposing_commands, other, result) }
+    if clash(recipe, other, layout) { names(:opposing_commands, other, result) }
   }
 
   subjects(recipe).filter_map(subject => opposing_commands(subject, recipe, catalog, layout))
 }
 
 fn subjects(recipe: Behavior) -> List<Subject> {
-  claim every subject: Subject, other: Behavior {
-    if clash_over(subject, recipe, other) { result.has(subject) }
+  claim every subject: Subject, other: Behavior, layout: Layout {
+    if clash_over(subject, recipe, other, layout) { result.has(subject) }
   }
 
   events = recipe.events()
@@ -236,16 +236,21 @@ fn subject_of(event: Event) -> Subject? {
   }
 }
 
-// Two states of one device are a fight over that device, so their effects aren't reported as well.
-fn are_opposed(a: Command, b: Command, subject: Subject) -> Bool {
-  claim result == fight_over(subject, a, b)
+// Two states of one device in places that meet are a fight over that device, so their effects
+// aren't reported as well.
+fn are_opposed(a: Command, b: Command, subject: Subject, layout: Layout) -> Bool {
+  claim result == fight_over(subject, a, b, layout)
 
+  (ours, theirs) = (a.setting, b.setting)
   match subject {
-    :device(name) =>
-      a.setting.device == name and b.setting.device == name and a.setting.state != b.setting.state
-    :quantity(quantity) => a.setting.device != b.setting.device and a.effects.any(effect => {
-      effect.quantity == quantity and b.effects.has(effect.opposite())
-    })
+    :device(name) => ours.device == name
+      and theirs.device == name
+      and ours.state != theirs.state
+      and meet(ours.room, theirs.room)
+    :quantity(quantity) => (ours.device != theirs.device
+        or (ours.state != theirs.state and not meet(ours.room, theirs.room)))
+      and a.effects.any(effect => effect.quantity == quantity and b.effects.has(effect.opposite()))
+      and layout.overlap(quantity, ours.room, theirs.room)
   }
 }
 
@@ -257,15 +262,15 @@ fn opposing_commands(
   layout: Layout,
 ) -> Warning? {
   claim (result is not none)
-    == (clash_over(subject, recipe, recipe)
-      or any other in catalog { clash_over(subject, recipe, other) })
+    == (clash_over(subject, recipe, recipe, layout)
+      or any other in catalog { clash_over(subject, recipe, other, layout) })
   claim if result is some(warning) {
     warning.kind is :opposing_commands and every other in catalog {
-      if clash_over(subject, recipe, other) { warning.recipes.has(other.id) }
+      if clash_over(subject, recipe, other, layout) { warning.recipes.has(other.id) }
     }
   }
 
-  others = opponents(subject, recipe, catalog)
+  others = opponents(subject, recipe, catalog, layout)
   rivals = others.flat_map(other => other.commands)
 
   // Any opponent has a command that one of the recipe's opposes, so `own` won't be empty.
@@ -273,7 +278,7 @@ fn opposing_commands(
     others[0].commands.size > 0 and rivals.has(others[0].commands[0])
   }
 
-  own = opposed_by(recipe, recipe.commands + rivals, subject)
+  own = opposed_by(recipe, recipe.commands + rivals, subject, layout)
   if own.commands.is_empty() { return none }
   involved = [own] + others
   Warning {
@@ -288,40 +293,46 @@ fn opposing_commands(
 }
 
 // The catalog's recipes that oppose this one, each with just the commands that do.
-fn opponents(subject: Subject, recipe: Behavior, catalog: [Behavior]) -> List<Behavior> {
+fn opponents(
+  subject: Subject,
+  recipe: Behavior,
+  catalog: [Behavior],
+  layout: Layout,
+) -> List<Behavior> {
   claim every other in catalog {
-    if clash_over(subject, recipe, other) {
+    if clash_over(subject, recipe, other, layout) {
       any found in result { found.id == other.id }
     }
   }
 
   claim if result.size > 0 {
-    any other in catalog { clash_over(subject, recipe, other) }
+    any other in catalog { clash_over(subject, recipe, other, layout) }
   }
 
   claim every found in result {
     found.commands.size > 0 and every rival in found.commands {
-      any command in recipe.commands { fight_over(subject, command, rival) }
+      any command in recipe.commands { fight_over(subject, command, rival, layout) }
     }
   }
 
   catalog.filter_map(other => {
-    opposed = opposed_by(other, recipe.commands, subject)
+    opposed = opposed_by(other, recipe.commands, subject, layout)
     if opposed.commands.is_empty() { none } else { opposed }
   })
 }
 
 // The recipe with only those of its commands that one of the rivals opposes.
-fn opposed_by(recipe: Behavior, rivals: [Command], subject: Subject) -> Behavior {
+fn opposed_by(recipe: Behavior, rivals: [Command], subject: Subject, layout: Layout) -> Behavior {
   claim result.id == recipe.id
   claim every command: Command {
     result.commands.has(command)
       == (recipe.commands.has(command)
-        and any rival in rivals { fight_over(subject, command, rival) })
+        and any rival in rivals { fight_over(subject, command, rival, layout) })
   }
 
-  commands =
-    recipe.commands.filter(command => rivals.any(rival => are_opposed(command, rival, subject)))
+  commands = recipe.commands.filter(
+    command => rivals.any(rival => are_opposed(command, rival, subject, layout))
+  )
   Behavior { id: recipe.id, trigger: recipe.trigger, commands }
 }
 

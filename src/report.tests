@@ -90,3 +90,17 @@ test "recipes that take the same action share a line of a link" {
   expect warning(:possible_loop, a, [b]) is some(found)
     and found.links[0].caused_by == [Cause { device: "lamp", state: "on", recipes: [a, b] }]
 }
+
+// The messages of the warnings about two actions, when the den and the hall spill these.
+fn fights(ours: Str, theirs: Str, den: [Str] = [], hall: [Str] = []) -> List<Text> {
+  layout = Layout([("den", samples.room(den)), ("hall", samples.room(hall))])
+  warnings(behavior("manual: {ours}"), [behavior("manual: {theirs}")], layout).map(it => it.message)
+}
+
+test "opposite effects fight if they're felt in one room, even one that neither action is in" {
+  over_light: List<Text> = ["These commands have opposite effects on light."]
+  expect fights("lamp on@den", "lamp off@hall", ["light hall"]) == over_light
+  expect fights("lamp on@den", "lamp off@hall", ["light attic"], ["light attic"]) == over_light
+  expect fights("lamp on@den", "lamp off@hall", ["light attic"], ["motion attic"]) == []
+  expect fights("lamp on@den", "lamp off@attic", ["light hall"], ["light attic"]) == []
+}

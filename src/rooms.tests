@@ -1,5 +1,5 @@
 import tasks
-import server/scenarios { anonymous, kill, start }
+import server/scenarios { Reply, anonymous, kill, start }
 import ./samples
 import ./scenes {
   accept, approve, hire, log_in, publish, report, send_on, set_spills, sign_up, status_of, submit,
@@ -140,6 +140,7 @@ test "a link has its actions' room and the rooms that it spills to, and a chain 
     expect not seen.json_at("links.1").contains("also_in")
     refused = accept(rita, seen)
     expect refused.status() == 403 and refused.text_at("error") == "needs_engineer"
+    expect report(rita, submit(ann, "manual: fan on@attic")).json_at("warnings") == "[]"
   })
 }
 
@@ -169,6 +170,7 @@ test "a recalled recipe needs the engineer once a spill gives it a chain" {
 
     expect set_spills(erin, "hall", ["temperature attic"]).json_at("recalled") == json.encode([f])
     expect status_of(ann, f) == "in_review"
+    expect report(rita, w).json_at("warnings") == "[]"
     stale = accept(rita, first)
     expect stale.status() == 409 and stale.text_at("error") == "report_changed"
     expect approve(rita, f).status() == 200
@@ -218,5 +220,48 @@ test "of parallel approvals, only one that closes a loop through its rooms is re
     current = report(erin, y.text_at("id"))
     expect current.text_at("warnings.0.kind") == "possible_loop"
     expect current.json_at("warnings.0.recipes") == json.encode([y.text_at("id"), x.text_at("id")])
+  })
+}
+
+// The message and the recipes of each warning in the report.
+fn warnings_in(seen: Reply) -> List<(Text, Text)> {
+  List.filled_by(seen.int_at("warnings.size"), i => {
+    (seen.text_at("warnings.{i}.message"), seen.json_at("warnings.{i}.recipes"))
+  })
+}
+
+test "a fan starts and opposes a heater only in the heater's room, or in every room" {
+  with_rooms(() => {
+    (ann, erin) = (sign_up("ann"), log_in("erin"))
+    h = publish(ann, erin, "temperature falls@den: heater on@den")
+    apart = report(erin, submit(ann, "manual: fan on@hall"))
+    expect apart.json_at("warnings") == "[]" and apart.json_at("needs_engineer") == "false"
+
+    for words in ["manual: fan on@den", "manual: fan on"] {
+      id = submit(ann, words)
+      (seen, both) = (report(erin, id), json.encode([id, h]))
+      expect seen.json_at("warnings.0.shortest") == both
+      expect warnings_in(seen) == [
+        ("This recipe could control a lock or heater: heater.", both),
+        ("These commands have opposite effects on temperature.", both),
+      ]
+    }
+  })
+}
+
+test "two states fight over their device in one room, and over their effects through a spill" {
+  with_rooms(() => {
+    (ann, erin) = (sign_up("ann"), log_in("erin"))
+    (a, b) = (publish(ann, erin, "manual: lamp on@den"), submit(ann, "manual: lamp off@hall"))
+    expect warnings_in(report(erin, b)) == []
+    for words in ["manual: lamp off@den", "manual: lamp off"] {
+      id = submit(ann, words)
+      expect warnings_in(report(erin, id))
+        == [("These commands put lamp in different states.", json.encode([id, a]))]
+    }
+
+    expect set_spills(erin, "hall", ["light den"]).json_at("recalled") == "[]"
+    expect warnings_in(report(erin, b))
+      == [("These commands have opposite effects on light.", json.encode([b, a]))]
   })
 }
