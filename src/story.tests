@@ -2,8 +2,8 @@
 import json { Json }
 import sim
 import server/scenarios { anonymous, kill, start }
-import ./home { Device }
-import ./model { Summaries }
+import ./home { Device, Room }
+import ./model { Rooms, Summaries }
 import ./report as findings { Warning }
 import ./samples
 import ./scenes {
@@ -25,9 +25,11 @@ data Item {
 // What the server should have stored.
 data World {
   draws_copies: Bool,
+  draws_rooms: Bool,
   items: List<Item> = [],
   marks: Set<(Int, Int)> = Set(),
   devices: Map<Text, Device> = samples.devices(),
+  rooms: Rooms = Map.of(samples.room_names, name => (name, samples.room([]))),
 }
 
 data Warnings is Json { warnings: List<Warning> }
@@ -38,9 +40,16 @@ fn World.behavior(self, item: Item) -> Behavior {
   Behavior { ..samples.behavior(item.words, @devices), id: item.id }
 }
 
+// The places where each of the recipe's effects is felt.
+fn World.felt_in(self, item: Item) -> List<Set<home.Place>> {
+  @behavior(item).commands.flat_map(command => command.effects.map(effect => {
+    Set.of(model.felt_in(command.setting.room, effect.quantity, @rooms))
+  }))
+}
+
 fn World.warnings(self, item: Item) -> Summaries {
   others = @items.filter(other => other.place is :released and other.id != item.id)
-  model.expected(([item] + others).map(one => @behavior(one)))
+  model.expected(([item] + others).map(one => @behavior(one)), @rooms)
 }
 
 fn World.has_chain(self, item: Item) -> Bool { @warnings(item).has("sensitive_chain") }
@@ -49,8 +58,16 @@ fn World.released_with_chains(self) -> Set<Text> {
   Set.of(@items.filter(item => item.place is :released and @has_chain(item)).map(item => item.id))
 }
 
+fn without_rooms(words: Str) -> Text {
+  var plain = Text(words)
+  for name in samples.room_names { plain = plain.replace("@{name}", "") }
+
+  plain
+}
+
 fn World.are_alike(self, a: Int, b: Int) -> Bool {
-  (first, second) = (samples.draft(@items[a].words), samples.draft(@items[b].words))
+  [first, second] =
+    [a, b].map(at => samples.draft(without_rooms(@items[at].words))) else panic("there are two")
   first.trigger == second.trigger and Set.of(first.actions) == Set.of(second.actions)
 }
 
@@ -102,12 +119,20 @@ fn World.listed_copies(self, at: Int) -> List<ListedCopy> {
   listed
 }
 
-// A new recipe, or else a copy of one of these with its actions in another order and one repeated.
+// A new recipe, or else a copy of one of these with its actions in another order, in any rooms, and
+// with one repeated.
 fn World.random_words(self) -> Text {
-  if @items.is_empty() or not @draws_copies or Sim.below(2) == 0 { return model.random_words() }
-  words = @items[Sim.below(@items.size)].words
+  if @items.is_empty() or not @draws_copies or Sim.below(2) == 0 {
+    return model.random_words(@draws_rooms)
+  }
+
+  words = without_rooms(@items[Sim.below(@items.size)].words)
   actions = samples.draft(words).actions.map(action => "{action.device} {action.state}")
-  "{words.cut(':').0}: {Set.of(actions).keys().reversed().join(", ")}, {actions[0]}"
+  moved = (Set.of(actions).keys().reversed() + [actions[0]]).map(
+    action => action + model.random_place(@draws_rooms)
+  )
+  trigger = words.cut(':').0
+  "{trigger}{model.random_place(@draws_rooms and trigger != "manual")}: {moved.join(", ")}"
 }
 
 // Returns the recipes that leave the catalog, which are those that now do something else.
@@ -127,30 +152,61 @@ fn World.correct(edit self, name: Str, device: Device) -> List<Text> {
   recalled
 }
 
+// Returns the recipes that leave the catalog, which are those whose effects are now felt elsewhere.
+fn World.correct_room(edit self, name: Str, room: Room) -> List<Text> {
+  earlier = copy self
+  @rooms[name] = room
+  var recalled = List<Text>()
+  for at, item in earlier.items {
+    if item.place is :released and earlier.felt_in(item) != @felt_in(item) {
+      @items[at].place = :waiting
+      recalled.push(item.id)
+    }
+  }
+
+  // What stays in the catalog has just the warnings that it would have had with the old spills.
+  unchanged = World { ..self, rooms: earlier.rooms }
+  for item in @items.filter(item => item.place is :released) {
+    expect @warnings(item) == unchanged.warnings(item)
+  }
+
+  recalled
+}
+
 type Length = Int where 20 <= it <= 40
 
-test "the server agrees with a plain list of recipes" (length: Length, draws_copies: Bool)
-    with scenarios {
+test "the server agrees with a plain list of recipes" (
+  length: Length,
+  draws_copies: Bool,
+  draws_rooms: Bool,
+) with scenarios {
   set_time_limit(5m)
   with_server(() => {
     (ann, rita, erin) = (sign_up("ann"), hire("rita", :reviewer), log_in("erin"))
-    var world = World { draws_copies }
+    scenes.add_rooms()
+    var world = World { draws_copies, draws_rooms }
     for _ in 0..6 {
       words = world.random_words()
       world.items.push(Item { id: submit(ann, words), words })
     }
 
-    // The report that each recipe's approver last read, what the recipe did then, and how often it
-    // and its copies had been referred.
-    var seen =
-      world.items.map(item => (report(rita, item.id), world.behavior(item), List<(Text, Int)>()))
+    // The report that each recipe's approver last read, what the recipe did then and where, and how
+    // often it and its copies had been referred.
+    var seen = world.items.map(
+      item => (
+        report(rita, item.id),
+        world.behavior(item),
+        world.felt_in(item),
+        List<(Text, Int)>(),
+      )
+    )
     for _ in 0..length {
       (at, other) = (Sim.below(6), Sim.below(6))
       item = copy world.items[at]
       var may_have_chains = world.released_with_chains()
       were_harmless =
         world.items.map(one => one.place is :released and not may_have_chains.has(one.id))
-      match Sim.below(15) {
+      match Sim.below(if draws_rooms { 18 } else { 15 }) {
         0 => {
           expect send_back(rita, item.id).status() == 200
           words = world.random_words()
@@ -187,11 +243,17 @@ test "the server agrees with a plain list of recipes" (length: Length, draws_cop
           expect erin.delete(path).status() == 204
           world.marks.retain(pair => pair != (a, b) and pair != (b, a))
         }
+        15..=17 => {
+          name = samples.room_names[Sim.below(3)]
+          room = model.random_room(name)
+          expect erin.put("/rooms/{name}", json.encode(room)).json_at("recalled")
+            == json.encode(world.correct_room(name, room))
+        }
         else => {
           // The approver read the report some time ago, and reads it again for their next try.
           (current, is_engineer) = (report(rita, item.id), Sim.below(2) == 0)
-          (earlier, earlier_behavior, earlier_referrals) = copy seen[at]
-          expect model.summarize(json.decode<Warnings>(current.body).warnings)
+          (earlier, earlier_behavior, earlier_places, earlier_referrals) = copy seen[at]
+          expect model.summarize(json.decode<Warnings>(current.body).warnings, world.rooms)
             == world.warnings(item)
           expect current.int_at("referrals.size") == item.referrals
           expect current.json_at("blocked_by") == json.encode(world.blockers(item))
@@ -203,13 +265,14 @@ test "the server agrees with a plain list of recipes" (length: Length, draws_cop
               field => current.json_at(field) == earlier.json_at(field)
             )
             and earlier_behavior == world.behavior(item)
+            and earlier_places == world.felt_in(item)
             and earlier_referrals == world.referrals(at)
             and world.blockers(item).is_empty()
             and (is_engineer or not needs_engineer)
 
           expect (accept(if is_engineer { erin } else { rita }, earlier).status() == 200)
             == may_approve
-          seen[at] = (current, world.behavior(item), world.referrals(at))
+          seen[at] = (current, world.behavior(item), world.felt_in(item), world.referrals(at))
           if may_approve { world.items[at].place = :released }
           if may_approve and is_engineer {
             for kind, warning in world.warnings(item) {
