@@ -71,27 +71,27 @@ pub fn report_on(state: State, id: Str, recipe: Recipe) -> Report {
   (behavior, catalog) = (state.behavior(id, recipe.draft), state.catalog_without(id))
   layout = state.layout()
   proof if state.recipes.row(id) == recipe { the_search_agrees(state, behavior, catalog, layout) }
-  (referrals, warnings) = (state.referrals(id), report.warnings(behavior, catalog, layout))
   copies = reviewed_copies(state, id)
-  referred_copies = referred_among(state, copies)
+  judged = Judged {
+    revision: recipe.revision,
+    referrals: state.referrals(id),
+    referred_copies: referred_among(state, copies),
+    behavior,
+    also_in: spills_of(behavior, layout),
+    warnings: report.warnings(behavior, catalog, layout),
+  }
+
   Report {
     id,
     revision: recipe.revision,
-    fingerprint: Judged {
-      revision: recipe.revision,
-      referrals,
-      referred_copies,
-      behavior,
-      also_in: spills_of(behavior, layout),
-      warnings,
-    }.fingerprint(),
+    fingerprint: judged.fingerprint(),
     needs_engineer: state.has_referral(id)
       or tracing.reaches_sensitive_device(behavior, catalog, layout),
-    referrals,
+    referrals: take judged.referrals,
     blocked_by: state.blockers(id),
     copies,
     links: report.direct_links(behavior, catalog, layout),
-    warnings,
+    warnings: take judged.warnings,
   }
 }
 

@@ -397,8 +397,13 @@ fn links_from(
     }
   }
 
-  links.retain((_, link) => link.caused_by.size > 0)
-  links.values()
+  // These may take hundreds of megabytes, so they're moved out of the map and not copied.
+  var wanted = List<Link>()
+  for (_, link) in take links.into_list() {
+    if link.caused_by.size > 0 { wanted.push(link) }
+  }
+
+  wanted
 }
 
 // The trigger and the id of each recipe, under the same trigger with no room.

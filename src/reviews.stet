@@ -15,8 +15,8 @@ pub fn add_routes(edit router: http.Router<Text>) {
   router.write("POST /recipes/:id/return", return_to_author)
   router.write("POST /recipes/:id/refer", refer)
 
-  // These two trace the whole catalog, which takes an approval over 2 s at worst.
-  router.with(http.Options { cpu: 5s, memory: 1 << 30 }, group => {
+  // These two trace the whole catalog, which takes an approval about 5 s at worst, over 20 rooms.
+  router.with(http.Options { cpu: 15s, memory: 1 << 30 }, group => {
     group.read("GET /recipes/:id/report", show_report)
     group.write("POST /recipes/:id/approve", approve)
   })

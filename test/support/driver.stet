@@ -4,12 +4,12 @@ import json { Json }
 import settings
 import unix
 import web
-import /src/home { Device, Draft, Event, Setting, States }
+import /src/home { Device, Draft, Effect, Event, Place, Quantity, Room, Setting, Spill, States }
 
 data Login is Json { name: Text, password: Text = "a long password" }
 data Joined is Json { token: Text }
 data Appointment is Json { role: Text }
-data Submitted is Json { id: Text }
+data Submitted is Json { id: Text, status: Text }
 data Approval is Json { fingerprint: Text }
 data Warning is Json { recipes: List<Text>, shortest: List<Text>? }
 data Report is Json { fingerprint: Text, needs_engineer: Bool, warnings: List<Warning> }
@@ -47,9 +47,23 @@ fn put<T: Json>(api: web.Client, path: Url, body: T) {
   _ = api.request(path, web.Request { method: "PUT", body: :json(json.encode(body)) })
 }
 
-// Each relay has as many states as a device may.
-fn relay(number: Int) -> Setting {
-  Setting { device: "relay-{number / 50}", state: "{number % 50}" }
+// Each relay has as many states as a device may. They take turns among the rooms, if there are any.
+fn relay(number: Int, rooms: Int) -> Setting {
+  room: Place = if rooms > 0 { "room-{number % rooms}" } else { none }
+  Setting { device: "relay-{number / 50}", state: "{number % 50}", room }
+}
+
+// Adds rooms that all spill everything into each other.
+fn add_rooms(engineer: web.Client, count: Int) {
+  names = List.filled_by(count, i => Text("room-{i}"))
+  for name in names { put(engineer, "/rooms/{name}", Room { spills: [] }) }
+  for name in names {
+    spills = names
+      .filter(other => other != name)
+      .flat_map(room => { Quantity.all.map(quantity => Spill { quantity, room }) })
+
+    put(engineer, "/rooms/{name}", Room { spills })
+  }
 }
 
 // Submits a recipe with the longest texts and the most actions that are allowed.
@@ -66,14 +80,18 @@ fn submit(author: web.Client, trigger: Event, action: Setting) -> Text {
 
 // Fills the catalog with one chain of `size` recipes, whose last unlocks a door. After a crash, the
 // others' histories have to say that they gained that chain, and a recipe that starts the chain has
-// to be traced all the way to the lock.
-pub fn trace_a_chain(size: Int) {
+// to be traced all the way to the lock. If there are rooms, each relay also has effects that spill
+// into all of them.
+pub fn trace_a_chain(size: Int, rooms: Int = 0) {
   var server = start()
   (boss, erin) = (client("/login", "boss"), client("/join", "erin"))
   put(boss, "/members/erin/role", Appointment { role: "engineer" })
   put(erin, "/devices/door", Device { kind: :lock, states: Map.of_pairs([("unlocked", [])]) })
-  var states: States = Map.of_pairs([("0", [])])
-  for i in 1..50 { states["{i}"] = [] }
+  add_rooms(erin, rooms)
+  effects =
+    Quantity.all.filter(_ => rooms > 0).map(quantity => Effect { quantity, direction: :rises })
+  var states: States = Map.of_pairs([("0", effects)])
+  for i in 1..50 { states["{i}"] = effects }
   relays = Device { kind: :other, states }
   for i in 0..size.ceil_div(50) { put(erin, "/devices/relay-{i}", relays) }
 
@@ -83,10 +101,10 @@ pub fn trace_a_chain(size: Int) {
     action = if i == size - 1 {
       Setting { device: "door", state: "unlocked" }
     } else {
-      relay(i + 1)
+      relay(i + 1, rooms)
     }
 
-    id = submit(authors[i / 1_000], :device(relay(i)), action)
+    id = submit(authors[i / 1_000], :device(relay(i, rooms)), action)
     fingerprint = erin.get_json<Report>("/recipes/{id}/report").fingerprint
     _ = erin.post_json<Submitted>("/recipes/{id}/approve", json.encode(Approval { fingerprint }))
     chain.push(id)
@@ -106,10 +124,18 @@ pub fn trace_a_chain(size: Int) {
     }
   }
 
-  first = submit(client("/join", "ann"), :manual, relay(0))
+  first = submit(client("/join", "ann"), :manual, relay(0, rooms))
   report = erin.get_json<Report>("/recipes/{first}/report")
   if not report.needs_engineer or report.warnings[0].shortest != [first] + chain {
     panic("the chain wasn't traced to the lock")
+  }
+
+  if rooms > 0 {
+    put(erin, "/rooms/room-0", Room { spills: [] })
+    for i, id in chain[..size - 1] {
+      is_released = erin.get_json<Submitted>("/recipes/{id}").status == "released"
+      if is_released == ((i + 1) % rooms == 0) { panic("the wrong recipes were recalled") }
+    }
   }
 
   // On Windows, :term is a kill.
