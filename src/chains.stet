@@ -41,9 +41,14 @@ pub spec fn is_chain(first: Behavior, chain: Chain, catalog: [Behavior], layout:
   }
 }
 
-pub spec fn leads_to(recipe: Behavior, event: Event, catalog: [Behavior], layout: Layout) -> Bool {
+pub spec fn leads_to(
+  recipe: Behavior,
+  trigger: Event,
+  catalog: [Behavior],
+  layout: Layout,
+) -> Bool {
   any chain: Chain {
-    is_chain(recipe, chain, catalog, layout) and sets_off(last(recipe, chain), event, layout)
+    is_chain(recipe, chain, catalog, layout) and sets_off(last(recipe, chain), trigger, layout)
   }
 }
 
@@ -89,43 +94,50 @@ pub proof fn a_sensitive_chain_has_an_end(recipe: Behavior, catalog: [Behavior],
   }
 }
 
-// The set has what the recipe causes, and what any recipe that its events trigger causes.
+// It's the trigger of the recipe, or of one in the catalog.
+spec fn is_awaited(trigger: Event, recipe: Behavior, catalog: [Behavior]) -> Bool {
+  trigger == recipe.trigger or any other in catalog { other.trigger == trigger }
+}
+
+// Of those, the set has each that the recipe sets off, or that a recipe which it triggers does.
 spec fn is_closed(
-  events: Set<Event>,
+  triggers: Set<Event>,
   recipe: Behavior,
   catalog: [Behavior],
   layout: Layout,
 ) -> Bool {
-  (every event: Event {
-    if sets_off(recipe, event, layout) { events.has(event) }
-  })
-    and every other in catalog {
-      every event: Event {
-        if events.has(other.trigger) and sets_off(other, event, layout) { events.has(event) }
-      }
+  every trigger: Event {
+    if is_awaited(trigger, recipe, catalog)
+        and (sets_off(recipe, trigger, layout) or any other in catalog {
+          triggers.has(other.trigger) and sets_off(other, trigger, layout)
+        }) {
+      triggers.has(trigger)
     }
+  }
 }
 
-proof fn no_event_is_missed(
-  event: Event,
+proof fn no_trigger_is_missed(
+  trigger: Event,
   count: Int,
   chain: Chain,
-  events: Set<Event>,
+  triggers: Set<Event>,
   recipe: Behavior,
   catalog: [Behavior],
   layout: Layout,
 ) {
-  require is_closed(events, recipe, catalog, layout) and is_chain(recipe, chain, catalog, layout)
-  require 0 <= count <= chain.recipes.size and sets_off(along(count, recipe, chain), event, layout)
-  claim events.has(event)
+  require is_closed(triggers, recipe, catalog, layout) and is_chain(recipe, chain, catalog, layout)
+  require 0 <= count <= chain.recipes.size
+    and sets_off(along(count, recipe, chain), trigger, layout)
+  require is_awaited(trigger, recipe, catalog)
+  claim triggers.has(trigger)
   decreases count
 
   if count > 0 {
-    no_event_is_missed(
+    no_trigger_is_missed(
       chain.recipes[count - 1].trigger,
       count - 1,
       chain,
-      events,
+      triggers,
       recipe,
       catalog,
       layout,
@@ -133,44 +145,44 @@ proof fn no_event_is_missed(
   }
 }
 
-// Each event is caused by the recipe, or by one that an earlier event triggers.
+// Each trigger is set off by the recipe, or by one that has an earlier trigger.
 spec fn is_grounded(
-  events: [Event],
+  triggers: [Event],
   recipe: Behavior,
   catalog: [Behavior],
   layout: Layout,
 ) -> Bool {
-  every at, event in events {
-    sets_off(recipe, event, layout) or any earlier in 0..at {
+  every at, trigger in triggers {
+    sets_off(recipe, trigger, layout) or any earlier in 0..at {
       any other in catalog {
-        other.trigger == events[earlier] and sets_off(other, event, layout)
+        other.trigger == triggers[earlier] and sets_off(other, trigger, layout)
       }
     }
   }
 }
 
-proof fn no_event_is_made_up(
-  events: [Event],
+proof fn no_trigger_is_made_up(
+  triggers: [Event],
   at: Int,
   recipe: Behavior,
   catalog: [Behavior],
   layout: Layout,
 ) {
-  require is_grounded(events, recipe, catalog, layout) and 0 <= at < events.size
-  claim leads_to(recipe, events[at], catalog, layout)
+  require is_grounded(triggers, recipe, catalog, layout) and 0 <= at < triggers.size
+  claim leads_to(recipe, triggers[at], catalog, layout)
   decreases at
 
   prove is_chain(recipe, Chain { recipes: [] }, catalog, layout)
   prove every earlier in 0..at, other in catalog {
-    if other.trigger == events[earlier] and sets_off(other, events[at], layout) {
-      leads_to(recipe, events[at], catalog, layout)
+    if other.trigger == triggers[earlier] and sets_off(other, triggers[at], layout) {
+      leads_to(recipe, triggers[at], catalog, layout)
     }
   } by {
-    no_event_is_made_up(events, earlier, recipe, catalog, layout)
+    no_trigger_is_made_up(triggers, earlier, recipe, catalog, layout)
     prove every chain: Chain {
       if is_chain(recipe, chain, catalog, layout)
           and sets_off(last(recipe, chain), other.trigger, layout) {
-        leads_to(recipe, events[at], catalog, layout)
+        leads_to(recipe, triggers[at], catalog, layout)
       }
     } by {
       prove is_chain(recipe, Chain { recipes: chain.recipes + [other] }, catalog, layout)
@@ -225,9 +237,9 @@ pub proof fn chains_stay_downstream(
   }
 }
 
-// If `recipe` leads to `first`, it leads to all that a chain from `first` causes.
+// If `recipe` leads to `first`, it leads to all that a chain from `first` sets off.
 proof fn chains_join(
-  event: Event,
+  trigger: Event,
   count: Int,
   first: Behavior,
   chain: Chain,
@@ -238,8 +250,8 @@ proof fn chains_join(
   require first == recipe
     or (catalog.has(first) and leads_to(recipe, first.trigger, catalog, layout))
   require is_chain(first, chain, catalog, layout) and 0 <= count <= chain.recipes.size
-  require sets_off(along(count, first, chain), event, layout)
-  claim leads_to(recipe, event, catalog, layout)
+  require sets_off(along(count, first, chain), trigger, layout)
+  claim leads_to(recipe, trigger, catalog, layout)
   decreases count
 
   source = along(count, first, chain)
@@ -252,7 +264,7 @@ proof fn chains_join(
     if catalog.has(source)
         and is_chain(recipe, way, catalog, layout)
         and sets_off(last(recipe, way), source.trigger, layout) {
-      leads_to(recipe, event, catalog, layout)
+      leads_to(recipe, trigger, catalog, layout)
     }
   } by {
     prove is_chain(recipe, Chain { recipes: way.recipes + [source] }, catalog, layout)
@@ -296,9 +308,9 @@ spec fn is_on_the_way(
   layout: Layout,
 ) -> Bool {
   every at, event in events {
-    (any goal in goals { goal.trigger == event }) or any earlier in 0..at {
+    (any goal in goals { layout.carries(event, goal.trigger) }) or any earlier in 0..at {
       any next in recipes {
-        sets_off(next, events[earlier], layout) and next.trigger == event
+        causes(next, events[earlier]) and layout.carries(event, next.trigger)
       }
     }
   }
@@ -323,13 +335,13 @@ proof fn no_recipe_is_made_up(
   layout: Layout,
 ) {
   require is_on_the_way(events, goals, recipes, layout) and 0 <= at < events.size
-  require sets_off(first, events[at], layout)
+  require causes(first, events[at])
   claim leads_to_one_of(first, goals, recipes, layout)
   decreases at
 
   prove is_chain(first, Chain { recipes: [] }, recipes, layout)
   prove every earlier in 0..at, next in recipes {
-    if sets_off(next, events[earlier], layout) and next.trigger == events[at] {
+    if causes(next, events[earlier]) and layout.carries(events[at], next.trigger) {
       leads_to_one_of(first, goals, recipes, layout)
     }
   } by {

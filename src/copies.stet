@@ -23,6 +23,19 @@ proof fn a_mark_goes_both_ways(state: State) {
   }
 }
 
+// Whether a mark covers two recipes depends only on the marks and on how recipes are written.
+proof fn only_drafts_and_marks_matter(before: State, after: State) {
+  claim if (every id: Text {
+    after.recipes.row(id)?.draft == before.recipes.row(id)?.draft
+  }) and every key: (Text, Text) { after.marks.row(key) == before.marks.row(key) } {
+    every a: Text, b: Text {
+      after.are_incompatible(a, b) == before.are_incompatible(a, b)
+    }
+  } by {
+    prove every a: Text, b: Text { after.are_alike(a, b) == before.are_alike(a, b) }
+  }
+}
+
 // The recipe or a copy of it was ever referred.
 pub spec fn State.is_under_referral(self, id: Str) -> Bool {
   any other: Text {

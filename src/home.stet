@@ -65,13 +65,14 @@ pub fn Room.spills_of(self, quantity: Quantity) -> Set<Name> {
 // The quantities that spill to more, fewer or other rooms in `later`.
 pub fn Room.changes_in(self, later: Room) -> List<Quantity> {
   claim every quantity: Quantity {
-    result.has(quantity) == any name: Name {
-      @spills.has(Spill { quantity, room: name })
-        != later.spills.has(Spill { quantity, room: name })
+    result.has(quantity) == any spill: Spill {
+      spill.quantity == quantity and @spills.has(spill) != later.spills.has(spill)
     }
   }
 
-  Quantity.all.filter(quantity => @spills_of(quantity) != later.spills_of(quantity))
+  removed = @spills.filter(spill => not later.spills.has(spill))
+  added = later.spills.filter(spill => not @spills.has(spill))
+  (removed + added).map(spill => spill.quantity)
 }
 
 // A room, or none for every room.
@@ -127,15 +128,20 @@ pub type Actions = List<Setting> where 1 <= it.size <= 10, "must have 1 to 10 ac
 pub data Draft { title: Title, description: Description = "", trigger: Event, actions: Actions }
 pub Draft is Json
 
-pub spec fn Draft.commands(self, device: Name, state: Name) -> Bool {
-  any action in @actions { action.device == device and action.state == state }
+// An action without its room.
+data Deed { device: Name, state: Name }
+Deed is Ordered
+
+fn Setting.deed(self) -> Deed { Deed { device: @device, state: @state } }
+
+spec fn Draft.does(self, deed: Deed) -> Bool {
+  any action in @actions { action.deed() == deed }
 }
 
 // They have the same trigger and the same set of actions, but for their rooms.
 pub spec fn Draft.is_like(self, other: Draft) -> Bool {
-  @trigger.anywhere() == other.trigger.anywhere() and every device: Name, state: Name {
-    @commands(device, state) == other.commands(device, state)
-  }
+  @trigger.anywhere() == other.trigger.anywhere()
+    and every deed: Deed { @does(deed) == other.does(deed) }
 }
 
 pub fn Draft.matches(self, other: Draft) -> Bool {
@@ -147,25 +153,22 @@ pub fn Draft.matches(self, other: Draft) -> Bool {
 }
 
 fn Draft.has_actions_of(self, other: Draft) -> Bool {
+  claim result == every deed: Deed { @does(deed) or not other.does(deed) }
+
+  prove every action in other.actions { other.does(action.deed()) }
   other.actions.all(theirs => {
     @actions.any(ours => ours.device == theirs.device and ours.state == theirs.state)
   })
 }
-
-// An action without its room.
-data Deed { device: Name, state: Name }
-Deed is Ordered
 
 // What a draft does wherever it is, with its actions in order and each just once.
 data Shape is Json { trigger: Event, actions: List<Deed> }
 
 fn Draft.shape(self) -> Shape {
   claim result.trigger == @trigger.anywhere() and result.actions.strictly_sorted((a, b) => a < b)
-  claim every deed: Deed {
-    result.actions.has(deed) == @commands(deed.device, deed.state)
-  }
+  claim every deed: Deed { result.actions.has(deed) == @does(deed) }
 
-  var actions = @actions.map(action => Deed { device: action.device, state: action.state }).sorted()
+  var actions = @actions.map(action => action.deed()).sorted()
   actions.dedup()
   Shape { trigger: @trigger.anywhere(), actions }
 }

@@ -1,14 +1,29 @@
 // Where an action is felt, given the rooms' spills.
-import ./home { Event, Name, Place, Quantity, Room, meet }
+import ./home { Event, Name, Place, Quantity, Room, Spill, meet }
 
 // For each room and quantity, the rooms that it spills to.
 pub type Layout { rooms: Map<Text, Map<Quantity, Set<Name>>> }
 
 pub fn Layout.new(rooms: [(Text, Room)]) -> Layout {
+  claim if every at, row in rooms {
+    every earlier in 0..at { rooms[earlier].0 != row.0 }
+  } {
+    every from: Text, quantity: Quantity, to: Name {
+      result.spills(from, quantity, to) == any row in rooms {
+        row.0 == from and row.1.spills.has(Spill { quantity, room: to })
+      }
+    }
+  }
+
   Layout { rooms: Map.of(rooms, ((name, room)) => (name, by_quantity(room))) }
 }
 
 fn by_quantity(room: Room) -> Map<Quantity, Set<Name>> {
+  claim every quantity: Quantity, to: Name {
+    result.get(quantity) is some(near)
+      and near.has(to) == room.spills.has(Spill { quantity, room: to })
+  }
+
   Map.of(Quantity.all, quantity => (quantity, room.spills_of(quantity)))
 }
 
@@ -30,8 +45,19 @@ pub fn Layout.is_felt(self, quantity: Quantity, source: Place, place: Place) -> 
 pub fn Layout.overlap(self, quantity: Quantity, a: Place, b: Place) -> Bool {
   claim result == any room: Name { @is_felt(quantity, a, room) and @is_felt(quantity, b, room) }
 
+  // If either is in every room, or they're in the same one, any room that they're in will do.
+  spec some_room: Name = a else b else "any"
+  prove meet(a, b) == (meet(a, some_room) and meet(b, some_room))
+
   (some(first), some(second)) = (a, b) else return true
   if first == second { return true }
+  prove @is_felt(quantity, a, first) and @is_felt(quantity, b, second)
+  prove every room: Name {
+    (@is_felt(quantity, a, room) and @is_felt(quantity, b, room))
+      == ((room == first or @spills(first, quantity, room))
+        and (room == second or @spills(second, quantity, room)))
+  }
+
   match (@near(first, quantity), @near(second, quantity)) {
     (some(ours), some(theirs)) => ours.has(second) or theirs.has(first) or ours.has_any(theirs)
     (some(ours), none) => ours.has(second)

@@ -6,7 +6,7 @@ import server/store
 import ./access { Person, Role }
 import ./approval
 import ./consent { Approval }
-import ./home { Device, Draft, Effect, Event, Place, Quantity, Room, Setting }
+import ./home { Device, Draft, Effect, Event, Name, Place, Quantity, Room, Setting, Spill }
 import ./layout { Layout }
 import ./tracing {
   Behavior, Chain, Command, along, causes, commands_lock_or_heater, has_sensitive_chain, is_chain,
@@ -124,7 +124,15 @@ pub fn State.behavior(self, id: Str, draft: Draft) -> Behavior {
   Behavior { id, trigger: draft.trigger, commands: draft.actions.map(action => @command(action)) }
 }
 
-pub fn State.layout(self) -> Layout { Layout(@rooms.all().to_list()) }
+pub fn State.layout(self) -> Layout {
+  claim every from: Name, quantity: Quantity, to: Name {
+    result.spills(from, quantity, to) == @spills(from, quantity, to)
+  }
+
+  claim @has_layout(result)
+
+  Layout(@rooms.all().to_list())
+}
 
 pub fn State.is_released(self, id: Str) -> Bool { @recipes.get(id)?.status == :released }
 
@@ -195,13 +203,27 @@ pub fn State.outdated(self, name: Str, earlier: Device, later: Device) -> List<T
 
 // The released recipes whose effects would be felt elsewhere if this room were `later`.
 pub fn State.felt_elsewhere(self, name: Str, earlier: Room, later: Room) -> List<Text> {
+  claim every id: Text {
+    result.has(id) == (@is_in_catalog(id) and @is_moved_by(id, name, earlier, later))
+  }
+
+  claim result.is_empty() == every id: Text {
+    not (@is_in_catalog(id) and @is_moved_by(id, name, earlier, later))
+  }
+
   changed = earlier.changes_in(later)
+  prove every id: Text {
+    @is_moved_by(id, name, earlier, later)
+      == (@recipes.row(id) is some(recipe) and @has_effect_on(recipe.draft, name, changed))
+  }
+
   released = @recipes.all_with_key(it => it.status, Status.released.name).to_list()
   released.filter(row => @affects(row.1.draft, name, changed)).map(row => row.0)
 }
 
-// One of its actions names the room, and has an effect on one of the quantities.
 fn State.affects(self, draft: Draft, room: Str, quantities: [Quantity]) -> Bool {
+  claim result == @has_effect_on(draft, room, quantities)
+
   draft.actions.any(action => {
     action.room is some(name)
       and name == room
@@ -211,6 +233,15 @@ fn State.affects(self, draft: Draft, room: Str, quantities: [Quantity]) -> Bool 
 
 // Sends these recipes back for review.
 pub fn State.recall(edit self, ids: [Text]) {
+  claim every id: Text {
+    @recipes.row(id)
+      == if ids.has(id) and (old self).recipes.row(id) is some(recipe) {
+        some(Recipe { ..recipe, status: recipe.queue() })
+      } else {
+        (old self).recipes.row(id)
+      }
+  }
+
   for id in ids {
     was_found = @recipes.update(id, recipe => recipe.status = recipe.queue())
     if not was_found { panic("it was just listed") }
@@ -267,7 +298,9 @@ spec fn State.knows_every_action(self) -> Bool {
   every id: Text {
     if @recipes.row(id) is some(recipe) {
       every action in recipe.draft.actions {
-        @devices.row(action.device) is some(device) and device.states.has(action.state)
+        @devices.row(action.device) is some(device)
+          and device.states.has(action.state)
+          and (action.room is none or (action.room is some(room) and @rooms.row(room) is not none))
       }
     }
   }
@@ -475,6 +508,7 @@ pub State is saved_state.Stored {
 
       // No recipe enters the catalog beside one that a mark pairs it with, even through copies.
       proof a_mark_goes_both_ways(after)
+      proof only_drafts_and_marks_matter(before, after)
       proved require if before.is_valid() {
         every id: Text, other: Text {
           if after.adds_to_catalog(before, id) and after.is_in_catalog(other) {
@@ -503,6 +537,18 @@ pub State is saved_state.Stored {
       proved require if before.is_valid() {
         every id: Text {
           if after.is_in_catalog(id) { after.acts_as_in(before, id) }
+        }
+      }
+
+      // So only an approval adds a link to the catalog, and no change to a room or a device does.
+      proved require if before.is_valid() {
+        every from: Text, to: Text {
+          if before.is_in_catalog(from)
+              and after.is_in_catalog(from)
+              and before.is_in_catalog(to)
+              and after.links(from, to) {
+            before.links(from, to)
+          }
         }
       }
 

@@ -18,6 +18,31 @@ spec fn State.has_effect(self, action: Setting, effect: Effect) -> Bool {
     and effects.has(effect)
 }
 
+pub spec fn State.spills(self, from: Name, quantity: Quantity, to: Name) -> Bool {
+  @rooms.contents().get(from) is some(room) and room.spills.has(Spill { quantity, room: to })
+}
+
+// The event sets off the trigger, going by the stored rooms. It doesn't ask layout.stet, or a
+// mistake there would change the rules along with the code.
+spec fn State.carries(self, event: Event, trigger: Event) -> Bool {
+  match (event, trigger) {
+    (:device(done), :device(heard)) => done.device == heard.device
+      and done.state == heard.state
+      and (done.room is none or heard.room is none or done.room == heard.room)
+    (:environment(made), :environment(heard)) => made.quantity == heard.quantity
+      and made.direction == heard.direction
+      and match (made.room, heard.room) {
+        (some(from), some(to)) => from == to or @spills(from, made.quantity, to)
+        else => true
+      }
+    else => false
+  }
+}
+
+spec fn State.could_set_off(self, id: Str, trigger: Event) -> Bool {
+  any event: Event { @could_cause(id, event) and @carries(event, trigger) }
+}
+
 spec fn State.commands_lock_or_heater(self, id: Str) -> Bool {
   @recipes.contents().get(id) is some(recipe) and any action in recipe.draft.actions {
     @devices.contents().get(action.device)?.kind is some(:lock | :heater)
@@ -36,7 +61,7 @@ pub spec fn State.adds_to_catalog(self, before: State, id: Str) -> Bool {
 spec fn State.links(self, from: Str, to: Str) -> Bool {
   @recipes.contents().get(to) is some(next)
     and next.status is :released
-    and @could_cause(from, next.draft.trigger)
+    and @could_set_off(from, next.draft.trigger)
 }
 
 spec data Way { ids: List<Text> }
@@ -61,6 +86,10 @@ pub spec fn State.describes(self, behavior: Behavior) -> Bool {
     and every event: Event { causes(behavior, event) == @could_cause(behavior.id, event) }
 }
 
+pub spec fn State.has_layout(self, layout: Layout) -> Bool {
+  every event: Event, trigger: Event { layout.carries(event, trigger) == @carries(event, trigger) }
+}
+
 pub spec fn State.is_catalog_without(self, id: Str, catalog: [Behavior]) -> Bool {
   (every other in catalog { @describes(other) and @is_in_catalog(other.id) })
     and every other: Text {
@@ -77,6 +106,7 @@ pub proof fn the_search_agrees(
   layout: Layout,
 ) {
   require state.describes(recipe) and state.is_catalog_without(recipe.id, catalog)
+  require state.has_layout(layout)
   claim has_sensitive_chain(recipe, catalog, layout) == state.has_chain(recipe.id)
 
   prove every chain: Chain {
@@ -105,6 +135,7 @@ proof fn a_traced_chain_is_stored(
   layout: Layout,
 ) {
   require state.describes(recipe) and state.is_catalog_without(recipe.id, catalog)
+  require state.has_layout(layout)
   require is_chain(recipe, chain, catalog, layout) and commands_lock_or_heater(last(recipe, chain))
   require 0 <= count <= chain.recipes.size
   claim state.has_chain(along(count, recipe, chain).id)
@@ -131,6 +162,7 @@ proof fn a_stored_chain_is_traced(
   layout: Layout,
 ) {
   require state.describes(recipe) and state.is_catalog_without(recipe.id, catalog)
+  require state.has_layout(layout)
   require state.is_sensitive_way(way) and 0 <= at < way.ids.size
   require state.describes(here) and here.id == way.ids[at]
   claim has_sensitive_chain(here, catalog, layout) or has_sensitive_chain(recipe, catalog, layout)
@@ -192,7 +224,8 @@ pub spec fn State.adds_no_chain_to(self, before: State) -> Bool {
   }
 }
 
-// The recipe is written as it was, and its actions have the kinds and effects that they had.
+// The recipe is written as it was, and its actions have the kinds and effects that they had, which
+// spill where they did.
 pub spec fn State.acts_as_in(self, before: State, id: Str) -> Bool {
   @recipes.contents().get(id) is some(recipe)
     and before.recipes.contents().get(id)?.draft == recipe.draft
@@ -202,6 +235,33 @@ pub spec fn State.acts_as_in(self, before: State, id: Str) -> Bool {
         and every effect: Effect {
           @has_effect(action, effect) == before.has_effect(action, effect)
         }
+        and every effect: Effect, to: Name {
+          if @has_effect(action, effect) and action.room is some(from) {
+            @spills(from, effect.quantity, to) == before.spills(from, effect.quantity, to)
+          }
+        }
+    }
+}
+
+// One of its actions names the room, and has an effect on one of the quantities.
+spec fn State.has_effect_on(self, draft: Draft, name: Str, quantities: [Quantity]) -> Bool {
+  any action in draft.actions, effect: Effect {
+    action.room is some(room)
+      and room == name
+      and @has_effect(action, effect)
+      and quantities.has(effect.quantity)
+  }
+}
+
+// One of its actions names the room, and has an effect that `later` spills to other rooms.
+pub spec fn State.is_moved_by(self, id: Str, name: Str, earlier: Room, later: Room) -> Bool {
+  @recipes.contents().get(id) is some(recipe)
+    and any action in recipe.draft.actions, effect: Effect, spill: Spill {
+      action.room is some(room)
+        and room == name
+        and @has_effect(action, effect)
+        and spill.quantity == effect.quantity
+        and earlier.spills.has(spill) != later.spills.has(spill)
     }
 }
 

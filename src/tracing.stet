@@ -82,10 +82,61 @@ fn Heading.links(self, from: Event, to: Event, layout: Layout) -> Bool {
 
 // Those of the grouped events that one of `sources` is linked to.
 fn linked_to(sources: [Event], groups: Steps, heading: Heading, layout: Layout) -> List<Event> {
+  claim every to: Event {
+    result.has(to) == any from in sources {
+      has_step(groups, from.anywhere(), to) and heading.links(from, to, layout)
+    }
+  }
+
   sources.flat_map(from => {
     alike = groups.get(from.anywhere())?.keys() else []
     alike.filter(to => heading.links(from, to, layout))
   })
+}
+
+// The events that are one step from this one, but for those that were `crossed` already.
+fn steps_from(from: Event, steps: Steps, crossed: Set<Event>) -> List<Event> {
+  claim every to: Event {
+    result.has(to) == (has_step(steps, from, to) and not crossed.has(to))
+  }
+
+  next = steps.get(from)?.keys() else []
+  next.filter(event => not crossed.has(event))
+}
+
+// Those that are new go at the end.
+fn append(edit found: Set<Event>, events: [Event]) {
+  claim every event: Event {
+    found.has(event) == ((old found).has(event) or events.has(event))
+  }
+
+  claim found.size >= (old found).size and every at, event in found.keys() {
+    if at < (old found).size { event == (old found).keys()[at] } else { events.has(event) }
+  }
+
+  for event in events {
+    invariant found.size >= (old found).size and every at, kept in found.keys() {
+      if at < (old found).size { kept == (old found).keys()[at] } else { events.has(kept) }
+    }
+
+    found.add(event)
+  }
+}
+
+// Each is linked to a start, or to an event that's one step from an earlier one.
+spec fn is_in_search_order(
+  found: [Event],
+  starts: [Event],
+  steps: Steps,
+  heading: Heading,
+  layout: Layout,
+) -> Bool {
+  every at, to in found {
+    any from: Event {
+      heading.links(from, to, layout)
+        and (starts.has(from) or any earlier in 0..at { has_step(steps, found[earlier], from) })
+    }
+  }
 }
 
 // Goes across a link and then through a recipe, in turn, and returns the `ends` of the links that
@@ -97,13 +148,35 @@ fn follow(
   heading: Heading,
   layout: Layout,
 ) -> Set<Event> {
+  claim every start in starts, to in ends {
+    if heading.links(start, to, layout) { result.has(to) }
+  }
+
+  claim every to in ends, from: Event, next: Event {
+    if result.has(from) and has_step(steps, from, next) and heading.links(next, to, layout) {
+      result.has(to)
+    }
+  }
+
+  claim is_in_search_order(result.keys(), starts, steps, heading, layout)
+
   groups = by_what_happens(ends)
   var crossed = Set.of(starts), found = Set.of(linked_to(starts, groups, heading, layout)), at = 0
   while at < found.size {
-    next = steps.get(found.key_at(at))?.keys() else []
-    fresh = next.filter(event => not crossed.has(event))
+    invariant 0 <= at <= found.size and every start in starts { crossed.has(start) }
+    invariant every to in ends, from: Event {
+      if crossed.has(from) and heading.links(from, to, layout) { found.has(to) }
+    }
+
+    invariant every done in 0..at, to: Event {
+      if has_step(steps, found.keys()[done], to) { crossed.has(to) }
+    }
+
+    invariant is_in_search_order(found.keys(), starts, steps, heading, layout)
+
+    fresh = steps_from(found.key_at(at), steps, crossed)
     crossed.extend(fresh)
-    found.extend(linked_to(fresh, groups, heading, layout))
+    append(edit found, linked_to(fresh, groups, heading, layout))
     at += 1
   }
 
@@ -143,7 +216,24 @@ pub fn triggers_after(recipe: Behavior, catalog: [Behavior], layout: Layout) -> 
   }
 
   wanted = catalog.map(other => other.trigger) + [recipe.trigger]
-  follow(recipe.events(), wanted, forward_steps(catalog), :forward, layout)
+  triggers = follow(recipe.events(), wanted, forward_steps(catalog), :forward, layout)
+
+  // Every chain stays inside the set, and every trigger in the set has a chain.
+  prove is_closed(triggers, recipe, catalog, layout)
+  prove every trigger in wanted, chain: Chain {
+    if is_chain(recipe, chain, catalog, layout) and sets_off(last(recipe, chain), trigger, layout) {
+      triggers.has(trigger)
+    }
+  } by {
+    no_trigger_is_missed(trigger, chain.recipes.size, chain, triggers, recipe, catalog, layout)
+  }
+
+  prove is_grounded(triggers.keys(), recipe, catalog, layout)
+  prove every at in 0..triggers.size { leads_to(recipe, triggers.keys()[at], catalog, layout) } by {
+    no_trigger_is_made_up(triggers.keys(), at, recipe, catalog, layout)
+  }
+
+  triggers
 }
 
 pub fn reaches_sensitive_device(recipe: Behavior, catalog: [Behavior], layout: Layout) -> Bool {
@@ -176,12 +266,26 @@ pub fn leading_to(
 
   goals = recipes.filter(is_goal)
   steps = backward_steps(recipes)
-  events = follow(goals.map(goal => goal.trigger), steps.keys(), steps, :backward, layout)
+  (starts, ends) = (goals.map(goal => goal.trigger), steps.keys())
+  events = follow(starts, ends, steps, :backward, layout)
   involved = recipes.filter(recipe => is_goal(recipe) or recipe.causes_any(events))
 
   // Whatever could trigger an involved recipe is involved too, and so is all of a chain to a goal.
-  prove every goal in goals { events.has(goal.trigger) and involved.has(goal) }
-  prove every next in involved { events.has(next.trigger) }
+  prove every goal in goals { involved.has(goal) and starts.has(goal.trigger) }
+  prove every source in recipes, event: Event {
+    if causes(source, event) { has_step(steps, event, source.trigger) and ends.has(event) }
+  }
+
+  prove every next in involved {
+    starts.has(next.trigger)
+      or any event: Event { events.has(event) and has_step(steps, event, next.trigger) }
+  }
+
+  prove every next in involved, source in recipes, event: Event {
+    if causes(source, event) and layout.carries(event, next.trigger) { events.has(event) }
+  }
+
+  prove has_all_causes(involved, recipes, layout)
   prove every first in recipes, goal in goals, chain: Chain {
     if is_chain(first, chain, recipes, layout)
         and sets_off(last(first, chain), goal.trigger, layout) {
