@@ -238,7 +238,7 @@ pub proof fn chains_stay_downstream(
 }
 
 // If `recipe` leads to `first`, it leads to all that a chain from `first` sets off.
-proof fn chains_join(
+pub proof fn chains_join(
   trigger: Event,
   count: Int,
   first: Behavior,

@@ -1,11 +1,12 @@
 // What a reviewer is told about a recipe, given the recipes that are in the catalog.
-part hazards
+part hazards, vaguer
 
 import json { Json }
 import ./home { Event, Name, Quantity, Setting, meet }
 import ./layout { Layout }
 import ./tracing {
-  Behavior, Command, causes, has_chains_of, has_loop, has_sensitive_chain, leads_to,
+  Behavior, Chain, Command, along, causes, has_chains_of, has_loop, has_sensitive_chain, is_chain,
+  last, leads_to, sets_off,
 }
 
 // An action, and the recipes that take it.
