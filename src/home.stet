@@ -111,6 +111,14 @@ pub fn Event.room(self) -> Place {
 
 // The same event, with no room.
 pub fn Event.anywhere(self) -> Event {
+  // The claims about copies call this too, so they wouldn't see a mistake in it.
+  claim match (self, result) {
+    (:device(a), :device(b)) => b == Setting { ..a, room: none }
+    (:environment(a), :environment(b)) => b == Change { ..a, room: none }
+    (:time(_) | :manual, _) => result == self
+    else => false
+  }
+
   match self {
     :device(setting) => :device(setting.anywhere())
     :environment(change) => :environment(change.effect().at(none))
