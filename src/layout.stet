@@ -51,13 +51,6 @@ pub fn Layout.overlap(self, quantity: Quantity, a: Place, b: Place) -> Bool {
 
   (some(first), some(second)) = (a, b) else return true
   if first == second { return true }
-  prove @is_felt(quantity, a, first) and @is_felt(quantity, b, second)
-  prove every room: Name {
-    (@is_felt(quantity, a, room) and @is_felt(quantity, b, room))
-      == ((room == first or @spills(first, quantity, room))
-        and (room == second or @spills(second, quantity, room)))
-  }
-
   match (@near(first, quantity), @near(second, quantity)) {
     (some(ours), some(theirs)) => ours.has(second) or theirs.has(first) or ours.has_any(theirs)
     (some(ours), none) => ours.has(second)

@@ -114,13 +114,7 @@ fn append(edit found: Set<Event>, events: [Event]) {
     if at < (old found).size { event == (old found).keys()[at] } else { events.has(event) }
   }
 
-  for event in events {
-    invariant found.size >= (old found).size and every at, kept in found.keys() {
-      if at < (old found).size { kept == (old found).keys()[at] } else { events.has(kept) }
-    }
-
-    found.add(event)
-  }
+  for event in events { found.add(event) }
 }
 
 // Each is linked to a start, or to an event that's one step from an earlier one.
@@ -228,7 +222,6 @@ pub fn triggers_after(recipe: Behavior, catalog: [Behavior], layout: Layout) -> 
     no_trigger_is_missed(trigger, chain.recipes.size, chain, triggers, recipe, catalog, layout)
   }
 
-  prove is_grounded(triggers.keys(), recipe, catalog, layout)
   prove every at in 0..triggers.size { leads_to(recipe, triggers.keys()[at], catalog, layout) } by {
     no_trigger_is_made_up(triggers.keys(), at, recipe, catalog, layout)
   }

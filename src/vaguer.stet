@@ -52,7 +52,6 @@ pub proof fn leaving_rooms_off_hides_no_chain_or_loop(
   }
 
   tracing.a_sensitive_chain_has_an_end(placed, catalog, layout)
-  tracing.a_sensitive_chain_has_an_end(vague, vague_catalog, layout)
 }
 
 proof fn the_chain_stays(
@@ -74,7 +73,6 @@ proof fn the_chain_stays(
 
   if count == 0 {
     the_link_stays(heard, trigger, vague, placed, layout)
-    prove is_chain(vague, Chain { recipes: [] }, vague_catalog, layout)
   } else {
     source = chain.recipes[count - 1]
     prove every other in vague_catalog {
@@ -91,8 +89,9 @@ proof fn the_chain_stays(
         catalog,
         layout,
       )
+
+      // The vaguer chain reaches `other`, which still sets off what `source` did.
       the_link_stays(heard, trigger, other, source, layout)
-      prove is_chain(other, Chain { recipes: [] }, vague_catalog, layout)
       tracing.chains_join(heard, 0, other, Chain { recipes: [] }, vague, vague_catalog, layout)
     }
   }
@@ -111,12 +110,6 @@ proof fn the_link_stays(
 
   prove every event: Event {
     if causes(placed, event) { causes(vague, event) or causes(vague, event.anywhere()) }
-  }
-
-  prove every event: Event {
-    if layout.carries(event, trigger) {
-      layout.carries(event, heard) and layout.carries(event.anywhere(), heard)
-    }
   }
 }
 
