@@ -29,8 +29,8 @@ None.
 - The safety engineer supplies the effects, for each state of each device, and the rooms with their
   spills. There are at most 20 rooms, and none is removed. A spill goes one way and one step, to
   another known room. A room's `spills` has to be sent even if it's empty, and is listed as sent.
-- An action with no room acts in every room, wherever its recipe was set off, and a trigger with none
-  hears every room. Two places meet when they're the same room, or either has none.
+- An action with no room acts in every room, wherever its recipe was set off, and a trigger with
+  none hears every room. Two places meet when they're the same room, or either has none.
 - An action sets off a device trigger only if their places meet. An effect is felt in its action's
   place and wherever that room spills its quantity, and sets off a trigger that meets one of those.
 - Different states of one device fight over it if their places meet. Opposite effects fight if
@@ -67,8 +67,8 @@ None.
 - Returning or referring a released recipe takes it out of the catalog. A pair can't be marked if that
   would cover two released recipes, so one has to be taken out first.
 - Correcting a device's kind or a state's effects sends the released recipes that have such an
-  action, in any room, back for review, and the reply lists them as `recalled`. A device has up to 50
-  states, and neither it nor a state can be removed.
+  action, in any room, back for review, and the reply lists them as `recalled`. A device has up to
+  50 states, and neither it nor a state can be removed.
 - Changing a room's spills recalls in the same way just the released recipes with an action that
   names that room and has an effect that's now felt in more, fewer or other rooms. Adding a room, or
   reordering spills, recalls nothing and changes no fingerprint.
