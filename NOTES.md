@@ -1,7 +1,10 @@
 # Notes
 
 ## Open questions
-None.
+1. May an author learn that their recipe needs the engineer because a copy of it was referred? That
+   would tell them that someone has submitted the same recipe, which may be unreleased, and that it
+   was referred. Rule 7 forbids that. So for now a customer is shown `needs_engineer: false` in
+   just that case, while the staff are shown true, and the recipe does wait for the engineer.
 
 ## Rules that must always hold
 1. No recipe with a possible chain to a lock or heater gets into the catalog without the safety
@@ -22,6 +25,10 @@ None.
    Customers are told nothing of copies.
 8. Whenever a released recipe gains a chain to a lock or heater, its history says so.
 9. Leaving a room off a trigger or an action never hides a chain, a loop or an opposing recipe.
+10. What a reviewer or the engineer sees of a waiting recipe's `needs_engineer` always agrees with
+    its report at that moment.
+11. Nobody is told that a waiting recipe with a possible chain to a lock or heater doesn't need the
+    engineer.
 
 ## Other rules
 - Every two recipes are taken to share one home and its devices, and any rise or fall may cross a
@@ -51,6 +58,9 @@ None.
   released recipes under a mark. Each one's `blocked_by` lists the other, and one that leaves the
   catalog can't go back beside the other.
 - A copy's referral doesn't change a recipe's status or its own `referrals`.
+- Anyone but a reviewer or the engineer is shown that their waiting recipe needs the engineer just
+  when it has a chain to a lock or heater, or was itself ever referred. No copy counts for them, not
+  even a released one or one of their own.
 - A recipe that gains a chain stays released, even the engineer's own. It gets no entry for a second
   chain, but does if it loses them all and gains one again. Approvals from before `gained_chain`
   existed have no entries.
