@@ -344,6 +344,18 @@ test "the warnings agree with the model" (size: CatalogSize, are_corrected: Bool
   }
 }
 
+test "one search finds each waiting recipe that the model gives a chain" (
+  size: CatalogSize,
+  are_corrected: Bool,
+) {
+  has_rooms = each(false, true)
+  (devices, rooms) = (random_devices(are_corrected), random_rooms())
+  recipes = numbered(List.filled_by(size + 5, _ => random_words(has_rooms)), devices)
+  (waiting, catalog) = (recipes[..5], recipes[5..])
+  expect tracing.with_chains_through(waiting, catalog, layout_of(rooms))
+    == waiting.filter(recipe => expected([recipe] + catalog, rooms).has("sensitive_chain"))
+}
+
 // Each kind of warning, with each recipe that it names.
 fn named_in(recipes: [Behavior], rooms: Rooms) -> Set<(Text, Text)> {
   warnings = report.warnings(recipes[0], recipes[1..], layout_of(rooms))

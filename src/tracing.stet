@@ -318,3 +318,20 @@ pub fn with_sensitive_chains(catalog: [Behavior], layout: Layout) -> List<Behavi
 
   found
 }
+
+// Those of `recipes` that have a chain to a lock or heater. They're no links in each other's
+// chains, so one search of the catalog does for them all.
+pub fn with_chains_through(
+  recipes: [Behavior],
+  catalog: [Behavior],
+  layout: Layout,
+) -> List<Behavior> {
+  claim every recipe: Behavior {
+    result.has(recipe) == (recipes.has(recipe) and has_sensitive_chain(recipe, catalog, layout))
+  }
+
+  triggers = by_what_happens(with_sensitive_chains(catalog, layout).map(next => next.trigger))
+  recipes.filter(recipe => {
+    recipe.is_sensitive() or linked_to(recipe.events(), triggers, :forward, layout).size > 0
+  })
+}
