@@ -84,6 +84,15 @@ pub fn State.has_referral(self, id: Str) -> Bool {
   @alike(id).any(other => @was_referred(other))
 }
 
+// Those of these recipes that are under a referral. However many of them are copies of each other,
+// their group is looked up at most twice.
+pub fn State.with_referrals(self, ids: [Text]) -> Set<Text> {
+  claim every id: Text { result.has(id) == (ids.has(id) and @is_under_referral(id)) }
+
+  referred = @with_copies(ids).filter(other => @was_referred(other))
+  Set.of(ids).intersection(Set.of(@with_copies(referred)))
+}
+
 pub fn State.marked_with(self, id: Str) -> List<Text> {
   claim every other: Text { result.has(other) == (@marks.row((id, other)) is not none) }
 

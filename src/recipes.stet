@@ -17,7 +17,15 @@ pub fn add_routes(edit router: http.Router<Text>) {
   router.read("GET /recipes/:id/history", show_history)
 }
 
-pub data RecipeView is Json { id: Text, author: Text, status: Status, revision: Int, recipe: Draft }
+// Only a read of a waiting recipe has `needs_engineer`, which `with_needs` fills in.
+pub data RecipeView is Json {
+  id: Text,
+  author: Text,
+  status: Status,
+  needs_engineer: Bool? = none,
+  revision: Int,
+  recipe: Draft,
+}
 
 pub fn view(id: Str, recipe: Recipe) -> RecipeView {
   RecipeView {
@@ -27,6 +35,20 @@ pub fn view(id: Str, recipe: Recipe) -> RecipeView {
     revision: recipe.revision,
     recipe: recipe.draft,
   }
+}
+
+// Says of each waiting recipe whether it needs the engineer. It may trace the whole catalog.
+pub fn with_needs(state: State, take views: List<RecipeView>) -> List<RecipeView> {
+  waiting = views.filter(item => item.status is :in_review | :referred).map(item => item.id)
+  referred = state.with_referrals(waiting)
+  chained = state.with_chains(waiting.filter(id => not referred.has(id)))
+  for edit item in views {
+    if waiting.has(item.id) {
+      item.needs_engineer = referred.has(item.id) or chained.has(item.id)
+    }
+  }
+
+  views
 }
 
 // An action with unknown effects or spills can't be traced, so it's refused.

@@ -33,7 +33,8 @@ fn list_queue(
   access.reader(http.caller_of_staff(caller)).require_right(:review)
   database.read(request, state => {
     queue = state.recipes.all_with_key(it => it.status, filter.status.name)
-    paging.listing(queue.page(wanted.from, wanted.limit, (id, recipe) => recipes.view(id, recipe)))
+    page = queue.page(wanted.from, wanted.limit, (id, recipe) => recipes.view(id, recipe))
+    Listing { items: recipes.with_needs(state, take page.items), next: take page.next }
   })
 }
 

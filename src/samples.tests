@@ -48,6 +48,13 @@ pub fn room_devices() -> Map<Text, Device> {
   known
 }
 
+// Only the fan and the heater have an effect, when they're turned on.
+pub fn temperature_devices() -> Map<Text, Device> {
+  var known = room_devices()
+  known["lamp"] = known["bell"]
+  known
+}
+
 pub const room_names: List<Text> = ["den", "hall", "attic"]
 
 // Reads spills such as "temperature hall".

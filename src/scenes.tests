@@ -32,7 +32,7 @@ pub fn set_spills(client: TestClient, room: Str, spills: [Str]) -> Reply {
   client.put("/rooms/{room}", `{"spills":` + listed + "}")
 }
 
-fn with_devices(devices: Map<Text, Device>, scene: fn()) {
+pub fn with_devices(devices: Map<Text, Device>, scene: fn()) {
   scenarios.run(main.main, settings: ["ADMIN_NAME=boss", "ADMIN_PASSWORD=boss password"], () => {
     erin = hire("erin", :engineer)
     for id, device in devices {

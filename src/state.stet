@@ -269,6 +269,16 @@ fn State.released_with_chains(self) -> Set<Text> {
   Set.of(tracing.with_sensitive_chains(catalog, layout).map(recipe => recipe.id))
 }
 
+// Those of these recipes that have a chain to a lock or heater.
+pub fn State.with_chains(self, ids: [Text]) -> Set<Text> {
+  claim every id: Text { result.has(id) == (ids.has(id) and @has_chain(id)) }
+
+  if ids.is_empty() { return Set() }
+  recipes = ids.filter_map(id => @behavior(id, (try @recipes.get(id)).draft))
+  (catalog, layout) = (@catalog(), @layout())
+  Set.of(tracing.with_chains_through(recipes, catalog, layout).map(recipe => recipe.id))
+}
+
 // The recipes that were in the catalog with no chain to a lock or heater, and now have one.
 pub fn State.gained_chains(self, before: State) -> List<Text> {
   claim every id: Text { result.has(id) == @gives_chain(before, id) }

@@ -1,0 +1,118 @@
+// What a read says of whether a waiting recipe needs the engineer.
+import json
+import server/scenarios { Reply, TestClient }
+import ./paging { Listing }
+import ./recipes { RecipeView }
+import ./samples
+import ./scenes {
+  approve, hire, log_in, publish, report, revise, send_back, send_on, set_spills, sign_up,
+  status_of, submit,
+}
+
+with scenarios
+
+// The scene is given Ann, who's a customer, a reviewer and the engineer.
+fn with_people(scene: fn(TestClient, TestClient, TestClient)) {
+  scenes.with_devices(samples.temperature_devices(), () => {
+    erin = log_in("erin")
+    for room in ["den", "hall"] { expect set_spills(erin, room, []).status() == 200 }
+    scene(sign_up("ann"), hire("rita", :reviewer), erin)
+  })
+}
+
+// The field of a list's item, which is left out and not null if there's none.
+fn listed(page: Reply, id: Str) -> Bool? {
+  expect not page.contains(`"needs_engineer":null`)
+  item = json.decode<Listing<RecipeView>>(page.body).items.first_where(item => item.id == id)
+  (item else panic("it isn't listed")).needs_engineer
+}
+
+// What the queue says, which has to agree with the report.
+fn queued(staff: TestClient, id: Str) -> Bool? {
+  needs = listed(staff.get("/queue?status={status_of(staff, id)}"), id)
+  if needs is some(value) {
+    expect report(staff, id).json_at("needs_engineer") == "{value}"
+  }
+
+  needs
+}
+
+fn lacks_the_field(reply: Reply) -> Bool {
+  reply.status() < 300 and not reply.contains("needs_engineer")
+}
+
+test "a recipe that commands a lock shows true, and the reply to submitting it says nothing" {
+  with_people((ann, rita, _) => {
+    for (words, needs) in [("manual: lamp on", false), ("manual: door unlocked", true)] {
+      reply = ann.post("/recipes", json.encode(samples.draft(words)))
+      expect lacks_the_field(reply) and reply.text_at("status") == "in_review"
+      expect queued(rita, reply.text_at("id")) == needs
+    }
+  })
+}
+
+test "it follows what enters and leaves the catalog, and adds nothing to the history" {
+  with_people((ann, rita, erin) => {
+    (p, r) = (submit(ann, "manual: bell on"), submit(ann, "bell on: door unlocked"))
+    expect queued(rita, p) == false and queued(rita, r) == true
+    expect approve(erin, r).status() == 200 and queued(rita, p) == true
+    expect send_back(rita, r).status() == 200 and queued(rita, p) == false
+
+    history = ann.get("/recipes/{p}/history")
+    expect history.int_at("items.size") == 1 and history.text_at("items.0.step") == "submitted"
+  })
+}
+
+test "a referred recipe shows true while it waits, and nothing when it's returned or released" {
+  with_people((ann, rita, erin) => {
+    a = submit(ann, "manual: lamp on")
+    expect lacks_the_field(send_on(rita, a)) and queued(rita, a) == true
+    expect lacks_the_field(send_back(rita, a)) and queued(rita, a) is none
+    expect lacks_the_field(revise(ann, a, "manual: bell on"))
+    expect status_of(ann, a) == "referred" and queued(rita, a) == true
+    expect lacks_the_field(approve(erin, a)) and queued(rita, a) is none
+    expect lacks_the_field(ann.get("/catalog/{a}")) and lacks_the_field(ann.get("/catalog"))
+  })
+}
+
+test "it follows a room's spills" {
+  with_people((ann, rita, erin) => {
+    _ = publish(ann, erin, "temperature falls@den: heater on@den")
+    f = submit(ann, "manual: fan on@hall")
+    expect queued(rita, f) == false
+    expect set_spills(erin, "hall", ["temperature den"]).status() == 200 and queued(rita, f) == true
+    expect set_spills(erin, "hall", []).status() == 200 and queued(rita, f) == false
+  })
+}
+
+test "a recipe that's recalled because its device is now a lock shows true" {
+  with_people((ann, rita, erin) => {
+    b = publish(ann, erin, "manual: bell on")
+    lock = `{"kind":"lock","states":{"on":[],"off":[]}}`
+    expect erin.put("/devices/bell", lock).json_at("recalled") == json.encode([b])
+    expect status_of(ann, b) == "in_review" and queued(rita, b) == true
+  })
+}
+
+test "a loop and opposing commands don't need the engineer" {
+  with_people((ann, rita, _) => {
+    x = submit(ann, "lamp on: lamp off, lamp on")
+    seen = report(rita, x)
+    expect [0, 1].map(at => seen.text_at("warnings.{at}.kind"))
+      == ["possible_loop", "opposing_commands"]
+    expect queued(rita, x) == false and approve(rita, x).status() == 200
+  })
+}
+
+test "the queue counts a copy's referral, until that copy is revised" {
+  with_people((ann, rita, _) => {
+    bo = sign_up("bo")
+    (own, his) = (submit(ann, "manual: lamp on@den"), submit(bo, "manual: lamp on"))
+    other = submit(ann, "manual: lamp off")
+    expect send_on(rita, his).status() == 200
+    expect queued(rita, own) == true and queued(rita, other) == false
+    expect send_back(rita, his).status() == 200 and queued(rita, own) == true
+    expect revise(bo, his, "manual: lamp off").status() == 200
+    expect queued(rita, own) == false and queued(rita, other) == true
+  })
+}
