@@ -101,3 +101,23 @@ test "Bo can't tell that a recipe of Ann's, which is marked and referred, is a c
     expect revise(bo, own, "manual: lamp on").text_at("status") == "in_review"
   })
 }
+
+test "nor can he tell from whether his waiting recipe needs the engineer" {
+  set_time_limit(5m)
+  two_worlds.run(with_server, worlds => {
+    (ann, bo, rita) = (sign_up("ann"), sign_up("bo"), hire("rita", :reviewer))
+    (own, id) = (submit(bo, "manual: lamp on"), submit(ann, "manual: chime off"))
+    expect send_on(rita, id).status() == 200 and send_back(rita, id).status() == 200
+
+    // Ann's is then a referred copy of Bo's, or else would give his a chain if it were released.
+    _ = worlds.secretly_either(
+      owner: ann,
+      outsiders: [bo, anonymous()],
+      () => revise(ann, id, "manual: lamp on"),
+      () => revise(ann, id, "lamp on: door unlocked"),
+    )
+
+    expect bo.get("/recipes/{own}").json_at("needs_engineer") == "false"
+    expect bo.get("/recipes").json_at("items.0.needs_engineer") == "false"
+  })
+}

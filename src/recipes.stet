@@ -38,9 +38,16 @@ pub fn view(id: Str, recipe: Recipe) -> RecipeView {
 }
 
 // Says of each waiting recipe whether it needs the engineer. It may trace the whole catalog.
-pub fn with_needs(state: State, take views: List<RecipeView>) -> List<RecipeView> {
+pub fn with_needs(state: State, reader: Person, take views: List<RecipeView>) -> List<RecipeView> {
   waiting = views.filter(item => item.status is :in_review | :referred).map(item => item.id)
-  referred = state.with_referrals(waiting)
+
+  // Customers are told nothing of copies, so for them only the recipe's own referral counts.
+  referred = if reader.may(:review) {
+    state.with_referrals(waiting)
+  } else {
+    Set.of(waiting.filter(id => state.was_referred(id)))
+  }
+
   chained = state.with_chains(waiting.filter(id => not referred.has(id)))
   for edit item in views {
     if waiting.has(item.id) {
@@ -106,21 +113,22 @@ fn own_recipes(state: State, reader: Person, wanted: Wanted) -> Listing<RecipeVi
     every item in result.items {
       state.recipes.row(item.id) is some(recipe)
         and recipe.author == reader.id
-        and item == view(item.id, recipe)
+        and item == RecipeView { ..view(item.id, recipe), needs_engineer: item.needs_engineer }
     }
   }
 
   own = state.recipes.all_with_key(it => it.author, reader.id)
-  paging.listing(own.page(wanted.from, wanted.limit, (id, recipe) => view(id, recipe)))
+  page = own.page(wanted.from, wanted.limit, (id, recipe) => view(id, recipe))
+  Listing { items: with_needs(state, reader, take page.items), next: take page.next }
 }
 
-fn show(caller: SignedIn<Text>, id: Str) -> RecipeView {
-  recipe_for(database.state(), access.reader(caller), id)
+fn show(caller: SignedIn<Text>, request: Request, id: Str) -> RecipeView {
+  database.read(request, state => recipe_for(state, access.reader(caller), id))
 }
 
 // privacy.stet proves what this and `history_for` keep hidden, so put any new logic in them.
 pub fn recipe_for(state: State, reader: Person, id: Str) -> RecipeView {
-  view(id, reader.recipe(state, id))
+  with_needs(state, reader, [view(id, reader.recipe(state, id))])[0]
 }
 
 pub data EntryView is Json { step: Step, by: Text, at: Moment, note: Text }

@@ -30,11 +30,12 @@ fn list_queue(
   filter: Filter,
   wanted: Wanted,
 ) -> Listing<RecipeView> {
-  access.reader(http.caller_of_staff(caller)).require_right(:review)
+  reader = access.reader(http.caller_of_staff(caller))
+  reader.require_right(:review)
   database.read(request, state => {
     queue = state.recipes.all_with_key(it => it.status, filter.status.name)
     page = queue.page(wanted.from, wanted.limit, (id, recipe) => recipes.view(id, recipe))
-    Listing { items: recipes.with_needs(state, take page.items), next: take page.next }
+    Listing { items: recipes.with_needs(state, reader, take page.items), next: take page.next }
   })
 }
 

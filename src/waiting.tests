@@ -27,13 +27,34 @@ fn listed(page: Reply, id: Str) -> Bool? {
   (item else panic("it isn't listed")).needs_engineer
 }
 
-// What the queue says, which has to agree with the report.
+fn read_by_id(client: TestClient, id: Str) -> Bool? {
+  reply = client.get("/recipes/{id}")
+  if lacks_the_field(reply) { return none }
+  json.decode<Bool>(reply.json_at("needs_engineer"))
+}
+
+// What the staff see, in the queue and by its id, which has to agree with the report.
 fn queued(staff: TestClient, id: Str) -> Bool? {
   needs = listed(staff.get("/queue?status={status_of(staff, id)}"), id)
+  expect read_by_id(staff, id) == needs
   if needs is some(value) {
     expect report(staff, id).json_at("needs_engineer") == "{value}"
   }
 
+  needs
+}
+
+// What its author is told, both in their list and by its id.
+fn told(author: TestClient, id: Str) -> Bool? {
+  needs = listed(author.get("/recipes"), id)
+  expect read_by_id(author, id) == needs
+  needs
+}
+
+// What the staff and its author all see.
+fn shown(author: TestClient, staff: TestClient, id: Str) -> Bool? {
+  needs = queued(staff, id)
+  expect told(author, id) == needs
   needs
 }
 
@@ -46,7 +67,7 @@ test "a recipe that commands a lock shows true, and the reply to submitting it s
     for (words, needs) in [("manual: lamp on", false), ("manual: door unlocked", true)] {
       reply = ann.post("/recipes", json.encode(samples.draft(words)))
       expect lacks_the_field(reply) and reply.text_at("status") == "in_review"
-      expect queued(rita, reply.text_at("id")) == needs
+      expect shown(ann, rita, reply.text_at("id")) == needs
     }
   })
 }
@@ -54,9 +75,9 @@ test "a recipe that commands a lock shows true, and the reply to submitting it s
 test "it follows what enters and leaves the catalog, and adds nothing to the history" {
   with_people((ann, rita, erin) => {
     (p, r) = (submit(ann, "manual: bell on"), submit(ann, "bell on: door unlocked"))
-    expect queued(rita, p) == false and queued(rita, r) == true
-    expect approve(erin, r).status() == 200 and queued(rita, p) == true
-    expect send_back(rita, r).status() == 200 and queued(rita, p) == false
+    expect shown(ann, rita, p) == false and shown(ann, rita, r) == true
+    expect approve(erin, r).status() == 200 and shown(ann, rita, p) == true
+    expect send_back(rita, r).status() == 200 and shown(ann, rita, p) == false
 
     history = ann.get("/recipes/{p}/history")
     expect history.int_at("items.size") == 1 and history.text_at("items.0.step") == "submitted"
@@ -66,11 +87,11 @@ test "it follows what enters and leaves the catalog, and adds nothing to the his
 test "a referred recipe shows true while it waits, and nothing when it's returned or released" {
   with_people((ann, rita, erin) => {
     a = submit(ann, "manual: lamp on")
-    expect lacks_the_field(send_on(rita, a)) and queued(rita, a) == true
-    expect lacks_the_field(send_back(rita, a)) and queued(rita, a) is none
+    expect lacks_the_field(send_on(rita, a)) and shown(ann, rita, a) == true
+    expect lacks_the_field(send_back(rita, a)) and shown(ann, rita, a) is none
     expect lacks_the_field(revise(ann, a, "manual: bell on"))
-    expect status_of(ann, a) == "referred" and queued(rita, a) == true
-    expect lacks_the_field(approve(erin, a)) and queued(rita, a) is none
+    expect status_of(ann, a) == "referred" and shown(ann, rita, a) == true
+    expect lacks_the_field(approve(erin, a)) and shown(ann, rita, a) is none
     expect lacks_the_field(ann.get("/catalog/{a}")) and lacks_the_field(ann.get("/catalog"))
   })
 }
@@ -79,9 +100,10 @@ test "it follows a room's spills" {
   with_people((ann, rita, erin) => {
     _ = publish(ann, erin, "temperature falls@den: heater on@den")
     f = submit(ann, "manual: fan on@hall")
-    expect queued(rita, f) == false
-    expect set_spills(erin, "hall", ["temperature den"]).status() == 200 and queued(rita, f) == true
-    expect set_spills(erin, "hall", []).status() == 200 and queued(rita, f) == false
+    expect shown(ann, rita, f) == false
+    expect set_spills(erin, "hall", ["temperature den"]).status() == 200
+      and shown(ann, rita, f) == true
+    expect set_spills(erin, "hall", []).status() == 200 and shown(ann, rita, f) == false
   })
 }
 
@@ -90,7 +112,7 @@ test "a recipe that's recalled because its device is now a lock shows true" {
     b = publish(ann, erin, "manual: bell on")
     lock = `{"kind":"lock","states":{"on":[],"off":[]}}`
     expect erin.put("/devices/bell", lock).json_at("recalled") == json.encode([b])
-    expect status_of(ann, b) == "in_review" and queued(rita, b) == true
+    expect status_of(ann, b) == "in_review" and shown(ann, rita, b) == true
   })
 }
 
@@ -100,7 +122,7 @@ test "a loop and opposing commands don't need the engineer" {
     seen = report(rita, x)
     expect [0, 1].map(at => seen.text_at("warnings.{at}.kind"))
       == ["possible_loop", "opposing_commands"]
-    expect queued(rita, x) == false and approve(rita, x).status() == 200
+    expect shown(ann, rita, x) == false and approve(rita, x).status() == 200
   })
 }
 
@@ -114,5 +136,27 @@ test "the queue counts a copy's referral, until that copy is revised" {
     expect send_back(rita, his).status() == 200 and queued(rita, own) == true
     expect revise(bo, his, "manual: lamp off").status() == 200
     expect queued(rita, own) == false and queued(rita, other) == true
+  })
+}
+
+test "an author is told of a copy's referral only while they review, and always of a chain" {
+  with_people((ann, rita, erin) => {
+    (boss, referred) = (log_in("boss"), submit(ann, "manual: lamp on"))
+    authors = [ann, sign_up("bo"), boss, rita, erin]
+    ids = authors.map(author => submit(author, "manual: lamp on"))
+    seen = List.filled_by(5, at => told(authors[at], ids[at]))
+    expect seen == [false, false, false, false, false] and send_on(rita, referred).status() == 200
+
+    // It's the same once the referred copy is in the catalog.
+    if each(false, true) { expect approve(erin, referred).status() == 200 }
+    expect List.filled_by(5, at => told(authors[at], ids[at])) == [false, false, false, true, true]
+    expect ids.all(id => queued(erin, id) == true)
+    expect approve(rita, ids[0]).text_at("error") == "needs_engineer"
+
+    expect boss.put("/members/rita/role", scenes.role_body(:customer)).status() == 204
+    expect told(rita, ids[3]) == false
+
+    _ = publish(ann, erin, "lamp on: door unlocked")
+    expect List.filled_by(5, at => told(authors[at], ids[at])) == [true, true, true, true, true]
   })
 }
