@@ -1,9 +1,11 @@
 // Plays generated stories on the real server and on a plain list of recipes, and compares the two.
 import json { Json }
 import sim
-import server/scenarios { anonymous, kill, start }
+import server/scenarios { TestClient, anonymous, kill, start }
 import ./home { Device, Room }
 import ./model { Rooms, Summaries }
+import ./paging { Listing }
+import ./recipes { RecipeView }
 import ./report as findings { Warning }
 import ./samples
 import ./scenes {
@@ -96,6 +98,23 @@ fn World.referrals(self, at: Int) -> List<(Text, Int)> {
   }
 
   found
+}
+
+// Whether each recipe needs the engineer, if it's waiting.
+fn World.needs(self, counts_copies: Bool) -> Map<Text, Bool?> {
+  var needs = Map<Text, Bool?>()
+  for at, item in @items {
+    is_referred = item.referrals > 0 or (counts_copies and @referrals(at).size > 0)
+    needs[item.id] = if item.place is :waiting { is_referred or @has_chain(item) } else { none }
+  }
+
+  needs
+}
+
+// What these lists say of the same.
+fn needs_in(client: TestClient, paths: [Str]) -> Map<Text, Bool?> {
+  items = paths.flat_map(path => json.decode<Listing<RecipeView>>(client.get(path).body).items)
+  Map.of(items, item => (item.id, item.needs_engineer))
 }
 
 fn World.listed_copies(self, at: Int) -> List<ListedCopy> {
@@ -295,6 +314,10 @@ test "the server agrees with a plain list of recipes" (
 
       listed = anonymous().get("/catalog")
       expect world.items.all(one => listed.contains(one.id) == (one.place is :released))
+
+      queues = ["/queue", "/queue?status=referred", "/queue?status=released"]
+      expect needs_in(rita, queues) == world.needs(counts_copies: true)
+      expect needs_in(ann, ["/recipes"]) == world.needs(counts_copies: false)
     }
 
     for item in world.items {

@@ -1,5 +1,6 @@
 // What a read says of whether a waiting recipe needs the engineer.
 import json
+import tasks
 import server/scenarios { Reply, TestClient }
 import ./paging { Listing }
 import ./recipes { RecipeView }
@@ -158,5 +159,21 @@ test "an author is told of a copy's referral only while they review, and always 
 
     _ = publish(ann, erin, "lamp on: door unlocked")
     expect List.filled_by(5, at => told(authors[at], ids[at])) == [true, true, true, true, true]
+  })
+}
+
+test "a page that's read during an approval is right for one moment" {
+  with_people((ann, rita, erin) => {
+    (p, r) = (submit(ann, "manual: bell on"), submit(ann, "bell on: door unlocked"))
+    seen = report(erin, r)
+    replies = simulate(only: [], () => tasks.map_index(3, i => match i {
+      0 => scenes.accept(erin, seen)
+      1 => rita.get("/queue")
+      else => ann.get("/recipes")
+    }))
+
+    expect replies[0].status() == 200
+    expect listed(replies[1], p) == not replies[1].contains(r)
+    expect listed(replies[2], p) == (listed(replies[2], r) is none)
   })
 }

@@ -14,6 +14,9 @@ data Approval is Json { fingerprint: Text }
 data Warning is Json { recipes: List<Text>, shortest: List<Text>? }
 data Report is Json { fingerprint: Text, needs_engineer: Bool, warnings: List<Warning> }
 
+data Waiting is Json { id: Text, needs_engineer: Bool }
+data WaitingPage is Json { items: List<Waiting> }
+
 data Entry is Json { step: Text, note: Text }
 data History is Json { items: List<Entry> }
 
@@ -78,6 +81,31 @@ fn submit(author: web.Client, trigger: Event, action: Setting) -> Text {
   author.post_json<Submitted>("/recipes", json.encode(draft)).id
 }
 
+// Submits 200 recipes, of which every other one joins the chain, and reads them as one page. Their
+// texts are short, since long ones end a page early.
+fn read_a_full_page(engineer: web.Client, size: Int, rooms: Int) {
+  author = client("/join", "bo")
+  put(engineer, "/devices/bell", Device { kind: :other, states: Map.of_pairs([("on", [])]) })
+  expected = List.filled_by(200, i => {
+    joins = i % 2 == 0
+    action = if joins {
+      relay(i * size / 200, rooms)
+    } else {
+      Setting { device: "bell", state: "on" }
+    }
+
+    draft = Draft { title: "Waiting", trigger: :manual, actions: List.filled(10, action) }
+    id = author.post_json<Submitted>("/recipes", json.encode(draft)).id
+    Waiting { id, needs_engineer: joins }
+  })
+
+  if engineer.get_json<WaitingPage>("/queue?limit=200").items != expected
+      or author.get_json<WaitingPage>("/recipes?limit=200").items != expected
+      or expected[..2].any(item => author.get_json<Waiting>("/recipes/{item.id}") != item) {
+    panic("the wrong recipes were said to need the engineer")
+  }
+}
+
 // Fills the catalog with one chain of `size` recipes, whose last unlocks a door. After a crash, the
 // others' histories have to say that they gained that chain, and a recipe that starts the chain has
 // to be traced all the way to the lock. If there are rooms, each relay also has effects that spill
@@ -124,6 +152,7 @@ pub fn trace_a_chain(size: Int, rooms: Int = 0) {
     }
   }
 
+  read_a_full_page(erin, size, rooms)
   first = submit(client("/join", "ann"), :manual, relay(0, rooms))
   report = erin.get_json<Report>("/recipes/{first}/report")
   if not report.needs_engineer or report.warnings[0].shortest != [first] + chain {
