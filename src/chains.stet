@@ -94,6 +94,35 @@ pub proof fn a_sensitive_chain_has_an_end(recipe: Behavior, catalog: [Behavior],
   }
 }
 
+// A sensitive chain is empty, or starts with a link to a recipe that has one.
+proof fn a_sensitive_chain_has_a_start(recipe: Behavior, catalog: [Behavior], layout: Layout) {
+  claim has_sensitive_chain(recipe, catalog, layout)
+    == (commands_lock_or_heater(recipe) or any next in catalog {
+      sets_off(recipe, next.trigger, layout) and has_sensitive_chain(next, catalog, layout)
+    })
+
+  prove is_chain(recipe, Chain { recipes: [] }, catalog, layout)
+  prove every chain: Chain {
+    if is_chain(recipe, chain, catalog, layout)
+        and commands_lock_or_heater(last(recipe, chain))
+        and chain.recipes.size > 0 {
+      has_sensitive_chain(chain.recipes[0], catalog, layout)
+    }
+  } by {
+    prove is_chain(chain.recipes[0], Chain { recipes: chain.recipes[1..] }, catalog, layout)
+  }
+
+  prove every next in catalog, rest: Chain {
+    if sets_off(recipe, next.trigger, layout)
+        and is_chain(next, rest, catalog, layout)
+        and commands_lock_or_heater(last(next, rest)) {
+      has_sensitive_chain(recipe, catalog, layout)
+    }
+  } by {
+    prove is_chain(recipe, Chain { recipes: [next] + rest.recipes }, catalog, layout)
+  }
+}
+
 // It's the trigger of the recipe, or of one in the catalog.
 spec fn is_awaited(trigger: Event, recipe: Behavior, catalog: [Behavior]) -> Bool {
   trigger == recipe.trigger or any other in catalog { other.trigger == trigger }

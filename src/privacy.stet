@@ -5,7 +5,7 @@ import ./access { Person, Role }
 import ./catalog { Published }
 import ./paging { Listing, Wanted }
 import ./recipes { EntryView, RecipeView }
-import ./state { Recipe, State }
+import ./state { Recipe, State, only_the_catalog_is_traced }
 
 // Each way for a customer to ask for a recipe by its id. Add a case for each new one. `to_revise`
 // is the lookup that `PUT /recipes/:id` begins with.
@@ -48,6 +48,11 @@ pub fn a_hidden_recipe_changes_no_answer(
 
   with_it = outcome_of(state, asker, ask, asked_id)
   state.recipes.remove(hidden_id)
+  proof if asked_id != hidden_id {
+    only_the_catalog_is_traced(old state, state, asked_id, hidden_id)
+    only_the_catalog_is_traced(state, old state, asked_id, hidden_id)
+  }
+
   without_it = outcome_of(state, asker, ask, asked_id)
   proof_only(identical(with_it, without_it))
 }

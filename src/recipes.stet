@@ -4,6 +4,7 @@ import json { Json }
 import server/http { Created, Reply, Request, Response, SignedIn }
 import server/verbs { Verbs }
 import ./access { Person, Role }
+import ./approval
 import ./home { Draft }
 import ./paging { Listing, Wanted }
 import ./rooms { unknown_room }
@@ -37,8 +38,49 @@ pub fn view(id: Str, recipe: Recipe) -> RecipeView {
   }
 }
 
+// The item is a stored recipe, with the `needs_engineer` that this reader should see.
+pub spec fn is_shown_to(reader: Person, state: State, item: RecipeView) -> Bool {
+  is_staff = reader.rank == Role.reviewer.rank or reader.rank == Role.engineer.rank
+  state.recipes.contents().get(item.id) is some(recipe)
+    and item.status == recipe.status
+    and match item.needs_engineer {
+      none => recipe.status is :returned | :released
+      some(needs) => recipe.status is :in_review | :referred
+        and needs
+          == (state.has_chain(item.id)
+            or recipe.was_referred
+            or (is_staff and state.is_under_referral(item.id)))
+    }
+}
+
+// What the staff see is what the report says.
+pub proof fn the_staff_see_the_report(reader: Person, state: State, item: RecipeView) {
+  require is_shown_to(reader, state, item) and reader.may(:review)
+  claim if item.needs_engineer is some(needs) and state.recipes.row(item.id) is some(recipe) {
+    if approval.report_on(state, item.id, recipe) returns current {
+      needs == current.needs_engineer
+    }
+  }
+}
+
+// Nobody is told that a recipe with a chain to a lock or heater doesn't need the engineer.
+pub proof fn no_chain_is_denied(reader: Person, state: State, item: RecipeView) {
+  require is_shown_to(reader, state, item) and state.has_chain(item.id)
+  claim item.needs_engineer != false
+}
+
 // Says of each waiting recipe whether it needs the engineer. It may trace the whole catalog.
-pub fn with_needs(state: State, reader: Person, take views: List<RecipeView>) -> List<RecipeView> {
+pub fn with_needs(state: State, reader: Person, views: [RecipeView]) -> List<RecipeView> {
+  claim result.size == views.size and every at, item in result {
+    item == RecipeView { ..views[at], needs_engineer: item.needs_engineer }
+  }
+
+  claim every at, item in views {
+    if state.recipes.row(item.id) is some(recipe) and item == view(item.id, recipe) {
+      is_shown_to(reader, state, result[at])
+    }
+  }
+
   waiting = views.filter(item => item.status is :in_review | :referred).map(item => item.id)
 
   // Customers are told nothing of copies, so for them only the recipe's own referral counts.
@@ -49,13 +91,10 @@ pub fn with_needs(state: State, reader: Person, take views: List<RecipeView>) ->
   }
 
   chained = state.with_chains(waiting.filter(id => not referred.has(id)))
-  for edit item in views {
-    if waiting.has(item.id) {
-      item.needs_engineer = referred.has(item.id) or chained.has(item.id)
-    }
-  }
-
-  views
+  views.map(item => {
+    if item.status is :returned | :released { return item }
+    RecipeView { ..item, needs_engineer: referred.has(item.id) or chained.has(item.id) }
+  })
 }
 
 // An action with unknown effects or spills can't be traced, so it's refused.
@@ -117,9 +156,13 @@ fn own_recipes(state: State, reader: Person, wanted: Wanted) -> Listing<RecipeVi
     }
   }
 
+  claim if succeeds {
+    every item in result.items { is_shown_to(reader, state, item) }
+  }
+
   own = state.recipes.all_with_key(it => it.author, reader.id)
   page = own.page(wanted.from, wanted.limit, (id, recipe) => view(id, recipe))
-  Listing { items: with_needs(state, reader, take page.items), next: take page.next }
+  Listing { items: with_needs(state, reader, page.items), next: take page.next }
 }
 
 fn show(caller: SignedIn<Text>, request: Request, id: Str) -> RecipeView {
@@ -128,6 +171,8 @@ fn show(caller: SignedIn<Text>, request: Request, id: Str) -> RecipeView {
 
 // privacy.stet proves what this and `history_for` keep hidden, so put any new logic in them.
 pub fn recipe_for(state: State, reader: Person, id: Str) -> RecipeView {
+  claim if succeeds { result.id == id and is_shown_to(reader, state, result) }
+
   with_needs(state, reader, [view(id, reader.recipe(state, id))])[0]
 }
 

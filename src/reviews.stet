@@ -3,12 +3,12 @@ import error
 import json { Json }
 import server/http { Request, Response, Staff }
 import server/verbs { Verbs }
-import ./access
+import ./access { Person }
 import ./approval { Report }
 import ./consent { Approval }
 import ./paging { Listing, Wanted }
 import ./recipes { RecipeView }
-import ./state { database, Status }
+import ./state { database, State, Status }
 
 pub fn add_routes(edit router: http.Router<Text>) {
   router.read("GET /queue", list_queue)
@@ -32,11 +32,17 @@ fn list_queue(
 ) -> Listing<RecipeView> {
   reader = access.reader(http.caller_of_staff(caller))
   reader.require_right(:review)
-  database.read(request, state => {
-    queue = state.recipes.all_with_key(it => it.status, filter.status.name)
-    page = queue.page(wanted.from, wanted.limit, (id, recipe) => recipes.view(id, recipe))
-    Listing { items: recipes.with_needs(state, reader, take page.items), next: take page.next }
-  })
+  database.read(request, state => queue_for(state, reader, filter.status, wanted))
+}
+
+fn queue_for(state: State, reader: Person, status: Status, wanted: Wanted) -> Listing<RecipeView> {
+  claim if succeeds {
+    every item in result.items { recipes.is_shown_to(reader, state, item) }
+  }
+
+  queue = state.recipes.all_with_key(it => it.status, status.name)
+  page = queue.page(wanted.from, wanted.limit, (id, recipe) => recipes.view(id, recipe))
+  Listing { items: recipes.with_needs(state, reader, page.items), next: take page.next }
 }
 
 pub type Note = Text

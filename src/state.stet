@@ -269,14 +269,36 @@ fn State.released_with_chains(self) -> Set<Text> {
   Set.of(tracing.with_sensitive_chains(catalog, layout).map(recipe => recipe.id))
 }
 
+fn State.behaviors(self, ids: [Text]) -> List<Behavior> {
+  claim every recipe in result { @describes(recipe) and ids.has(recipe.id) }
+  claim every id in ids {
+    any recipe in result { recipe.id == id }
+  }
+
+  ids.map(id => @behavior(id, @recipes.get(id)?.draft else panic("it was just listed")))
+}
+
 // Those of these recipes that have a chain to a lock or heater.
 pub fn State.with_chains(self, ids: [Text]) -> Set<Text> {
   claim every id: Text { result.has(id) == (ids.has(id) and @has_chain(id)) }
 
   if ids.is_empty() { return Set() }
-  recipes = ids.filter_map(id => @behavior(id, (try @recipes.get(id)).draft))
-  (catalog, layout) = (@catalog(), @layout())
-  Set.of(tracing.with_chains_through(recipes, catalog, layout).map(recipe => recipe.id))
+  (recipes, catalog, layout) = (@behaviors(ids), @catalog(), @layout())
+  prove every recipe in recipes {
+    has_sensitive_chain(recipe, catalog, layout) == @has_chain(recipe.id)
+  } by {
+    the_search_agrees(self, recipe, catalog, layout)
+  }
+
+  found = tracing.with_chains_through(recipes, catalog, layout)
+  prove every recipe in found { ids.has(recipe.id) and @has_chain(recipe.id) }
+  prove every id in ids {
+    if @has_chain(id) {
+      any recipe in found { recipe.id == id }
+    }
+  }
+
+  Set.of(found.map(recipe => recipe.id))
 }
 
 // The recipes that were in the catalog with no chain to a lock or heater, and now have one.

@@ -197,6 +197,25 @@ proof fn a_link_extends_a_chain(state: State, from: Text, to: Text) {
   }
 }
 
+// Whether a recipe has a chain depends on no other recipe that's outside the catalog.
+pub proof fn only_the_catalog_is_traced(a: State, b: State, id: Str, hidden: Str) {
+  require identical(a.devices, b.devices) and identical(a.rooms, b.rooms)
+  require every other: Text {
+    if other != hidden {
+      a.recipes.contents().get(other) == b.recipes.contents().get(other)
+    }
+  }
+
+  require id != hidden and not a.is_in_catalog(hidden)
+  claim if a.has_chain(id) { b.has_chain(id) }
+
+  prove every way: Way {
+    if a.is_sensitive_way(way) and way.ids[0] == id { b.is_sensitive_way(way) }
+  } by {
+    prove every other in way.ids { other != hidden }
+  }
+}
+
 // ## Changes that add a chain
 
 // The recipe was in the catalog with no chain, and is there now with one.

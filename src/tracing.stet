@@ -94,6 +94,22 @@ fn linked_to(sources: [Event], groups: Steps, heading: Heading, layout: Layout) 
   })
 }
 
+// `triggers` is grouped by what happens.
+fn Behavior.sets_off_any(self, triggers: Steps, layout: Layout) -> Bool {
+  claim result == any trigger: Event {
+    has_step(triggers, trigger.anywhere(), trigger) and sets_off(self, trigger, layout)
+  }
+
+  linked = linked_to(@events(), triggers, :forward, layout)
+  prove every trigger: Event {
+    linked.has(trigger)
+      == (has_step(triggers, trigger.anywhere(), trigger) and sets_off(self, trigger, layout))
+  }
+
+  prove linked.is_empty() or linked.has(linked[0])
+  not linked.is_empty()
+}
+
 // The events that are one step from this one, but for those that were `crossed` already.
 fn steps_from(from: Event, steps: Steps, crossed: Set<Event>) -> List<Event> {
   claim every to: Event {
@@ -330,8 +346,17 @@ pub fn with_chains_through(
     result.has(recipe) == (recipes.has(recipe) and has_sensitive_chain(recipe, catalog, layout))
   }
 
-  triggers = by_what_happens(with_sensitive_chains(catalog, layout).map(next => next.trigger))
-  recipes.filter(recipe => {
-    recipe.is_sensitive() or linked_to(recipe.events(), triggers, :forward, layout).size > 0
-  })
+  chained = with_sensitive_chains(catalog, layout)
+  triggers = by_what_happens(chained.map(next => next.trigger))
+  prove every next in chained { has_step(triggers, next.trigger.anywhere(), next.trigger) }
+  prove every recipe in recipes {
+    has_sensitive_chain(recipe, catalog, layout)
+      == (recipe.is_sensitive() or any trigger: Event {
+        has_step(triggers, trigger.anywhere(), trigger) and sets_off(recipe, trigger, layout)
+      })
+  } by {
+    a_sensitive_chain_has_a_start(recipe, catalog, layout)
+  }
+
+  recipes.filter(recipe => recipe.is_sensitive() or recipe.sets_off_any(triggers, layout))
 }
