@@ -40,3 +40,44 @@ settled them, and NOTES.md has the answers as rules. The numbers were those of i
   out. The time that a 404 takes didn't give a hidden recipe away, in 2,000 tries.
 - Only `approval.release` checks the fingerprint. No route skips it today, but the proofs wouldn't
   stop a new one that did.
+
+## Second review, 2027-01-09: copies, rooms and `needs_engineer`
+
+**No bug found.** Tried, on the built server:
+- 60 random stories with rooms, spills, copies, marks, corrections and 84 kills, against a separate
+  model. All 6,000 reports and 76,000 listed recipes agreed with it.
+- Odd rooms, times, texts and cursors; strangers, repeats and a demoted reviewer; 100 pairs of
+  approvals at once that would make a chain; and data from the first release and from before rooms.
+- The largest inputs, below. The first two catalogs were loaded by a scratch build that skips
+  review, and then served by the real one.
+
+| Input | Result |
+|-|-|
+| A full catalog over 20 rooms, with the longest names and every effect | A page of 200 takes 0.3 s. A report is about 200 MB, and takes 3 s to read or to approve |
+| One correction to a device or a room that recalls all 5,000 | 0.3 s, and it outlasts a kill |
+| 200,000 waiting copies of one recipe | The queue takes 0.4 s, and an approval 1.3 s |
+
+**For the owner to decide.** Each of these follows README.md and NOTES.md, and could hurt a user.
+1. **An author can shed a mark or a referral.** A, `manual: lamp on`, is marked incompatible with
+   the released `manual: lamp off`, and returned. Its author revises it to something else, and
+   submits `manual: lamp on` anew. That report shows no mark or copy, and a reviewer released it. A
+   referral is shed the same way. A chain to a lock or heater still needs the engineer.
+2. **That revision moves the mark onto someone else's recipe.** A was revised to `manual: fan on`,
+   which another customer had waiting. Theirs then got 409 `incompatible`, though nobody had judged
+   it, and its history and its list of marks show nothing. Only its report points to A.
+3. **A copy that's a millisecond off escapes.** `07:30:00: tv on` was referred, and a reviewer
+   released the same at `07:30:00.001`. So they did with one more, harmless, action.
+4. **An author is shown `needs_engineer: false` for a recipe that a reviewer can't approve,** when
+   only a copy was referred (open question 1 in NOTES.md). It's so even when that copy is their own
+   and released, where they already know of the referral.
+5. **Any customer can make the server search the catalog,** by reading their own waiting recipe.
+   Beside an ordinary full catalog, 200 polling at once slowed nothing to over 0.1 s. Beside the
+   densest, 40 took the queue to 0.9 s, a report to 5 s and the server to 1.3 GB.
+
+**Gaps in the proofs.** With all of these slips made in a scratch copy, all 177 claims were still
+proved. The real code is right in each place, and README.md now calls these parts only tested.
+- Every change takes a reviewer for the engineer (`access.writer`).
+- The fingerprint leaves out the rooms that a recipe's effects spill to (`spills_of`).
+- A trigger on temperature, light or motion may name an unknown room (`Event.room`).
+- Referring a recipe doesn't mark it as referred, and marking a pair saves no mark.
+- The queue of referred recipes lists the returned ones.
