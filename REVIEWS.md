@@ -81,3 +81,46 @@ proved. The real code is right in each place, and README.md now calls these part
 - A trigger on temperature, light or motion may name an unknown room (`Event.room`).
 - Referring a recipe doesn't mark it as referred, and marking a pair saves no mark.
 - The queue of referred recipes lists the returned ones.
+
+## Third review, 2027-01-09: accounts, stored files, paging and slow approvals
+
+**Bug: someone who joins with an email address as their name can never be made staff.** On a fresh
+server:
+1. `POST /join` with `{"name": "erin@example.com", "password": "a long password"}` gets 200. She can
+   then log in and submit recipes.
+2. The admin sends `PUT /members/erin@example.com/role` with `{"role": "engineer"}`.
+
+It should get 204 and make her the engineer. README.md puts no limit on names, and NOTES.md says that
+the admin can appoint any other account. It got 404 `not_found`, as if she had no account, and her
+`GET /queue` still got 403. It's the same for `reviewer`, with `%40` for the `@`, after a restart, and
+for `erin@maker` and `Erin.Lee+x@maker.co.uk`. The names `erin.lee` and `@erin` work. Her only way
+round it is to join again under another name, and neither reply says so.
+
+**Also tried,** on the built server, with no other bug and no panic:
+- 25 odd names; logging out; the admin changing their own role; and `ADMIN_NAME` set to a customer's.
+- One idempotency key from two people, with two bodies, three times at once, and across a restart.
+- Fields in the wrong place, nulls, a state named twice in two spellings, and other content types.
+- Paging through 450 marks, history entries and recipes with the longest texts, by 1, 7 and 200, and
+  giving each list another's cursor.
+- Each data file removed, emptied, cut short or changed by a byte; the folder linked, replaced while
+  in use, or opened by a second server; and a file that can't grow. Each time the server refused, or
+  lost nothing that it had confirmed, with one exception that's the library's way of starting. If
+  the journal is cut short after a kill, it starts from what's left, and only its log says so. A
+  referral that was cut off this way left its recipe in the catalog.
+- Two catalogs of 4,990, loaded by a scratch build that skips review and served by the real one. The
+  larger had the longest texts and names, every effect and 20 rooms, all together. A report took 3 s,
+  and the queue 0.4 s, or up to 4 s while eight customers' reads ran at once. No request was refused.
+- On that catalog, a referral, a kill and a SIGTERM during an approval, and a demotion while one
+  waited its turn. Of eight approvals at once, one was released and seven got `report_changed`.
+
+**For the owner to decide.** None of these breaks a written rule, and each could hurt a user.
+1. **A reviewer can undo the engineer's return without being shown it.** The engineer returned the
+   released `lamp on: tv off` as dangerous. Its author sent it back unchanged. Its report showed
+   nothing of the return, which is only in its history, and a reviewer released it. A copy had also
+   stayed in the catalog throughout. Only a referral or a mark sticks.
+2. **A late return hits a revision that its sender never read.** A recipe was returned, revised and
+   approved. The same return, sent again with no idempotency key, got 200 and took revision 2 out of
+   the catalog, with the note about revision 1.
+3. **An admin can't be taken away.** A second admin, added by `ADMIN_NAME`, got 403 `outranked` for
+   demoting the first, who could still appoint an engineer. No route changes a password either. So
+   an admin who has left, or whose password has leaked, keeps that power.
