@@ -1,5 +1,5 @@
 // Helpers for the tests that run the real server on a simulated network, disk and clock.
-import json
+import json { Json }
 import server/scenarios { Reply, TestClient, anonymous, as_user }
 import ./access { Role }
 import ./home { Device }
@@ -73,7 +73,9 @@ pub const reason = `{"note":"Please look again."}`
 
 pub fn send_back(staff: TestClient, id: Str) -> Reply { staff.post("/recipes/{id}/return", reason) }
 
-pub fn send_on(staff: TestClient, id: Str) -> Reply { staff.post("/recipes/{id}/refer", reason) }
+pub fn send_on(staff: TestClient, id: Str, note: Str = "Please look again.") -> Reply {
+  staff.post("/recipes/{id}/refer", json.object().put("note", note).finish())
+}
 
 pub fn status_of(client: TestClient, id: Str) -> Text {
   client.get("/recipes/{id}").text_at("status")
@@ -105,3 +107,17 @@ pub fn gained_chains(client: TestClient, id: Str) -> List<(Text, Text)> {
   history = json.decode<Listing<EntryView>>(client.get("/recipes/{id}/history?limit=200").body)
   history.items.filter(entry => entry.step is :gained_chain).map(entry => (entry.by, entry.note))
 }
+
+// An item of a report's `copies`.
+pub data ListedCopy is Json { id: Text, status: Text, referrals: List<Text> }
+
+pub fn copies_in(seen: Reply) -> List<ListedCopy> {
+  json.decode<List<ListedCopy>>(seen.json_at("copies"))
+}
+
+// Returns the recipe to its author, who revises it.
+pub fn rewrite(author: TestClient, staff: TestClient, id: Str, words: Str) {
+  expect send_back(staff, id).status() == 200 and revise(author, id, words).status() == 200
+}
+
+pub fn refusal(reply: Reply) -> Text { "{reply.status()} {reply.text_at("error")}" }

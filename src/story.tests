@@ -9,7 +9,7 @@ import ./recipes { RecipeView }
 import ./report as findings { Warning }
 import ./samples
 import ./scenes {
-  accept, hire, log_in, mark, report, revise, send_back, send_on, sign_up, submit, with_server,
+  ListedCopy, accept, hire, log_in, mark, report, revise, send_back, send_on, sign_up, submit, with_server,
 }
 import ./tracing { Behavior }
 
@@ -35,8 +35,6 @@ data World {
 }
 
 data Warnings is Json { warnings: List<Warning> }
-
-data ListedCopy is Json { id: Text, status: Text, referrals: List<Text> }
 
 fn World.behavior(self, item: Item) -> Behavior {
   Behavior { ..samples.behavior(item.words, @devices), id: item.id }
