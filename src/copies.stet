@@ -43,6 +43,20 @@ pub spec fn State.is_under_referral(self, id: Str) -> Bool {
   }
 }
 
+spec fn State.revises(self, before: State, id: Str) -> Bool {
+  before.recipes.contents().get(id) is some(earlier)
+    and @recipes.contents().get(id)?.draft != earlier.draft
+}
+
+// Referrals leave the recipe to the engineer, and marks keep it out of the catalog, just as they
+// did.
+spec fn State.holds_as_in(self, before: State, id: Str) -> Bool {
+  @is_under_referral(id) == before.is_under_referral(id) and every other: Text {
+    (@is_in_catalog(other) and @are_incompatible(id, other))
+      == (before.is_in_catalog(other) and before.are_incompatible(id, other))
+  }
+}
+
 // The recipe and its copies, in order of id.
 pub fn State.alike(self, id: Str) -> List<Text> {
   claim every other: Text { result.has(other) == @are_alike(id, other) }

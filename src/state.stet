@@ -565,6 +565,11 @@ pub State is saved_state.Stored {
         }
       }
 
+      // Revising one recipe never changes whether another can be approved, or by whom.
+      proved require every revised: Text, id: Text {
+        if after.revises(before, revised) and id != revised { after.holds_as_in(before, id) }
+      }
+
       // A recipe enters the catalog as it was written before, and never changes while it's there.
       proved require if before.is_valid() {
         every id: Text {

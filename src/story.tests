@@ -9,27 +9,32 @@ import ./recipes { RecipeView }
 import ./report as findings { Warning }
 import ./samples
 import ./scenes {
-  ListedCopy, accept, hire, log_in, mark, report, revise, send_back, send_on, sign_up, submit, with_server,
+  ListedCopy, accept, hire, log_in, mark, report, revise, send_back, send_on, sign_up, submit,
+  with_server,
 }
 import ./tracing { Behavior }
 
 type Place = waiting | released
+
+// `words` is the recipe as it stood when it was referred.
+data Referral { words: Text, note: Text }
 
 // `gains` has the note for each time that it gained a chain while it was released.
 data Item {
   id: Text,
   words: Text,
   place: Place = :waiting,
-  referrals: Int = 0,
+  referrals: List<Referral> = [],
   gains: List<Text> = [],
 }
 
-// What the server should have stored.
+// What the server should have stored. Each mark is there in both orders, with its first recipe as
+// it stood then.
 data World {
   draws_copies: Bool,
   draws_rooms: Bool,
   items: List<Item> = [],
-  marks: Set<(Int, Int)> = Set(),
+  marks: Map<(Int, Int), Text> = Map(),
   devices: Map<Text, Device> = samples.devices(),
   rooms: Rooms = Map.of(samples.room_names, name => (name, samples.room([]))),
 }
@@ -65,22 +70,26 @@ fn without_rooms(words: Str) -> Text {
   plain
 }
 
-fn World.are_alike(self, a: Int, b: Int) -> Bool {
-  [first, second] =
-    [a, b].map(at => samples.draft(without_rooms(@items[at].words))) else panic("there are two")
+fn are_alike(a: Str, b: Str) -> Bool {
+  (first, second) = (samples.draft(without_rooms(a)), samples.draft(without_rooms(b)))
   first.trigger == second.trigger and Set.of(first.actions) == Set.of(second.actions)
 }
 
-// Each pair of recipes that a mark on `a` and `b` covers.
-fn World.covered_by(self, a: Int, b: Int) -> List<(Item, Item)> {
-  var covered = List<(Item, Item)>()
-  for x, first in @items {
-    for y, second in @items {
-      if x != y and @are_alike(a, x) and @are_alike(b, y) { covered.push((first, second)) }
-    }
-  }
+// What's covered by a decision on the recipe `at`, which then stood as `words`.
+fn World.covered(self, at: Int, words: Str) -> List<Item> {
+  @items.filter(item => item.id == @items[at].id or are_alike(item.words, words))
+}
 
-  covered
+// Each pair of recipes that the mark on `a` and `b` covers.
+fn World.covered_by(self, a: Int, b: Int) -> List<(Item, Item)> {
+  @covered(a, @marks[(a, b)]).flat_map(first => {
+    others = @covered(b, @marks[(b, a)]).filter(second => second.id != first.id)
+    others.map(second => (first, second))
+  })
+}
+
+fn World.add_mark(edit self, a: Int, b: Int) {
+  for key in [(a, b), (b, a)] { @marks[key] = @items[key.0].words }
 }
 
 fn World.blockers(self, item: Item) -> List<Text> {
@@ -88,21 +97,23 @@ fn World.blockers(self, item: Item) -> List<Text> {
   @items.filter(other => other.place is :released and covered.has((item, other))).map(it => it.id)
 }
 
-// The id and the number of referrals, of the recipe and of each copy, if it has any.
-fn World.referrals(self, at: Int) -> List<(Text, Int)> {
-  var found = List<(Text, Int)>()
-  for other, item in @items {
-    if @are_alike(at, other) and item.referrals > 0 { found.push((item.id, item.referrals)) }
-  }
+// The notes of the referrals of `other` that cover the recipe `at`.
+fn World.notes_covering(self, at: Int, other: Int) -> List<Text> {
+  @items[other].referrals
+    .filter(referral => @covered(other, referral.words).has(@items[at]))
+    .map(referral => referral.note)
+}
 
-  found
+// The notes of all the referrals that cover it, its own included. No two notes are the same.
+fn World.referrals(self, at: Int) -> List<Text> {
+  List.filled_by(@items.size, other => @notes_covering(at, other)).flat_map(notes => notes)
 }
 
 // Whether each recipe needs the engineer, if it's waiting.
 fn World.needs(self, counts_copies: Bool) -> Map<Text, Bool?> {
   var needs = Map<Text, Bool?>()
   for at, item in @items {
-    is_referred = item.referrals > 0 or (counts_copies and @referrals(at).size > 0)
+    is_referred = item.referrals.size > 0 or (counts_copies and @referrals(at).size > 0)
     needs[item.id] = if item.place is :waiting { is_referred or @has_chain(item) } else { none }
   }
 
@@ -118,17 +129,19 @@ fn needs_in(client: TestClient, paths: [Str]) -> Map<Text, Bool?> {
 fn World.listed_copies(self, at: Int) -> List<ListedCopy> {
   var listed = List<ListedCopy>()
   for other, item in @items {
-    if other == at or not @are_alike(at, other) { continue }
+    if other == at { continue }
     status = if item.place is :released {
       "released"
-    } else if item.referrals > 0 {
+    } else if item.referrals.size > 0 {
       "referred"
     } else {
       "in_review"
     }
 
-    if status != "in_review" or @marks.any(pair => pair.0 == other) {
-      referrals = List.filled_by(item.referrals, _ => Text("Please look again."))
+    referrals = @notes_covering(at, other)
+    if (item.place is :released and are_alike(item.words, @items[at].words))
+        or referrals.size > 0
+        or @marks.any((pair, words) => pair.0 == other and are_alike(words, @items[at].words)) {
       listed.push(ListedCopy { id: item.id, status, referrals })
     }
   }
@@ -136,14 +149,17 @@ fn World.listed_copies(self, at: Int) -> List<ListedCopy> {
   listed
 }
 
-// A new recipe, or else a copy of one of these with its actions in another order, in any rooms, and
-// with one repeated.
+// A new recipe, or else a copy of one of these, as it is or as it was marked or referred. A copy
+// has its actions in another order, in any rooms, and with one repeated.
 fn World.random_words(self) -> Text {
   if @items.is_empty() or not @draws_copies or Sim.below(2) == 0 {
     return model.random_words(@draws_rooms)
   }
 
-  words = without_rooms(@items[Sim.below(@items.size)].words)
+  originals = @items.map(item => item.words)
+    + @items.flat_map(item => item.referrals.map(referral => referral.words))
+    + @marks.values()
+  words = without_rooms(originals[Sim.below(originals.size)])
   actions = samples.draft(words).actions.map(action => "{action.device} {action.state}")
   moved = (Set.of(actions).keys().reversed() + [actions[0]]).map(
     action => action + model.random_place(@draws_rooms)
@@ -207,43 +223,42 @@ test "the server agrees with a plain list of recipes" (
       world.items.push(Item { id: submit(ann, words), words })
     }
 
-    // The report that each recipe's approver last read, what the recipe did then and where, and how
-    // often it and its copies had been referred.
+    // The report that each recipe's approver last read, what the recipe did then and where, and the
+    // referrals that covered it.
     var seen = world.items.map(
-      item => (
-        report(rita, item.id),
-        world.behavior(item),
-        world.felt_in(item),
-        List<(Text, Int)>(),
-      )
+      item => (report(rita, item.id), world.behavior(item), world.felt_in(item), List<Text>())
     )
-    for _ in 0..length {
+    for step in 0..length {
       (at, other) = (Sim.below(6), Sim.below(6))
       item = copy world.items[at]
       var may_have_chains = world.released_with_chains()
       were_harmless =
         world.items.map(one => one.place is :released and not may_have_chains.has(one.id))
-      match Sim.below(if draws_rooms { 18 } else { 15 }) {
-        0 => {
+      match Sim.below(if draws_rooms { 20 } else { 17 }) {
+        0 | 15 | 16 => {
           expect send_back(rita, item.id).status() == 200
           words = world.random_words()
           expect revise(ann, item.id, words).status() == 200
           world.items[at] = Item { ..item, words, place: :waiting }
         }
         1 => {
-          may_refer = item.place is :released or item.referrals == 0
-          expect (send_on(rita, item.id).status() == 200) == may_refer
+          may_refer = item.place is :released or item.referrals.is_empty()
+          referral = Referral { words: item.words, note: "Referred at step {step}." }
+          expect (send_on(rita, item.id, referral.note).status() == 200) == may_refer
           if may_refer {
-            world.items[at] = Item { ..item, place: :waiting, referrals: item.referrals + 1 }
+            world.items[at].place = :waiting
+            world.items[at].referrals.push(referral)
           }
         }
         2 => {
+          var marked = copy world
+          marked.add_mark(at, other)
           may_mark = at != other
             and not world.marks.has((at, other))
-            and not world.covered_by(at, other)
+            and not marked.covered_by(at, other)
               .any(((a, b)) => a.place is :released and b.place is :released)
           expect (mark(rita, item.id, world.items[other].id).status() == 204) == may_mark
-          if may_mark { world.marks.extend([(at, other), (other, at)]) }
+          if may_mark { world = marked }
         }
         3 => {
           kill()
@@ -258,9 +273,9 @@ test "the server agrees with a plain list of recipes" (
         6 => if world.marks.keys().first() is some((a, b)) {
           path = "/recipes/{world.items[b].id}/incompatible/{world.items[a].id}"
           expect erin.delete(path).status() == 204
-          world.marks.retain(pair => pair != (a, b) and pair != (b, a))
+          world.marks.retain((pair, _) => pair != (a, b) and pair != (b, a))
         }
-        15..=17 => {
+        17..=19 => {
           name = samples.room_names[Sim.below(3)]
           room = model.random_room(name)
           expect erin.put("/rooms/{name}", json.encode(room)).json_at("recalled")
@@ -272,7 +287,7 @@ test "the server agrees with a plain list of recipes" (
           (earlier, earlier_behavior, earlier_places, earlier_referrals) = copy seen[at]
           expect model.summarize(json.decode<Warnings>(current.body).warnings, world.rooms)
             == world.warnings(item)
-          expect current.int_at("referrals.size") == item.referrals
+          expect current.json_at("referrals") == json.encode(item.referrals.map(it => it.note))
           expect current.json_at("blocked_by") == json.encode(world.blockers(item))
           needs_engineer = world.referrals(at).size > 0 or world.has_chain(item)
           expect current.json_at("needs_engineer") == "{needs_engineer}"
@@ -309,6 +324,9 @@ test "the server agrees with a plain list of recipes" (
           one.gains.push("Now reaches a lock or heater through {item.id}.")
         }
       }
+
+      // Nor does a mark ever come to cover two recipes in the catalog.
+      expect world.items.all(one => one.place is :waiting or world.blockers(one).is_empty())
 
       listed = anonymous().get("/catalog")
       expect world.items.all(one => listed.contains(one.id) == (one.place is :released))
