@@ -1,10 +1,7 @@
 # Notes
 
 ## Open questions
-1. May an author learn that their recipe needs the engineer because a copy of it was referred? That
-   would tell them that someone has submitted the same recipe, which may be unreleased, and that it
-   was referred. Rule 7 forbids that. So for now a customer is shown `needs_engineer: false` in
-   just that case, while the staff are shown true, and the recipe does wait for the engineer.
+None.
 
 ## Rules that must always hold
 1. No recipe with a possible chain to a lock or heater gets into the catalog without the safety
@@ -19,16 +16,19 @@
    effects of its actions change, or the rooms where they're felt. So no change to a room gives the
    catalog a chain, a loop or opposing commands that nobody reviewed.
 6. A recipe that was referred to the safety engineer is approved by nobody else, and nobody approves
-   their own. Only the engineer releases a copy of a referred recipe, and only after being shown
-   that referral.
+   their own. Only the engineer releases a copy of a recipe as it was referred, and only after being
+   shown that referral.
 7. Until my recipe is released, only the staff and I can read it, and only I can ever edit it.
-   Customers are told nothing of copies.
+   Customers are told nothing of copies, not even that one of their own was referred.
 8. Whenever a released recipe gains a chain to a lock or heater, its history says so.
 9. Leaving a room off a trigger or an action never hides a chain, a loop or an opposing recipe.
 10. What a reviewer or the engineer sees of a waiting recipe's `needs_engineer` always agrees with
     its report at that moment.
 11. Nobody is told that a waiting recipe with a possible chain to a lock or heater doesn't need the
     engineer.
+12. A recipe with the trigger and actions that were marked or referred is held to that decision,
+    however the original was revised since.
+13. Revising one recipe never changes whether another can be approved, or by whom.
 
 ## Other rules
 - Every two recipes are taken to share one home and its devices, and any rise or fall may cross a
@@ -52,11 +52,10 @@
 - A warning names all of its recipes and links, even if that takes many megabytes.
 - A mark stays on its two recipes through their revisions, and is listed, recorded and lifted only on
   them. A mark on two copies pairs each of their copies with every other.
-- A marked or referred recipe that's revised covers the copies of its new revision, and no longer
-  those of the old one.
-- Referring or revising a recipe never takes another out of the catalog. So a revision can leave two
-  released recipes under a mark. Each one's `blocked_by` lists the other, and one that leaves the
-  catalog can't go back beside the other.
+- A pair that's marked can't be marked again, even after a revision, until the engineer lifts the mark.
+- Referring or revising a recipe never takes another out of the catalog, and nor does an upgrade. So
+  an earlier release's data may have two released recipes under a mark. Each one's `blocked_by` lists
+  the other, and one that leaves the catalog can't go back beside the other.
 - A copy's referral doesn't change a recipe's status or its own `referrals`.
 - Anyone but a reviewer or the engineer is shown that their waiting recipe needs the engineer just
   when it has a chain to a lock or heater, or was itself ever referred. No copy counts for them, not
@@ -84,7 +83,7 @@
   reordering spills, recalls nothing and changes no fingerprint.
 - A report has to be read again before an approval if the recipe was revised or referred, or if a
   correction leaves one of its actions described differently or one of its effects felt in other
-  rooms, even when the warnings are the same. So it does if its referred copies or their notes have
+  rooms, even when the warnings are the same. So it does if the referral notes in its `copies` have
   changed, but not for any other change in `copies`.
 - An author can read their recipe's history, with the notes on returns, referrals and approvals. Of
   a mark they see just the other recipe's id, which shows when it was submitted. The catalog doesn't

@@ -3,7 +3,7 @@
 // An approval quotes the fingerprint of the report that its approver read. The report is made again
 // in the change that releases the recipe, and changes run one at a time. So a recipe that was
 // released in the meantime is either of no concern, or changes the fingerprint. A referral in
-// the meantime, of the recipe or of a copy, always changes it.
+// the meantime always changes it, if it covers the recipe.
 import codec
 import error
 import json { Json }
@@ -16,7 +16,8 @@ import ./report { Link, Warning, warns_of }
 import ./state { Recipe, State, Status, a_harmless_recipe_adds_no_chain, the_search_agrees }
 import ./tracing { Behavior, has_sensitive_chain }
 
-// Another recipe with the same trigger and actions, which is released, marked or was ever referred.
+// Another recipe that's a released copy, or was a copy when it was marked or referred. `referrals`
+// has the notes of just those referrals.
 pub data ReviewedCopy { id: Text, status: Status, referrals: List<Text> }
 
 pub data Report is Json {
@@ -60,7 +61,7 @@ pub fn report_on(state: State, id: Str, recipe: Recipe) -> Report {
       Judged {
         revision: recipe.revision,
         referrals: result.referrals,
-        referred_copies: referred_among(state, result.copies),
+        referred_copies: referred_among(result.copies),
         behavior: state.behavior(id, recipe.draft),
         also_in: spills_of(state.behavior(id, recipe.draft), state.layout()),
         warnings: result.warnings,
@@ -75,7 +76,7 @@ pub fn report_on(state: State, id: Str, recipe: Recipe) -> Report {
   judged = Judged {
     revision: recipe.revision,
     referrals: state.referrals(id),
-    referred_copies: referred_among(state, copies),
+    referred_copies: referred_among(copies),
     behavior,
     also_in: spills_of(behavior, layout),
     warnings: report.warnings(behavior, catalog, layout),
@@ -96,36 +97,43 @@ pub fn report_on(state: State, id: Str, recipe: Recipe) -> Report {
 }
 
 fn reviewed_copies(state: State, id: Str) -> List<ReviewedCopy> {
-  claim every other: Text {
-    if other != id and state.are_alike(id, other) and state.was_referred(other) {
-      any listed in result {
-        listed.id == other and listed.referrals == state.referrals(other)
-      }
+  claim every key: (Text, Text) {
+    if key.0 != id
+        and state.was_judged_like(id, state.referred_as, key)
+        and state.history.row(key) is some(entry) {
+      any listed in result { listed.id == key.0 and listed.referrals.has(entry.note) }
     }
   }
 
-  reviewed = state.alike(id).filter(other => {
-    other != id
-      and (state.is_released(other)
-        or state.was_referred(other)
-        or state.marked_with(other).size > 0)
-  })
+  referred = state.decisions_like(id, state.referred_as)
+  decided = (referred + state.decisions_like(id, state.marked_as)).map(key => key.0)
+  released = state.alike(id).filter(other => state.is_released(other))
+  others = Set.of(released + decided).keys().filter(other => other != id).sorted()
+  prove every key in referred { key.0 == id or others.has(key.0) }
 
-  reviewed.map(other => {
-    status = state.recipes.get(other)?.status else panic("it was just listed")
-    ReviewedCopy { id: other, status, referrals: state.referrals(other) }
-  })
+  referrals_of = referred.group_by(key => key.0)
+  prove every key in referred { referrals_of.get(key.0) is some(keys) and keys.has(key) }
+
+  others.map(other => reviewed_copy(state, other, referrals_of.get(other) else []))
 }
 
-// The id and the notes of each copy that was ever referred.
-fn referred_among(state: State, copies: [ReviewedCopy]) -> List<(Text, List<Text>)> {
-  claim every listed in copies {
-    if state.was_referred(listed.id) { result.has((listed.id, listed.referrals)) }
+fn reviewed_copy(state: State, id: Str, referrals: [(Text, Text)]) -> ReviewedCopy {
+  claim result.id == id and every key in referrals {
+    state.history.row(key) is some(entry) and result.referrals.has(entry.note)
   }
 
-  copies
-    .filter(listed => state.was_referred(listed.id))
-    .map(listed => (listed.id, listed.referrals))
+  status = state.recipes.get(id)?.status else panic("no recipe is ever removed")
+  notes = referrals.map(key => state.history.get(key)?.note else panic("history is only added to"))
+  ReviewedCopy { id, status, referrals: notes }
+}
+
+// The id and the notes of each copy with a referral that covers the recipe.
+fn referred_among(copies: [ReviewedCopy]) -> List<(Text, List<Text>)> {
+  claim every listed in copies {
+    listed.referrals.is_empty() or result.has((listed.id, listed.referrals))
+  }
+
+  copies.filter(listed => listed.referrals.size > 0).map(listed => (listed.id, listed.referrals))
 }
 
 // For each of the recipe's events, the rooms that it spills to.
@@ -199,8 +207,8 @@ pub fn release(edit state: State, approver: Person, id: Str, sent: Approval) -> 
       and state.recipes.row(id) == Recipe { ..recipe, status: :released }
   }
 
-  // A reviewer never releases a recipe that was referred, a copy of one, or one that has a chain to
-  // a lock or heater.
+  // A reviewer never releases a recipe that a referral covers, or one that has a chain to a lock or
+  // heater.
   claim if succeeds and approver.rank != Role.engineer.rank {
     (old state).recipes.row(id) is some(recipe)
       and not recipe.was_referred

@@ -104,14 +104,14 @@ test "moving a recipe to other rooms escapes no referral" {
   })
 }
 
-test "a referral covers the copies of a recipe as it's written now" {
+test "a referral covers the copies of a recipe as it was referred, whenever they were submitted" {
   with_plain_devices(() => {
     (ann, rita) = (sign_up("ann"), hire("rita", :reviewer))
     (a, c) = (submit(ann, "manual: fan on"), submit(sign_up("bo"), "manual: fan on"))
     expect send_on(rita, a).status() == 200 and send_back(rita, a).status() == 200
     expect revise(ann, a, "manual: bell on").status() == 200
-    expect approve(rita, submit(ann, "manual: bell on")).status() == 403
-    expect scenes.report(rita, c).json_at("copies") == "[]" and approve(rita, c).status() == 200
+    expect approve(rita, submit(ann, "manual: bell on")).status() == 200
+    expect scenes.report(rita, c).text_at("copies.0.id") == a and approve(rita, c).status() == 403
   })
 }
 

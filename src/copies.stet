@@ -1,46 +1,37 @@
-// Recipes that are copies of each other, and so share what their reviewers decided.
+// Which recipes a mark or a referral covers: its own, through every revision, and those that are
+// now copies of that one as it stood when the decision was made.
 part of state
+
+// The recipe is now a copy of this draft.
+pub spec fn State.is_like(self, id: Str, draft: Draft) -> Bool {
+  @recipes.contents().get(id) is some(recipe) and draft.is_like(recipe.draft)
+}
 
 // They're one recipe, or copies of each other.
 pub spec fn State.are_alike(self, a: Str, b: Str) -> Bool {
-  @recipes.contents().get(a) is some(first)
-    and @recipes.contents().get(b) is some(second)
-    and first.draft.is_like(second.draft)
+  @recipes.contents().get(a) is some(first) and @is_like(b, first.draft)
 }
 
-// A mark covers these two, whether it's on them or on their copies.
+// The recipe is now a copy of what this decision was made on.
+pub spec fn State.was_judged_like(self, id: Str, judged: Snapshots, key: (Text, Text)) -> Bool {
+  judged.contents().get(key) is some(snapshot) and @is_like(id, snapshot.draft)
+}
+
+// The recipe is on `a`'s side of the mark on `a` and `b`.
+spec fn State.is_on_side(self, id: Str, a: Text, b: Text) -> Bool {
+  (id == a and @marks.contents().get((a, b)) is not none)
+    or @was_judged_like(id, @marked_as, (a, b))
+}
+
+// A mark has one of these two on each side.
 pub spec fn State.are_incompatible(self, id: Str, other: Str) -> Bool {
-  id != other and any a: Text, b: Text {
-    @marks.row((a, b)) is not none and @are_alike(id, a) and @are_alike(b, other)
-  }
+  id != other and any a: Text, b: Text { @is_on_side(id, a, b) and @is_on_side(other, b, a) }
 }
 
-proof fn a_mark_goes_both_ways(state: State) {
-  claim if state.is_valid() {
-    every a: Text, b: Text {
-      if state.are_incompatible(a, b) { state.are_incompatible(b, a) }
-    }
-  }
-}
-
-// Whether a mark covers two recipes depends only on the marks and on how recipes are written.
-proof fn only_drafts_and_marks_matter(before: State, after: State) {
-  claim if (every id: Text {
-    after.recipes.row(id)?.draft == before.recipes.row(id)?.draft
-  }) and every key: (Text, Text) { after.marks.row(key) == before.marks.row(key) } {
-    every a: Text, b: Text {
-      after.are_incompatible(a, b) == before.are_incompatible(a, b)
-    }
-  } by {
-    prove every a: Text, b: Text { after.are_alike(a, b) == before.are_alike(a, b) }
-  }
-}
-
-// The recipe or a copy of it was ever referred.
+// The recipe was ever referred, or is a copy of one as it was referred.
 pub spec fn State.is_under_referral(self, id: Str) -> Bool {
-  any other: Text {
-    @are_alike(id, other) and @recipes.contents().get(other)?.was_referred == true
-  }
+  @recipes.contents().get(id)?.was_referred == true
+    or any key: (Text, Text) { @was_judged_like(id, @referred_as, key) }
 }
 
 spec fn State.revises(self, before: State, id: Str) -> Bool {
@@ -57,63 +48,113 @@ spec fn State.holds_as_in(self, before: State, id: Str) -> Bool {
   }
 }
 
+// The index key of the draft's copies. The proof knows that they share it, but not that only they
+// do, so each row that it finds is compared too.
+fn key_of(draft: Draft) -> Text {
+  claim every other: Draft {
+    if draft.is_like(other) and other.shape_key() returns theirs { result == theirs }
+  }
+
+  key = draft.shape_key()
+  prove every other: Draft {
+    if draft.is_like(other) and other.shape_key() returns theirs { key == theirs }
+  } by {
+    home.copies_share_a_key(draft, other)
+  }
+
+  key
+}
+
+// The recipes that are now copies of this draft, in order of id.
+fn State.copies_of(self, draft: Draft) -> List<Text> {
+  claim every id: Text { result.has(id) == @is_like(id, draft) }
+
+  ids = @recipes.all_with_key(it => it.shape, key_of(draft)).keys()
+  ids.filter(id => @recipes.read(id, found => draft.matches(found.draft)) == true)
+}
+
+// The same for any of these drafts. Each group of copies is looked up just once.
+fn State.copies_of_any(self, drafts: [Draft]) -> List<Text> {
+  claim every id: Text {
+    result.has(id) == any draft in drafts { @is_like(id, draft) }
+  }
+
+  distinct = home.one_of_each(drafts)
+  found = distinct.flat_map(draft => @copies_of(draft))
+  prove every kept in distinct, id: Text {
+    if @is_like(id, kept) { found.has(id) }
+  }
+
+  prove every draft in drafts, id: Text {
+    if @is_like(id, draft) {
+      any kept in distinct { @is_like(id, kept) }
+    }
+  }
+
+  found
+}
+
 // The recipe and its copies, in order of id.
 pub fn State.alike(self, id: Str) -> List<Text> {
   claim every other: Text { result.has(other) == @are_alike(id, other) }
 
-  recipe = @recipes.get(id) else return []
-  key = recipe.draft.shape_key()
-  prove every draft: Draft {
-    if recipe.draft.is_like(draft) and draft.shape_key() returns theirs { key == theirs }
-  } by {
-    home.copies_share_a_key(recipe.draft, draft)
-  }
-
-  // The proof knows that copies share a key, but not that only copies do.
-  ids = @recipes.all_with_key(it => it.shape, key).keys()
-  ids.filter(other => @recipes.read(other, found => recipe.draft.matches(found.draft)) == true)
+  @copies_of(@recipes.get(id)?.draft else return [])
 }
 
-// These recipes and their copies, in order of id. Each group of copies is looked up just once.
-fn State.with_copies(self, ids: [Text]) -> List<Text> {
-  claim every other: Text {
-    result.has(other) == any id in ids { @are_alike(id, other) }
+// The keys of the decisions that were made on a copy of this draft, in order.
+fn decisions_on(draft: Draft, judged: Snapshots) -> List<(Text, Text)> {
+  claim every key: (Text, Text) {
+    result.has(key) == (judged.row(key) is some(snapshot) and snapshot.draft.is_like(draft))
   }
 
-  var found = Set<Text>()
-  for at, id in ids {
-    invariant every other: Text {
-      found.has(other) == any done in ids[..at] { @are_alike(done, other) }
+  keys = judged.all_with_key(it => it.shape, key_of(draft)).keys()
+  keys.filter(key => judged.read(key, snapshot => snapshot.draft.matches(draft)) == true)
+}
+
+// The same for the recipe as it is now.
+pub fn State.decisions_like(self, id: Str, judged: Snapshots) -> List<(Text, Text)> {
+  claim every key: (Text, Text) { result.has(key) == @was_judged_like(id, judged, key) }
+
+  decisions_on(@recipes.get(id)?.draft else return [], judged)
+}
+
+fn State.was_referred_like(self, draft: Draft) -> Bool {
+  claim every id: Text {
+    if @is_like(id, draft) {
+      result == any key: (Text, Text) { @was_judged_like(id, @referred_as, key) }
     }
-
-    if not found.has(id) { found.extend(@alike(id)) }
   }
 
-  found.keys().sorted()
+  keys = decisions_on(draft, @referred_as)
+  prove every id: Text {
+    if @is_like(id, draft) and keys.size > 0 { @was_judged_like(id, @referred_as, keys[0]) }
+  }
+
+  keys.size > 0
 }
 
 pub fn State.has_referral(self, id: Str) -> Bool {
   claim result == @is_under_referral(id)
 
-  @alike(id).any(other => @was_referred(other))
+  @was_referred(id) or @decisions_like(id, @referred_as).size > 0
 }
 
 // Those of these recipes that are under a referral. However many of them are copies of each other,
-// their group is looked up at most twice.
+// their referrals are looked up just once.
 pub fn State.with_referrals(self, ids: [Text]) -> Set<Text> {
   claim every id: Text { result.has(id) == (ids.has(id) and @is_under_referral(id)) }
 
-  referred = @with_copies(ids).filter(other => @was_referred(other))
-  Set.of(ids).intersection(Set.of(@with_copies(referred)))
+  drafts = home.one_of_each(ids.filter_map(id => @recipes.get(id)?.draft))
+  referred = drafts.filter(draft => @was_referred_like(draft))
+  covered = Set.of(@copies_of_any(referred))
+  prove every id in ids {
+    any draft in drafts { @is_like(id, draft) } or @recipes.row(id) is none
+  }
+
+  Set.of(ids.filter(id => @was_referred(id) or covered.has(id)))
 }
 
-pub fn State.marked_with(self, id: Str) -> List<Text> {
-  claim every other: Text { result.has(other) == (@marks.row((id, other)) is not none) }
-
-  @marks.all().under(id).keys().map(key => key.1)
-}
-
-// The recipes in the catalog that a mark pairs this one with.
+// The recipes in the catalog that a mark pairs this one with, in order of id.
 pub fn State.blockers(self, id: Str) -> List<Text> {
   claim every other: Text {
     result.has(other) == (@are_incompatible(id, other) and @is_in_catalog(other))
@@ -122,20 +163,25 @@ pub fn State.blockers(self, id: Str) -> List<Text> {
   claim result.is_empty()
     == every other: Text { not (@are_incompatible(id, other) and @is_in_catalog(other)) }
 
-  marked = @alike(id).flat_map(a => @marked_with(a))
-  prove every b: Text {
-    marked.has(b) == any a: Text { @are_alike(id, a) and @marks.row((a, b)) is not none }
+  ours = @marks.all().under(id).keys() + @decisions_like(id, @marked_as)
+  prove every a: Text, b: Text { ours.has((a, b)) == @is_on_side(id, a, b) }
+
+  theirs = ours.map(key => (key.1, key.0))
+  marked = theirs.filter(key => @marks.has(key)).map(key => key.0)
+  drafts = theirs.filter_map(key => @marked_as.get(key)?.draft)
+  covered = marked + @copies_of_any(drafts)
+  prove every other: Text {
+    covered.has(other) == any key in ours { @is_on_side(other, key.1, key.0) }
   }
 
-  covered = @with_copies(marked)
   prove every other: Text {
     (other != id and covered.has(other)) == @are_incompatible(id, other)
   }
 
-  covered.filter(other => other != id and @is_released(other))
+  Set.of(covered.filter(other => other != id and @is_released(other))).keys().sorted()
 }
 
-// Two recipes in the catalog that a mark on `a` and `b` would cover, if there are any.
+// Two recipes in the catalog that a new mark on `a` and `b` would cover, if there are any.
 pub fn State.released_pair(self, a: Str, b: Str) -> (Text, Text)? {
   claim if result is some((first, second)) {
     first != second

@@ -181,7 +181,17 @@ fn Draft.shape(self) -> Shape {
   Shape { trigger: @trigger.anywhere(), actions }
 }
 
-// What the store's index finds a recipe's copies by.
+// One draft from each group of copies.
+pub fn one_of_each(drafts: [Draft]) -> List<Draft> {
+  claim every kept in result { drafts.has(kept) }
+  claim every draft in drafts {
+    any kept in result { kept.is_like(draft) }
+  }
+
+  Map.of(drafts, draft => (draft.shape(), draft)).values()
+}
+
+// What the store's indexes find a recipe's copies by.
 pub fn Draft.shape_key(self) -> Text { json.encode(@shape()) }
 
 pub proof fn copies_share_a_key(a: Draft, b: Draft) {

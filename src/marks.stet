@@ -52,6 +52,7 @@ fn mark_pair(
     mark = Mark { by: tx.user_id, at: tx.now, note: reason.note }
     for (a, b) in [(id, other), (other, id)] {
       state.marks.insert((a, b), mark)
+      state.marked_as.insert((a, b), state.snapshot(a))
       state.record(edit tx, a, :marked, "Incompatible with {b}.")
     }
 
@@ -73,6 +74,7 @@ fn lift(caller: Staff<Text>, request: Request, id: Str, other: Str) -> Response 
     if not state.marks.has((id, other)) { fail error.not_found() }
     for (a, b) in [(id, other), (other, id)] {
       state.marks.remove((a, b))
+      state.marked_as.remove((a, b))
       state.record(edit tx, a, :unmarked, "No longer incompatible with {b}.")
     }
 

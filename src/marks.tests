@@ -117,7 +117,7 @@ test "a mark that would cover two released recipes is refused, and the reply nam
   })
 }
 
-test "a mark follows a revision, which takes no other recipe out of the catalog" {
+test "a revision brings no released recipe under a mark" {
   with_plain_devices(() => {
     (ann, rita) = (sign_up("ann"), hire("rita", :reviewer))
     (b, d) = (publish(ann, rita, "manual: lamp off"), publish(ann, rita, "manual: bell on"))
@@ -125,12 +125,14 @@ test "a mark follows a revision, which takes no other recipe out of the catalog"
     expect mark(rita, a, b).status() == 204 and send_back(rita, a).status() == 200
     expect revise(ann, a, "manual: bell on").status() == 200
     expect [b, d].all(id => status_of(ann, id) == "released")
-    expect report(rita, d).json_at("blocked_by") == json.encode([b])
-    _ = publish(ann, rita, "manual: lamp on")
+    expect report(rita, d).json_at("blocked_by") == "[]"
+    expect approve(rita, submit(ann, "manual: lamp on")).text_at("error") == "incompatible"
 
-    // Once either has left the catalog, it can't go back beside the other.
-    expect send_back(rita, d).status() == 200 and revise(ann, d, "manual: bell on").status() == 200
-    expect approve(rita, d).text_at("error") == "incompatible"
+    // So either can leave the catalog, and go back beside the other.
+    for (id, words) in [(d, "manual: bell on"), (b, "manual: lamp off")] {
+      scenes.rewrite(ann, rita, id, words)
+      expect approve(rita, id).status() == 200
+    }
   })
 }
 

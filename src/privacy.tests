@@ -88,8 +88,8 @@ test "Bo can't tell that a recipe of Ann's, which is marked and referred, is a c
   two_worlds.run(with_server, worlds => {
     (ann, bo, rita) = (sign_up("ann"), sign_up("bo"), hire("rita", :reviewer))
     (own, id) = (give_recipes(bo, rita), submit(ann, "manual: chime off"))
-    expect mark(rita, id, publish(ann, rita, "manual: chime on")).status() == 204
-    expect send_on(rita, id).status() == 200 and send_back(rita, id).status() == 200
+    other = submit(ann, "manual: chime on")
+    expect send_back(rita, id).status() == 200
     _ = worlds.secretly_either(
       owner: ann,
       outsiders: [bo, anonymous()],
@@ -97,6 +97,11 @@ test "Bo can't tell that a recipe of Ann's, which is marked and referred, is a c
       () => revise(ann, id, "manual: lamp off"),
     )
 
+    expect mark(rita, id, other).status() == 204 and send_on(rita, id).status() == 200
+
+    // The mark's other side can enter the catalog only once Bo's copy has left it.
+    expect send_back(rita, bo.get("/recipes").text_at("items.0.id")).status() == 200
+    expect scenes.approve(rita, other).status() == 200
     expect post_recipe(bo, "manual: lamp on").text_at("status") == "in_review"
     expect revise(bo, own, "manual: lamp on").text_at("status") == "in_review"
   })
@@ -107,9 +112,9 @@ test "nor can he tell from whether his waiting recipe needs the engineer" {
   two_worlds.run(with_server, worlds => {
     (ann, bo, rita) = (sign_up("ann"), sign_up("bo"), hire("rita", :reviewer))
     (own, id) = (submit(bo, "manual: lamp on"), submit(ann, "manual: chime off"))
-    expect send_on(rita, id).status() == 200 and send_back(rita, id).status() == 200
+    expect send_back(rita, id).status() == 200
 
-    // Ann's is then a referred copy of Bo's, or else would give his a chain if it were released.
+    // Ann's is then a copy of Bo's, or else would give his a chain if it were released.
     _ = worlds.secretly_either(
       owner: ann,
       outsiders: [bo, anonymous()],
@@ -117,6 +122,7 @@ test "nor can he tell from whether his waiting recipe needs the engineer" {
       () => revise(ann, id, "lamp on: door unlocked"),
     )
 
+    expect send_on(rita, id).status() == 200
     expect bo.get("/recipes/{own}").json_at("needs_engineer") == "false"
     expect bo.get("/recipes").json_at("items.0.needs_engineer") == "false"
   })

@@ -75,7 +75,7 @@ fn refer(caller: Staff<Text>, request: Request, id: Str, reason: Reason) -> Resp
     recipe.status = :referred
     recipe.was_referred = true
     state.recipes.put(id, recipe)
-    state.record(edit tx, id, :referred, reason.note)
+    state.record_referral(edit tx, id, reason.note)
     http.json_of(200, recipes.view(id, recipe))
   })
 }

@@ -63,12 +63,28 @@ pub data Entry { step: Step, by: Text, at: Moment, note: Text }
 // Why two recipes may not both be in the catalog.
 pub data Mark { by: Text, at: Moment, note: Text }
 
+// A recipe as it stood when it was marked or referred.
+pub data Snapshot { draft: Draft }
+
+// Each key begins with the recipe's id.
+pub type Snapshots = store.Table<(Text, Text), Snapshot, store.InMemory, SnapshotIndexes>
+
+pub data SnapshotIndexes { shape: store.Index<Text> }
+
+pub SnapshotIndexes is store.Indexes<(Text, Text), Snapshot> {
+  fn add_keys(edit self, _key: (Text, Text), snapshot: Snapshot) {
+    @shape.add(snapshot.draft.shape_key())
+  }
+}
+
 pub type State {
   pub devices: store.Table<Text, Device> = store.Table(),
   pub rooms: store.Table<Text, Room> = store.Table(),
   pub recipes: store.Table<Text, Recipe, store.InMemory, RecipeIndexes> = store.Table(),
   pub history: store.Table<(Text, Text), Entry> = store.Table(),  // by recipe, and then in order
   pub marks: store.Table<(Text, Text), Mark> = store.Table(),  // Each pair is here in both orders.
+  pub marked_as: Snapshots = store.Table(),  // under the keys of `marks`
+  pub referred_as: Snapshots = store.Table(),  // under the key of each referral in `history`
 
   // The approval that last released each recipe, so that the rules' proofs can see its fingerprint.
   pub approvals: store.Table<Text, ProofOnly<Approval>, store.Unsaved> = store.Table(),
@@ -80,6 +96,16 @@ pub const database = saved_state.Database<State>.new()
 
 pub fn State.record(edit self, edit tx: Tx, id: Str, step: Step, note: Str = "") {
   @history.insert((id, tx.new_id()), Entry { step, by: tx.user_id, at: tx.now, note })
+}
+
+pub fn State.record_referral(edit self, edit tx: Tx, id: Str, note: Str) {
+  key = (Text(id), tx.new_id())
+  @history.insert(key, Entry { step: :referred, by: tx.user_id, at: tx.now, note })
+  @referred_as.insert(key, @snapshot(id))
+}
+
+pub fn State.snapshot(self, id: Str) -> Snapshot {
+  Snapshot { draft: @recipes.get(id)?.draft else panic("no recipe is ever removed") }
 }
 
 // Tells each recipe's history that it gained a chain when `approved` was released.
@@ -353,7 +379,7 @@ pub State is saved_state.Stored {
 
   fn rules(before: State, after: State, edit tx: Tx) {
     // A new table won't compile until it's listed here.
-    State { devices, rooms, recipes, history, marks, approvals } = after
+    State { devices, rooms, recipes, history, marks, marked_as, referred_as, approvals } = after
     person = access.writer(tx)
 
     by_engineer = devices.all_changes(before.devices, (_, _, _) => person.may(:supply_effects))
@@ -476,7 +502,7 @@ pub State is saved_state.Stored {
     )
     proved require kept_properly_released
 
-    // A revision can bring two released recipes under a mark, and they stay. So this is only about
+    // Old data may have two released recipes under a mark, and they stay. So this is only about
     // those that enter the catalog.
     none_blocked = recipes.all_changes(before.recipes, (id, _, _) => {
       not after.is_released(id) or before.is_released(id) or after.blockers(id).is_empty()
@@ -509,6 +535,42 @@ pub State is saved_state.Stored {
     kept_stays_referred = tx.keeps_rule("a referral is never forgotten", stays_referred)
     proved require kept_stays_referred
 
+    // These four rules keep each decision on its recipe as it stood. A snapshot may be saved later
+    // than its decision, since upgrade.stet does that for old data.
+    marks_have_snapshots =
+      marks.all_changes(before.marks, (key, _, now) => marked_as.has(key) == (now is not none))
+    kept_marks_have_snapshots =
+      tx.keeps_rule("a mark is made and lifted along with its snapshots", marks_have_snapshots)
+    proved require kept_marks_have_snapshots
+
+    marks_stay_put = marked_as.all_changes(before.marked_as, (key, was, now) => {
+      snapshot = now else return not marks.has(key)
+      was is none and marks.has(key) and recipes.get(key.0)?.draft == snapshot.draft
+    })
+
+    kept_marks_stay_put =
+      tx.keeps_rule("a mark keeps its recipes as they stood, until it's lifted", marks_stay_put)
+    proved require kept_marks_stay_put
+
+    referrals_have_snapshots = history.all_changes(before.history, (key, _, now) => {
+      now?.step != :referred or referred_as.has(key)
+    })
+
+    kept_referrals_have_snapshots =
+      tx.keeps_rule("a referral is made along with its snapshot", referrals_have_snapshots)
+    proved require kept_referrals_have_snapshots
+
+    referrals_stay_put = referred_as.all_changes(before.referred_as, (key, was, now) => {
+      snapshot = now else return false
+      was is none
+        and history.get(key)?.step == :referred
+        and recipes.get(key.0)?.draft == snapshot.draft
+    })
+
+    kept_referrals_stay_put =
+      tx.keeps_rule("a referral keeps its recipe as it stood, for good", referrals_stay_put)
+    proved require kept_referrals_stay_put
+
     kept_history =
       tx.keeps_rule("history is only added to", history.all_old_rows(before.history, _ => false))
     proved require kept_history
@@ -539,8 +601,6 @@ pub State is saved_state.Stored {
       proved require if before.is_valid() { none_blocked and marks_fit }
 
       // No recipe enters the catalog beside one that a mark pairs it with, even through copies.
-      proof a_mark_goes_both_ways(after)
-      proof only_drafts_and_marks_matter(before, after)
       proved require if before.is_valid() {
         every id: Text, other: Text {
           if after.adds_to_catalog(before, id) and after.is_in_catalog(other) {
@@ -558,7 +618,7 @@ pub State is saved_state.Stored {
         }
       }
 
-      // Only the engineer releases a recipe that was referred, or any copy of one.
+      // Only the engineer releases a recipe that was referred, or a copy of one as it was referred.
       proved require every id: Text {
         if after.adds_to_catalog(before, id) and before.is_under_referral(id) {
           person.rank == Role.engineer.rank

@@ -169,6 +169,7 @@ test "a recipe is released by a reviewer, or by the engineer if it needs one" {
 
   referred.edit_recipe("r", recipe => recipe.was_referred = true)
   expect is_allowed(who, state => state.release("r"), referred) == (who == "erin")
+  referred.referred_as.insert(("r", "1"), referred.snapshot("r"))
   referred.recipes.insert("copy", by_ann("manual: lamp on, lamp on"))
   expect is_allowed(who, state => state.release("copy"), referred) == (who == "erin")
 
@@ -179,16 +180,31 @@ test "a recipe is released by a reviewer, or by the engineer if it needs one" {
 const a_mark = Mark { by: "rita", at: Moment.epoch(), note: "They clash." }
 
 fn State.mark_both(edit self) {
-  for key in [("r", "s"), ("s", "r")] { @marks.put(key, a_mark) }
+  for key in [("r", "s"), ("s", "r")] { @mark_one_way(key) }
+}
+
+fn State.mark_one_way(edit self, key: (Text, Text)) {
+  @marks.put(key, a_mark)
+  @marked_as.put(key, @snapshot(key.0))
+}
+
+fn State.lift_all(edit self) {
+  @marks.clear()
+  @marked_as.clear()
+}
+
+fn two_recipes() -> State {
+  var state = sample_state()
+  state.recipes.insert("s", by_ann("manual: lamp off"))
+  state
 }
 
 test "no recipe is released beside one that it's incompatible with" {
-  var state = sample_state()
-  state.recipes.insert("s", by_ann("manual: lamp off"))
+  var state = two_recipes()
   state.release("r")
   expect is_allowed("erin", next => next.mark_both(), state)
-  expect not is_allowed("erin", next => next.marks.put(("r", "s"), a_mark), state)
-  expect not is_allowed("erin", next => next.marks.put(("s", "s"), a_mark), state)
+  expect not is_allowed("erin", next => next.mark_one_way(("r", "s")), state)
+  expect not is_allowed("erin", next => next.mark_one_way(("s", "s")), state)
 
   var marked = copy state
   marked.mark_both()
@@ -201,10 +217,54 @@ test "no recipe is released beside one that it's incompatible with" {
 
 test "a mark is made by a reviewer, and lifted by the engineer" {
   who = each("ann", "rita", "erin", "boss")
-  var state = sample_state()
+  var state = two_recipes()
   expect is_allowed(who, next => next.mark_both(), state) == (who is "rita" | "erin")
   state.mark_both()
-  expect is_allowed(who, next => next.marks.clear(), state) == (who == "erin")
+  expect is_allowed(who, next => next.lift_all(), state) == (who == "erin")
+}
+
+test "a mark keeps its recipes as they stood, until it's lifted" {
+  var state = two_recipes()
+  key: (Text, Text) = ("r", "s")
+  other = Snapshot { draft: draft("manual: chime on") }
+  expect not is_allowed("erin", next => next.marked_as.put(key, next.snapshot("r")), state)
+  is_missing = each(true, false)
+  expect not is_allowed("erin", next => {
+    next.mark_both()
+    if is_missing { next.marked_as.remove(key) } else { next.marked_as.put(key, other) }
+  }, state)
+
+  state.mark_both()
+  state.edit_recipe("r", recipe => recipe.draft = other.draft)
+  expect not is_allowed("erin", next => next.marked_as.put(key, other), state)
+  expect not is_allowed("erin", next => next.marked_as.clear(), state)
+  expect not is_allowed("erin", next => next.marks.clear(), state)
+}
+
+test "a referral keeps its recipe as it stood, for good" {
+  var state = sample_state()
+  key: (Text, Text) = ("r", "1")
+  other = Snapshot { draft: draft("manual: chime on") }
+  entry = Entry {
+    step: each(Step.referred, :returned),
+    by: "rita",
+    at: Moment.epoch(),
+    note: "Hot",
+  }
+
+  expect is_allowed("rita", next => next.history.insert(key, entry)) == (entry.step is :returned)
+  for snapshot in [state.snapshot("r"), other] {
+    expect is_allowed("rita", next => {
+      next.history.insert(key, entry)
+      next.referred_as.insert(key, snapshot)
+    }) == (entry.step is :referred and snapshot != other)
+  }
+
+  state.history.insert(key, entry)
+  state.referred_as.insert(key, state.snapshot("r"))
+  state.edit_recipe("r", recipe => recipe.draft = other.draft)
+  expect not is_allowed("erin", next => next.referred_as.put(key, other), state)
+  expect not is_allowed("erin", next => next.referred_as.clear(), state)
 }
 
 test "a recipe leaves the catalog when the effects of its actions change" {

@@ -6,7 +6,7 @@
 // - B, `lamp off`, and D, `bell off`, which are both released.
 // - M, which was marked incompatible with B as `fan off`, returned, and revised to `bell off`.
 import json
-import server/scenarios { start }
+import server/scenarios { anonymous, start }
 import ./main
 import ./scenes { ListedCopy, approve, copies_in, log_in, refusal, report, rewrite, submit }
 
@@ -16,12 +16,15 @@ const old_files = embed "../test/old_data/"
 
 data Ids { a: Text, b: Text, d: Text, m: Text }
 
-fn with_old_data(scene: fn(Ids)) {
+fn with_old_data(has_faults: Bool = false, scene: fn(Ids)) {
   paths = old_files.map(file => "data/{file.0}")
   files = List.filled_by(paths.size, at => (paths[at][..], old_files[at].1))
   scenarios.run(main.main, autostart: false, files: files, () => {
     scenarios.move_clock(scenarios.day)  // The data was written in a scene, on its first morning.
-    start([])
+    if has_faults { simulate(() => start([])) } else { start([]) }
+
+    // A simulation's first start may return before the server listens.
+    expect scenarios.becomes_true(10s, () => anonymous().get("/healthz").end is :status(200))
     own = log_in("ann").get("/recipes")
     [a, b, d, m] = List.filled_by(4, at => own.text_at("items.{at}.id")) else panic("four")
     scene(Ids { a, b, d, m })
@@ -60,5 +63,15 @@ test "so does an old mark, which takes nothing out of the catalog" {
 
     expect log_in("erin").delete("/recipes/{b}/incompatible/{m}").status() == 204
     expect approve(rita, d).status() == 200
+  })
+}
+
+test "whatever fails as the server starts, the old decisions are kept" {
+  with_old_data(has_faults: true, Ids { a, m, .. } => {
+    (ann, rita) = (log_in("ann"), log_in("rita"))
+    for id in [a, m] { rewrite(ann, rita, id, "manual: bell on") }
+    expect refusal(approve(rita, submit(ann, "manual: fan on"))) == "403 needs_engineer"
+    expect refusal(approve(rita, submit(ann, "manual: bell off"))) == "409 incompatible"
+    expect approve(rita, submit(ann, "manual: fan off")).status() == 200
   })
 }

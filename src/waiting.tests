@@ -127,7 +127,7 @@ test "a loop and opposing commands don't need the engineer" {
   })
 }
 
-test "the queue counts a copy's referral, until that copy is revised" {
+test "the queue counts a copy's referral, however that copy is revised" {
   with_people((ann, rita, _) => {
     bo = sign_up("bo")
     (own, his) = (submit(ann, "manual: lamp on@den"), submit(bo, "manual: lamp on"))
@@ -136,7 +136,7 @@ test "the queue counts a copy's referral, until that copy is revised" {
     expect queued(rita, own) == true and queued(rita, other) == false
     expect send_back(rita, his).status() == 200 and queued(rita, own) == true
     expect revise(bo, his, "manual: lamp off").status() == 200
-    expect queued(rita, own) == false and queued(rita, other) == true
+    expect queued(rita, own) == true and queued(rita, other) == false
   })
 }
 
