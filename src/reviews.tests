@@ -1,6 +1,7 @@
 import server/scenarios
 import ./scenes {
-  hire, log_in, revise, send_back, send_on, sign_up, status_of, submit, with_server,
+  accept, hire, log_in, publish, report, revise, send_back, send_on, sign_up, status_of, submit,
+  with_plain_devices, with_server,
 }
 
 with scenarios
@@ -26,6 +27,24 @@ test "a returned recipe is revised by its author, who can read why" {
     expect List.filled_by(3, i => history.text_at("items.{i}.step"))
       == ["submitted", "returned", "revised"]
     expect history.text_at("items.1.note") == "Please look again."
+  })
+}
+
+test "a report has the note of each return, which doesn't change who may approve" {
+  with_plain_devices(() => {
+    (ann, rita, erin) = (sign_up("ann"), hire("rita", :reviewer), log_in("erin"))
+    a = publish(ann, rita, "lamp on: bell off")
+    expect report(rita, a).json_at("returns") == "[]"
+    for (staff, note) in [(erin, "Dangerous"), (rita, "Not changed")] {
+      expect send_back(staff, a, note).status() == 200
+      expect revise(ann, a, "lamp on: bell off").status() == 200
+    }
+
+    seen = report(rita, a)
+    expect seen.json_at("returns") == `["Dangerous","Not changed"]`
+    expect seen.json_at("needs_engineer") == "false"
+    expect report(rita, submit(ann, "lamp on: bell off")).json_at("returns") == "[]"
+    expect accept(rita, seen).status() == 200
   })
 }
 

@@ -71,7 +71,9 @@ pub fn revise(author: TestClient, id: Str, words: Str) -> Reply {
 
 pub const reason = `{"note":"Please look again."}`
 
-pub fn send_back(staff: TestClient, id: Str) -> Reply { staff.post("/recipes/{id}/return", reason) }
+pub fn send_back(staff: TestClient, id: Str, note: Str = "Please look again.") -> Reply {
+  staff.post("/recipes/{id}/return", json.object().put("note", note).finish())
+}
 
 pub fn send_on(staff: TestClient, id: Str, note: Str = "Please look again.") -> Reply {
   staff.post("/recipes/{id}/refer", json.object().put("note", note).finish())

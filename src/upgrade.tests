@@ -66,6 +66,12 @@ test "so does an old mark, which takes nothing out of the catalog" {
   })
 }
 
+test "a report has the returns from before the upgrade" {
+  with_old_data(
+    Ids { a, .. } => expect report(log_in("rita"), a).json_at("returns") == `["Too hot"]`
+  )
+}
+
 test "whatever fails as the server starts, the old decisions are kept" {
   with_old_data(has_faults: true, Ids { a, m, .. } => {
     (ann, rita) = (log_in("ann"), log_in("rita"))
