@@ -25,6 +25,7 @@ data Item {
   words: Text,
   place: Place = :waiting,
   referrals: List<Referral> = [],
+  returns: List<Text> = [],
   gains: List<Text> = [],
 }
 
@@ -236,10 +237,11 @@ test "the server agrees with a plain list of recipes" (
         world.items.map(one => one.place is :released and not may_have_chains.has(one.id))
       match Sim.below(if draws_rooms { 20 } else { 17 }) {
         0 | 15 | 16 => {
-          expect send_back(rita, item.id).status() == 200
-          words = world.random_words()
+          (staff, note) = (if Sim.below(2) == 0 { rita } else { erin }, "Returned at step {step}.")
+          expect send_back(staff, item.id, note).status() == 200
+          words = if Sim.below(4) == 0 { item.words } else { world.random_words() }
           expect revise(ann, item.id, words).status() == 200
-          world.items[at] = Item { ..item, words, place: :waiting }
+          world.items[at] = Item { ..item, words, place: :waiting, returns: item.returns + [note] }
         }
         1 => {
           may_refer = item.place is :released or item.referrals.is_empty()
@@ -304,6 +306,13 @@ test "the server agrees with a plain list of recipes" (
 
           expect (accept(if is_engineer { erin } else { rita }, earlier).status() == 200)
             == may_approve
+
+          // Nobody releases a recipe without having been shown why it was ever returned.
+          expect current.json_at("returns") == json.encode(item.returns)
+          if may_approve {
+            expect earlier.json_at("returns") == json.encode(item.returns)
+          }
+
           seen[at] = (current, world.behavior(item), world.felt_in(item), world.referrals(at))
           if may_approve { world.items[at].place = :released }
           if may_approve and is_engineer {
