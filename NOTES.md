@@ -7,7 +7,7 @@ None.
 1. No recipe with a possible chain to a lock or heater gets into the catalog without the safety
    engineer, however indirect the chain, and whatever rooms and spills it passes through.
 2. Of two recipes that are approved in parallel, the second is checked against the first. Nobody
-   releases a recipe with a warning or a referral that they weren't shown.
+   releases a recipe with a warning, a referral or a return that they weren't shown.
 3. Every possible loop, opposing command and chain to a lock or heater is reported, and each warning
    names the recipes and links involved.
 4. Two recipes that are marked incompatible are never both in the catalog. No approval releases a

@@ -26,6 +26,7 @@ pub data Report is Json {
   fingerprint: Text,
   needs_engineer: Bool,
   referrals: List<Text>,
+  returns: List<Text>,
   blocked_by: List<Text>,
   copies: List<ReviewedCopy>,
   links: List<Link>,
@@ -51,7 +52,8 @@ pub fn report_on(state: State, id: Str, recipe: Recipe) -> Report {
   claim result.warnings
     == report.warnings(state.behavior(id, recipe.draft), state.catalog_without(id), state.layout())
 
-  claim result.referrals == state.referrals(id)
+  claim result.referrals == state.notes(id, :referred)
+  claim result.returns == state.notes(id, :returned)
   claim result.blocked_by == state.blockers(id)
   claim result.copies == reviewed_copies(state, id)
 
@@ -75,7 +77,7 @@ pub fn report_on(state: State, id: Str, recipe: Recipe) -> Report {
   copies = reviewed_copies(state, id)
   judged = Judged {
     revision: recipe.revision,
-    referrals: state.referrals(id),
+    referrals: state.notes(id, :referred),
     referred_copies: referred_among(copies),
     behavior,
     also_in: spills_of(behavior, layout),
@@ -89,6 +91,7 @@ pub fn report_on(state: State, id: Str, recipe: Recipe) -> Report {
     needs_engineer: state.has_referral(id)
       or tracing.reaches_sensitive_device(behavior, catalog, layout),
     referrals: take judged.referrals,
+    returns: state.notes(id, :returned),
     blocked_by: state.blockers(id),
     copies,
     links: report.direct_links(behavior, catalog, layout),
@@ -143,7 +146,7 @@ fn spills_of(behavior: Behavior, layout: Layout) -> List<List<Name>> {
 
 // What an approver agrees to. It leaves out links that are part of no warning, and all but the
 // referrals of copies, so that two approvals get in each other's way only when there's something
-// new to judge.
+// new to judge. It needn't have the returns, since a returned recipe comes back as a new revision.
 data Judged is Json {
   revision: Int,
   referrals: List<Text>,

@@ -164,16 +164,16 @@ pub fn State.is_released(self, id: Str) -> Bool { @recipes.get(id)?.status == :r
 
 pub fn State.was_referred(self, id: Str) -> Bool { @recipes.get(id)?.was_referred == true }
 
-// The note of each referral of the recipe, oldest first.
-pub fn State.referrals(self, id: Str) -> List<Text> {
+// The note of each such step in the recipe's history, oldest first.
+pub fn State.notes(self, id: Str, step: Step) -> List<Text> {
   claim every key: (Text, Text) {
-    if key.0 == id and @history.row(key) is some(entry) and entry.step is :referred {
+    if key.0 == id and @history.row(key) is some(entry) and entry.step == step {
       result.has(entry.note)
     }
   }
 
   entries = @history.all().under(id).to_list()
-  entries.filter(row => row.1.step is :referred).map(row => row.1.note)
+  entries.filter(row => row.1.step == step).map(row => row.1.note)
 }
 
 fn State.catalog(self) -> List<Behavior> {
