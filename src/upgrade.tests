@@ -72,6 +72,14 @@ test "a report has the returns from before the upgrade" {
   )
 }
 
+test "an old account that's named by an email address can be made staff" {
+  with_old_data(_ => {
+    path = "/members/erin@example.com/role"
+    expect log_in("boss").put(path, scenes.role_body(:engineer)).status() == 204
+    expect log_in("erin@example.com").get("/queue").status() == 200
+  })
+}
+
 test "whatever fails as the server starts, the old decisions are kept" {
   with_old_data(has_faults: true, Ids { a, m, .. } => {
     (ann, rita) = (log_in("ann"), log_in("rita"))
