@@ -29,6 +29,7 @@ None.
 12. A recipe with the trigger and actions that were marked or referred is held to that decision,
     however the original was revised since.
 13. Revising one recipe never changes whether another can be approved, or by whom.
+14. Whoever can join can be appointed.
 
 ## Other rules
 - Every two recipes are taken to share one home and its devices, and any rise or fall may cross a

@@ -37,7 +37,9 @@ fn appoint(caller: Staff<Text>, request: Request, name: Str, appointment: Appoin
   database.write(request, caller, (_, tx) => {
     access.writer(tx).require_right(:appoint)
     error.check(appointment.role is not :admin, "an admin is added by the server's settings")
-    member = error.found(tx.members.by_name(name))
+
+    // No address is ever confirmed here, so `by_name` would miss every account that's named by one.
+    member = error.found(tx.members.any_by_name(name))
     members.set_role(edit tx, member.id, appointment.role.rank, members.as_staff(caller), database)
     http.empty(204)
   })
