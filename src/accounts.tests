@@ -1,6 +1,6 @@
 import json
-import server/scenarios { Reply, anonymous, as_user }
-import ./scenes { hire, role_body, sign_up, with_server }
+import server/scenarios { Reply, TestClient, anonymous, as_user }
+import ./scenes { hire, refusal, role_body, sign_up, with_server }
 
 test "only the admin appoints, and never another admin" with scenarios {
   with_server(() => {
@@ -52,5 +52,34 @@ test "whoever can join can be appointed" with scenarios {
       expect boss.put("/members/{name.percent_encode()}/role", role_body(:reviewer)).status() == 204
       expect as_user(name).with_login(joined).get("/queue").status() == 200
     }
+  })
+}
+
+fn restart_with_admin(name: Str) {
+  scenarios.start(["ADMIN_NAME={name}", "ADMIN_PASSWORD={name.lower_ascii()} password"])
+}
+
+fn give_role(by: TestClient, name: Str, role: Role) -> Reply {
+  by.put("/members/{name}/role", role_body(role))
+}
+
+test "the admin who is named at this start removes another, for good" with scenarios {
+  with_server(() => {
+    (boss, _) = (scenes.log_in("boss"), sign_up("ann"))
+    restart_with_admin("chief")
+    chief = scenes.log_in("chief")
+    for admin in [boss, chief] {
+      expect refusal(give_role(admin, "chief", :customer)) == "403 outranked"
+    }
+
+    expect give_role(chief, "boss", :customer).status() == 204
+    for is_named_again in [false, true] {
+      if is_named_again { restart_with_admin("boss") }
+      for client in [boss, scenes.log_in("boss")] {
+        expect give_role(client, "ann", :engineer).status() == 403
+      }
+    }
+
+    expect give_role(chief, "ann", :engineer).status() == 204
   })
 }
