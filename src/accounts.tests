@@ -1,4 +1,6 @@
 import json
+import sim
+import tasks
 import server/scenarios { Reply, TestClient, anonymous, as_user }
 import ./scenes { hire, refusal, role_body, sign_up, with_server }
 
@@ -81,5 +83,61 @@ test "the admin who is named at this start removes another, for good" with scena
     }
 
     expect give_role(chief, "ann", :engineer).status() == 204
+  })
+}
+
+type Length = Int where 20 <= it <= 40
+
+// Ann joins as a customer, and each of the others becomes an admin when ADMIN_NAME first names
+// them.
+test "roles change just as the admins may change them, whoever each start names" (length: Length)
+    with scenarios {
+  set_time_limit(5m)
+  with_server(() => {
+    var clients = Map.of_pairs([(Text("boss"), scenes.log_in("boss")), ("ann", sign_up("ann"))])
+    var roles = Map.of_pairs([(Text("boss"), Role.admin), ("ann", :customer)]), named = Text("boss")
+    for _ in 0..length {
+      if Sim.below(5) == 0 {
+        setting = ["boss", "chief", "Chief", "head@example.com", "ann", ""][Sim.below(6)]
+        restart_with_admin(setting)
+        named = setting.lower_ascii()
+        if named != "" and not roles.has(named) {
+          roles[named] = :admin
+          clients[named] = scenes.log_in(named)
+        }
+      }
+
+      (by, whom) = (sim.one_of(roles.keys()), sim.one_of(roles.keys()))
+      role = [Role.customer, :reviewer, :engineer][Sim.below(3)]
+      reply = give_role(clients[by], whom, role)
+      if roles[by] is not :admin {
+        expect reply.status() == 403
+      } else if whom == by or (roles[whom] is :admin and by != named) {
+        expect refusal(reply) == "403 outranked"
+      } else {
+        expect reply.status() == 204
+        roles[whom] = role
+      }
+
+      expect (clients[whom].get("/queue").status() == 200) == (roles[whom] is :reviewer | :engineer)
+    }
+  })
+}
+
+test "of two admins who remove each other at once, the named one stays" with scenarios {
+  with_server(() => {
+    (boss, ann) = (scenes.log_in("boss"), sign_up("ann"))
+    restart_with_admin("chief")
+    (chief, role) = (scenes.log_in("chief"), each(Role.customer, :engineer))
+    statuses = simulate(only: [], () => tasks.map_index(3, i => match i {
+      0 => give_role(chief, "boss", role).status()
+      1 => give_role(boss, "chief", role).status()
+      else => give_role(boss, "ann", :engineer).status()
+    }))
+
+    // Boss's appointment was saved before the removal, or not at all.
+    expect statuses[..2] == [204, 403]
+    expect (statuses[2], ann.get("/queue").status()) is (204, 200) | (403, 403)
+    expect [boss, chief].map(admin => give_role(admin, "ann", :reviewer).status()) == [403, 204]
   })
 }
