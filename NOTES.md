@@ -29,7 +29,7 @@ None.
 12. A recipe with the trigger and actions that were marked or referred is held to that decision,
     however the original was revised since.
 13. Revising one recipe never changes whether another can be approved, or by whom.
-14. Whoever can join can be appointed.
+14. Whoever can join can be appointed, and a removed admin can appoint nobody.
 
 ## Other rules
 - Every two recipes are taken to share one home and its devices, and any rise or fall may cross a
@@ -48,8 +48,10 @@ None.
   heater off.
 - Rooms are ignored in deciding which recipes are copies.
 - The admin is trusted. That account can't review or read others' unreleased recipes, but can appoint
-  any other, even a second of their own. Nor are staff stopped from approving a recipe that they
+  any that isn't an admin's, even a second of their own. Nor are staff stopped from approving a recipe that they
   submitted from another account.
+- If `ADMIN_NAME` isn't set, or names an account that isn't an admin, no admin can be removed until a
+  start that names one. Its case doesn't matter.
 - A warning names all of its recipes and links, even if that takes many megabytes.
 - A mark stays on its two recipes through their revisions, and is listed, recorded and lifted only on
   them. A mark on two copies pairs each of their copies with every other.

@@ -48,6 +48,15 @@ pub fn Person.require_right(self, right: Right) {
   }
 }
 
+// The id of the account that ADMIN_NAME named at this start, if there is one. It may not be an
+// admin's, since naming an account that exists doesn't change its role.
+pub data NamedAdmin { id: Text? }
+
+// The named admin may change anyone's role but their own, so there's always an admin left.
+pub fn Person.overrules(self, member_id: Str, named: NamedAdmin) -> Bool {
+  @may(:appoint) and named.id == @id and member_id != @id
+}
+
 pub fn Person.wrote(self, recipe: Recipe) -> Bool { recipe.author == @id }
 
 // A recipe that the person may not read gets 404, as if it didn't exist.

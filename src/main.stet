@@ -50,17 +50,18 @@ pub fn main() {
   http_config.validate(host)
   with saved_state.Store = database.open() {
     upgrade.add_missing_snapshots()
-    members.add_admin_from_env("ADMIN_NAME", "ADMIN_PASSWORD", database, role: Role.admin.rank)
-    cores.each(config.core_count(port), _ => {
-      http.serve(
-        host,
-        port,
-        http_config,
-        sign_in,
-        http.coded_errors,
-        add_routes,
-        store: database.upkeep(),
-      )
-    })
+    with settings.Given = settings.give(accounts.set_up_admin()) {
+      cores.each(config.core_count(port), _ => {
+        http.serve(
+          host,
+          port,
+          http_config,
+          sign_in,
+          http.coded_errors,
+          add_routes,
+          store: database.upkeep(),
+        )
+      })
+    }
   }
 }
