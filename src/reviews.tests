@@ -1,7 +1,7 @@
-import server/scenarios
+import server/scenarios { Reply, TestClient }
 import ./scenes {
-  accept, hire, log_in, publish, report, revise, send_back, send_on, sign_up, status_of, submit,
-  with_plain_devices, with_server,
+  accept, hire, log_in, publish, refusal, report, revise, send_back, send_on, sign_up, status_of,
+  submit, with_plain_devices, with_server,
 }
 
 with scenarios
@@ -45,6 +45,35 @@ test "a report has the note of each return, which doesn't change who may approve
     expect seen.json_at("needs_engineer") == "false"
     expect report(rita, submit(ann, "lamp on: bell off")).json_at("returns") == "[]"
     expect accept(rita, seen).status() == 200
+  })
+}
+
+fn decide(staff: TestClient, id: Str, verb: Str, revision: Int) -> Reply {
+  body = json.object().put("note", "It rings.").put("revision", revision)
+  staff.post("/recipes/{id}/{verb}", body.finish())
+}
+
+test "a return or a referral that's meant for another revision changes nothing" {
+  with_plain_devices(() => {
+    (ann, rita) = (sign_up("ann"), hire("rita", :reviewer))
+    a = submit(ann, "manual: bell on")
+    expect decide(rita, a, "return", 1).status() == 200
+    expect revise(ann, a, "manual: lamp on").status() == 200
+    expect scenes.approve(rita, a).status() == 200
+
+    history = ann.get("/recipes/{a}/history").body
+    for (verb, revision) in [("return", 1), ("refer", 1), ("refer", 3)] {
+      expect refusal(decide(rita, a, verb, revision)) == "409 wrong_revision"
+    }
+
+    expect ann.get("/catalog/{a}").status() == 200
+    expect ann.get("/recipes/{a}/history").body == history
+
+    expect decide(rita, a, "return", 2).status() == 200
+    expect refusal(decide(rita, a, "return", 1)) == "409 wrong_revision"
+    for again in [decide(rita, a, "return", 2), send_back(rita, a)] {
+      expect refusal(again) == "409 wrong_status"
+    }
   })
 }
 
