@@ -1,3 +1,4 @@
+import tasks
 import server/scenarios { Reply, TestClient }
 import ./scenes {
   accept, hire, log_in, publish, refusal, report, revise, send_back, send_on, sign_up, status_of,
@@ -48,8 +49,9 @@ test "a report has the note of each return, which doesn't change who may approve
   })
 }
 
-fn decide(staff: TestClient, id: Str, verb: Str, revision: Int) -> Reply {
-  body = json.object().put("note", "It rings.").put("revision", revision)
+fn decide(staff: TestClient, id: Str, verb: Str, revision: Int?) -> Reply {
+  var body = json.object().put("note", "It rings.")
+  if revision is some(number) { body = body.put("revision", number) }
   staff.post("/recipes/{id}/{verb}", body.finish())
 }
 
@@ -74,6 +76,50 @@ test "a return or a referral that's meant for another revision changes nothing" 
     for again in [decide(rita, a, "return", 2), send_back(rita, a)] {
       expect refusal(again) == "409 wrong_status"
     }
+  })
+}
+
+test "in any status, a decision applies to just the revision that it names, or any if it names none" {
+  (verb, status, present) = (each("return", "refer"), each(Status.all), each(1, 3))
+  with_plain_devices(() => {
+    (ann, rita) = (sign_up("ann"), hire("rita", :reviewer))
+    id = submit(ann, "manual: bell on")
+    for _ in 1..present { scenes.rewrite(ann, rita, id, "manual: bell on") }
+    match status {
+      :in_review => {}
+      :referred => expect send_on(rita, id).status() == 200
+      :returned => expect send_back(rita, id).status() == 200
+      :released => expect scenes.approve(rita, id).status() == 200
+    }
+
+    paths = ["", "/history", "/report"].map(rest => "/recipes/{id}{rest}")
+    before = paths.map(path => rita.get(path).body)
+    for other in [-1, 0, 1, 2, 3, 4, Int.max_value()].filter(number => number != present) {
+      expect refusal(decide(rita, id, verb, other)) == "409 wrong_revision"
+      expect paths.map(path => rita.get(path).body) == before
+    }
+
+    reply = decide(rita, id, verb, if each(true, false) { present } else { none })
+    if status is :returned or (status is :referred and verb == "refer") {
+      expect refusal(reply) == "409 wrong_status"
+    } else {
+      expect reply.text_at("status") == if verb == "refer" { "referred" } else { "returned" }
+    }
+  })
+}
+
+test "a return that's sent again while its recipe is revised never hits the new revision" {
+  with_plain_devices(() => {
+    (ann, rita) = (sign_up("ann"), hire("rita", :reviewer))
+    id = submit(ann, "manual: bell on")
+    expect decide(rita, id, "return", 1).status() == 200
+    statuses = simulate(only: [], () => tasks.map_index(3, i => match i {
+      0 => revise(ann, id, "manual: lamp on").status()
+      1 => decide(rita, id, "return", 1).status()
+      else => decide(rita, id, "refer", 1).status()
+    }))
+
+    expect statuses == [200, 409, 409] and status_of(ann, id) == "in_review"
   })
 }
 
