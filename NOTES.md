@@ -30,6 +30,7 @@ None.
     however the original was revised since.
 13. Revising one recipe never changes whether another can be approved, or by whom.
 14. Whoever can join can be appointed, and a removed admin can appoint nobody.
+15. A return or a referral that names a revision never hits another.
 
 ## Other rules
 - Every two recipes are taken to share one home and its devices, and any rise or fall may cross a
@@ -76,6 +77,8 @@ None.
 - Loops and opposing commands don't stop a reviewer from approving.
 - A recipe with a sensitive chain waits in `in_review` like any other, and the engineer can approve
   it there without a referral.
+- A `revision` of null counts as none. Any other whole number than the present one, even 0 or less,
+  gets `wrong_revision`.
 - Returning or referring a released recipe takes it out of the catalog. A pair can't be marked if that
   would cover two released recipes, so one has to be taken out first.
 - Correcting a device's kind or a state's effects sends the released recipes that have such an

@@ -5,7 +5,7 @@ import server/http { Request, Response, Staff }
 import server/verbs { Verbs }
 import ./access
 import ./paging { Listing, Wanted }
-import ./reviews { Reason }
+import ./reviews { Note }
 import ./state { database, Mark }
 
 pub fn add_routes(edit router: http.Router<Text>) {
@@ -31,6 +31,8 @@ fn list(caller: Staff<Text>, request: Request, id: Str, wanted: Wanted) -> Listi
     paging.listing(page)
   })
 }
+
+data Reason is Json { note: Note }
 
 fn mark_pair(
   caller: Staff<Text>,

@@ -8,7 +8,7 @@ import ./approval { Report }
 import ./consent { Approval }
 import ./paging { Listing, Wanted }
 import ./recipes { RecipeView }
-import ./state { database, State, Status }
+import ./state { database, Recipe, State, Status }
 
 pub fn add_routes(edit router: http.Router<Text>) {
   router.read("GET /queue", list_queue)
@@ -49,25 +49,40 @@ pub type Note = Text
   where not it.is_blank() and it.char_count() <= 2_000,
     "must be 1 to 2,000 characters, and not blank"
 
-pub data Reason is Json { note: Note }
+// A return or a referral. `revision` is the one that its sender read, if they say.
+data Decision is Json { note: Note, revision: Int? = none }
 
-fn return_to_author(caller: Staff<Text>, request: Request, id: Str, reason: Reason) -> Response {
+fn recipe_to_decide(state: State, reviewer: Person, id: Str, decision: Decision) -> Recipe {
+  recipe = reviewer.recipe_to_review(state, id)
+  if decision.revision is some(revision) and revision != recipe.revision {
+    fail error.conflict("that isn't its present revision, so read it again", code: "wrong_revision")
+  }
+
+  recipe
+}
+
+fn return_to_author(
+  caller: Staff<Text>,
+  request: Request,
+  id: Str,
+  decision: Decision,
+) -> Response {
   database.write(request, caller, (state, tx) => {
-    var recipe = access.writer(tx).recipe_to_review(state, id)
+    var recipe = recipe_to_decide(state, access.writer(tx), id, decision)
     if recipe.status is :returned {
       fail error.conflict("it's returned already", code: "wrong_status")
     }
 
     recipe.status = :returned
     state.recipes.put(id, recipe)
-    state.record(edit tx, id, :returned, reason.note)
+    state.record(edit tx, id, :returned, decision.note)
     http.json_of(200, recipes.view(id, recipe))
   })
 }
 
-fn refer(caller: Staff<Text>, request: Request, id: Str, reason: Reason) -> Response {
+fn refer(caller: Staff<Text>, request: Request, id: Str, decision: Decision) -> Response {
   database.write(request, caller, (state, tx) => {
-    var recipe = access.writer(tx).recipe_to_review(state, id)
+    var recipe = recipe_to_decide(state, access.writer(tx), id, decision)
     if recipe.status is :returned | :referred {
       fail error.conflict("it's with its author or the engineer already", code: "wrong_status")
     }
@@ -75,7 +90,7 @@ fn refer(caller: Staff<Text>, request: Request, id: Str, reason: Reason) -> Resp
     recipe.status = :referred
     recipe.was_referred = true
     state.recipes.put(id, recipe)
-    state.record_referral(edit tx, id, reason.note)
+    state.record_referral(edit tx, id, decision.note)
     http.json_of(200, recipes.view(id, recipe))
   })
 }

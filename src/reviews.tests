@@ -68,6 +68,11 @@ test "a return or a referral that's meant for another revision changes nothing" 
       expect refusal(decide(rita, a, verb, revision)) == "409 wrong_revision"
     }
 
+    for revision in ["1.5", `"2"`, "true"] {
+      body = `{"note":"It rings.","revision":` + revision + "}"
+      expect rita.post("/recipes/{a}/return", body).status() == 400
+    }
+
     expect ann.get("/catalog/{a}").status() == 200
     expect ann.get("/recipes/{a}/history").body == history
 
