@@ -13,7 +13,9 @@ import ./consent { Approval }
 import ./home { Name }
 import ./layout { Layout }
 import ./report { Link, Warning, warns_of }
-import ./state { Recipe, State, Status, a_harmless_recipe_adds_no_chain, the_search_agrees }
+import ./state {
+  Recipe, State, Status, a_harmless_recipe_adds_no_chain, others_among, the_search_agrees,
+}
 import ./tracing { Behavior, has_sensitive_chain }
 
 // Another recipe that's a released copy, or was a copy when it was marked or referred. `referrals`
@@ -109,9 +111,9 @@ fn reviewed_copies(state: State, id: Str) -> List<ReviewedCopy> {
   }
 
   referred = state.decisions_like(id, state.referred_as)
-  decided = (referred + state.decisions_like(id, state.marked_as)).map(key => key.0)
+  marked = state.decisions_like(id, state.marked_as)
   released = state.alike(id).filter(other => state.is_released(other))
-  others = Set.of(released + decided).keys().filter(other => other != id).sorted()
+  others = others_among(released + marked.map(key => key.0) + referred.map(key => key.0), id)
   prove every key in referred { key.0 == id or others.has(key.0) }
 
   referrals_of = referred.group_by(key => key.0)

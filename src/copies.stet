@@ -178,7 +178,14 @@ pub fn State.blockers(self, id: Str) -> List<Text> {
     (other != id and covered.has(other)) == @are_incompatible(id, other)
   }
 
-  Set.of(covered.filter(other => other != id and @is_released(other))).keys().sorted()
+  others_among(covered, id).filter(other => @is_released(other))
+}
+
+// Each of these but `id`, once and in order.
+pub fn others_among(ids: [Text], id: Str) -> List<Text> {
+  claim every other: Text { result.has(other) == (other != id and ids.has(other)) }
+
+  Set.of(ids).keys().filter(other => other != id).sorted()
 }
 
 // Two recipes in the catalog that a new mark on `a` and `b` would cover, if there are any.
