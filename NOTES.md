@@ -1,7 +1,8 @@
 # Notes
 
 ## Open questions
-None.
+1. Should a mark name the revisions that its sender read, as a return or a referral can? For now it
+   can't, so one that arrives after a revision is made on the new one, and covers that one's copies.
 
 ## Rules that must always hold
 1. No recipe with a possible chain to a lock or heater gets into the catalog without the safety
@@ -48,15 +49,16 @@ None.
 - Every command to a lock or heater is sensitive, in any room, even locking a door or turning a
   heater off.
 - Rooms are ignored in deciding which recipes are copies.
-- The admin is trusted. That account can't review or read others' unreleased recipes, but can appoint
-  any that isn't an admin's, even a second of their own. Nor are staff stopped from approving a recipe that they
-  submitted from another account.
+- The admin is trusted. That account can't review or read others' unreleased recipes, but can
+  appoint anyone who isn't an admin, even a second account of their own. Nor are staff stopped from
+  approving a recipe that they submitted from another account.
 - If `ADMIN_NAME` isn't set, or names an account that isn't an admin, no admin can be removed until a
   start that names one. Its case doesn't matter.
 - A warning names all of its recipes and links, even if that takes many megabytes.
 - A mark stays on its two recipes through their revisions, and is listed, recorded and lifted only on
   them. A mark on two copies pairs each of their copies with every other.
-- A pair that's marked can't be marked again, even after a revision, until the engineer lifts the mark.
+- A revision doesn't let a pair be marked again until the engineer lifts its mark, or a referred recipe
+  be referred again until it's released. To hold the new revision's copies, mark or refer one of them.
 - Referring or revising a recipe never takes another out of the catalog, and nor does an upgrade. So
   an earlier release's data may have two released recipes under a mark. Each one's `blocked_by` lists
   the other, and one that leaves the catalog can't go back beside the other.

@@ -84,7 +84,7 @@ test "a return or a referral that's meant for another revision changes nothing" 
   })
 }
 
-test "in any status, a decision applies to just the revision that it names, or any if it names none" {
+test "in any status, a decision applies to just the revision that it names, if it names one" {
   (verb, status, present) = (each("return", "refer"), each(Status.all), each(1, 3))
   with_plain_devices(() => {
     (ann, rita) = (sign_up("ann"), hire("rita", :reviewer))
