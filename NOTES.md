@@ -1,37 +1,30 @@
 # Notes
 
-## Open questions
-1. Should a mark name the revisions that its sender read, as a return or a referral can? For now it
-   can't, so one that arrives after a revision is made on the new one, and covers that one's copies.
+README.md explains the terms that are used here. There are no open questions.
 
 ## Rules that must always hold
 1. No recipe with a possible chain to a lock or heater gets into the catalog without the safety
    engineer, however indirect the chain, and whatever rooms and spills it passes through.
 2. Of two recipes that are approved in parallel, the second is checked against the first. Nobody
-   releases a recipe with a warning, a referral or a return that they weren't shown.
+   releases their own recipe, or one with a warning, a referral or a return that they weren't shown.
 3. Every possible loop, opposing command and chain to a lock or heater is reported, and each warning
-   names the recipes and links involved.
-4. Two recipes that are marked incompatible are never both in the catalog. No approval releases a
-   recipe beside one that a mark pairs it with, even through copies.
+   names the recipes and links involved. Leaving a room off a trigger or an action hides none.
+4. A mark or a referral covers its own recipe, and every copy of that recipe as it stood then, however
+   it was revised since. Two marked recipes are never both in the catalog, and no approval releases a
+   recipe beside one that a mark pairs it with. Only the engineer releases what a referral covers.
+   Revising one recipe never changes whether another can be approved, or by whom.
 5. What's in the catalog is what was reviewed. A recipe leaves it before it's edited, and when the
    effects of its actions change, or the rooms where they're felt. So no change to a room gives the
    catalog a chain, a loop or opposing commands that nobody reviewed.
-6. A recipe that was referred to the safety engineer is approved by nobody else, and nobody approves
-   their own. Only the engineer releases a copy of a recipe as it was referred, and only after being
-   shown that referral.
-7. Until my recipe is released, only the staff and I can read it, and only I can ever edit it.
-   Customers are told nothing of copies, not even that one of their own was referred.
-8. Whenever a released recipe gains a chain to a lock or heater, its history says so.
-9. Leaving a room off a trigger or an action never hides a chain, a loop or an opposing recipe.
-10. What a reviewer or the engineer sees of a waiting recipe's `needs_engineer` always agrees with
-    its report at that moment.
-11. Nobody is told that a waiting recipe with a possible chain to a lock or heater doesn't need the
-    engineer.
-12. A recipe with the trigger and actions that were marked or referred is held to that decision,
-    however the original was revised since.
-13. Revising one recipe never changes whether another can be approved, or by whom.
-14. Whoever can join can be appointed, and a removed admin can appoint nobody.
-15. A return or a referral that names a revision never hits another.
+6. Until a recipe is released, only its author, the reviewers and the engineer can read it, and only
+   its author can ever edit it. Customers are told nothing of copies, not even that a copy of their
+   own was referred.
+7. Whenever a released recipe gains a chain to a lock or heater, its history says so.
+8. What a reviewer or the engineer sees of a waiting recipe's `needs_engineer` always agrees with
+   its report at that moment. Nobody is told that a waiting recipe with a possible chain to a lock or
+   heater doesn't need the engineer.
+9. Whoever can join can be appointed, and a removed admin can appoint nobody.
+10. A return or a referral that names a revision never hits another.
 
 ## Other rules
 - Every two recipes are taken to share one home and its devices, and any rise or fall may cross a
