@@ -141,3 +141,14 @@ test "of two admins who remove each other at once, the named one stays" with sce
     expect [boss, chief].map(admin => give_role(admin, "ann", :reviewer).status()) == [403, 204]
   })
 }
+
+test "logging out ends just that token, even after a restart" with scenarios {
+  with_server(() => {
+    (first, second) = (sign_up("ann"), scenes.log_in("ann"))
+    expect first.post("/logout", "").status() == 204
+    for is_restarted in [false, true] {
+      if is_restarted { scenarios.start([]) }
+      expect [first, second].map(client => client.get("/recipes").status()) == [401, 200]
+    }
+  })
+}

@@ -56,3 +56,36 @@ test "a new kind recalls a device's recipes, a new state doesn't, and no state c
     expect erin.put("/devices/lamp", json.encode(lamp)).json_at("recalled") == json.encode([id])
   })
 }
+
+// A device with this many states, of which one has a name of this many letters.
+fn sized_device(states: Size, letters: Size) -> Text {
+  names = ["a".repeat(letters)] + List.filled_by(states - 1, i => Text("{i}"))
+  `{"kind":"other","states":` + json.encode(Map.of(names, name => (name, List<Int>()))) + "}"
+}
+
+test "a device has up to 50 states, whose names have up to 40 letters" {
+  scenes.with_plain_devices(() => {
+    erin = log_in("erin")
+    expect erin.put("/devices/dial", sized_device(states: 51, letters: 1)).status() == 400
+    expect erin.put("/devices/dial", sized_device(states: 1, letters: 41)).status() == 400
+    expect erin.put("/devices/dial", sized_device(states: 50, letters: 40)).status() == 200
+  })
+}
+
+fn lamp_that_raises(quantities: [Str]) -> Text {
+  effects =
+    quantities.map(name => json.object().put("quantity", name).put("direction", "rises").finish())
+  `{"kind":"other","states":{"off":[],"on":[` + effects.join(",") + "]}}"
+}
+
+test "reordering a state's effects recalls nothing, and removing one does" {
+  scenes.with_plain_devices(() => {
+    (ann, rita, erin) = (sign_up("ann"), hire("rita", :reviewer), log_in("erin"))
+    expect erin.put("/devices/lamp", lamp_that_raises(["light", "temperature"])).status() == 200
+    a = publish(ann, rita, "manual: lamp on")
+    expect erin.put("/devices/lamp", lamp_that_raises(["temperature", "light"])).json_at("recalled")
+      == "[]"
+    expect erin.put("/devices/lamp", lamp_that_raises(["light"])).json_at("recalled")
+      == json.encode([a])
+  })
+}

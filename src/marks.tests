@@ -148,3 +148,29 @@ test "moving a recipe to another room escapes no mark" {
     expect refused.status() == 409 and refused.text_at("error") == "incompatible"
   })
 }
+
+test "a pair is marked just once, and a history notes the mark, its lifting and what follows" {
+  with_plain_devices(() => {
+    (ann, rita, erin) = (sign_up("ann"), hire("rita", :reviewer), log_in("erin"))
+    (a, b) = (submit(ann, "manual: lamp on"), submit(ann, "manual: lamp off"))
+    expect mark(rita, a, b, "They flicker").status() == 204
+    expect scenes.refusal(mark(rita, b, a)) == "409 already_marked"
+    listed = rita.get("/recipes/{b}/incompatible")
+    expect listed.int_at("items.size") == 1 and listed.text_at("items.0.other") == a
+    expect listed.text_at("items.0.note") == "They flicker"
+
+    expect erin.delete("/recipes/{a}/incompatible/{b}").status() == 204
+    sent =
+      json.object().put("fingerprint", report(rita, a).text_at("fingerprint")).put("note", "Fine")
+    expect rita.post("/recipes/{a}/approve", sent.finish()).status() == 200
+    expect erin.put("/devices/lamp", `{"kind":"heater","states":{"on":[],"off":[]}}`).status()
+      == 200
+    expect scenes.history(ann, a).map(entry => "{entry.step.name}: {entry.note}") == [
+      "submitted: ",
+      "marked: Incompatible with {b}.",
+      "unmarked: No longer incompatible with {b}.",
+      "approved: Fine",
+      "recalled: The description of lamp has changed.",
+    ]
+  })
+}

@@ -141,3 +141,26 @@ test "a manual or timed trigger has no room, and nor does a device's effect" {
     expect erin.put("/devices/blinds", blinds).status() == 400
   })
 }
+
+// A recipe with this many characters in each of its texts, and this many actions.
+fn sized_recipe(title: Size = 1, description: Size = 0, actions: Size = 1) -> Text {
+  action = `{"device":"heater","state":"on"}`
+  warm_up
+    .replace("Warm up", "é".repeat(title))
+    .replace(`"description":"`, `"description":"` + "é".repeat(description))
+    .replace(action, List.filled(actions, Text(action)).join(","))
+}
+
+test "a recipe has up to 10 actions, and its texts' limits count characters and not bytes" {
+  with_server(() => {
+    ann = sign_up("ann")
+    for (largest, too_large) in [
+      (sized_recipe(title: 120), sized_recipe(title: 121)),
+      (sized_recipe(description: 2_000), sized_recipe(description: 2_001)),
+      (sized_recipe(actions: 10), sized_recipe(actions: 11)),
+    ] {
+      expect ann.post("/recipes", largest).status() == 201
+      expect ann.post("/recipes", too_large).status() == 400
+    }
+  })
+}

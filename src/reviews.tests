@@ -149,3 +149,30 @@ test "customers and the admin don't review" {
     }
   })
 }
+
+test "a note has up to 2,000 characters" {
+  with_plain_devices(() => {
+    (ann, rita) = (sign_up("ann"), hire("rita", :reviewer))
+    id = submit(ann, "manual: lamp on")
+    expect send_back(rita, id, "é".repeat(2_001)).status() == 400
+    expect send_back(rita, id, "é".repeat(2_000)).status() == 200
+  })
+}
+
+test "the queue comes in pages of 50, and refuses an unknown status or size of page" {
+  with_plain_devices(() => {
+    (ann, rita) = (sign_up("ann"), hire("rita", :reviewer))
+    ids = List.filled_by(51, _ => submit(ann, "manual: lamp on"))
+    first = rita.get("/queue")
+    second = rita.get("/queue?from={first.text_at("next")}")
+    expect ids_in(first) == ids[..50] and ids_in(second) == ids[50..]
+    expect second.json_at("next") == "null"
+    for query in ["limit=0", "limit=201", "status=waiting"] {
+      expect rita.get("/queue?{query}").status() == 400
+    }
+  })
+}
+
+fn ids_in(page: Reply) -> List<Text> {
+  List.filled_by(page.int_at("items.size"), at => page.text_at("items.{at}.id"))
+}

@@ -78,3 +78,15 @@ test "each referral is shown to just the copies that it covers, and outdates jus
     expect refusal(accept(erin, seen_f)) == "409 report_changed"
   })
 }
+
+test "a mark that arrives after a revision is made on the new one" {
+  with_plain_devices(() => {
+    (ann, rita) = (sign_up("ann"), hire("rita", :reviewer))
+    (b, a) = (publish(ann, rita, "manual: lamp off"), submit(ann, "manual: lamp on"))
+    expect rita.post("/recipes/{a}/return", `{"note":"No.","revision":null}`).status() == 200
+    expect scenes.revise(ann, a, "manual: fan on").status() == 200
+    expect mark(rita, a, b).status() == 204
+    expect refusal(approve(rita, submit(ann, "manual: fan on"))) == "409 incompatible"
+    expect approve(rita, submit(ann, "manual: lamp on")).status() == 200
+  })
+}

@@ -100,14 +100,19 @@ pub fn publish(author: TestClient, staff: TestClient, words: Str) -> Text {
   id
 }
 
-pub fn mark(staff: TestClient, id: Str, other: Str) -> Reply {
-  staff.put("/recipes/{id}/incompatible/{other}", reason)
+pub fn mark(staff: TestClient, id: Str, other: Str, note: Str = "Please look again.") -> Reply {
+  staff.put("/recipes/{id}/incompatible/{other}", json.object().put("note", note).finish())
+}
+
+pub fn history(client: TestClient, id: Str) -> List<EntryView> {
+  json.decode<Listing<EntryView>>(client.get("/recipes/{id}/history?limit=200").body).items
 }
 
 // Who made each `gained_chain` entry in the recipe's history, and its note.
 pub fn gained_chains(client: TestClient, id: Str) -> List<(Text, Text)> {
-  history = json.decode<Listing<EntryView>>(client.get("/recipes/{id}/history?limit=200").body)
-  history.items.filter(entry => entry.step is :gained_chain).map(entry => (entry.by, entry.note))
+  history(client, id)
+    .filter(entry => entry.step is :gained_chain)
+    .map(entry => (entry.by, entry.note))
 }
 
 // An item of a report's `copies`.
