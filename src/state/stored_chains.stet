@@ -262,28 +262,6 @@ pub spec fn State.acts_as_in(self, before: State, id: Str) -> Bool {
     }
 }
 
-// One of its actions names the room, and has an effect on one of the quantities.
-spec fn State.has_effect_on(self, draft: Draft, name: Str, quantities: [Quantity]) -> Bool {
-  any action in draft.actions, effect: Effect {
-    action.room is some(room)
-      and room == name
-      and @has_effect(action, effect)
-      and quantities.has(effect.quantity)
-  }
-}
-
-// One of its actions names the room, and has an effect that `later` spills to other rooms.
-pub spec fn State.is_moved_by(self, id: Str, name: Str, earlier: Room, later: Room) -> Bool {
-  @recipes.contents().get(id) is some(recipe)
-    and any action in recipe.draft.actions, effect: Effect, spill: Spill {
-      action.room is some(room)
-        and room == name
-        and @has_effect(action, effect)
-        and spill.quantity == effect.quantity
-        and earlier.spills.has(spill) != later.spills.has(spill)
-    }
-}
-
 // Whatever is in the catalog acts as it did, and whatever is new there had no chain.
 pub spec fn State.adds_only_harmless_recipes_to(self, before: State) -> Bool {
   every id: Text {

@@ -1,0 +1,84 @@
+// Which released recipes go back for review when a device or a room is described anew.
+part of state
+
+// The released recipes whose actions would be traced differently if this device were `later`.
+pub fn State.outdated(self, name: Str, earlier: Device, later: Device) -> List<Text> {
+  claim every id: Text {
+    result.has(id)
+      == (@recipes.row(id) is some(recipe)
+        and recipe.status is :released
+        and recipe.draft.is_changed_by(name, earlier, later))
+  }
+
+  released = @recipes.all_with_key(it => it.status, Status.released.name).to_list()
+  released.filter(row => row.1.draft.is_changed_by(name, earlier, later)).map(row => row.0)
+}
+
+// One of its actions names the room, and has an effect on one of the quantities.
+spec fn State.has_effect_on(self, draft: Draft, name: Str, quantities: [Quantity]) -> Bool {
+  any action in draft.actions, effect: Effect {
+    action.room is some(room)
+      and room == name
+      and @has_effect(action, effect)
+      and quantities.has(effect.quantity)
+  }
+}
+
+// One of its actions names the room, and has an effect that `later` spills to other rooms.
+pub spec fn State.is_moved_by(self, id: Str, name: Str, earlier: Room, later: Room) -> Bool {
+  @recipes.contents().get(id) is some(recipe)
+    and any action in recipe.draft.actions, effect: Effect, spill: Spill {
+      action.room is some(room)
+        and room == name
+        and @has_effect(action, effect)
+        and spill.quantity == effect.quantity
+        and earlier.spills.has(spill) != later.spills.has(spill)
+    }
+}
+
+// The released recipes whose effects would be felt elsewhere if this room were `later`.
+pub fn State.felt_elsewhere(self, name: Str, earlier: Room, later: Room) -> List<Text> {
+  claim every id: Text {
+    result.has(id) == (@is_in_catalog(id) and @is_moved_by(id, name, earlier, later))
+  }
+
+  claim result.is_empty() == every id: Text {
+    not (@is_in_catalog(id) and @is_moved_by(id, name, earlier, later))
+  }
+
+  changed = earlier.changes_in(later)
+  prove every id: Text {
+    @is_moved_by(id, name, earlier, later)
+      == (@recipes.row(id) is some(recipe) and @has_effect_on(recipe.draft, name, changed))
+  }
+
+  released = @recipes.all_with_key(it => it.status, Status.released.name).to_list()
+  released.filter(row => @affects(row.1.draft, name, changed)).map(row => row.0)
+}
+
+fn State.affects(self, draft: Draft, room: Str, quantities: [Quantity]) -> Bool {
+  claim result == @has_effect_on(draft, room, quantities)
+
+  draft.actions.any(action => {
+    action.room is some(name)
+      and name == room
+      and @command(action).effects.any(effect => quantities.has(effect.quantity))
+  })
+}
+
+// Sends these recipes back for review.
+pub fn State.recall(edit self, ids: [Text]) {
+  claim every id: Text {
+    @recipes.row(id)
+      == if ids.has(id) and (old self).recipes.row(id) is some(recipe) {
+        some(Recipe { ..recipe, status: recipe.queue() })
+      } else {
+        (old self).recipes.row(id)
+      }
+  }
+
+  for id in ids {
+    was_found = @recipes.update(id, recipe => recipe.status = recipe.queue())
+    if not was_found { panic("it was just listed") }
+  }
+}
