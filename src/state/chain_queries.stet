@@ -69,10 +69,22 @@ pub fn State.record_gains(edit self, edit tx: Tx, ids: [Text], approved: Str) {
     if (old self).history.row(key) is some(entry) { @history.row(key) == entry }
   }
 
+  claim every key: (Text, Text) {
+    if @history.row(key) is some(entry) {
+      entry.step is :gained_chain or (old self).history.row(key) == entry
+    }
+  }
+
   note = "Now reaches a lock or heater through {approved}."
   for id in ids {
     invariant every key: (Text, Text) {
       if (old self).history.row(key) is some(entry) { @history.row(key) == entry }
+    }
+
+    invariant every key: (Text, Text) {
+      if @history.row(key) is some(entry) {
+        entry.step is :gained_chain or (old self).history.row(key) == entry
+      }
     }
 
     @record(edit tx, id, :gained_chain, note)
