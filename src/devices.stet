@@ -77,7 +77,7 @@ fn save(edit state: State, name: Str, device: Device) -> List<Text> {
       )
     }
 
-    recalled = state.outdated(name, earlier, device)
+    recalled = state.outdated_by_device(name, earlier, device)
   }
 
   state.devices.put(name, device)

@@ -212,6 +212,6 @@ pub fn Draft.rooms(self) -> List<Name> {
 }
 
 // Whether one of its actions would mean something else if the device `name` were `later`.
-pub fn Draft.is_changed_by(self, name: Str, earlier: Device, later: Device) -> Bool {
+pub fn Draft.is_outdated_by_device(self, name: Str, earlier: Device, later: Device) -> Bool {
   @actions.any(action => action.device == name and not earlier.acts_like(later, action.state))
 }

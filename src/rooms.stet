@@ -48,7 +48,7 @@ fn save(edit state: State, name: Str, room: Room) -> List<Text> {
     result.has(id)
       == ((old state).rooms.row(name) is some(earlier)
         and (old state).is_in_catalog(id)
-        and (old state).is_moved_by(id, name, earlier, room))
+        and (old state).is_outdated_by_room(id, name, earlier, room))
   }
 
   claim every id: Text {
@@ -69,14 +69,16 @@ fn save(edit state: State, name: Str, room: Room) -> List<Text> {
 
   claim if (old state).rooms.row(name) is some(earlier) {
     every id: Text {
-      not (state.is_in_catalog(id) and state.is_moved_by(id, name, earlier, room))
+      not (state.is_in_catalog(id) and state.is_outdated_by_room(id, name, earlier, room))
     }
   }
 
   claim if (old state).rooms.has(name) { state.adds_no_chain_to(old state) }
 
   var recalled = List<Text>()
-  if state.rooms.get(name) is some(earlier) { recalled = state.felt_elsewhere(name, earlier, room) }
+  if state.rooms.get(name) is some(earlier) {
+    recalled = state.outdated_by_room(name, earlier, room)
+  }
 
   state.rooms.put(name, room)
   state.recall(recalled)

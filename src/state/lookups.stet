@@ -49,7 +49,17 @@ pub fn State.notes(self, id: Str, step: Step) -> List<Text> {
   }
 
   entries = @history.all().under(id).to_list()
-  entries.filter(row => row.1.step == step).map(row => row.1.note)
+  entries.filter(((_, entry)) => entry.step == step).map(((_, entry)) => entry.note)
+}
+
+// Each recipe in the catalog, after its id.
+fn State.released(self) -> List<(Text, Recipe)> {
+  claim every (id, recipe) in result { @recipes.row(id) == recipe and recipe.status is :released }
+  claim every id: Text {
+    if @recipes.row(id) is some(recipe) and recipe.status is :released { result.has((id, recipe)) }
+  }
+
+  @recipes.all_with_key(it => it.status, Status.released.name).to_list()
 }
 
 fn State.catalog(self) -> List<Behavior> {
@@ -60,8 +70,7 @@ fn State.catalog(self) -> List<Behavior> {
     }
   }
 
-  released = @recipes.all_with_key(it => it.status, Status.released.name).to_list()
-  released.map(row => @behavior(row.0, row.1.draft))
+  @released().map(((id, recipe)) => @behavior(id, recipe.draft))
 }
 
 // What the recipe with this id is checked against: every other recipe in the catalog.
@@ -86,6 +95,6 @@ pub fn State.catalog_without(self, id: Str) -> List<Behavior> {
 
   claim @is_catalog_without(id, result)
 
-  released = @recipes.all_with_key(it => it.status, Status.released.name).to_list()
-  released.filter(row => row.0 != id).map(row => @behavior(row.0, row.1.draft))
+  others = @released().filter(((other, _)) => other != id)
+  others.map(((other, recipe)) => @behavior(other, recipe.draft))
 }

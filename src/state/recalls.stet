@@ -1,17 +1,43 @@
-// Which released recipes go back for review when a device or a room is described anew.
+// A new description of a device or a room *outdates* a recipe if it changes what that recipe's
+// actions do, or where they're felt. A released one is then *recalled*, and goes back for review.
 part of state
 
 // The released recipes whose actions would be traced differently if this device were `later`.
-pub fn State.outdated(self, name: Str, earlier: Device, later: Device) -> List<Text> {
+pub fn State.outdated_by_device(self, name: Str, earlier: Device, later: Device) -> List<Text> {
   claim every id: Text {
     result.has(id)
       == (@recipes.row(id) is some(recipe)
         and recipe.status is :released
-        and recipe.draft.is_changed_by(name, earlier, later))
+        and recipe.draft.is_outdated_by_device(name, earlier, later))
   }
 
-  released = @recipes.all_with_key(it => it.status, Status.released.name).to_list()
-  released.filter(row => row.1.draft.is_changed_by(name, earlier, later)).map(row => row.0)
+  @released_ids_where(draft => draft.is_outdated_by_device(name, earlier, later))
+}
+
+// The released recipes whose effects would be felt elsewhere if this room were `later`.
+pub fn State.outdated_by_room(self, name: Str, earlier: Room, later: Room) -> List<Text> {
+  claim every id: Text {
+    result.has(id) == (@is_in_catalog(id) and @is_outdated_by_room(id, name, earlier, later))
+  }
+
+  changed = earlier.changes_in(later)
+  prove every id: Text {
+    @is_outdated_by_room(id, name, earlier, later)
+      == (@recipes.row(id) is some(recipe) and @has_effect_on(recipe.draft, name, changed))
+  }
+
+  @released_ids_where(draft => @affects(draft, name, changed))
+}
+
+fn State.released_ids_where(self, is_wanted: fn(Draft) -> Bool) -> List<Text> {
+  claim every id: Text {
+    result.has(id)
+      == (@recipes.row(id) is some(recipe)
+        and recipe.status is :released
+        and is_wanted(recipe.draft))
+  }
+
+  @released().filter(((_, recipe)) => is_wanted(recipe.draft)).map(((id, _)) => id)
 }
 
 // One of its actions names the room, and has an effect on one of the quantities.
@@ -25,7 +51,13 @@ spec fn State.has_effect_on(self, draft: Draft, name: Str, quantities: [Quantity
 }
 
 // One of its actions names the room, and has an effect that `later` spills to other rooms.
-pub spec fn State.is_moved_by(self, id: Str, name: Str, earlier: Room, later: Room) -> Bool {
+pub spec fn State.is_outdated_by_room(
+  self,
+  id: Str,
+  name: Str,
+  earlier: Room,
+  later: Room,
+) -> Bool {
   @recipes.contents().get(id) is some(recipe)
     and any action in recipe.draft.actions, effect: Effect, spill: Spill {
       action.room is some(room)
@@ -34,26 +66,6 @@ pub spec fn State.is_moved_by(self, id: Str, name: Str, earlier: Room, later: Ro
         and spill.quantity == effect.quantity
         and earlier.spills.has(spill) != later.spills.has(spill)
     }
-}
-
-// The released recipes whose effects would be felt elsewhere if this room were `later`.
-pub fn State.felt_elsewhere(self, name: Str, earlier: Room, later: Room) -> List<Text> {
-  claim every id: Text {
-    result.has(id) == (@is_in_catalog(id) and @is_moved_by(id, name, earlier, later))
-  }
-
-  claim result.is_empty() == every id: Text {
-    not (@is_in_catalog(id) and @is_moved_by(id, name, earlier, later))
-  }
-
-  changed = earlier.changes_in(later)
-  prove every id: Text {
-    @is_moved_by(id, name, earlier, later)
-      == (@recipes.row(id) is some(recipe) and @has_effect_on(recipe.draft, name, changed))
-  }
-
-  released = @recipes.all_with_key(it => it.status, Status.released.name).to_list()
-  released.filter(row => @affects(row.1.draft, name, changed)).map(row => row.0)
 }
 
 fn State.affects(self, draft: Draft, room: Str, quantities: [Quantity]) -> Bool {

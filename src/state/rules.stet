@@ -52,7 +52,7 @@ fn device_rules(before: State, after: State, edit tx: Tx) {
 
   as_reviewed = after.devices.all_changes(before.devices, (name, was, now) => {
     (some(earlier), some(later)) = (was, now) else return true
-    after.outdated(name, earlier, later).is_empty()
+    after.outdated_by_device(name, earlier, later).is_empty()
   })
 
   kept_as_reviewed =
@@ -80,7 +80,7 @@ fn room_rules(before: State, after: State, edit tx: Tx) {
 
   as_reviewed = after.rooms.all_changes(before.rooms, (name, was, now) => {
     (some(earlier), some(later)) = (was, now) else return true
-    after.felt_elsewhere(name, earlier, later).is_empty()
+    after.outdated_by_room(name, earlier, later).is_empty()
   })
 
   kept_as_reviewed = tx.keeps_rule(
