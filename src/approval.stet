@@ -14,7 +14,8 @@ import ./home { Name }
 import ./layout { Layout }
 import ./report { Link, Warning, warns_of }
 import ./state {
-  Recipe, State, Status, a_harmless_recipe_adds_no_chain, others_among, the_search_agrees,
+  EntryKey, Recipe, State, Status, recipe_of, a_harmless_recipe_adds_no_chain, others_among,
+  the_search_agrees,
 }
 import ./tracing { Behavior, has_sensitive_chain }
 
@@ -62,7 +63,7 @@ pub fn report_on(state: State, id: Str, recipe: Recipe) -> Report {
   // What's hashed is a text from which the revision, referrals and warnings can be read back.
   claim result.fingerprint == codec.hex(
     sha256.sha256(
-      Judged {
+      Fingerprinted {
         revision: recipe.revision,
         referrals: result.referrals,
         referred_copies: referred_among(result.copies),
@@ -77,7 +78,7 @@ pub fn report_on(state: State, id: Str, recipe: Recipe) -> Report {
   layout = state.layout()
   proof if state.recipes.row(id) == recipe { the_search_agrees(state, behavior, catalog, layout) }
   copies = reviewed_copies(state, id)
-  judged = Judged {
+  agreed = Fingerprinted {
     revision: recipe.revision,
     referrals: state.notes(id, :referred),
     referred_copies: referred_among(copies),
@@ -89,40 +90,47 @@ pub fn report_on(state: State, id: Str, recipe: Recipe) -> Report {
   Report {
     id,
     revision: recipe.revision,
-    fingerprint: judged.fingerprint(),
+    fingerprint: agreed.fingerprint(),
     needs_engineer: state.has_referral(id)
       or tracing.reaches_sensitive_device(behavior, catalog, layout),
-    referrals: take judged.referrals,
+    referrals: take agreed.referrals,
     returns: state.notes(id, :returned),
     blocked_by: state.blockers(id),
     copies,
     links: report.direct_links(behavior, catalog, layout),
-    warnings: take judged.warnings,
+    warnings: take agreed.warnings,
   }
 }
 
 fn reviewed_copies(state: State, id: Str) -> List<ReviewedCopy> {
-  claim every key: (Text, Text) {
-    if key.0 != id
-        and state.was_judged_like(id, state.referred_as, key)
+  claim every key: EntryKey {
+    if recipe_of(key) != id
+        and state.is_copy_of_snapshot(id, state.referred_as, key)
         and state.history.row(key) is some(entry) {
-      any listed in result { listed.id == key.0 and listed.referrals.has(entry.note) }
+      any listed in result {
+        listed.id == recipe_of(key) and listed.referrals.has(entry.note)
+      }
     }
   }
 
-  referred = state.decisions_like(id, state.referred_as)
-  marked = state.decisions_like(id, state.marked_as)
+  referred = state.snapshots_copied_by(id, state.referred_as)
+  marked = state.snapshots_copied_by(id, state.marked_as)
   released = state.alike(id).filter(other => state.is_released(other))
-  others = others_among(released + marked.map(key => key.0) + referred.map(key => key.0), id)
-  prove every key in referred { key.0 == id or others.has(key.0) }
+  others = others_among(
+    released + marked.map(pair => recipe_of(pair)) + referred.map(key => recipe_of(key)),
+    id,
+  )
+  prove every key in referred { recipe_of(key) == id or others.has(recipe_of(key)) }
 
-  referrals_of = referred.group_by(key => key.0)
-  prove every key in referred { referrals_of.get(key.0) is some(keys) and keys.has(key) }
+  referrals_of = referred.group_by(key => recipe_of(key))
+  prove every key in referred {
+    referrals_of.get(recipe_of(key)) is some(keys) and keys.has(key)
+  }
 
   others.map(other => reviewed_copy(state, other, referrals_of.get(other) else []))
 }
 
-fn reviewed_copy(state: State, id: Str, referrals: [(Text, Text)]) -> ReviewedCopy {
+fn reviewed_copy(state: State, id: Str, referrals: [EntryKey]) -> ReviewedCopy {
   claim result.id == id and every key in referrals {
     state.history.row(key) is some(entry) and result.referrals.has(entry.note)
   }
@@ -149,7 +157,7 @@ fn spills_of(behavior: Behavior, layout: Layout) -> List<List<Name>> {
 // What an approver agrees to. It leaves out links that are part of no warning, and all but the
 // referrals of copies, so that two approvals get in each other's way only when there's something
 // new to judge. It needn't have the returns, since a returned recipe comes back as a new revision.
-data Judged is Json {
+data Fingerprinted is Json {
   revision: Int,
   referrals: List<Text>,
   referred_copies: List<(Text, List<Text>)>,
@@ -158,10 +166,10 @@ data Judged is Json {
   warnings: List<Warning>,
 }
 
-fn Judged.fingerprint(self) -> Text { codec.hex(sha256.sha256(@encoded())) }
+fn Fingerprinted.fingerprint(self) -> Text { codec.hex(sha256.sha256(@encoded())) }
 
-fn Judged.encoded(self) -> Text {
-  claim json.try_decode<Judged>(result) == self
+fn Fingerprinted.encoded(self) -> Text {
+  claim json.try_decode<Fingerprinted>(result) == self
 
   json.encode(self)
 }

@@ -6,7 +6,7 @@ import server/verbs { Verbs }
 import ./access
 import ./paging { Listing, Wanted }
 import ./reviews { Note }
-import ./state { database, Mark }
+import ./state { database }
 
 pub fn add_routes(edit router: http.Router<Text>) {
   router.read("GET /recipes/:id/incompatible", list)
@@ -49,15 +49,7 @@ fn mark_pair(
     }
 
     if state.released_pair(id, other) is some((a, b)) { return both_released(a, b) }
-
-    // The note may describe the other author's recipe, so it's kept out of the histories.
-    mark = Mark { by: tx.user_id, at: tx.now, note: reason.note }
-    for (a, b) in [(id, other), (other, id)] {
-      state.marks.insert((a, b), mark)
-      state.marked_as.insert((a, b), state.snapshot(a))
-      state.record(edit tx, a, :marked, "Incompatible with {b}.")
-    }
-
+    state.record_mark(edit tx, id, other, reason.note)
     http.empty(204)
   })
 }
@@ -74,12 +66,7 @@ fn lift(caller: Staff<Text>, request: Request, id: Str, other: Str) -> Response 
   database.write(request, caller, (state, tx) => {
     access.writer(tx).require_right(:lift_mark)
     if not state.marks.has((id, other)) { fail error.not_found() }
-    for (a, b) in [(id, other), (other, id)] {
-      state.marks.remove((a, b))
-      state.marked_as.remove((a, b))
-      state.record(edit tx, a, :unmarked, "No longer incompatible with {b}.")
-    }
-
+    state.lift_mark(edit tx, id, other)
     http.empty(204)
   })
 }

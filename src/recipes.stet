@@ -8,7 +8,7 @@ import ./approval
 import ./home { Draft }
 import ./paging { Listing, Wanted }
 import ./rooms { unknown_room }
-import ./state { database, Entry, Recipe, State, Status, Step }
+import ./state { database, Entry, EntryKey, Recipe, State, Status, Step, recipe_of }
 
 pub fn add_routes(edit router: http.Router<Text>) {
   router.write("POST /recipes", submit)
@@ -202,8 +202,8 @@ pub fn history_for(state: State, reader: Person, id: Str, wanted: Wanted) -> Lis
 
   claim if succeeds {
     every item in result.items {
-      any key: (Text, Text) {
-        key.0 == id and state.history.row(key) is some(entry) and item == entry_view(entry)
+      any key: EntryKey {
+        recipe_of(key) == id and state.history.row(key) is some(entry) and item == entry_view(entry)
       }
     }
   }

@@ -49,12 +49,12 @@ pub type Note = Text
   where not it.is_blank() and it.char_count() <= 2_000,
     "must be 1 to 2,000 characters, and not blank"
 
-// A return or a referral. `revision` is the one that its sender read, if they say.
-data Decision is Json { note: Note, revision: Int? = none }
+// `revision` is the one that its sender read, if they say.
+data ReturnOrReferral is Json { note: Note, revision: Int? = none }
 
-fn recipe_to_decide(state: State, reviewer: Person, id: Str, decision: Decision) -> Recipe {
+fn recipe_at_revision(state: State, reviewer: Person, id: Str, sent: ReturnOrReferral) -> Recipe {
   recipe = reviewer.recipe_to_review(state, id)
-  if decision.revision is some(revision) and revision != recipe.revision {
+  if sent.revision is some(revision) and revision != recipe.revision {
     fail error.conflict("that isn't its present revision, so read it again", code: "wrong_revision")
   }
 
@@ -65,24 +65,24 @@ fn return_to_author(
   caller: Staff<Text>,
   request: Request,
   id: Str,
-  decision: Decision,
+  sent: ReturnOrReferral,
 ) -> Response {
   database.write(request, caller, (state, tx) => {
-    var recipe = recipe_to_decide(state, access.writer(tx), id, decision)
+    var recipe = recipe_at_revision(state, access.writer(tx), id, sent)
     if recipe.status is :returned {
       fail error.conflict("it's returned already", code: "wrong_status")
     }
 
     recipe.status = :returned
     state.recipes.put(id, recipe)
-    state.record(edit tx, id, :returned, decision.note)
+    state.record(edit tx, id, :returned, sent.note)
     http.json_of(200, recipes.view(id, recipe))
   })
 }
 
-fn refer(caller: Staff<Text>, request: Request, id: Str, decision: Decision) -> Response {
+fn refer(caller: Staff<Text>, request: Request, id: Str, sent: ReturnOrReferral) -> Response {
   database.write(request, caller, (state, tx) => {
-    var recipe = recipe_to_decide(state, access.writer(tx), id, decision)
+    var recipe = recipe_at_revision(state, access.writer(tx), id, sent)
     if recipe.status is :returned | :referred {
       fail error.conflict("it's with its author or the engineer already", code: "wrong_status")
     }
@@ -90,7 +90,7 @@ fn refer(caller: Staff<Text>, request: Request, id: Str, decision: Decision) -> 
     recipe.status = :referred
     recipe.was_referred = true
     state.recipes.put(id, recipe)
-    state.record_referral(edit tx, id, decision.note)
+    state.record_referral(edit tx, id, sent.note)
     http.json_of(200, recipes.view(id, recipe))
   })
 }

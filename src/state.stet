@@ -3,7 +3,9 @@
 part state/chain_queries
 part state/copies
 part state/lookups
+part state/marks
 part state/recalls
+part state/referrals
 part state/rules
 part state/stored_chains
 
@@ -72,13 +74,24 @@ pub data Mark { by: Text, at: Moment, note: Text }
 // A recipe as it stood when it was marked or referred.
 pub data Snapshot { draft: Draft }
 
-// Each key begins with the recipe's id.
-pub type Snapshots = store.Table<(Text, Text), Snapshot, store.InMemory, SnapshotIndexes>
+// The ids of two recipes.
+pub type Pair = (Text, Text)
+
+// The id of a recipe, and then that of an entry in its history. Later entries have later ids.
+pub type EntryKey = (Text, Text)
+
+// The Pair of a mark, or the EntryKey of a referral.
+pub type SnapshotKey = (Text, Text)
+
+// The id of the recipe that a key belongs to. For a Pair, that's its first.
+pub fn recipe_of(key: SnapshotKey) -> Text { key.0 }
+
+pub type Snapshots = store.Table<SnapshotKey, Snapshot, store.InMemory, SnapshotIndexes>
 
 pub data SnapshotIndexes { shape: store.Index<Text> }
 
-pub SnapshotIndexes is store.Indexes<(Text, Text), Snapshot> {
-  fn add_keys(edit self, _key: (Text, Text), snapshot: Snapshot) {
+pub SnapshotIndexes is store.Indexes<SnapshotKey, Snapshot> {
+  fn add_keys(edit self, _key: SnapshotKey, snapshot: Snapshot) {
     @shape.add(snapshot.draft.shape_key())
   }
 }
@@ -87,8 +100,8 @@ pub type State {
   pub devices: store.Table<Text, Device> = store.Table(),
   pub rooms: store.Table<Text, Room> = store.Table(),
   pub recipes: store.Table<Text, Recipe, store.InMemory, RecipeIndexes> = store.Table(),
-  pub history: store.Table<(Text, Text), Entry> = store.Table(),  // by recipe, and then in order
-  pub marks: store.Table<(Text, Text), Mark> = store.Table(),  // Each pair is here in both orders.
+  pub history: store.Table<EntryKey, Entry> = store.Table(),
+  pub marks: store.Table<Pair, Mark> = store.Table(),  // Each pair is here in both orders.
   pub marked_as: Snapshots = store.Table(),  // under the keys of `marks`
   pub referred_as: Snapshots = store.Table(),  // under the key of each referral in `history`
 
@@ -102,12 +115,6 @@ pub const database = saved_state.Database<State>.new()
 
 pub fn State.record(edit self, edit tx: Tx, id: Str, step: Step, note: Str = "") {
   @history.insert((id, tx.new_id()), Entry { step, by: tx.user_id, at: tx.now, note })
-}
-
-pub fn State.record_referral(edit self, edit tx: Tx, id: Str, note: Str) {
-  key = (Text(id), tx.new_id())
-  @history.insert(key, Entry { step: :referred, by: tx.user_id, at: tx.now, note })
-  @referred_as.insert(key, @snapshot(id))
 }
 
 pub fn State.snapshot(self, id: Str) -> Snapshot {

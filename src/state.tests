@@ -183,9 +183,9 @@ fn State.mark_both(edit self) {
   for key in [("r", "s"), ("s", "r")] { @mark_one_way(key) }
 }
 
-fn State.mark_one_way(edit self, key: (Text, Text)) {
+fn State.mark_one_way(edit self, key: Pair) {
   @marks.put(key, a_mark)
-  @marked_as.put(key, @snapshot(key.0))
+  @marked_as.put(key, @snapshot(recipe_of(key)))
 }
 
 fn State.lift_all(edit self) {
@@ -225,7 +225,7 @@ test "a mark is made by a reviewer, and lifted by the engineer" {
 
 test "a mark keeps its recipes as they stood, until it's lifted" {
   var state = two_recipes()
-  key: (Text, Text) = ("r", "s")
+  key: Pair = ("r", "s")
   other = Snapshot { draft: draft("manual: chime on") }
   expect not is_allowed("erin", next => next.marked_as.put(key, next.snapshot("r")), state)
   is_missing = each(true, false)
@@ -243,7 +243,7 @@ test "a mark keeps its recipes as they stood, until it's lifted" {
 
 test "a referral keeps its recipe as it stood, for good" {
   var state = sample_state()
-  key: (Text, Text) = ("r", "1")
+  key: EntryKey = ("r", "1")
   other = Snapshot { draft: draft("manual: chime on") }
   entry = Entry {
     step: each(Step.referred, :returned),

@@ -76,7 +76,7 @@ fn are_alike(a: Str, b: Str) -> Bool {
   first.trigger == second.trigger and Set.of(first.actions) == Set.of(second.actions)
 }
 
-// What's covered by a decision on the recipe `at`, which then stood as `words`.
+// What's covered by a mark or a referral on the recipe `at`, which then stood as `words`.
 fn World.covered(self, at: Int, words: Str) -> List<Item> {
   @items.filter(item => item.id == @items[at].id or are_alike(item.words, words))
 }

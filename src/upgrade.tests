@@ -80,7 +80,7 @@ test "an old account that's named by an email address can be made staff" {
   })
 }
 
-test "whatever fails as the server starts, the old decisions are kept" {
+test "whatever fails as the server starts, the old marks and referrals are kept" {
   with_old_data(has_faults: true, Ids { a, m, .. } => {
     (ann, rita) = (log_in("ann"), log_in("rita"))
     for id in [a, m] { rewrite(ann, rita, id, "manual: bell on") }

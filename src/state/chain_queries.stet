@@ -65,11 +65,11 @@ pub fn State.gained_chains(self, before: State) -> List<Text> {
 // Tells each recipe's history that it gained a chain when `approved` was released.
 pub fn State.record_gains(edit self, edit tx: Tx, ids: [Text], approved: Str) {
   claim every id in ids { @records_gain(old self, id, tx.user_id) }
-  claim every key: (Text, Text) {
+  claim every key: EntryKey {
     if (old self).history.row(key) is some(entry) { @history.row(key) == entry }
   }
 
-  claim every key: (Text, Text) {
+  claim every key: EntryKey {
     if @history.row(key) is some(entry) {
       entry.step is :gained_chain or (old self).history.row(key) == entry
     }
@@ -77,11 +77,11 @@ pub fn State.record_gains(edit self, edit tx: Tx, ids: [Text], approved: Str) {
 
   note = "Now reaches a lock or heater through {approved}."
   for id in ids {
-    invariant every key: (Text, Text) {
+    invariant every key: EntryKey {
       if (old self).history.row(key) is some(entry) { @history.row(key) == entry }
     }
 
-    invariant every key: (Text, Text) {
+    invariant every key: EntryKey {
       if @history.row(key) is some(entry) {
         entry.step is :gained_chain or (old self).history.row(key) == entry
       }

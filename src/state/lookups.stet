@@ -38,12 +38,10 @@ pub fn State.layout(self) -> Layout {
 
 pub fn State.is_released(self, id: Str) -> Bool { @recipes.get(id)?.status == :released }
 
-pub fn State.was_referred(self, id: Str) -> Bool { @recipes.get(id)?.was_referred == true }
-
 // The note of each such step in the recipe's history, oldest first.
 pub fn State.notes(self, id: Str, step: Step) -> List<Text> {
-  claim every key: (Text, Text) {
-    if key.0 == id and @history.row(key) is some(entry) and entry.step == step {
+  claim every key: EntryKey {
+    if recipe_of(key) == id and @history.row(key) is some(entry) and entry.step == step {
       result.has(entry.note)
     }
   }

@@ -219,7 +219,9 @@ fn mark_rules(before: State, after: State, edit tx: Tx) {
   // An old mark may be given its snapshot later, as upgrade.stet does.
   snapshots_stay = after.marked_as.all_changes(before.marked_as, (key, was, now) => {
     snapshot = now else return not after.marks.has(key)
-    was is none and after.marks.has(key) and after.recipes.get(key.0)?.draft == snapshot.draft
+    was is none
+      and after.marks.has(key)
+      and after.recipes.get(recipe_of(key))?.draft == snapshot.draft
   })
 
   kept_snapshots_stay =
@@ -248,7 +250,7 @@ fn referral_rules(before: State, after: State, edit tx: Tx) {
     snapshot = now else return false
     was is none
       and after.history.get(key)?.step == :referred
-      and after.recipes.get(key.0)?.draft == snapshot.draft
+      and after.recipes.get(recipe_of(key))?.draft == snapshot.draft
   })
 
   kept_snapshots_stay =
@@ -351,6 +353,20 @@ fn promises(before: State, after: State, tx: Tx) {
   proved require if before.is_valid() and not after.adds_no_chain_to(before) {
     access.writer(tx).rank == Role.engineer.rank
       and any id: Text { after.adds_to_catalog(before, id) and before.has_chain(id) }
+  }
+}
+
+spec fn State.revises(self, before: State, id: Str) -> Bool {
+  before.recipes.contents().get(id) is some(earlier)
+    and @recipes.contents().get(id)?.draft != earlier.draft
+}
+
+// Referrals leave the recipe to the engineer, and marks keep it out of the catalog, just as they
+// did.
+spec fn State.holds_as_in(self, before: State, id: Str) -> Bool {
+  @is_under_referral(id) == before.is_under_referral(id) and every other: Text {
+    (@is_in_catalog(other) and @are_incompatible(id, other))
+      == (before.is_in_catalog(other) and before.are_incompatible(id, other))
   }
 }
 

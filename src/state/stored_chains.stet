@@ -225,8 +225,8 @@ pub spec fn State.gives_chain(self, before: State, id: Str) -> Bool {
 
 // The recipe's history has a new `gained_chain` entry by this person.
 pub spec fn State.records_gain(self, before: State, id: Str, by: Str) -> Bool {
-  any key: (Text, Text) {
-    key.0 == id
+  any key: EntryKey {
+    recipe_of(key) == id
       and before.history.contents().get(key) is none
       and @history.contents().get(key) is some(entry)
       and entry.step is :gained_chain
