@@ -352,7 +352,8 @@ test "one search finds each waiting recipe that the model gives a chain" (
   (devices, rooms) = (random_devices(are_corrected), random_rooms())
   recipes = numbered(List.filled_by(size + 5, _ => random_words(has_rooms)), devices)
   (waiting, catalog) = (recipes[..5], recipes[5..])
-  expect tracing.with_chains_through(waiting, catalog, layout_of(rooms))
+  found = tracing.recipes_with_chains(catalog, waiting, layout_of(rooms))
+  expect found.filter(recipe => waiting.has(recipe))
     == waiting.filter(recipe => expected([recipe] + catalog, rooms).has("sensitive_chain"))
 }
 

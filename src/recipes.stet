@@ -90,7 +90,8 @@ pub fn with_needs(state: State, reader: Person, views: [RecipeView]) -> List<Rec
     Set.of(waiting.filter(id => state.was_referred(id)))
   }
 
-  chained = state.with_chains(waiting.filter(id => not referred.has(id)))
+  to_trace = waiting.filter(id => not referred.has(id))
+  chained = if to_trace.is_empty() { Set<Text>() } else { state.ids_with_chains(to_trace) }
   views.map(item => {
     if item.status is :returned | :released { return item }
     RecipeView { ..item, needs_engineer: referred.has(item.id) or chained.has(item.id) }

@@ -89,8 +89,8 @@ fn linked_to(sources: [Event], groups: Steps, heading: Heading, layout: Layout) 
   }
 
   sources.flat_map(from => {
-    alike = groups.get(from.anywhere())?.keys() else []
-    alike.filter(to => heading.links(from, to, layout))
+    in_any_room = groups.get(from.anywhere())?.keys() else []
+    in_any_room.filter(to => heading.links(from, to, layout))
   })
 }
 
@@ -319,37 +319,30 @@ pub fn leading_to(
   involved
 }
 
-// The recipes that have a chain to a lock or heater, all found by one search.
-pub fn with_sensitive_chains(catalog: [Behavior], layout: Layout) -> List<Behavior> {
+// Every recipe that has a chain to a lock or heater, among the catalog's and the waiting ones. A
+// waiting recipe is no link in another's chain, so one search of the catalog does for them all.
+pub fn recipes_with_chains(
+  catalog: [Behavior],
+  waiting: [Behavior],
+  layout: Layout,
+) -> List<Behavior> {
   claim every recipe: Behavior {
-    result.has(recipe) == (catalog.has(recipe) and has_sensitive_chain(recipe, catalog, layout))
+    result.has(recipe)
+      == ((catalog.has(recipe) or waiting.has(recipe))
+        and has_sensitive_chain(recipe, catalog, layout))
   }
 
-  found = leading_to(catalog, layout, recipe => recipe.is_sensitive())
+  var chained = leading_to(catalog, layout, recipe => recipe.is_sensitive())
   prove every recipe in catalog {
-    found.has(recipe) == has_sensitive_chain(recipe, catalog, layout)
+    chained.has(recipe) == has_sensitive_chain(recipe, catalog, layout)
   } by {
     a_sensitive_chain_has_an_end(recipe, catalog, layout)
   }
 
-  found
-}
-
-// Those of `recipes` that have a chain to a lock or heater. They're no links in each other's
-// chains, so one search of the catalog does for them all.
-pub fn with_chains_through(
-  recipes: [Behavior],
-  catalog: [Behavior],
-  layout: Layout,
-) -> List<Behavior> {
-  claim every recipe: Behavior {
-    result.has(recipe) == (recipes.has(recipe) and has_sensitive_chain(recipe, catalog, layout))
-  }
-
-  chained = with_sensitive_chains(catalog, layout)
+  if waiting.is_empty() { return chained }
   triggers = by_what_happens(chained.map(next => next.trigger))
   prove every next in chained { has_step(triggers, next.trigger.anywhere(), next.trigger) }
-  prove every recipe in recipes {
+  prove every recipe in waiting {
     has_sensitive_chain(recipe, catalog, layout)
       == (recipe.is_sensitive() or any trigger: Event {
         has_step(triggers, trigger.anywhere(), trigger) and sets_off(recipe, trigger, layout)
@@ -358,5 +351,8 @@ pub fn with_chains_through(
     a_sensitive_chain_has_a_start(recipe, catalog, layout)
   }
 
-  recipes.filter(recipe => recipe.is_sensitive() or recipe.sets_off_any(triggers, layout))
+  chained += waiting.filter(
+    recipe => recipe.is_sensitive() or recipe.sets_off_any(triggers, layout)
+  )
+  chained
 }

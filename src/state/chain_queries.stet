@@ -9,19 +9,6 @@ fn State.reaches_sensitive_device(self, id: Str, recipe: Recipe) -> Bool {
   tracing.reaches_sensitive_device(behavior, catalog, layout)
 }
 
-fn State.released_with_chains(self) -> Set<Text> {
-  claim every id: Text { result.has(id) == (@is_in_catalog(id) and @has_chain(id)) }
-
-  (catalog, layout) = (@catalog(), @layout())
-  prove every recipe in catalog {
-    has_sensitive_chain(recipe, catalog, layout) == @has_chain(recipe.id)
-  } by {
-    the_search_agrees(self, recipe, catalog, layout)
-  }
-
-  Set.of(tracing.with_sensitive_chains(catalog, layout).map(recipe => recipe.id))
-}
-
 fn State.behaviors(self, ids: [Text]) -> List<Behavior> {
   claim every recipe in result { @describes(recipe) and ids.has(recipe.id) }
   claim every id in ids {
@@ -31,22 +18,26 @@ fn State.behaviors(self, ids: [Text]) -> List<Behavior> {
   ids.map(id => @behavior(id, @recipes.get(id)?.draft else panic("it was just listed")))
 }
 
-// Those of these recipes that have a chain to a lock or heater.
-pub fn State.with_chains(self, ids: [Text]) -> Set<Text> {
-  claim every id: Text { result.has(id) == (ids.has(id) and @has_chain(id)) }
+// Every recipe that has a chain to a lock or heater, among the catalog's and these waiting ones.
+pub fn State.ids_with_chains(self, waiting: [Text]) -> Set<Text> {
+  claim every id: Text {
+    result.has(id) == ((@is_in_catalog(id) or waiting.has(id)) and @has_chain(id))
+  }
 
-  if ids.is_empty() { return Set() }
-  (recipes, catalog, layout) = (@behaviors(ids), @catalog(), @layout())
-  prove every recipe in recipes {
+  (catalog, others, layout) = (@catalog(), @behaviors(waiting), @layout())
+  prove every recipe in catalog + others {
     has_sensitive_chain(recipe, catalog, layout) == @has_chain(recipe.id)
   } by {
     the_search_agrees(self, recipe, catalog, layout)
   }
 
-  found = tracing.with_chains_through(recipes, catalog, layout)
-  prove every recipe in found { ids.has(recipe.id) and @has_chain(recipe.id) }
-  prove every id in ids {
-    if @has_chain(id) {
+  found = tracing.recipes_with_chains(catalog, others, layout)
+  prove every recipe in found {
+    (@is_in_catalog(recipe.id) or waiting.has(recipe.id)) and @has_chain(recipe.id)
+  }
+
+  prove every id: Text {
+    if (@is_in_catalog(id) or waiting.has(id)) and @has_chain(id) {
       any recipe in found { recipe.id == id }
     }
   }
@@ -58,8 +49,10 @@ pub fn State.with_chains(self, ids: [Text]) -> Set<Text> {
 pub fn State.gained_chains(self, before: State) -> List<Text> {
   claim every id: Text { result.has(id) == @gives_chain(before, id) }
 
-  had_chains = before.released_with_chains()
-  @released_with_chains().keys().filter(id => before.is_released(id) and not had_chains.has(id))
+  had_chains = before.ids_with_chains(waiting: [])
+  @ids_with_chains(waiting: [])
+    .keys()
+    .filter(id => before.is_released(id) and not had_chains.has(id))
 }
 
 // Tells each recipe's history that it gained a chain when `approved` was released.
