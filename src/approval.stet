@@ -91,7 +91,7 @@ pub fn report_on(state: State, id: Str, recipe: Recipe) -> Report {
     id,
     revision: recipe.revision,
     fingerprint: agreed.fingerprint(),
-    needs_engineer: state.has_referral(id)
+    needs_engineer: state.is_covered_by_referral(id)
       or tracing.reaches_sensitive_device(behavior, catalog, layout),
     referrals: take agreed.referrals,
     returns: state.notes(id, :returned),
@@ -115,7 +115,7 @@ fn reviewed_copies(state: State, id: Str) -> List<ReviewedCopy> {
 
   referred = state.snapshots_copied_by(id, state.referred_as)
   marked = state.snapshots_copied_by(id, state.marked_as)
-  released = state.alike(id).filter(other => state.is_released(other))
+  released = state.recipe_and_copies(id).filter(other => state.is_released(other))
   others = others_among(
     released + marked.map(pair => recipe_of(pair)) + referred.map(key => recipe_of(key)),
     id,

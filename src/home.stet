@@ -146,14 +146,15 @@ spec fn Draft.does(self, deed: Deed) -> Bool {
   any action in @actions { action.deed() == deed }
 }
 
-// They have the same trigger and the same set of actions, but for their rooms.
-pub spec fn Draft.is_like(self, other: Draft) -> Bool {
+// They have the same trigger and the same set of actions, but for their rooms. This is for claims,
+// and `matches` is what runs.
+pub spec fn Draft.is_copy_of(self, other: Draft) -> Bool {
   @trigger.anywhere() == other.trigger.anywhere()
     and every deed: Deed { @does(deed) == other.does(deed) }
 }
 
 pub fn Draft.matches(self, other: Draft) -> Bool {
-  claim result == @is_like(other)
+  claim result == @is_copy_of(other)
 
   @trigger.anywhere() == other.trigger.anywhere()
     and @has_actions_of(other)
@@ -185,7 +186,7 @@ fn Draft.shape(self) -> Shape {
 pub fn one_of_each(drafts: [Draft]) -> List<Draft> {
   claim every kept in result { drafts.has(kept) }
   claim every draft in drafts {
-    any kept in result { kept.is_like(draft) }
+    any kept in result { kept.is_copy_of(draft) }
   }
 
   Map.of(drafts, draft => (draft.shape(), draft)).values()
@@ -195,7 +196,7 @@ pub fn one_of_each(drafts: [Draft]) -> List<Draft> {
 pub fn Draft.shape_key(self) -> Text { json.encode(@shape()) }
 
 pub proof fn copies_share_a_key(a: Draft, b: Draft) {
-  require a.is_like(b)
+  require a.is_copy_of(b)
   claim a.shape_key() == b.shape_key()
 
   same_members_sorted(a.shape().actions, b.shape().actions, (x, y) => x < y)

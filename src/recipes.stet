@@ -85,7 +85,7 @@ pub fn with_needs(state: State, reader: Person, views: [RecipeView]) -> List<Rec
 
   // Customers are told nothing of copies, so for them only the recipe's own referral counts.
   referred = if reader.may(:review) {
-    state.with_referrals(waiting)
+    state.ids_covered_by_referral(waiting)
   } else {
     Set.of(waiting.filter(id => state.was_referred(id)))
   }

@@ -346,10 +346,10 @@ fn shortest_chain(nearest_first: [Behavior], end: Behavior, layout: Layout) -> L
   }
 
   // Each group keeps that order, so its first match is the nearest.
-  alike = first_cause.keys().group_by(event => event.anywhere())
+  in_any_room = first_cause.keys().group_by(event => event.anywhere())
   var chain: List<Text> = [end.id], trigger = end.trigger
   while chain[chain.size - 1] != nearest_first[0].id {
-    cause = alike[trigger.anywhere()].first_where(event => layout.carries(event, trigger))
+    cause = in_any_room[trigger.anywhere()].first_where(event => layout.carries(event, trigger))
       else panic("something sets it off")
     earlier = nearest_first[first_cause[cause]]
     chain.push(earlier.id)
@@ -386,12 +386,14 @@ fn links_from(
     }
   }
 
-  alike = listeners.map(recipe => (recipe.trigger, recipe.id)).group_by(it => it.0.anywhere())
+  listening: Listeners = listeners
+    .map(recipe => (recipe.trigger, recipe.id))
+    .group_by(((trigger, _)) => trigger.anywhere())
   var links = Map<Event, Link>()
   for command, recipes in takers {
     Setting { device, state, .. } = command.setting
     for event in command.events() {
-      edit link = links.get_or_insert_by(event, () => link_for(event, alike, layout))
+      edit link = links.get_or_insert_by(event, () => link_for(event, listening, layout))
       if is_wanted(command, link) {
         link.caused_by.push(Cause { device, state, recipes: copy recipes })
       }
@@ -415,8 +417,8 @@ fn link_for(event: Event, listeners: Listeners, layout: Layout) -> Link {
   var link = Link { event, caused_by: [], triggers: [] }
   rooms = layout.also_in(event)
   if rooms.size > 0 { link.also_in = rooms }
-  if listeners.get(event.anywhere()) is some(alike) {
-    for (trigger, id) in alike {
+  if listeners.get(event.anywhere()) is some(in_any_room) {
+    for (trigger, id) in in_any_room {
       if layout.carries(event, trigger) { link.triggers.push(id) }
     }
   }

@@ -71,14 +71,14 @@ fn without_rooms(words: Str) -> Text {
   plain
 }
 
-fn are_alike(a: Str, b: Str) -> Bool {
+fn are_copies(a: Str, b: Str) -> Bool {
   (first, second) = (samples.draft(without_rooms(a)), samples.draft(without_rooms(b)))
   first.trigger == second.trigger and Set.of(first.actions) == Set.of(second.actions)
 }
 
 // What's covered by a mark or a referral on the recipe `at`, which then stood as `words`.
 fn World.covered(self, at: Int, words: Str) -> List<Item> {
-  @items.filter(item => item.id == @items[at].id or are_alike(item.words, words))
+  @items.filter(item => item.id == @items[at].id or are_copies(item.words, words))
 }
 
 // Each pair of recipes that the mark on `a` and `b` covers.
@@ -140,9 +140,9 @@ fn World.listed_copies(self, at: Int) -> List<ListedCopy> {
     }
 
     referrals = @notes_covering(at, other)
-    if (item.place is :released and are_alike(item.words, @items[at].words))
+    if (item.place is :released and are_copies(item.words, @items[at].words))
         or referrals.size > 0
-        or @marks.any((pair, words) => pair.0 == other and are_alike(words, @items[at].words)) {
+        or @marks.any((pair, words) => pair.0 == other and are_copies(words, @items[at].words)) {
       listed.push(ListedCopy { id: item.id, status, referrals })
     }
   }

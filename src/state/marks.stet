@@ -69,24 +69,24 @@ pub fn State.blockers(self, id: Str) -> List<Text> {
 pub fn State.released_pair(self, a: Str, b: Str) -> Pair? {
   claim if result is some((first, second)) {
     first != second
-      and @are_alike(a, first)
-      and @are_alike(b, second)
+      and @are_copies(a, first)
+      and @are_copies(b, second)
       and @is_in_catalog(first)
       and @is_in_catalog(second)
   }
 
   claim every first: Text, second: Text {
     if first != second
-        and @are_alike(a, first)
-        and @are_alike(b, second)
+        and @are_copies(a, first)
+        and @are_copies(b, second)
         and @is_in_catalog(first)
         and @is_in_catalog(second) {
       result is not none
     }
   }
 
-  firsts = @alike(a).filter(id => @is_released(id))
-  seconds = @alike(b).filter(id => @is_released(id))
+  firsts = @recipe_and_copies(a).filter(id => @is_released(id))
+  seconds = @recipe_and_copies(b).filter(id => @is_released(id))
   for first in firsts {
     if seconds.first_where(id => id != first) is some(second) { return (first, second) }
   }

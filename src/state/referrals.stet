@@ -18,37 +18,39 @@ pub fn State.record_referral(edit self, edit tx: Tx, id: Str, note: Str) {
 // The recipe itself was ever referred.
 pub fn State.was_referred(self, id: Str) -> Bool { @recipes.get(id)?.was_referred == true }
 
-fn State.was_referred_like(self, draft: Draft) -> Bool {
+// Some recipe was a copy of this draft when it was referred.
+fn State.was_any_copy_referred(self, draft: Draft) -> Bool {
   claim every id: Text {
-    if @is_like(id, draft) {
+    if @is_copy_of(id, draft) {
       result == any key: EntryKey { @is_copy_of_snapshot(id, @referred_as, key) }
     }
   }
 
-  keys = snapshots_of_draft(draft, @referred_as)
+  keys = snapshots_matching(draft, @referred_as)
   prove every id: Text {
-    if @is_like(id, draft) and keys.size > 0 { @is_copy_of_snapshot(id, @referred_as, keys[0]) }
+    if @is_copy_of(id, draft) and keys.size > 0 { @is_copy_of_snapshot(id, @referred_as, keys[0]) }
   }
 
   keys.size > 0
 }
 
-pub fn State.has_referral(self, id: Str) -> Bool {
+// By a referral of its own, or by that of a copy.
+pub fn State.is_covered_by_referral(self, id: Str) -> Bool {
   claim result == @is_under_referral(id)
 
   @was_referred(id) or @snapshots_copied_by(id, @referred_as).size > 0
 }
 
-// Those of these recipes that are under a referral. However many of them are copies of each other,
+// The same for many recipes. However many of them are copies of each other,
 // their referrals are looked up just once.
-pub fn State.with_referrals(self, ids: [Text]) -> Set<Text> {
+pub fn State.ids_covered_by_referral(self, ids: [Text]) -> Set<Text> {
   claim every id: Text { result.has(id) == (ids.has(id) and @is_under_referral(id)) }
 
   drafts = home.one_of_each(ids.filter_map(id => @recipes.get(id)?.draft))
-  referred = drafts.filter(draft => @was_referred_like(draft))
+  referred = drafts.filter(draft => @was_any_copy_referred(draft))
   covered = Set.of(@copies_of_any(referred))
   prove every id in ids {
-    any draft in drafts { @is_like(id, draft) } or @recipes.row(id) is none
+    any draft in drafts { @is_copy_of(id, draft) } or @recipes.row(id) is none
   }
 
   Set.of(ids.filter(id => @was_referred(id) or covered.has(id)))

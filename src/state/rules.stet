@@ -195,7 +195,8 @@ fn State.may_release(self, person: Person, id: Str, recipe: Recipe) -> Bool {
   }
 
   if person.wrote(recipe) or not person.may(:review) { return false }
-  person.may(:approve_sensitive) or not (@has_referral(id) or @reaches_sensitive_device(id, recipe))
+  person.may(:approve_sensitive)
+    or not (@is_covered_by_referral(id) or @reaches_sensitive_device(id, recipe))
 }
 
 fn mark_rules(before: State, after: State, edit tx: Tx) {
