@@ -12,7 +12,7 @@ import ./access { Person, Role }
 import ./consent { Approval }
 import ./home { Name }
 import ./layout { Layout }
-import ./report { Link, Warning, warns_of }
+import ./findings { Link, Warning, warns_of }
 import ./state {
   EntryKey, Recipe, State, Status, recipe_of, a_harmless_recipe_adds_no_chain, others_among,
   the_search_agrees,
@@ -52,8 +52,11 @@ pub fn report_on(state: State, id: Str, recipe: Recipe) -> Report {
   claim result.needs_engineer
     == (state.is_under_referral(id) or warns_of(:sensitive_chain, result.warnings))
 
-  claim result.warnings
-    == report.warnings(state.behavior(id, recipe.draft), state.catalog_without(id), state.layout())
+  claim result.warnings == findings.warnings(
+    state.behavior(id, recipe.draft),
+    state.catalog_without(id),
+    state.layout(),
+  )
 
   claim result.referrals == state.notes(id, :referred)
   claim result.returns == state.notes(id, :returned)
@@ -84,7 +87,7 @@ pub fn report_on(state: State, id: Str, recipe: Recipe) -> Report {
     referred_copies: referred_among(copies),
     behavior,
     also_in: spills_of(behavior, layout),
-    warnings: report.warnings(behavior, catalog, layout),
+    warnings: findings.warnings(behavior, catalog, layout),
   }
 
   Report {
@@ -97,7 +100,7 @@ pub fn report_on(state: State, id: Str, recipe: Recipe) -> Report {
     returns: state.notes(id, :returned),
     blocked_by: state.blockers(id),
     copies,
-    links: report.direct_links(behavior, catalog, layout),
+    links: findings.direct_links(behavior, catalog, layout),
     warnings: take agreed.warnings,
   }
 }

@@ -1,5 +1,5 @@
 // What the warnings have to say, in the terms of the spec. Only claims use these.
-part of report
+part of findings
 
 pub spec fn warns_of(kind: WarningKind, found: [Warning]) -> Bool {
   any warning in found { warning.kind == kind }

@@ -5,7 +5,7 @@ import ./home {
   Change, Device, Direction, Effect, Event, Kind, Place, Quantity, Room, Setting, Spill,
 }
 import ./layout { Layout }
-import ./report { Link, Warning }
+import ./findings { Link, Warning }
 import ./samples
 import ./tracing { Behavior, Command }
 
@@ -295,11 +295,11 @@ test "the warnings agree with the model" (size: CatalogSize, are_corrected: Bool
   recipes = numbered(List.filled_by(size + 1, _ => random_words(has_rooms)), devices)
 
   by_id = Map.of(recipes, recipe => (recipe.id, recipe))
-  warnings = report.warnings(recipes[0], recipes[1..], layout_of(rooms))
+  warnings = findings.warnings(recipes[0], recipes[1..], layout_of(rooms))
   expect summarize(warnings, rooms) == expected(recipes, rooms)
 
   own_acts = acts_of(recipes[..1], (_, _) => true)
-  expect summary_of(report.direct_links(recipes[0], recipes[1..], layout_of(rooms)), rooms)
+  expect summary_of(findings.direct_links(recipes[0], recipes[1..], layout_of(rooms)), rooms)
     == Summary { acts: Set.of(own_acts), triggered: triggered_by(own_acts, recipes, rooms) }
 
   for warning in warnings {
@@ -359,7 +359,7 @@ test "one search finds each waiting recipe that the model gives a chain" (
 
 // Each kind of warning, with each recipe that it names.
 fn named_in(recipes: [Behavior], rooms: Rooms) -> Set<(Text, Text)> {
-  warnings = report.warnings(recipes[0], recipes[1..], layout_of(rooms))
+  warnings = findings.warnings(recipes[0], recipes[1..], layout_of(rooms))
   Set.of(warnings.flat_map(warning => warning.recipes.map(id => (Text(warning.kind.name), id))))
 }
 

@@ -6,7 +6,7 @@ import ./home { Device, Room }
 import ./model { Rooms, Summaries }
 import ./paging { Listing }
 import ./recipes { RecipeView }
-import ./report as findings { Warning }
+import ./findings { Warning }
 import ./samples
 import ./scenes {
   ListedCopy, accept, hire, log_in, mark, report, revise, send_back, send_on, sign_up, submit,

@@ -1,5 +1,5 @@
 // Proves that leaving rooms off triggers and actions hides no chain, loop or opposing recipe.
-part of report
+part of findings
 
 // It's the same trigger, with or without its room.
 spec fn hears_as_much(vague: Event, placed: Event) -> Bool {

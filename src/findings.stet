@@ -1,4 +1,4 @@
-// What a reviewer is told about a recipe, given the recipes that are in the catalog.
+// The warnings and the links in a report, given a recipe and those that are in the catalog.
 part hazards, vaguer
 
 import json { Json }
