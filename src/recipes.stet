@@ -4,7 +4,7 @@ import json { Json }
 import server/http { Created, Reply, Request, Response, SignedIn }
 import server/verbs { Verbs }
 import ./access { Person, Role }
-import ./approval
+import ./report
 import ./home { Draft }
 import ./paging { Listing, Wanted }
 import ./rooms { unknown_room }
@@ -57,9 +57,7 @@ pub spec fn is_shown_to(reader: Person, state: State, item: RecipeView) -> Bool 
 pub proof fn the_staff_see_the_report(reader: Person, state: State, item: RecipeView) {
   require is_shown_to(reader, state, item) and reader.may(:review)
   claim if item.needs_engineer is some(needs) and state.recipes.row(item.id) is some(recipe) {
-    if approval.report_on(state, item.id, recipe) returns current {
-      needs == current.needs_engineer
-    }
+    if report.report_on(state, item.id, recipe) returns current { needs == current.needs_engineer }
   }
 }
 

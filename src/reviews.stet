@@ -4,10 +4,11 @@ import json { Json }
 import server/http { Request, Response, Staff }
 import server/verbs { Verbs }
 import ./access { Person }
-import ./approval { Report }
+import ./approval
 import ./consent { Approval }
 import ./paging { Listing, Wanted }
 import ./recipes { RecipeView }
+import ./report { Report }
 import ./state { database, Recipe, State, Status }
 
 pub fn add_routes(edit router: http.Router<Text>) {
@@ -97,7 +98,7 @@ fn refer(caller: Staff<Text>, request: Request, id: Str, sent: ReturnOrReferral)
 
 fn show_report(caller: Staff<Text>, request: Request, id: Str) -> Report {
   reader = access.reader(http.caller_of_staff(caller))
-  database.read(request, state => approval.report_on(state, id, reader.recipe_to_review(state, id)))
+  database.read(request, state => report.report_on(state, id, reader.recipe_to_review(state, id)))
 }
 
 fn approve(caller: Staff<Text>, request: Request, id: Str, sent: Approval) -> Response {

@@ -12,7 +12,7 @@ part state/stored_chains
 import server/saved_state { Tx }
 import server/store
 import ./access { Person, Role }
-import ./approval
+import ./report
 import ./consent { Approval }
 import ./home { Device, Draft, Effect, Event, Name, Place, Quantity, Room, Setting, Spill }
 import ./layout { Layout }

@@ -308,7 +308,7 @@ fn promises(before: State, after: State, tx: Tx) {
     if after.adds_to_catalog(before, id) {
       before.recipes.row(id) is some(recipe)
         and after.approvals.row(id) is some(sent)
-        and sent.fingerprint == approval.report_on(before, id, recipe).fingerprint
+        and sent.fingerprint == report.report_on(before, id, recipe).fingerprint
     }
   }
 
