@@ -5,8 +5,7 @@ import server/http { Request, Response, Staff }
 import server/verbs { Verbs }
 import ./access
 import ./paging { Listing, Wanted }
-import ./reviews { Note }
-import ./state { database }
+import ./state { database, Note }
 
 pub fn add_routes(edit router: http.Router<Text>) {
   router.read("GET /recipes/:id/incompatible", list)

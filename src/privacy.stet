@@ -4,8 +4,9 @@ import error
 import ./access { Person, Role }
 import ./catalog { Published }
 import ./paging { Listing, Wanted }
-import ./recipes { EntryView, RecipeView }
+import ./recipes { EntryView }
 import ./state { Recipe, State, only_the_catalog_is_traced }
+import ./views { RecipeView }
 
 // Each way for a customer to ask for a recipe by its id. Add a case for each new one. `to_revise`
 // is the lookup that `PUT /recipes/:id` begins with.

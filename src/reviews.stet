@@ -7,9 +7,9 @@ import ./access { Person }
 import ./approval
 import ./consent { Approval }
 import ./paging { Listing, Wanted }
-import ./recipes { RecipeView }
 import ./report { Report }
-import ./state { database, Recipe, State, Status }
+import ./state { database, Note, Recipe, State, Status }
+import ./views { RecipeView }
 
 pub fn add_routes(edit router: http.Router<Text>) {
   router.read("GET /queue", list_queue)
@@ -38,17 +38,13 @@ fn list_queue(
 
 fn queue_for(state: State, reader: Person, status: Status, wanted: Wanted) -> Listing<RecipeView> {
   claim if succeeds {
-    every item in result.items { recipes.is_shown_to(reader, state, item) }
+    every item in result.items { views.is_shown_to(reader, state, item) }
   }
 
   queue = state.recipes.all_with_key(it => it.status, status.name)
-  page = queue.page(wanted.from, wanted.limit, (id, recipe) => recipes.view(id, recipe))
-  Listing { items: recipes.with_needs(state, reader, page.items), next: take page.next }
+  page = queue.page(wanted.from, wanted.limit, (id, recipe) => views.view(id, recipe))
+  Listing { items: views.with_needs(state, reader, page.items), next: take page.next }
 }
-
-pub type Note = Text
-  where not it.is_blank() and it.char_count() <= 2_000,
-    "must be 1 to 2,000 characters, and not blank"
 
 // `revision` is the one that its sender read, if they say.
 data ReturnOrReferral is Json { note: Note, revision: Int? = none }
@@ -77,7 +73,7 @@ fn return_to_author(
     recipe.status = :returned
     state.recipes.put(id, recipe)
     state.record(edit tx, id, :returned, sent.note)
-    http.json_of(200, recipes.view(id, recipe))
+    http.json_of(200, views.view(id, recipe))
   })
 }
 
@@ -92,7 +88,7 @@ fn refer(caller: Staff<Text>, request: Request, id: Str, sent: ReturnOrReferral)
     recipe.was_referred = true
     state.recipes.put(id, recipe)
     state.record_referral(edit tx, id, sent.note)
-    http.json_of(200, recipes.view(id, recipe))
+    http.json_of(200, views.view(id, recipe))
   })
 }
 
@@ -114,6 +110,6 @@ fn approve(caller: Staff<Text>, request: Request, id: Str, sent: Approval) -> Re
     }
 
     prove every other in released.gained_chains { state.records_gain(before, other, tx.user_id) }
-    http.json_of(200, recipes.view(id, released.recipe))
+    http.json_of(200, views.view(id, released.recipe))
   })
 }

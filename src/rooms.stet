@@ -1,11 +1,11 @@
 // The routes for the rooms of a home and their spills.
-import error
 import json { Json }
 import server/http { Anyone, Request, Response, Staff }
 import server/verbs { Verbs }
 import ./access
 import ./devices { Described }
 import ./home { Name, Room, Spills }
+import ./known_names
 import ./paging { Listing, Wanted }
 import ./state { database, Recipe, State, a_harmless_recipe_adds_no_chain }
 
@@ -30,7 +30,7 @@ fn list(_: Anyone, request: Request, wanted: Wanted) -> Listing<RoomView> {
 fn describe(caller: Staff<Text>, request: Request, id: Name, room: Room) -> Response {
   database.write(request, caller, (state, tx) => {
     access.writer(tx).require_right(:supply_effects)
-    require_other_rooms(state, id, room)
+    known_names.check_spills(state, id, room)
     recalled = save(edit state, id, room)
     for recipe_id in recalled {
       state.record(edit tx, recipe_id, :recalled, "The description of room {id} has changed.")
@@ -84,19 +84,4 @@ fn save(edit state: State, name: Str, room: Room) -> List<Text> {
   state.recall(recalled)
   proof a_harmless_recipe_adds_no_chain(old state, state)
   recalled
-}
-
-fn require_other_rooms(state: State, id: Str, room: Room) {
-  for at, spill in room.spills {
-    field = "spills[{at}].room"
-    if spill.room == id {
-      fail error.with_field(error.bad_request("a room can't spill to itself"), field)
-    }
-
-    if not state.rooms.has(spill.room) { fail unknown_room(field) }
-  }
-}
-
-pub fn unknown_room(field: Str) -> error.Error {
-  error.with_field(error.bad_request("no such room", code: "unknown_room"), field)
 }

@@ -65,6 +65,11 @@ pub type Step =
   | recalled
   | gained_chain
 
+// What the staff write on a return, a referral, an approval or a mark.
+pub type Note = Text
+  where not it.is_blank() and it.char_count() <= 2_000,
+    "must be 1 to 2,000 characters, and not blank"
+
 // One step in a recipe's history, which its author can read too.
 pub data Entry { step: Step, by: Text, at: Moment, note: Text }
 

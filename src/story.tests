@@ -5,7 +5,7 @@ import server/scenarios { TestClient, anonymous, kill, start }
 import ./home { Device, Room }
 import ./model { Rooms, Summaries }
 import ./paging { Listing }
-import ./recipes { RecipeView }
+import ./views { RecipeView }
 import ./findings { Warning }
 import ./samples
 import ./scenes {

@@ -3,7 +3,7 @@ import json
 import tasks
 import server/scenarios { Reply, TestClient }
 import ./paging { Listing }
-import ./recipes { RecipeView }
+import ./views { RecipeView }
 import ./samples
 import ./scenes {
   approve, hire, log_in, publish, report, revise, send_back, send_on, set_spills, sign_up,
