@@ -78,16 +78,20 @@ fn State.affects(self, draft: Draft, room: Str, quantities: [Quantity]) -> Bool 
   })
 }
 
-// Sends these recipes back for review.
-pub fn State.recall(edit self, ids: [Text]) {
-  claim every id: Text {
+// These recipes have gone back for review, and no other has changed.
+pub spec fn State.recalls_just(self, before: State, ids: [Text]) -> Bool {
+  every id: Text {
     @recipes.row(id)
-      == if ids.has(id) and (old self).recipes.row(id) is some(recipe) {
+      == if ids.has(id) and before.recipes.row(id) is some(recipe) {
         some(Recipe { ..recipe, status: recipe.queue() })
       } else {
-        (old self).recipes.row(id)
+        before.recipes.row(id)
       }
   }
+}
+
+pub fn State.recall(edit self, ids: [Text]) {
+  claim @recalls_just(old self, ids)
 
   for id in ids {
     was_found = @recipes.update(id, recipe => recipe.status = recipe.queue())
