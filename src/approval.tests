@@ -48,7 +48,7 @@ test "a referred recipe needs the engineer, even once it's revised" {
     expect send_on(rita, id).status() == 200
     expect approve(rita, id).text_at("error") == "needs_engineer"
     expect send_back(rita, id).status() == 200
-      and revise(ann, id, "manual: chime on").status() == 200
+      and revise(ann, id, "manual: bell on").status() == 200
     expect approve(rita, id).text_at("error") == "needs_engineer"
     expect approve(erin, id).status() == 200
   })
@@ -235,7 +235,7 @@ test "a referral stands, whichever comes first of it and an approval at the same
 test "parallel approvals are both released if their link raises no warning" {
   with_server(() => {
     (ann, rita) = (sign_up("ann"), hire("rita", :reviewer))
-    seen = ["manual: lamp on", "light rises: chime on"].map(
+    seen = ["manual: lamp on", "light rises: bell on"].map(
       words => scenes.report(rita, submit(ann, words))
     )
     expect simulate(only: [], () => tasks.map_index(2, i => accept(rita, seen[i]).status()))

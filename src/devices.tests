@@ -13,7 +13,7 @@ test "only the engineer describes a device, and anyone can list it" {
     }
 
     expect log_in("erin").put("/devices/blinds", blinds).status() == 200
-    expect anonymous().get("/devices").text_at("items.0.states.up.0.quantity") == "light"
+    expect anonymous().get("/devices").text_at("items.1.states.up.0.quantity") == "light"
   })
 }
 
@@ -32,11 +32,11 @@ test "a new effect recalls the recipes that have it, which then need the enginee
   with_server(() => {
     (ann, rita, erin) = (sign_up("ann"), hire("rita", :reviewer), log_in("erin"))
     unlock = publish(ann, erin, "light rises: door unlocked")
-    (on, off) = (publish(ann, rita, "manual: chime on"), publish(ann, rita, "manual: chime off"))
+    (on, off) = (publish(ann, rita, "manual: bell on"), publish(ann, rita, "manual: bell off"))
 
     flashing =
       `{"kind":"other","states":{"off":[],"on":[{"quantity":"light","direction":"rises"}]}}`
-    expect erin.put("/devices/chime", flashing).json_at("recalled") == json.encode([on])
+    expect erin.put("/devices/bell", flashing).json_at("recalled") == json.encode([on])
     expect [on, off, unlock].map(id => status_of(ann, id)) == ["in_review", "released", "released"]
     expect ann.get("/recipes/{on}/history").text_at("items.2.step") == "recalled"
     expect approve(rita, on).text_at("error") == "needs_engineer"
@@ -72,20 +72,18 @@ test "a device has up to 50 states, whose names have up to 40 letters" {
   })
 }
 
-fn lamp_that_raises(quantities: [Str]) -> Text {
-  effects =
-    quantities.map(name => json.object().put("quantity", name).put("direction", "rises").finish())
-  `{"kind":"other","states":{"off":[],"on":[` + effects.join(",") + "]}}"
-}
+fn lamp_with(effects: [Str]) -> Text { json.encode(samples.switch(on: effects)) }
 
 test "reordering a state's effects recalls nothing, and removing one does" {
   scenes.with_plain_devices(() => {
     (ann, rita, erin) = (sign_up("ann"), hire("rita", :reviewer), log_in("erin"))
-    expect erin.put("/devices/lamp", lamp_that_raises(["light", "temperature"])).status() == 200
+    expect erin.put("/devices/lamp", lamp_with(["light rises", "temperature rises"])).status()
+      == 200
     a = publish(ann, rita, "manual: lamp on")
-    expect erin.put("/devices/lamp", lamp_that_raises(["temperature", "light"])).json_at("recalled")
+    expect erin.put("/devices/lamp", lamp_with(["temperature rises", "light rises"]))
+        .json_at("recalled")
       == "[]"
-    expect erin.put("/devices/lamp", lamp_that_raises(["light"])).json_at("recalled")
+    expect erin.put("/devices/lamp", lamp_with(["light rises"])).json_at("recalled")
       == json.encode([a])
   })
 }

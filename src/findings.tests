@@ -18,7 +18,7 @@ fn link(words: Str, causes: [(Str, Str)], triggers: [Str]) -> Link {
 test "a chain names its recipes and links, and leaves out a branch that goes nowhere" {
   (first, second, third) =
     ("manual: lamp on", "light rises: vacuum on", "motion rises: door unlocked")
-  expect warning(:sensitive_chain, first, [third, "lamp on: chime on", second]) == Warning {
+  expect warning(:sensitive_chain, first, [third, "lamp on: bell on", second]) == Warning {
     kind: :sensitive_chain,
     message: "This recipe could control a lock or heater: door.",
     recipes: [first, second, third],
@@ -33,8 +33,7 @@ test "a chain names its recipes and links, and leaves out a branch that goes now
 
 test "a longer way to the same lock is named too" {
   (first, direct) = ("manual: lamp on", "lamp on: door unlocked")
-  found =
-    warning(:sensitive_chain, first, ["light rises: chime on", "chime on: door locked", direct])
+  found = warning(:sensitive_chain, first, ["light rises: bell on", "bell on: door locked", direct])
   expect found is some(chain)
     and chain.recipes.size == 4
     and chain.shortest == some([first, direct])
@@ -42,7 +41,7 @@ test "a longer way to the same lock is named too" {
 
 test "a sensitive recipe's report names those that would gain control through it" {
   (far, near, last) = ("manual: lamp on", "light rises: vacuum on", "motion rises: door unlocked")
-  expect warning(:indirect_control, last, [far, "manual: chime on", near])?.recipes
+  expect warning(:indirect_control, last, [far, "manual: bell on", near])?.recipes
     == some([last, far, near])
   expect warning(:indirect_control, near, [far]) is none
 }
@@ -61,7 +60,7 @@ test "two recipes loop through the temperature, and one that only starts them is
 }
 
 test "two states of one device oppose each other, in one warning" {
-  (on, off) = ("manual: lamp on, chime on", "door locked: lamp off")
+  (on, off) = ("manual: lamp on, bell on", "door locked: lamp off")
   expect warnings(behavior(on), [behavior("manual: lamp on"), behavior(off)], no_rooms()) == [
     Warning {
       kind: :opposing_commands,
@@ -81,7 +80,7 @@ test "two devices oppose each other through their effects" {
 }
 
 test "a recipe can oppose itself" {
-  recipe = "manual: chime on, chime off"
+  recipe = "manual: bell on, bell off"
   expect warning(:opposing_commands, recipe, [])?.recipes == some([recipe])
 }
 

@@ -26,11 +26,11 @@ fn set_up_customer(name: Str) -> Customer {
   expect scenes.set_spills(engineer, "hall", []).status() == 200
   expect scenes.set_spills(engineer, "den", ["light hall"]).status() == 200
   released = publish(owner, engineer, "motion rises@den: heater on@hall")
-  _ = submit(owner, "lamp off@den: chime on")
-  returned = submit(owner, "manual: chime on")
+  _ = submit(owner, "lamp off@den: bell on")
+  returned = submit(owner, "manual: bell on")
   expect send_back(reviewer, returned).status() == 200
   expect mark(reviewer, released, returned).status() == 204
-  expect revise(owner, returned, "lamp on@hall: chime off@den").status() == 200
+  expect revise(owner, returned, "lamp on@hall: bell off@den").status() == 200
   expect send_back(reviewer, returned).status() == 200
 
   Customer {

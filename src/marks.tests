@@ -20,7 +20,7 @@ test "a mark keeps the second recipe out, whichever it is, until the engineer li
     expect approve(log_in("erin"), second).text_at("error") == "incompatible"
 
     expect send_back(rita, second).status() == 200
-      and revise(ann, second, "manual: chime on").status() == 200
+      and revise(ann, second, "manual: bell on").status() == 200
     expect approve(rita, second).text_at("error") == "incompatible"
 
     path = "/recipes/{on}/incompatible/{off}"
@@ -46,7 +46,7 @@ test "a mark takes a reviewer, and two recipes that aren't both released" {
 test "of a mark and two approvals at the same time, the last is refused" {
   with_server(() => {
     (ann, rita) = (sign_up("ann"), hire("rita", :reviewer))
-    ids = [submit(ann, "manual: lamp on"), submit(ann, "manual: chime on")]
+    ids = [submit(ann, "manual: lamp on"), submit(ann, "manual: bell on")]
     seen = ids.map(id => report(rita, id))
     replies = simulate(only: [], () => tasks.map_index(3, i => {
       if i < 2 { accept(rita, seen[i]) } else { mark(rita, ids[0], ids[1]) }

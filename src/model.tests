@@ -216,8 +216,8 @@ pub fn expected(recipes: [Behavior], rooms: Rooms) -> Summaries {
 }
 
 const settings: List<Text> = [
-  "lamp on", "lamp off", "vacuum on", "vacuum off", "cooler on", "cooler off", "chime on",
-  "chime off", "heater on", "door unlocked",
+  "lamp on", "lamp off", "vacuum on", "vacuum off", "cooler on", "cooler off", "bell on",
+  "bell off", "heater on", "door unlocked",
 ]
 
 const changes: List<Text> = [

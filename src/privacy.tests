@@ -15,7 +15,7 @@ const first_pages: List<Text> = ["/recipes?limit=1", "/catalog?limit=1", "/devic
 // Bo has a recipe in the catalog, and one that he may revise. Returns that one's id.
 fn give_recipes(bo: TestClient, staff: TestClient) -> Text {
   _ = publish(bo, staff, "manual: lamp on")
-  id = submit(bo, "light rises: chime on")
+  id = submit(bo, "light rises: bell on")
   expect send_back(staff, id).status() == 200
   id
 }
@@ -67,7 +67,7 @@ test "a mark on Bo's recipe tells him nothing of Ann's but its id" {
   set_time_limit(5m)
   two_worlds.run(with_server, worlds => {
     (ann, bo, rita) = (sign_up("ann"), sign_up("bo"), hire("rita", :reviewer))
-    (own, id) = (give_recipes(bo, rita), submit(ann, "manual: chime off"))
+    (own, id) = (give_recipes(bo, rita), submit(ann, "manual: bell off"))
     expect send_back(rita, id).status() == 200
     _ = worlds.secretly_either(
       owner: ann,
@@ -87,8 +87,8 @@ test "Bo can't tell that a recipe of Ann's, which is marked and referred, is a c
   set_time_limit(5m)
   two_worlds.run(with_server, worlds => {
     (ann, bo, rita) = (sign_up("ann"), sign_up("bo"), hire("rita", :reviewer))
-    (own, id) = (give_recipes(bo, rita), submit(ann, "manual: chime off"))
-    other = submit(ann, "manual: chime on")
+    (own, id) = (give_recipes(bo, rita), submit(ann, "manual: bell off"))
+    other = submit(ann, "manual: bell on")
     expect send_back(rita, id).status() == 200
     _ = worlds.secretly_either(
       owner: ann,
@@ -111,7 +111,7 @@ test "nor can he tell from whether his waiting recipe needs the engineer" {
   set_time_limit(5m)
   two_worlds.run(with_server, worlds => {
     (ann, bo, rita) = (sign_up("ann"), sign_up("bo"), hire("rita", :reviewer))
-    (own, id) = (submit(bo, "manual: lamp on"), submit(ann, "manual: chime off"))
+    (own, id) = (submit(bo, "manual: lamp on"), submit(ann, "manual: bell off"))
     expect send_back(rita, id).status() == 200
 
     // Ann's is then a copy of Bo's, or else would give his a chain if it were released.

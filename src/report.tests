@@ -5,7 +5,7 @@ import ./samples
 // An approver may read a report before the server is upgraded, and approve it afterwards.
 test "a fingerprint stays the same from one release to the next" {
   var state = State {}, tx = saved_state.fake_tx("rita", Moment.epoch(), Role.reviewer.rank)
-  for id, device in samples.room_devices() { state.devices.insert(id, device) }
+  for id, device in samples.devices() { state.devices.insert(id, device) }
   state.rooms.insert("den", samples.room([]))
   state.rooms.insert("hall", samples.room(["temperature den"]))
   heat = samples.draft("temperature falls@den: heater on@den")

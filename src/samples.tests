@@ -6,53 +6,38 @@ import ./layout { Layout }
 import ./state { State }
 import ./tracing { Behavior }
 
-// A device that's on or off, with an effect for turning it on and the opposite for turning it off.
-fn switched(kind: Kind, quantity: Quantity, direction: Direction) -> Device {
-  opposite: Direction = if direction is :rises { :falls } else { :rises }
-  Device {
-    kind,
-    states: Map.of_pairs([
-      ("on", [Effect { quantity, direction }]),
-      ("off", [Effect { quantity, direction: opposite }]),
-    ]),
-  }
+// Reads effects such as "light rises".
+fn effects(listed: [Str]) -> List<Effect> {
+  listed.map(words => {
+    :environment(change) = event(words) else panic("an effect starts with a quantity")
+    change.effect()
+  })
+}
+
+// A device that's on or off, with the effects of each.
+pub fn switch(on: [Str] = [], off: [Str] = [], kind: Kind = :other) -> Device {
+  Device { kind, states: Map.of_pairs([("on", effects(on)), ("off", effects(off))]) }
+}
+
+fn lock() -> Device {
+  Device { kind: :lock, states: Map.of_pairs([("locked", []), ("unlocked", [])]) }
 }
 
 pub fn devices() -> Map<Text, Device> {
   Map.of_pairs([
-    ("heater", switched(:heater, :temperature, :rises)),
-    ("cooler", switched(:other, :temperature, :falls)),
-    ("lamp", switched(:other, :light, :rises)),
-    ("vacuum", switched(:other, :motion, :rises)),
-    ("chime", Device { kind: :other, states: Map.of_pairs([("on", []), ("off", [])]) }),
-    ("door", Device { kind: :lock, states: Map.of_pairs([("locked", []), ("unlocked", [])]) }),
+    ("heater", switch(on: ["temperature rises"], off: ["temperature falls"], kind: :heater)),
+    ("cooler", switch(on: ["temperature falls"], off: ["temperature rises"])),
+    ("lamp", switch(on: ["light rises"], off: ["light falls"])),
+    ("vacuum", switch(on: ["motion rises"], off: ["motion falls"])),
+    ("fan", switch(on: ["temperature falls"])),
+    ("bell", switch()),
+    ("door", lock()),
   ])
 }
 
-// Devices whose states have no effects.
+// For tests in which effects would only get in the way.
 pub fn plain_devices() -> Map<Text, Device> {
-  (switch, door) = (devices()["chime"], devices()["door"])
-  Map.of_pairs([("lamp", switch), ("fan", switch), ("bell", switch), ("door", door)])
-}
-
-// The devices of the tests about rooms. Only the lamp has an effect when it's turned off.
-pub fn room_devices() -> Map<Text, Device> {
-  var known = plain_devices()
-  known["lamp"] = devices()["lamp"]
-  for (name, model) in [("fan", "cooler"), ("heater", "heater")] {
-    var device = copy devices()[model]
-    device.states["off"] = []
-    known[name] = device
-  }
-
-  known
-}
-
-// Only the fan and the heater have an effect, when they're turned on.
-pub fn temperature_devices() -> Map<Text, Device> {
-  var known = room_devices()
-  known["lamp"] = known["bell"]
-  known
+  Map.of_pairs([("lamp", switch()), ("fan", switch()), ("bell", switch()), ("door", lock())])
 }
 
 pub const room_names: List<Text> = ["den", "hall", "attic"]

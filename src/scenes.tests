@@ -15,7 +15,7 @@ pub fn with_plain_devices(scene: fn()) { with_devices(samples.plain_devices(), s
 
 // The server also starts with a den, a hall and an attic, which have no spills.
 pub fn with_rooms(scene: fn()) {
-  with_devices(samples.room_devices(), () => {
+  with_devices(samples.devices(), () => {
     add_rooms()
     scene()
   })

@@ -55,8 +55,8 @@ test "only the safety engineer describes a device" {
 }
 
 test "a device keeps its states" {
-  expect not is_allowed("erin", state => state.devices.remove("chime"))
-  expect not is_allowed("erin", state => state.devices.put("chime", samples.devices()["door"]))
+  expect not is_allowed("erin", state => state.devices.remove("bell"))
+  expect not is_allowed("erin", state => state.devices.put("bell", samples.devices()["door"]))
 }
 
 test "only the safety engineer describes a room, and nobody removes it" {
@@ -226,7 +226,7 @@ test "a mark is made by a reviewer, and lifted by the engineer" {
 test "a mark keeps its recipes as they stood, until it's lifted" {
   var state = two_recipes()
   key: Pair = ("r", "s")
-  other = Snapshot { draft: draft("manual: chime on") }
+  other = Snapshot { draft: draft("manual: bell on") }
   expect not is_allowed("erin", next => next.marked_as.put(key, next.snapshot("r")), state)
   is_missing = each(true, false)
   expect not is_allowed("erin", next => {
@@ -244,7 +244,7 @@ test "a mark keeps its recipes as they stood, until it's lifted" {
 test "a referral keeps its recipe as it stood, for good" {
   var state = sample_state()
   key: EntryKey = ("r", "1")
-  other = Snapshot { draft: draft("manual: chime on") }
+  other = Snapshot { draft: draft("manual: bell on") }
   entry = Entry {
     step: each(Step.referred, :returned),
     by: "rita",
@@ -269,7 +269,7 @@ test "a referral keeps its recipe as it stood, for good" {
 
 test "a recipe leaves the catalog when the effects of its actions change" {
   var state = sample_state()
-  changed = samples.devices()[each("chime", "vacuum", "heater")]
+  changed = samples.devices()[each("bell", "vacuum", "heater")]
   expect is_allowed("erin", next => next.devices.put("lamp", changed), state)
   state.release("r")
   expect not is_allowed("erin", next => next.devices.put("lamp", changed), state)
@@ -288,7 +288,7 @@ test "a recipe leaves the catalog when its effects are felt in other rooms" {
 test "the catalog has at most 5,000 recipes" {
   size = each(4_999, 5_000)
   var state = sample_state()
-  released = Recipe { ..by_ann("manual: chime on"), status: :released }
+  released = Recipe { ..by_ann("manual: bell on"), status: :released }
   for i in 0..size { state.recipes.insert("{i}", released) }
   expect is_allowed("erin", next => next.release("r"), state) == (size < 5_000)
 }

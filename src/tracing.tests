@@ -16,12 +16,12 @@ test "a chain runs through device states, temperature, light and motion" {
     "temperature falls: door unlocked",
     "motion rises: cooler on",
     "light rises: vacuum on",
-    "chime on: lamp on",
+    "bell on: lamp on",
   ]
 
-  expect reaches("manual: chime on", catalog)
+  expect reaches("manual: bell on", catalog)
   missing = catalog[each(0..4)]
-  expect not reaches("manual: chime on", catalog.filter(words => words != missing))
+  expect not reaches("manual: bell on", catalog.filter(words => words != missing))
 }
 
 test "an effect in the other direction, or another state, is no link" {
@@ -46,7 +46,7 @@ test "an action sets off a trigger only if their places meet" {
 }
 
 test "an action with no room acts in every room, wherever its recipe was set off" {
-  expect reaches("manual: lamp on@den", ["lamp on@den: chime on", "chime on@hall: heater on@hall"])
+  expect reaches("manual: lamp on@den", ["lamp on@den: bell on", "bell on@hall: heater on@hall"])
 }
 
 test "a spill carries one quantity, one way and one step, and no device's state" {

@@ -14,7 +14,7 @@ with scenarios
 
 // The scene is given Ann, who's a customer, a reviewer and the engineer.
 fn with_people(scene: fn(TestClient, TestClient, TestClient)) {
-  scenes.with_devices(samples.temperature_devices(), () => {
+  scenes.with_devices(samples.devices(), () => {
     erin = log_in("erin")
     for room in ["den", "hall"] { expect set_spills(erin, room, []).status() == 200 }
     scene(sign_up("ann"), hire("rita", :reviewer), erin)
