@@ -2,18 +2,16 @@ import json
 import sim
 import tasks
 import server/scenarios { Reply, TestClient, anonymous, as_user }
-import ./scenes { hire, refusal, role_body, sign_up, with_server }
+import ./scenes { give_role, refusal, sign_up, with_people, with_server }
 
 test "only the admin appoints, and never another admin" with scenarios {
-  with_server(() => {
+  with_people((ann, rita, erin) => {
     boss = scenes.log_in("boss")
-    for client in [sign_up("ann"), hire("rita", :reviewer), scenes.log_in("erin")] {
-      expect client.put("/members/ann/role", role_body(:reviewer)).status() == 403
-    }
+    for client in [ann, rita, erin] { expect give_role(client, "ann", :reviewer).status() == 403 }
 
-    expect boss.put("/members/ann/role", role_body(:admin)).status() == 400
-    expect boss.put("/members/boss/role", role_body(:engineer)).status() == 403
-    expect boss.put("/members/nobody/role", role_body(:reviewer)).status() == 404
+    expect give_role(boss, "ann", :admin).status() == 400
+    expect give_role(boss, "boss", :engineer).status() == 403
+    expect give_role(boss, "nobody", :reviewer).status() == 404
   })
 }
 
@@ -31,11 +29,11 @@ test "an account that's named by an email address can be made staff" with scenar
     ] {
       member = as_user(name).with_login(join_as(name))
       expect member.get("/queue").status() == 403
-      expect boss.put("/members/{path}/role", role_body(role)).status() == 204
+      expect give_role(boss, path, role).status() == 204
       expect member.get("/queue").status() == 200
     }
 
-    expect boss.put("/members/nobody@example.com/role", role_body(:reviewer)).status() == 404
+    expect give_role(boss, "nobody@example.com", :reviewer).status() == 404
   })
 }
 
@@ -51,7 +49,7 @@ test "whoever can join can be appointed" with scenarios {
       name = pattern.replace("_", part)
       joined = join_as(name)
       if joined.status() == 400 { continue }
-      expect boss.put("/members/{name.percent_encode()}/role", role_body(:reviewer)).status() == 204
+      expect give_role(boss, name.percent_encode(), :reviewer).status() == 204
       expect as_user(name).with_login(joined).get("/queue").status() == 200
     }
   })
@@ -61,13 +59,9 @@ fn restart_with_admin(name: Str) {
   scenarios.start(["ADMIN_NAME={name}", "ADMIN_PASSWORD={name.lower_ascii()} password"])
 }
 
-fn give_role(by: TestClient, name: Str, role: Role) -> Reply {
-  by.put("/members/{name}/role", role_body(role))
-}
-
 test "the admin who is named at this start removes another, for good" with scenarios {
-  with_server(() => {
-    (boss, _) = (scenes.log_in("boss"), sign_up("ann"))
+  with_people((_, _, _) => {
+    boss = scenes.log_in("boss")
     restart_with_admin("chief")
     chief = scenes.log_in("chief")
     for admin in [boss, chief] {
@@ -93,8 +87,8 @@ type Length = Int where 20 <= it <= 40
 test "roles change just as the admins may change them, whoever each start names" (length: Length)
     with scenarios {
   set_time_limit(5m)
-  with_server(() => {
-    var clients = Map.of_pairs([(Text("boss"), scenes.log_in("boss")), ("ann", sign_up("ann"))])
+  with_people((ann, _, _) => {
+    var clients = Map.of_pairs([(Text("boss"), scenes.log_in("boss")), ("ann", ann)])
     var roles = Map.of_pairs([(Text("boss"), Role.admin), ("ann", :customer)]), named = Text("boss")
     for _ in 0..length {
       if Sim.below(5) == 0 {
@@ -125,8 +119,8 @@ test "roles change just as the admins may change them, whoever each start names"
 }
 
 test "of two admins who remove each other at once, the named one stays" with scenarios {
-  with_server(() => {
-    (boss, ann) = (scenes.log_in("boss"), sign_up("ann"))
+  with_people((ann, _, _) => {
+    boss = scenes.log_in("boss")
     restart_with_admin("chief")
     (chief, role) = (scenes.log_in("chief"), each(Role.customer, :engineer))
     statuses = simulate(only: [], () => tasks.map_index(3, i => match i {
@@ -144,7 +138,7 @@ test "of two admins who remove each other at once, the named one stays" with sce
 
 test "logging out ends just that token, even after a restart" with scenarios {
   with_server(() => {
-    (first, second) = (sign_up("ann"), scenes.log_in("ann"))
+    (first, second) = (sign_up("bo"), scenes.log_in("bo"))
     expect first.post("/logout", "").status() == 204
     for is_restarted in [false, true] {
       if is_restarted { scenarios.start([]) }

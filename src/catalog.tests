@@ -1,13 +1,10 @@
 import server/scenarios { anonymous }
-import ./scenes {
-  approve, hire, log_in, publish, revise, send_back, send_on, sign_up, submit, with_server,
-}
+import ./scenes { approve, publish, refer, revise, send_back, submit, with_people }
 
 with scenarios
 
 test "the catalog has just the released recipes, without their authors" {
-  with_server(() => {
-    (ann, rita) = (sign_up("ann"), hire("rita", :reviewer))
+  with_people((ann, rita, _) => {
     (waiting, released) = (submit(ann, "manual: lamp off"), publish(ann, rita, "manual: lamp on"))
     listed = anonymous().get("/catalog")
     expect listed.int_at("items.size") == 1 and listed.text_at("items.0.id") == released
@@ -19,13 +16,12 @@ test "the catalog has just the released recipes, without their authors" {
 }
 
 test "returning or referring a released recipe takes it out of the catalog, and out of chains" {
-  with_server(() => {
-    (ann, rita) = (sign_up("ann"), hire("rita", :reviewer))
-    unlock = publish(ann, log_in("erin"), "light rises: door unlocked")
+  with_people((ann, rita, erin) => {
+    unlock = publish(ann, erin, "light rises: door unlocked")
     lamp = submit(ann, "manual: lamp on")
     expect approve(rita, lamp).status() == 403
 
-    reply = if each(true, false) { send_back(rita, unlock) } else { send_on(rita, unlock) }
+    reply = if each(true, false) { send_back(rita, unlock) } else { refer(rita, unlock) }
     expect reply.status() == 200 and anonymous().get("/catalog/{unlock}").status() == 404
     expect approve(rita, lamp).status() == 200
   })

@@ -1,5 +1,5 @@
 import server/scenarios { anonymous }
-import ./scenes { approve, hire, log_in, publish, sign_up, status_of, with_server }
+import ./scenes { approve, log_in, publish, refusal, status_of, with_people, with_plain_devices }
 import ./samples
 
 with scenarios
@@ -7,19 +7,18 @@ with scenarios
 const blinds = `{"kind":"other","states":{"up":[{"quantity":"light","direction":"rises"}]}}`
 
 test "only the engineer describes a device, and anyone can list it" {
-  with_server(() => {
-    for client in [sign_up("ann"), hire("rita", :reviewer), log_in("boss")] {
+  with_people((ann, rita, erin) => {
+    for client in [ann, rita, log_in("boss")] {
       expect client.put("/devices/blinds", blinds).status() == 403
     }
 
-    expect log_in("erin").put("/devices/blinds", blinds).status() == 200
+    expect erin.put("/devices/blinds", blinds).status() == 200
     expect anonymous().get("/devices").text_at("items.1.states.up.0.quantity") == "light"
   })
 }
 
 test "a device needs a kind, states with plain names, and no effect twice" {
-  with_server(() => {
-    erin = log_in("erin")
+  with_people((_, _, erin) => {
     expect erin.put("/devices/blinds", blinds.replace(`"kind":"other",`, "")).status() == 400
     expect erin.put("/devices/blinds", blinds.replace("up", "Up")).status() == 400
     expect erin.put("/devices/blinds", `{"kind":"other","states":{}}`).status() == 400
@@ -29,8 +28,7 @@ test "a device needs a kind, states with plain names, and no effect twice" {
 }
 
 test "a new effect recalls the recipes that have it, which then need the engineer" {
-  with_server(() => {
-    (ann, rita, erin) = (sign_up("ann"), hire("rita", :reviewer), log_in("erin"))
+  with_people((ann, rita, erin) => {
     unlock = publish(ann, erin, "light rises: door unlocked")
     (on, off) = (publish(ann, rita, "manual: bell on"), publish(ann, rita, "manual: bell off"))
 
@@ -39,18 +37,17 @@ test "a new effect recalls the recipes that have it, which then need the enginee
     expect erin.put("/devices/bell", flashing).json_at("recalled") == json.encode([on])
     expect [on, off, unlock].map(id => status_of(ann, id)) == ["in_review", "released", "released"]
     expect ann.get("/recipes/{on}/history").text_at("items.2.step") == "recalled"
-    expect approve(rita, on).text_at("error") == "needs_engineer"
+    expect refusal(approve(rita, on)) == "403 needs_engineer"
   })
 }
 
 test "a new kind recalls a device's recipes, a new state doesn't, and no state can be removed" {
-  with_server(() => {
-    erin = log_in("erin")
-    id = publish(sign_up("ann"), erin, "manual: lamp on")
+  with_people((ann, _, erin) => {
+    id = publish(ann, erin, "manual: lamp on")
     var lamp = copy samples.devices()["lamp"]
     lamp.states["dim"] = []
     expect erin.put("/devices/lamp", json.encode(lamp)).json_at("recalled") == "[]"
-    expect erin.put("/devices/lamp", blinds).text_at("error") == "state_removed"
+    expect refusal(erin.put("/devices/lamp", blinds)) == "409 state_removed"
 
     lamp.kind = :heater
     expect erin.put("/devices/lamp", json.encode(lamp)).json_at("recalled") == json.encode([id])
@@ -64,8 +61,7 @@ fn sized_device(states: Size, letters: Size) -> Text {
 }
 
 test "a device has up to 50 states, whose names have up to 40 letters" {
-  scenes.with_plain_devices(() => {
-    erin = log_in("erin")
+  with_plain_devices((_, _, erin) => {
     expect erin.put("/devices/dial", sized_device(states: 51, letters: 1)).status() == 400
     expect erin.put("/devices/dial", sized_device(states: 1, letters: 41)).status() == 400
     expect erin.put("/devices/dial", sized_device(states: 50, letters: 40)).status() == 200
@@ -75,8 +71,7 @@ test "a device has up to 50 states, whose names have up to 40 letters" {
 fn lamp_with(effects: [Str]) -> Text { json.encode(samples.switch(on: effects)) }
 
 test "reordering a state's effects recalls nothing, and removing one does" {
-  scenes.with_plain_devices(() => {
-    (ann, rita, erin) = (sign_up("ann"), hire("rita", :reviewer), log_in("erin"))
+  with_plain_devices((ann, rita, erin) => {
     expect erin.put("/devices/lamp", lamp_with(["light rises", "temperature rises"])).status()
       == 200
     a = publish(ann, rita, "manual: lamp on")

@@ -2,7 +2,9 @@
 import server/access_test { Customer }
 import server/request_search
 import server/scenarios
-import ./scenes { hire, log_in, mark, publish, revise, send_back, sign_up, submit, with_server }
+import ./scenes {
+  hire, log_in, mark, publish, revise, send_back, set_spills, sign_up, submit, with_server,
+}
 
 with scenarios
 
@@ -23,8 +25,8 @@ fn set_up_customer(name: Str) -> Customer {
   }
 
   (engineer, reviewer) = (hire("{name}-engineer", :engineer), hire("{name}-reviewer", :reviewer))
-  expect scenes.set_spills(engineer, "hall", []).status() == 200
-  expect scenes.set_spills(engineer, "den", ["light hall"]).status() == 200
+  expect set_spills(engineer, "hall", []).status() == 200
+  expect set_spills(engineer, "den", ["light hall"]).status() == 200
   released = publish(owner, engineer, "motion rises@den: heater on@hall")
   _ = submit(owner, "lamp off@den: bell on")
   returned = submit(owner, "manual: bell on")

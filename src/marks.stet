@@ -9,7 +9,7 @@ import ./state { database, Note }
 
 pub fn add_routes(edit router: http.Router<Text>) {
   router.read("GET /recipes/:id/incompatible", list)
-  router.write("DELETE /recipes/:id/incompatible/:other", lift)
+  router.write("DELETE /recipes/:id/incompatible/:other", lift_mark)
 
   // This visits every copy of both recipes.
   router.with(http.Options { cpu: 5s }, group => {
@@ -61,7 +61,7 @@ fn both_released(a: Str, b: Str) -> Response {
   http.json(409, json.encode(Refused { error: "both_released", message }))
 }
 
-fn lift(caller: Staff<Text>, request: Request, id: Str, other: Str) -> Response {
+fn lift_mark(caller: Staff<Text>, request: Request, id: Str, other: Str) -> Response {
   database.write(request, caller, (state, tx) => {
     access.writer(tx).require_right(:lift_mark)
     if not state.marks.has((id, other)) { fail error.not_found() }

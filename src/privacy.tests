@@ -1,16 +1,22 @@
 // Each scene is played with a secret of Ann's and without it. The outsiders then try every route,
 // and have to be sent the same bytes both times.
-import json
 import server/scenarios { Reply, TestClient, anonymous }
 import server/two_worlds
-import ./samples
 import ./scenes {
-  hire, log_in, mark, publish, revise, send_back, send_on, sign_up, submit, with_server,
+  approve, hire, log_in, mark, post_recipe, publish, refer, revise, send_back, sign_up, submit,
+  with_server,
 }
 
 with scenarios
 
 const first_pages: List<Text> = ["/recipes?limit=1", "/catalog?limit=1", "/devices?limit=1"]
+
+// The scene is given Ann and Bo, who are customers, and Rita, who's a reviewer.
+fn in_two_worlds(scene: concurrent fn(edit two_worlds.Worlds, TestClient, TestClient, TestClient)) {
+  two_worlds.run(with_server, worlds => {
+    scene(edit worlds, sign_up("ann"), sign_up("bo"), hire("rita", :reviewer))
+  })
+}
 
 // Bo has a recipe in the catalog, and one that he may revise. Returns that one's id.
 fn give_recipes(bo: TestClient, staff: TestClient) -> Text {
@@ -20,14 +26,9 @@ fn give_recipes(bo: TestClient, staff: TestClient) -> Text {
   id
 }
 
-fn post_recipe(author: TestClient, words: Str) -> Reply {
-  author.post("/recipes", json.encode(samples.draft(words)))
-}
-
 test "customers, strangers and the admin can't tell that Ann has submitted a recipe" {
   set_time_limit(5m)
-  two_worlds.run(with_server, worlds => {
-    (ann, bo, rita) = (sign_up("ann"), sign_up("bo"), hire("rita", :reviewer))
+  in_two_worlds((worlds, ann, bo, rita) => {
     own = give_recipes(bo, rita)
     hidden = worlds.secretly(
       owner: ann,
@@ -45,8 +46,7 @@ test "customers, strangers and the admin can't tell that Ann has submitted a rec
 
 test "nor can they tell whether it was returned and revised, or referred" {
   set_time_limit(5m)
-  two_worlds.run(with_server, worlds => {
-    (ann, bo, rita) = (sign_up("ann"), sign_up("bo"), hire("rita", :reviewer))
+  in_two_worlds((worlds, ann, bo, rita) => {
     _ = give_recipes(bo, rita)
     id = submit(ann, "light rises: door unlocked")
     _ = worlds.secretly_either(
@@ -56,7 +56,7 @@ test "nor can they tell whether it was returned and revised, or referred" {
         expect send_back(rita, id).status() == 200
         revise(ann, id, "lamp on: heater on")
       },
-      () => send_on(rita, id),
+      () => refer(rita, id),
     )
 
     worlds.also_get(first_pages)
@@ -65,8 +65,7 @@ test "nor can they tell whether it was returned and revised, or referred" {
 
 test "a mark on Bo's recipe tells him nothing of Ann's but its id" {
   set_time_limit(5m)
-  two_worlds.run(with_server, worlds => {
-    (ann, bo, rita) = (sign_up("ann"), sign_up("bo"), hire("rita", :reviewer))
+  in_two_worlds((worlds, ann, bo, rita) => {
     (own, id) = (give_recipes(bo, rita), submit(ann, "manual: bell off"))
     expect send_back(rita, id).status() == 200
     _ = worlds.secretly_either(
@@ -77,16 +76,14 @@ test "a mark on Bo's recipe tells him nothing of Ann's but its id" {
     )
 
     // The reviewer's note quotes Ann's recipe.
-    note = json.object().put("note", rita.get("/recipes/{id}").text_at("recipe.title")).finish()
-    expect rita.put("/recipes/{own}/incompatible/{id}", note).status() == 204
+    expect mark(rita, own, id, rita.get("/recipes/{id}").text_at("recipe.title")).status() == 204
     expect bo.get("/recipes/{own}/history").contains(id)
   })
 }
 
 test "Bo can't tell that a recipe of Ann's, which is marked and referred, is a copy of his" {
   set_time_limit(5m)
-  two_worlds.run(with_server, worlds => {
-    (ann, bo, rita) = (sign_up("ann"), sign_up("bo"), hire("rita", :reviewer))
+  in_two_worlds((worlds, ann, bo, rita) => {
     (own, id) = (give_recipes(bo, rita), submit(ann, "manual: bell off"))
     other = submit(ann, "manual: bell on")
     expect send_back(rita, id).status() == 200
@@ -97,11 +94,11 @@ test "Bo can't tell that a recipe of Ann's, which is marked and referred, is a c
       () => revise(ann, id, "manual: lamp off"),
     )
 
-    expect mark(rita, id, other).status() == 204 and send_on(rita, id).status() == 200
+    expect mark(rita, id, other).status() == 204 and refer(rita, id).status() == 200
 
     // The mark's other side can enter the catalog only once Bo's copy has left it.
     expect send_back(rita, bo.get("/recipes").text_at("items.0.id")).status() == 200
-    expect scenes.approve(rita, other).status() == 200
+    expect approve(rita, other).status() == 200
     expect post_recipe(bo, "manual: lamp on").text_at("status") == "in_review"
     expect revise(bo, own, "manual: lamp on").text_at("status") == "in_review"
   })
@@ -109,8 +106,7 @@ test "Bo can't tell that a recipe of Ann's, which is marked and referred, is a c
 
 test "nor can he tell from whether his waiting recipe needs the engineer" {
   set_time_limit(5m)
-  two_worlds.run(with_server, worlds => {
-    (ann, bo, rita) = (sign_up("ann"), sign_up("bo"), hire("rita", :reviewer))
+  in_two_worlds((worlds, ann, bo, rita) => {
     (own, id) = (submit(bo, "manual: lamp on"), submit(ann, "manual: bell off"))
     expect send_back(rita, id).status() == 200
 
@@ -122,7 +118,7 @@ test "nor can he tell from whether his waiting recipe needs the engineer" {
       () => revise(ann, id, "lamp on: door unlocked"),
     )
 
-    expect send_on(rita, id).status() == 200
+    expect refer(rita, id).status() == 200
     expect bo.get("/recipes/{own}").json_at("needs_engineer") == "false"
     expect bo.get("/recipes").json_at("items.0.needs_engineer") == "false"
   })

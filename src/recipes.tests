@@ -1,6 +1,7 @@
 import server/scenarios { anonymous, kill, start }
-import ./scenes { hire, log_in, role_body, send_back, sign_up, with_rooms, with_server }
-import ./samples
+import ./scenes {
+  approve, give_role, log_in, post_recipe, refusal, send_back, sign_up, with_people, with_rooms,
+}
 
 with scenarios
 
@@ -8,16 +9,15 @@ const warm_up = `{"title":"Warm up","description":"","trigger":{"type":"environm
   + `"quantity":"temperature","direction":"falls"},"actions":[{"device":"heater","state":"on"}]}`
 
 test "a customer submits a recipe" {
-  with_server(() => {
+  with_people((ann, _, _) => {
     expect anonymous().post("/recipes", warm_up).status() == 401
-    reply = sign_up("ann").post("/recipes", warm_up)
+    reply = ann.post("/recipes", warm_up)
     expect reply.status() == 201 and reply.json_at("recipe") == warm_up
   })
 }
 
 test "a recipe may run at a time of day, or by hand" {
-  with_server(() => {
-    ann = sign_up("ann")
+  with_people((ann, _, _) => {
     for trigger in [`{"type":"time","at":"07:30:00"}`, `{"type":"manual"}`] {
       body = `{"title":"A","actions":[{"device":"lamp","state":"on"}],"trigger":` + trigger + "}"
       expect ann.post("/recipes", body).json_at("recipe.trigger") == trigger
@@ -26,8 +26,7 @@ test "a recipe may run at a time of day, or by hand" {
 }
 
 test "a malformed recipe is refused" {
-  with_server(() => {
-    ann = sign_up("ann")
+  with_people((ann, _, _) => {
     for (good, bad) in [
       ("Warm up", " "),
       ("temperature", "humidity"),
@@ -40,9 +39,8 @@ test "a malformed recipe is refused" {
 }
 
 test "a recipe outlasts a crash, and is read only by its author and those who review" {
-  with_server(() => {
-    (ann, bo) = (sign_up("ann"), sign_up("bo"))
-    (rita, erin) = (hire("rita", :reviewer), log_in("erin"))
+  with_people((ann, rita, erin) => {
+    bo = sign_up("bo")
     path = "/recipes/" + ann.post("/recipes", warm_up).text_at("id")
     kill()
     start([])
@@ -51,14 +49,13 @@ test "a recipe outlasts a crash, and is read only by its author and those who re
     for client in [bo, log_in("boss")] { expect client.get(path).status() == 404 }
     expect bo.get("/recipes").int_at("items.size") == 0
 
-    expect log_in("boss").put("/members/rita/role", role_body(:customer)).status() == 204
+    expect give_role(log_in("boss"), "rita", :customer).status() == 204
     expect rita.get(path).status() == 404
   })
 }
 
 test "a customer's recipes come in pages" {
-  with_server(() => {
-    ann = sign_up("ann")
+  with_people((ann, _, _) => {
     ids = List.filled_by(3, _ => ann.post("/recipes", warm_up).text_at("id"))
     first = ann.get("/recipes?limit=2")
     second = ann.get("/recipes?limit=2&from={first.text_at("next")}")
@@ -68,22 +65,20 @@ test "a customer's recipes come in pages" {
 }
 
 test "a recipe with an unknown device or state is refused, and the reply says where" {
-  with_server(() => {
-    ann = sign_up("ann")
+  with_people((ann, _, _) => {
     for (words, field) in [
       ("manual: lamp on, kettle on", "actions[1]"),
       ("manual: lamp dim", "actions[0]"),
       ("kettle on: lamp on", "trigger"),
     ] {
-      reply = ann.post("/recipes", json.encode(samples.draft(words)))
-      expect reply.text_at("error") == "unknown_device" and reply.text_at("field") == field
+      reply = post_recipe(ann, words)
+      expect refusal(reply) == "400 unknown_device" and reply.text_at("field") == field
     }
   })
 }
 
 test "a recipe's rooms are shown wherever it is" {
-  with_rooms(() => {
-    (ann, erin) = (sign_up("ann"), log_in("erin"))
+  with_rooms((ann, _, erin) => {
     for trigger in [
       `{"type":"device","device":"lamp","state":"on","room":"den"}`,
       `{"type":"environment","quantity":"light","direction":"rises","room":"attic"}`,
@@ -93,7 +88,7 @@ test "a recipe's rooms are shown wherever it is" {
         + `,"actions":[{"device":"bell","state":"on","room":"hall"},{"device":"fan","state":"on"}]}`
       id = ann.post("/recipes", body).text_at("id")
       expect erin.get("/queue").json_at("items.0.recipe") == body
-      expect scenes.approve(erin, id).json_at("recipe") == body
+      expect approve(erin, id).json_at("recipe") == body
       kill()
       start([])
       for path in ["/recipes/{id}", "/catalog/{id}"] {
@@ -104,30 +99,24 @@ test "a recipe's rooms are shown wherever it is" {
 }
 
 test "a recipe with an unknown room is refused, and the reply says where" {
-  with_rooms(() => {
-    ann = sign_up("ann")
+  with_rooms((ann, _, erin) => {
     id = scenes.submit(ann, "manual: lamp on@den")
-    expect send_back(log_in("erin"), id).status() == 200
+    expect send_back(erin, id).status() == 200
     for (words, field) in [
       ("manual: lamp on@cellar", "actions[0].room"),
       ("manual: lamp on@den, bell on@cellar", "actions[1].room"),
       ("lamp on@cellar: bell on", "trigger.room"),
       ("light rises@cellar: bell on", "trigger.room"),
     ] {
-      for reply in [
-        ann.post("/recipes", json.encode(samples.draft(words))),
-        scenes.revise(ann, id, words),
-      ] {
-        expect reply.status() == 400
-        expect reply.text_at("error") == "unknown_room" and reply.text_at("field") == field
+      for reply in [post_recipe(ann, words), scenes.revise(ann, id, words)] {
+        expect refusal(reply) == "400 unknown_room" and reply.text_at("field") == field
       }
     }
   })
 }
 
 test "a manual or timed trigger has no room, and nor does a device's effect" {
-  with_rooms(() => {
-    erin = log_in("erin")
+  with_rooms((_, _, erin) => {
     for trigger in [
       `{"type":"manual","room":"den"}`,
       `{"type":"time","at":"07:30:00","room":"den"}`,
@@ -152,8 +141,7 @@ fn sized_recipe(title: Size = 1, description: Size = 0, actions: Size = 1) -> Te
 }
 
 test "a recipe has up to 10 actions, and its texts' limits count characters and not bytes" {
-  with_server(() => {
-    ann = sign_up("ann")
+  with_people((ann, _, _) => {
     for (largest, too_large) in [
       (sized_recipe(title: 120), sized_recipe(title: 121)),
       (sized_recipe(description: 2_000), sized_recipe(description: 2_001)),

@@ -14,7 +14,7 @@ import ./views { RecipeView }
 pub fn add_routes(edit router: http.Router<Text>) {
   router.read("GET /queue", list_queue)
   router.write("POST /recipes/:id/return", return_to_author)
-  router.write("POST /recipes/:id/refer", refer)
+  router.write("POST /recipes/:id/refer", refer_to_engineer)
 
   // These two trace the whole catalog, which takes an approval about 5 s at worst, over 20 rooms.
   router.with(http.Options { cpu: 15s, memory: 1 << 30 }, group => {
@@ -77,7 +77,12 @@ fn return_to_author(
   })
 }
 
-fn refer(caller: Staff<Text>, request: Request, id: Str, sent: ReturnOrReferral) -> Response {
+fn refer_to_engineer(
+  caller: Staff<Text>,
+  request: Request,
+  id: Str,
+  sent: ReturnOrReferral,
+) -> Response {
   database.write(request, caller, (state, tx) => {
     var recipe = recipe_at_revision(state, access.writer(tx), id, sent)
     if recipe.status is :returned | :referred {

@@ -1,22 +1,21 @@
 import tasks
 import server/scenarios { Reply, TestClient }
 import ./scenes {
-  accept, hire, log_in, publish, refusal, report, revise, send_back, send_on, sign_up, status_of,
-  submit, with_plain_devices, with_server,
+  accept, log_in, publish, refer, refusal, report, revise, rewrite, send_back, status_of, submit,
+  with_people, with_plain_devices,
 }
 
 with scenarios
 
 test "a returned recipe is revised by its author, who can read why" {
-  with_server(() => {
-    (ann, rita) = (sign_up("ann"), hire("rita", :reviewer))
+  with_people((ann, rita, _) => {
     id = submit(ann, "manual: lamp on")
     expect rita.get("/queue").text_at("items.0.id") == id
     expect revise(ann, id, "manual: lamp off").status() == 409
 
-    expect rita.post("/recipes/{id}/return", `{"note":" "}`).status() == 400
+    expect send_back(rita, id, " ").status() == 400
     expect send_back(rita, id).text_at("status") == "returned"
-    expect send_back(rita, id).status() == 409 and send_on(rita, id).status() == 409
+    expect send_back(rita, id).status() == 409 and refer(rita, id).status() == 409
     expect rita.get("/queue").int_at("items.size") == 0
 
     expect revise(rita, id, "manual: lamp off").status() == 403
@@ -32,8 +31,7 @@ test "a returned recipe is revised by its author, who can read why" {
 }
 
 test "a report has the note of each return, which doesn't change who may approve" {
-  with_plain_devices(() => {
-    (ann, rita, erin) = (sign_up("ann"), hire("rita", :reviewer), log_in("erin"))
+  with_plain_devices((ann, rita, erin) => {
     a = publish(ann, rita, "lamp on: bell off")
     expect report(rita, a).json_at("returns") == "[]"
     for (staff, note) in [(erin, "Dangerous"), (rita, "Not changed")] {
@@ -56,8 +54,7 @@ fn decide(staff: TestClient, id: Str, verb: Str, revision: Int?) -> Reply {
 }
 
 test "a return or a referral that's meant for another revision changes nothing" {
-  with_plain_devices(() => {
-    (ann, rita) = (sign_up("ann"), hire("rita", :reviewer))
+  with_plain_devices((ann, rita, _) => {
     a = submit(ann, "manual: bell on")
     expect decide(rita, a, "return", 1).status() == 200
     expect revise(ann, a, "manual: lamp on").status() == 200
@@ -86,13 +83,12 @@ test "a return or a referral that's meant for another revision changes nothing" 
 
 test "in any status, a decision applies to just the revision that it names, if it names one" {
   (verb, status, present) = (each("return", "refer"), each(Status.all), each(1, 3))
-  with_plain_devices(() => {
-    (ann, rita) = (sign_up("ann"), hire("rita", :reviewer))
+  with_plain_devices((ann, rita, _) => {
     id = submit(ann, "manual: bell on")
-    for _ in 1..present { scenes.rewrite(ann, rita, id, "manual: bell on") }
+    for _ in 1..present { rewrite(ann, rita, id, "manual: bell on") }
     match status {
       :in_review => {}
-      :referred => expect send_on(rita, id).status() == 200
+      :referred => expect refer(rita, id).status() == 200
       :returned => expect send_back(rita, id).status() == 200
       :released => expect scenes.approve(rita, id).status() == 200
     }
@@ -114,8 +110,7 @@ test "in any status, a decision applies to just the revision that it names, if i
 }
 
 test "a return that's sent again while its recipe is revised never hits the new revision" {
-  with_plain_devices(() => {
-    (ann, rita) = (sign_up("ann"), hire("rita", :reviewer))
+  with_plain_devices((ann, rita, _) => {
     id = submit(ann, "manual: bell on")
     expect decide(rita, id, "return", 1).status() == 200
     statuses = simulate(only: [], () => tasks.map_index(3, i => match i {
@@ -129,10 +124,9 @@ test "a return that's sent again while its recipe is revised never hits the new 
 }
 
 test "a referred recipe goes back to the engineer when it's revised" {
-  with_server(() => {
-    (ann, rita, erin) = (sign_up("ann"), hire("rita", :reviewer), log_in("erin"))
+  with_people((ann, rita, erin) => {
     id = submit(ann, "manual: lamp on")
-    expect send_on(rita, id).status() == 200 and send_on(rita, id).status() == 409
+    expect refer(rita, id).status() == 200 and refer(rita, id).status() == 409
     expect erin.get("/queue?status=referred").text_at("items.0.id") == id
     expect send_back(erin, id).status() == 200
     expect revise(ann, id, "manual: lamp off").text_at("status") == "referred"
@@ -140,19 +134,17 @@ test "a referred recipe goes back to the engineer when it's revised" {
 }
 
 test "customers and the admin don't review" {
-  with_server(() => {
-    ann = sign_up("ann")
+  with_people((ann, _, _) => {
     id = submit(ann, "manual: lamp on")
     for client in [ann, log_in("boss")] {
       expect client.get("/queue").status() == 403
-      expect send_back(client, id).status() == 403 and send_on(client, id).status() == 403
+      expect send_back(client, id).status() == 403 and refer(client, id).status() == 403
     }
   })
 }
 
 test "a note has up to 2,000 characters" {
-  with_plain_devices(() => {
-    (ann, rita) = (sign_up("ann"), hire("rita", :reviewer))
+  with_plain_devices((ann, rita, _) => {
     id = submit(ann, "manual: lamp on")
     expect send_back(rita, id, "é".repeat(2_001)).status() == 400
     expect send_back(rita, id, "é".repeat(2_000)).status() == 200
@@ -160,8 +152,7 @@ test "a note has up to 2,000 characters" {
 }
 
 test "the queue comes in pages of 50, and refuses an unknown status or size of page" {
-  with_plain_devices(() => {
-    (ann, rita) = (sign_up("ann"), hire("rita", :reviewer))
+  with_plain_devices((ann, rita, _) => {
     ids = List.filled_by(51, _ => submit(ann, "manual: lamp on"))
     first = rita.get("/queue")
     second = rita.get("/queue?from={first.text_at("next")}")

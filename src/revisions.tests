@@ -2,15 +2,15 @@
 import json
 import server/scenarios { TestClient, start }
 import ./scenes {
-  ListedCopy, accept, approve, copies_in, hire, log_in, mark, publish, refusal, report, rewrite,
-  send_on, sign_up, submit, with_plain_devices,
+  ListedCopy, accept, approve, copies_in, lift, mark, publish, refer, refusal, report, revise,
+  rewrite, sign_up, submit, with_plain_devices,
 }
 
 with scenarios
 
 test "a mark stays with its own recipe and with what that was, until it's lifted" {
-  with_plain_devices(() => {
-    (ann, bo, rita) = (sign_up("ann"), sign_up("bo"), hire("rita", :reviewer))
+  with_plain_devices((ann, rita, erin) => {
+    bo = sign_up("bo")
     b = publish(ann, rita, "manual: lamp off")
     (a, f) = (submit(ann, "manual: lamp on"), submit(bo, "manual: fan on"))
     expect (if each(true, false) { mark(rita, a, b) } else { mark(rita, b, a) }).status() == 204
@@ -26,24 +26,23 @@ test "a mark stays with its own recipe and with what that was, until it's lifted
     expect seen.json_at("blocked_by") == "[]" and copies_in(seen) == []
     expect accept(rita, seen).status() == 200
 
-    expect log_in("erin").delete("/recipes/{a}/incompatible/{b}").status() == 204
+    expect lift(erin, a, b).status() == 204
     expect copies_in(report(rita, c)) == [] and approve(rita, c).status() == 200
   })
 }
 
 // A is referred as `lamp on`, and then revised to `fan on`. Bo's C and F are copies of those two.
-fn refer_and_revise(bo: TestClient, rita: TestClient) -> (Text, Text, Text) {
-  ann = sign_up("ann")
+fn refer_and_revise(ann: TestClient, bo: TestClient, rita: TestClient) -> (Text, Text, Text) {
   a = submit(ann, "manual: lamp on")
-  expect send_on(rita, a, "Overheats").status() == 200
+  expect refer(rita, a, "Overheats").status() == 200
   rewrite(ann, rita, a, "manual: fan on")
   (a, submit(bo, "manual: lamp on"), submit(bo, "manual: fan on"))
 }
 
 test "a referral stays with its own recipe and with what that was" {
-  with_plain_devices(() => {
-    (bo, rita) = (sign_up("bo"), hire("rita", :reviewer))
-    (a, c, f) = refer_and_revise(bo, rita)
+  with_plain_devices((ann, rita, _) => {
+    bo = sign_up("bo")
+    (a, c, f) = refer_and_revise(ann, bo, rita)
     seen = report(rita, c)
     expect seen.json_at("needs_engineer") == "true" and seen.json_at("referrals") == "[]"
     expect copies_in(seen) == [ListedCopy { id: a, status: "referred", referrals: ["Overheats"] }]
@@ -53,21 +52,20 @@ test "a referral stays with its own recipe and with what that was" {
     expect bo.get("/recipes/{c}").json_at("needs_engineer") == "false"
     for id in [c, a] { expect refusal(approve(rita, id)) == "403 needs_engineer" }
 
-    unjudged = report(rita, f)
-    expect unjudged.json_at("needs_engineer") == "false" and copies_in(unjudged) == []
-    expect accept(rita, unjudged).status() == 200
+    uncovered = report(rita, f)
+    expect uncovered.json_at("needs_engineer") == "false" and copies_in(uncovered) == []
+    expect accept(rita, uncovered).status() == 200
   })
 }
 
 test "each referral is shown to just the copies that it covers, and outdates just their reports" {
-  with_plain_devices(() => {
-    (rita, erin) = (hire("rita", :reviewer), log_in("erin"))
-    (a, c, f) = refer_and_revise(sign_up("bo"), rita)
+  with_plain_devices((ann, rita, erin) => {
+    (a, c, f) = refer_and_revise(ann, sign_up("bo"), rita)
     expect approve(erin, a).status() == 200
     (seen_c, seen_f) = (report(erin, c), report(erin, f))
     expect copies_in(seen_f) == [ListedCopy { id: a, status: "released", referrals: [] }]
 
-    expect send_on(rita, a, "Rattles").status() == 200
+    expect refer(rita, a, "Rattles").status() == 200
     expect report(erin, a).json_at("referrals") == `["Overheats","Rattles"]`
     for (id, note) in [(c, "Overheats"), (f, "Rattles")] {
       expect copies_in(report(erin, id))
@@ -80,11 +78,10 @@ test "each referral is shown to just the copies that it covers, and outdates jus
 }
 
 test "a mark that arrives after a revision is made on the new one" {
-  with_plain_devices(() => {
-    (ann, rita) = (sign_up("ann"), hire("rita", :reviewer))
+  with_plain_devices((ann, rita, _) => {
     (b, a) = (publish(ann, rita, "manual: lamp off"), submit(ann, "manual: lamp on"))
     expect rita.post("/recipes/{a}/return", `{"note":"No.","revision":null}`).status() == 200
-    expect scenes.revise(ann, a, "manual: fan on").status() == 200
+    expect revise(ann, a, "manual: fan on").status() == 200
     expect mark(rita, a, b).status() == 204
     expect refusal(approve(rita, submit(ann, "manual: fan on"))) == "409 incompatible"
     expect approve(rita, submit(ann, "manual: lamp on")).status() == 200

@@ -2,19 +2,19 @@ import tasks
 import server/scenarios { Reply, anonymous, kill, start }
 import ./samples
 import ./scenes {
-  accept, approve, hire, log_in, publish, report, send_on, set_spills, sign_up, status_of, submit,
-  with_rooms,
+  accept, approve, gained_chains, log_in, publish, refer, refusal, report, set_spills, status_of,
+  submit, with_rooms,
 }
 
 with scenarios
 
 test "only the engineer describes a room, and anyone can page through them in order of name" {
-  with_rooms(() => {
-    for client in [sign_up("ann"), hire("rita", :reviewer), log_in("boss")] {
+  with_rooms((ann, rita, erin) => {
+    for client in [ann, rita, log_in("boss")] {
       expect set_spills(client, "den", []).status() == 403
     }
 
-    expect set_spills(log_in("erin"), "den", ["temperature hall"]).body == `{"recalled":[]}`
+    expect set_spills(erin, "den", ["temperature hall"]).body == `{"recalled":[]}`
     kill()
     start([])
 
@@ -28,10 +28,9 @@ test "only the engineer describes a room, and anyone can page through them in or
 }
 
 test "a spill goes to another known room, and isn't repeated" {
-  with_rooms(() => {
-    erin = log_in("erin")
+  with_rooms((_, _, erin) => {
     unknown = set_spills(erin, "den", ["light hall", "light cellar"])
-    expect unknown.status() == 400 and unknown.text_at("error") == "unknown_room"
+    expect refusal(unknown) == "400 unknown_room"
     expect unknown.text_at("field") == "spills[1].room"
     for room in ["den", "cellar"] {
       expect set_spills(erin, room, ["light {room}"]).status() == 400
@@ -45,8 +44,7 @@ test "a spill goes to another known room, and isn't repeated" {
 }
 
 test "a 21st room is refused, and the others can still be corrected" {
-  with_rooms(() => {
-    erin = log_in("erin")
+  with_rooms((_, _, erin) => {
     for i in 0..17 { expect set_spills(erin, "room-{i}", []).status() == 200 }
     expect set_spills(erin, "cellar", []).status() == 409
     expect set_spills(erin, "den", ["light hall"]).status() == 200
@@ -55,11 +53,10 @@ test "a 21st room is refused, and the others can still be corrected" {
 }
 
 test "a change of spills recalls just the recipes whose effects are now felt elsewhere" {
-  with_rooms(() => {
-    (ann, erin) = (sign_up("ann"), log_in("erin"))
+  with_rooms((ann, _, erin) => {
     (fan, referred) =
       (publish(ann, erin, "manual: fan on@hall"), submit(ann, "bell on: fan on@hall"))
-    expect send_on(erin, referred).status() == 200
+    expect refer(erin, referred).status() == 200
     others = [
       "manual: fan on",
       "manual: fan off@hall",
@@ -83,12 +80,11 @@ test "a change of spills recalls just the recipes whose effects are now felt els
 }
 
 test "a waiting recipe's report has to be read again only if its effects are felt elsewhere" {
-  with_rooms(() => {
-    (ann, erin) = (sign_up("ann"), log_in("erin"))
+  with_rooms((ann, _, erin) => {
     id = submit(ann, "manual: fan on@hall, lamp on")
     first = report(erin, id)
     expect set_spills(erin, "hall", ["temperature den", "temperature attic"]).status() == 200
-    expect accept(erin, first).text_at("error") == "report_changed"
+    expect refusal(accept(erin, first)) == "409 report_changed"
 
     second = report(erin, id)
     expect set_spills(erin, "hall", ["temperature attic", "light den", "temperature den"]).status()
@@ -102,8 +98,7 @@ test "a waiting recipe's report has to be read again only if its effects are fel
 }
 
 test "whichever comes first of a new spill and an approval, the recipe is reviewed again" {
-  with_rooms(() => {
-    (ann, rita, erin) = (sign_up("ann"), hire("rita", :reviewer), log_in("erin"))
+  with_rooms((ann, rita, erin) => {
     id = submit(ann, "manual: fan on@hall")
     seen = report(rita, id)
     replies = simulate(only: [], () => tasks.map_index(2, i => {
@@ -116,8 +111,7 @@ test "whichever comes first of a new spill and an approval, the recipe is review
 }
 
 test "a device's correction applies in every room" {
-  with_rooms(() => {
-    (ann, erin) = (sign_up("ann"), log_in("erin"))
+  with_rooms((ann, _, erin) => {
     ids = ["@den", "@hall", ""].map(room => publish(ann, erin, "manual: bell on{room}"))
     expect erin.put("/devices/bell", json.encode(samples.devices()["lamp"])).json_at("recalled")
       == json.encode(ids)
@@ -125,8 +119,7 @@ test "a device's correction applies in every room" {
 }
 
 test "a link has its actions' room and the rooms that it spills to, and a chain follows it" {
-  with_rooms(() => {
-    (ann, rita, erin) = (sign_up("ann"), hire("rita", :reviewer), log_in("erin"))
+  with_rooms((ann, rita, erin) => {
     expect set_spills(erin, "attic", ["temperature hall"]).status() == 200
     expect set_spills(erin, "hall", ["temperature den"]).status() == 200
     h = publish(ann, erin, "temperature falls@den: heater on@den")
@@ -138,15 +131,13 @@ test "a link has its actions' room and the rooms that it spills to, and a chain 
     expect seen.json_at("links.0.also_in") == `["den"]`
     expect seen.json_at("links.0.triggers") == json.encode([h])
     expect not seen.json_at("links.1").contains("also_in")
-    refused = accept(rita, seen)
-    expect refused.status() == 403 and refused.text_at("error") == "needs_engineer"
+    expect refusal(accept(rita, seen)) == "403 needs_engineer"
     expect report(rita, submit(ann, "manual: fan on@attic")).json_at("warnings") == "[]"
   })
 }
 
 test "actions in different rooms, or in none, get separate links" {
-  with_rooms(() => {
-    (ann, erin) = (sign_up("ann"), log_in("erin"))
+  with_rooms((ann, _, erin) => {
     expect set_spills(erin, "hall", ["light den", "motion den", "light attic"]).status() == 200
     seen = report(erin, submit(ann, "manual: lamp on@hall, lamp on@den, lamp on"))
     expect seen.int_at("links.size") == 6 and seen.json_at("links.0.also_in") == `["attic","den"]`
@@ -158,8 +149,7 @@ test "actions in different rooms, or in none, get separate links" {
 }
 
 test "a recalled recipe needs the engineer once a spill gives it a chain" {
-  with_rooms(() => {
-    (ann, rita, erin) = (sign_up("ann"), hire("rita", :reviewer), log_in("erin"))
+  with_rooms((ann, rita, erin) => {
     [h, f, l] = [
       "temperature falls@den: heater on@den",
       "manual: fan on@hall",
@@ -171,13 +161,12 @@ test "a recalled recipe needs the engineer once a spill gives it a chain" {
     expect set_spills(erin, "hall", ["temperature attic"]).json_at("recalled") == json.encode([f])
     expect status_of(ann, f) == "in_review"
     expect report(rita, w).json_at("warnings") == "[]"
-    stale = accept(rita, first)
-    expect stale.status() == 409 and stale.text_at("error") == "report_changed"
+    expect refusal(accept(rita, first)) == "409 report_changed"
     expect approve(rita, f).status() == 200
 
     expect set_spills(erin, "hall", ["temperature attic", "temperature den"]).json_at("recalled")
       == json.encode([f])
-    expect approve(rita, f).text_at("error") == "needs_engineer"
+    expect refusal(approve(rita, f)) == "403 needs_engineer"
     expect approve(erin, f).status() == 200
     expect set_spills(erin, "hall", ["temperature den", "temperature attic"]).json_at("recalled")
       == "[]"
@@ -189,8 +178,7 @@ test "a recalled recipe needs the engineer once a spill gives it a chain" {
 }
 
 test "indirect control and gained chains stop at a room that the trigger doesn't hear" {
-  with_rooms(() => {
-    (ann, erin) = (sign_up("ann"), log_in("erin"))
+  with_rooms((ann, _, erin) => {
     [p, p2, q] = ["manual: lamp on@den", "manual: lamp on@attic", "lamp on@den: bell on"].map(
       words => publish(ann, erin, words)
     ) else panic("there are three")
@@ -200,13 +188,12 @@ test "indirect control and gained chains stop at a room that the trigger doesn't
     expect seen.text_at("warnings.1.kind") == "indirect_control"
     expect seen.json_at("warnings.1.recipes") == json.encode([r, p, q])
     expect accept(erin, seen).status() == 200
-    expect [p, q, p2].map(id => scenes.gained_chains(ann, id).size) == [1, 1, 0]
+    expect [p, q, p2].map(id => gained_chains(ann, id).size) == [1, 1, 0]
   })
 }
 
 test "of parallel approvals, only one that closes a loop through its rooms is refused" {
-  with_rooms(() => {
-    (ann, erin) = (sign_up("ann"), log_in("erin"))
+  with_rooms((ann, _, erin) => {
     [x, y, z] = [
       "lamp on@den: bell on@hall",
       "bell on@hall: lamp on@den",
@@ -214,8 +201,7 @@ test "of parallel approvals, only one that closes a loop through its rooms is re
     ].map(words => report(erin, submit(ann, words))) else panic("there are three")
     expect [x, y, z].all(seen => seen.json_at("warnings") == "[]")
     expect accept(erin, x).status() == 200 and accept(erin, z).status() == 200
-    refused = accept(erin, y)
-    expect refused.status() == 409 and refused.text_at("error") == "report_changed"
+    expect refusal(accept(erin, y)) == "409 report_changed"
 
     current = report(erin, y.text_at("id"))
     expect current.text_at("warnings.0.kind") == "possible_loop"
@@ -231,8 +217,7 @@ fn warnings_in(seen: Reply) -> List<(Text, Text)> {
 }
 
 test "a fan starts and opposes a heater only in the heater's room, or in every room" {
-  with_rooms(() => {
-    (ann, erin) = (sign_up("ann"), log_in("erin"))
+  with_rooms((ann, _, erin) => {
     h = publish(ann, erin, "temperature falls@den: heater on@den")
     apart = report(erin, submit(ann, "manual: fan on@hall"))
     expect apart.json_at("warnings") == "[]" and apart.json_at("needs_engineer") == "false"
@@ -250,8 +235,7 @@ test "a fan starts and opposes a heater only in the heater's room, or in every r
 }
 
 test "two states fight over their device in one room, and over their effects through a spill" {
-  with_rooms(() => {
-    (ann, erin) = (sign_up("ann"), log_in("erin"))
+  with_rooms((ann, _, erin) => {
     (a, b) = (publish(ann, erin, "manual: lamp on@den"), submit(ann, "manual: lamp off@hall"))
     expect warnings_in(report(erin, b)) == []
     for words in ["manual: lamp off@den", "manual: lamp off"] {

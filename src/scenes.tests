@@ -8,31 +8,10 @@ import ./paging { Listing }
 import ./recipes { EntryView }
 import ./samples
 
-// The server starts with the sample devices, an admin called boss and an engineer called erin.
-pub fn with_server(scene: fn()) { with_devices(samples.devices(), scene) }
+// ## Starting a server
 
-pub fn with_plain_devices(scene: fn()) { with_devices(samples.plain_devices(), scene) }
-
-// The server also starts with a den, a hall and an attic, which have no spills.
-pub fn with_rooms(scene: fn()) {
-  with_devices(samples.devices(), () => {
-    add_rooms()
-    scene()
-  })
-}
-
-pub fn add_rooms() {
-  erin = log_in("erin")
-  for name in samples.room_names { expect set_spills(erin, name, []).status() == 200 }
-}
-
-// Describes a room, with spills such as "temperature hall".
-pub fn set_spills(client: TestClient, room: Str, spills: [Str]) -> Reply {
-  listed = json.encode(spills.map(words => samples.spill(words)))
-  client.put("/rooms/{room}", `{"spills":` + listed + "}")
-}
-
-pub fn with_devices(devices: Map<Text, Device>, scene: fn()) {
+// The server has an admin called boss and an engineer called erin, who has described the devices.
+fn with_devices(devices: Map<Text, Device>, scene: fn()) {
   scenarios.run(main.main, settings: ["ADMIN_NAME=boss", "ADMIN_PASSWORD=boss password"], () => {
     erin = hire("erin", :engineer)
     for id, device in devices {
@@ -43,6 +22,32 @@ pub fn with_devices(devices: Map<Text, Device>, scene: fn()) {
   })
 }
 
+// For a scene that adds its own customers and reviewers.
+pub fn with_server(scene: fn()) { with_devices(samples.devices(), scene) }
+
+// The scene is given Ann, who's a customer, Rita, who's a reviewer, and Erin, the engineer.
+pub fn with_people(
+  devices: Map<Text, Device> = samples.devices(),
+  scene: fn(TestClient, TestClient, TestClient),
+) {
+  with_devices(devices, () => scene(sign_up("ann"), hire("rita", :reviewer), log_in("erin")))
+}
+
+// The same, with devices that have no effects.
+pub fn with_plain_devices(scene: fn(TestClient, TestClient, TestClient)) {
+  with_people(samples.plain_devices(), scene)
+}
+
+// The same, with the usual devices and a den, a hall and an attic, which have no spills.
+pub fn with_rooms(scene: fn(TestClient, TestClient, TestClient)) {
+  with_people((ann, rita, erin) => {
+    for name in samples.room_names { expect set_spills(erin, name, []).status() == 200 }
+    scene(ann, rita, erin)
+  })
+}
+
+// ## Accounts
+
 pub fn sign_up(name: Str) -> TestClient {
   as_user(name).with_login(anonymous().post("/join", "name={name}&password={name}+password", :form))
 }
@@ -52,38 +57,48 @@ pub fn log_in(name: Str) -> TestClient {
     .with_login(anonymous().post("/login", "name={name}&password={name}+password", :form))
 }
 
-pub fn role_body(role: Role) -> Text { json.object().put("role", role.name).finish() }
+pub fn give_role(admin: TestClient, name: Str, role: Role) -> Reply {
+  admin.put("/members/{name}/role", json.object().put("role", role.name).finish())
+}
 
 pub fn hire(name: Str, role: Role) -> TestClient {
   client = sign_up(name)
-  expect log_in("boss").put("/members/{name}/role", role_body(role)).status() == 204
+  expect give_role(log_in("boss"), name, role).status() == 204
   client
 }
 
-// Submits a recipe such as "light falls: lamp on", and returns its id.
-pub fn submit(author: TestClient, words: Str) -> Text {
-  author.post("/recipes", json.encode(samples.draft(words))).text_at("id")
+// ## Writing
+
+// Describes a room, with spills such as "temperature hall".
+pub fn set_spills(client: TestClient, room: Str, spills: [Str]) -> Reply {
+  listed = json.encode(spills.map(words => samples.spill(words)))
+  client.put("/rooms/{room}", `{"spills":` + listed + "}")
 }
+
+// Sends a recipe such as "light falls: lamp on".
+pub fn post_recipe(author: TestClient, words: Str) -> Reply {
+  author.post("/recipes", json.encode(samples.draft(words)))
+}
+
+// The same, but it returns the recipe's id.
+pub fn submit(author: TestClient, words: Str) -> Text { post_recipe(author, words).text_at("id") }
 
 pub fn revise(author: TestClient, id: Str, words: Str) -> Reply {
   author.put("/recipes/{id}", json.encode(samples.draft(words)))
 }
 
-pub const reason = `{"note":"Please look again."}`
+const usual_note = "Please look again."
 
-pub fn send_back(staff: TestClient, id: Str, note: Str = "Please look again.") -> Reply {
-  staff.post("/recipes/{id}/return", json.object().put("note", note).finish())
+pub fn note_body(note: Str = usual_note) -> Text { json.object().put("note", note).finish() }
+
+// Returns the recipe to its author.
+pub fn send_back(staff: TestClient, id: Str, note: Str = usual_note) -> Reply {
+  staff.post("/recipes/{id}/return", note_body(note))
 }
 
-pub fn send_on(staff: TestClient, id: Str, note: Str = "Please look again.") -> Reply {
-  staff.post("/recipes/{id}/refer", json.object().put("note", note).finish())
+pub fn refer(staff: TestClient, id: Str, note: Str = usual_note) -> Reply {
+  staff.post("/recipes/{id}/refer", note_body(note))
 }
-
-pub fn status_of(client: TestClient, id: Str) -> Text {
-  client.get("/recipes/{id}").text_at("status")
-}
-
-pub fn report(staff: TestClient, id: Str) -> Reply { staff.get("/recipes/{id}/report") }
 
 // Approves the recipe that this report is about.
 pub fn accept(staff: TestClient, seen: Reply) -> Reply {
@@ -100,9 +115,26 @@ pub fn publish(author: TestClient, staff: TestClient, words: Str) -> Text {
   id
 }
 
-pub fn mark(staff: TestClient, id: Str, other: Str, note: Str = "Please look again.") -> Reply {
-  staff.put("/recipes/{id}/incompatible/{other}", json.object().put("note", note).finish())
+pub fn mark(staff: TestClient, id: Str, other: Str, note: Str = usual_note) -> Reply {
+  staff.put("/recipes/{id}/incompatible/{other}", note_body(note))
 }
+
+pub fn lift(staff: TestClient, id: Str, other: Str) -> Reply {
+  staff.delete("/recipes/{id}/incompatible/{other}")
+}
+
+// Returns the recipe to its author, who revises it.
+pub fn rewrite(author: TestClient, staff: TestClient, id: Str, words: Str) {
+  expect send_back(staff, id).status() == 200 and revise(author, id, words).status() == 200
+}
+
+// ## Reading
+
+pub fn status_of(client: TestClient, id: Str) -> Text {
+  client.get("/recipes/{id}").text_at("status")
+}
+
+pub fn report(staff: TestClient, id: Str) -> Reply { staff.get("/recipes/{id}/report") }
 
 pub fn history(client: TestClient, id: Str) -> List<EntryView> {
   json.decode<Listing<EntryView>>(client.get("/recipes/{id}/history?limit=200").body).items
@@ -122,9 +154,5 @@ pub fn copies_in(seen: Reply) -> List<ListedCopy> {
   json.decode<List<ListedCopy>>(seen.json_at("copies"))
 }
 
-// Returns the recipe to its author, who revises it.
-pub fn rewrite(author: TestClient, staff: TestClient, id: Str, words: Str) {
-  expect send_back(staff, id).status() == 200 and revise(author, id, words).status() == 200
-}
-
+// The status and the error, such as "409 wrong_status".
 pub fn refusal(reply: Reply) -> Text { "{reply.status()} {reply.text_at("error")}" }

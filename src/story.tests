@@ -9,8 +9,8 @@ import ./views { RecipeView }
 import ./findings { Warning }
 import ./samples
 import ./scenes {
-  ListedCopy, accept, hire, log_in, mark, report, revise, send_back, send_on, sign_up, submit,
-  with_server,
+  ListedCopy, accept, gained_chains, lift, mark, refer, report, revise, send_back, submit,
+  with_rooms,
 }
 import ./tracing { Behavior }
 
@@ -215,9 +215,7 @@ test "the server agrees with a plain list of recipes" (
   draws_rooms: Bool,
 ) with scenarios {
   set_time_limit(5m)
-  with_server(() => {
-    (ann, rita, erin) = (sign_up("ann"), hire("rita", :reviewer), log_in("erin"))
-    scenes.add_rooms()
+  with_rooms((ann, rita, erin) => {
     var world = World { draws_copies, draws_rooms }
     for _ in 0..6 {
       words = world.random_words()
@@ -246,7 +244,7 @@ test "the server agrees with a plain list of recipes" (
         1 => {
           may_refer = item.place is :released or item.referrals.is_empty()
           referral = Referral { words: item.words, note: "Referred at step {step}." }
-          expect (send_on(rita, item.id, referral.note).status() == 200) == may_refer
+          expect (refer(rita, item.id, referral.note).status() == 200) == may_refer
           if may_refer {
             world.items[at].place = :waiting
             world.items[at].referrals.push(referral)
@@ -273,8 +271,7 @@ test "the server agrees with a plain list of recipes" (
             == json.encode(world.correct(name, device))
         }
         6 => if world.marks.keys().first() is some((a, b)) {
-          path = "/recipes/{world.items[b].id}/incompatible/{world.items[a].id}"
-          expect erin.delete(path).status() == 204
+          expect lift(erin, world.items[b].id, world.items[a].id).status() == 204
           world.marks.retain((pair, _) => pair != (a, b) and pair != (b, a))
         }
         17..=19 => {
@@ -346,7 +343,7 @@ test "the server agrees with a plain list of recipes" (
     }
 
     for item in world.items {
-      expect scenes.gained_chains(ann, item.id).map(entry => entry.1) == item.gains
+      expect gained_chains(ann, item.id).map(entry => entry.1) == item.gains
     }
   })
 }

@@ -8,7 +8,10 @@
 import json
 import server/scenarios { anonymous, start }
 import ./main
-import ./scenes { ListedCopy, approve, copies_in, log_in, refusal, report, rewrite, submit }
+import ./scenes {
+  ListedCopy, approve, copies_in, give_role, lift, log_in, publish, refusal, report, rewrite,
+  status_of, submit,
+}
 
 with scenarios
 
@@ -53,15 +56,15 @@ test "so does an old mark, which takes nothing out of the catalog" {
     if each(false, true) { start([]) }
 
     expect refusal(approve(rita, submit(ann, "manual: bell off"))) == "409 incompatible"
-    for words in ["manual: fan off", "manual: bell on"] { _ = scenes.publish(ann, rita, words) }
+    for words in ["manual: fan off", "manual: bell on"] { _ = publish(ann, rita, words) }
 
     // The old revision had brought B and D under the mark. They stay, but can't go back in.
-    expect [b, d].all(id => scenes.status_of(ann, id) == "released")
+    expect [b, d].all(id => status_of(ann, id) == "released")
     expect report(rita, d).json_at("blocked_by") == json.encode([b])
     rewrite(ann, rita, d, "manual: bell off")
     expect refusal(approve(rita, d)) == "409 incompatible"
 
-    expect log_in("erin").delete("/recipes/{b}/incompatible/{m}").status() == 204
+    expect lift(log_in("erin"), b, m).status() == 204
     expect approve(rita, d).status() == 200
   })
 }
@@ -74,8 +77,7 @@ test "a report has the returns from before the upgrade" {
 
 test "an old account that's named by an email address can be made staff" {
   with_old_data(_ => {
-    path = "/members/erin@example.com/role"
-    expect log_in("boss").put(path, scenes.role_body(:engineer)).status() == 204
+    expect give_role(log_in("boss"), "erin@example.com", :engineer).status() == 204
     expect log_in("erin@example.com").get("/queue").status() == 200
   })
 }

@@ -4,22 +4,12 @@ import tasks
 import server/scenarios { Reply, TestClient }
 import ./paging { Listing }
 import ./views { RecipeView }
-import ./samples
 import ./scenes {
-  approve, hire, log_in, publish, report, revise, send_back, send_on, set_spills, sign_up,
-  status_of, submit,
+  accept, approve, give_role, log_in, post_recipe, publish, refer, refusal, report, revise,
+  send_back, set_spills, sign_up, status_of, submit, with_rooms,
 }
 
 with scenarios
-
-// The scene is given Ann, who's a customer, a reviewer and the engineer.
-fn with_people(scene: fn(TestClient, TestClient, TestClient)) {
-  scenes.with_devices(samples.devices(), () => {
-    erin = log_in("erin")
-    for room in ["den", "hall"] { expect set_spills(erin, room, []).status() == 200 }
-    scene(sign_up("ann"), hire("rita", :reviewer), erin)
-  })
-}
 
 // The field of a list's item, which is left out and not null if there's none.
 fn listed(page: Reply, id: Str) -> Bool? {
@@ -64,9 +54,9 @@ fn lacks_the_field(reply: Reply) -> Bool {
 }
 
 test "a recipe that commands a lock shows true, and the reply to submitting it says nothing" {
-  with_people((ann, rita, _) => {
+  with_rooms((ann, rita, _) => {
     for (words, needs) in [("manual: lamp on", false), ("manual: door unlocked", true)] {
-      reply = ann.post("/recipes", json.encode(samples.draft(words)))
+      reply = post_recipe(ann, words)
       expect lacks_the_field(reply) and reply.text_at("status") == "in_review"
       expect shown(ann, rita, reply.text_at("id")) == needs
     }
@@ -74,7 +64,7 @@ test "a recipe that commands a lock shows true, and the reply to submitting it s
 }
 
 test "it follows what enters and leaves the catalog, and adds nothing to the history" {
-  with_people((ann, rita, erin) => {
+  with_rooms((ann, rita, erin) => {
     (p, r) = (submit(ann, "manual: bell on"), submit(ann, "bell on: door unlocked"))
     expect shown(ann, rita, p) == false and shown(ann, rita, r) == true
     expect approve(erin, r).status() == 200 and shown(ann, rita, p) == true
@@ -86,9 +76,9 @@ test "it follows what enters and leaves the catalog, and adds nothing to the his
 }
 
 test "a referred recipe shows true while it waits, and nothing when it's returned or released" {
-  with_people((ann, rita, erin) => {
+  with_rooms((ann, rita, erin) => {
     a = submit(ann, "manual: lamp on")
-    expect lacks_the_field(send_on(rita, a)) and shown(ann, rita, a) == true
+    expect lacks_the_field(refer(rita, a)) and shown(ann, rita, a) == true
     expect lacks_the_field(send_back(rita, a)) and shown(ann, rita, a) is none
     expect lacks_the_field(revise(ann, a, "manual: bell on"))
     expect status_of(ann, a) == "referred" and shown(ann, rita, a) == true
@@ -98,7 +88,7 @@ test "a referred recipe shows true while it waits, and nothing when it's returne
 }
 
 test "it follows a room's spills" {
-  with_people((ann, rita, erin) => {
+  with_rooms((ann, rita, erin) => {
     _ = publish(ann, erin, "temperature falls@den: heater on@den")
     f = submit(ann, "manual: fan on@hall")
     expect shown(ann, rita, f) == false
@@ -109,7 +99,7 @@ test "it follows a room's spills" {
 }
 
 test "a recipe that's recalled because its device is now a lock shows true" {
-  with_people((ann, rita, erin) => {
+  with_rooms((ann, rita, erin) => {
     b = publish(ann, erin, "manual: bell on")
     lock = `{"kind":"lock","states":{"on":[],"off":[]}}`
     expect erin.put("/devices/bell", lock).json_at("recalled") == json.encode([b])
@@ -118,7 +108,7 @@ test "a recipe that's recalled because its device is now a lock shows true" {
 }
 
 test "a loop and opposing commands don't need the engineer" {
-  with_people((ann, rita, _) => {
+  with_rooms((ann, rita, _) => {
     x = submit(ann, "lamp on: lamp off, lamp on")
     seen = report(rita, x)
     expect [0, 1].map(at => seen.text_at("warnings.{at}.kind"))
@@ -128,11 +118,11 @@ test "a loop and opposing commands don't need the engineer" {
 }
 
 test "the queue counts a copy's referral, however that copy is revised" {
-  with_people((ann, rita, _) => {
+  with_rooms((ann, rita, _) => {
     bo = sign_up("bo")
     (own, his) = (submit(ann, "manual: lamp on@den"), submit(bo, "manual: lamp on"))
     other = submit(ann, "manual: lamp off")
-    expect send_on(rita, his).status() == 200
+    expect refer(rita, his).status() == 200
     expect queued(rita, own) == true and queued(rita, other) == false
     expect send_back(rita, his).status() == 200 and queued(rita, own) == true
     expect revise(bo, his, "manual: lamp off").status() == 200
@@ -141,20 +131,20 @@ test "the queue counts a copy's referral, however that copy is revised" {
 }
 
 test "an author is told of a copy's referral only while they review, and always of a chain" {
-  with_people((ann, rita, erin) => {
+  with_rooms((ann, rita, erin) => {
     (boss, referred) = (log_in("boss"), submit(ann, "manual: lamp on"))
     authors = [ann, sign_up("bo"), boss, rita, erin]
     ids = authors.map(author => submit(author, "manual: lamp on"))
     seen = List.filled_by(5, at => told(authors[at], ids[at]))
-    expect seen == [false, false, false, false, false] and send_on(rita, referred).status() == 200
+    expect seen == [false, false, false, false, false] and refer(rita, referred).status() == 200
 
     // It's the same once the referred copy is in the catalog.
     if each(false, true) { expect approve(erin, referred).status() == 200 }
     expect List.filled_by(5, at => told(authors[at], ids[at])) == [false, false, false, true, true]
     expect ids.all(id => queued(erin, id) == true)
-    expect approve(rita, ids[0]).text_at("error") == "needs_engineer"
+    expect refusal(approve(rita, ids[0])) == "403 needs_engineer"
 
-    expect boss.put("/members/rita/role", scenes.role_body(:customer)).status() == 204
+    expect give_role(boss, "rita", :customer).status() == 204
     expect told(rita, ids[3]) == false
 
     _ = publish(ann, erin, "lamp on: door unlocked")
@@ -163,11 +153,11 @@ test "an author is told of a copy's referral only while they review, and always 
 }
 
 test "a page that's read during an approval is right for one moment" {
-  with_people((ann, rita, erin) => {
+  with_rooms((ann, rita, erin) => {
     (p, r) = (submit(ann, "manual: bell on"), submit(ann, "bell on: door unlocked"))
     seen = report(erin, r)
     replies = simulate(only: [], () => tasks.map_index(3, i => match i {
-      0 => scenes.accept(erin, seen)
+      0 => accept(erin, seen)
       1 => rita.get("/queue")
       else => ann.get("/recipes")
     }))
