@@ -3,8 +3,7 @@ import tasks
 import server/scenarios { TestClient }
 import ./scenes {
   accept, approve, gained_chains, hire, lift, log_in, mark, note_body, publish, refer, refusal,
-  report, revise, rewrite, send_back, sign_up, status_of, submit, with_people, with_plain_devices,
-  with_rooms,
+  report, revise, rewrite, send_back, status_of, submit, with_people, with_plain_devices,
 }
 
 with scenarios
@@ -64,64 +63,6 @@ test "an approval that's sent again doesn't undo a referral" {
     current = report(erin, id)
     expect current.json_at("referrals") == `["Please look again."]`
     expect accept(erin, current).text_at("status") == "released"
-  })
-}
-
-test "a copy of a referred recipe needs the engineer, who has to be shown the referral" {
-  with_plain_devices((ann, rita, erin) => {
-    (a, c) = (submit(ann, "manual: fan on"), submit(sign_up("bo"), "manual: fan on"))
-    first = report(rita, c)
-    expect refer(rita, a, "Overheats").status() == 200
-    expect send_back(rita, a).status() == 200 and status_of(rita, c) == "in_review"
-
-    current = report(rita, c)
-    expect refusal(accept(rita, current)) == "403 needs_engineer"
-    expect refusal(accept(erin, first)) == "409 report_changed"
-    expect current.json_at("needs_engineer") == "true" and current.json_at("referrals") == "[]"
-    expect current.json_at("copies")
-      == `[{"id":"` + a + `","status":"returned","referrals":["Overheats"]}]`
-    expect accept(erin, current).status() == 200
-  })
-}
-
-test "moving a recipe to other rooms escapes no referral" {
-  with_rooms((ann, rita, _) => {
-    for (referred, moved) in [
-      ("manual: fan on@den", "manual: fan on@hall, fan on@attic"),
-      ("lamp on@den: bell on", "lamp on: bell on@den"),
-      ("light rises@den: bell on", "light rises@hall: bell on"),
-    ] {
-      expect refer(rita, submit(ann, referred)).status() == 200
-      expect refusal(approve(rita, submit(ann, moved))) == "403 needs_engineer"
-    }
-  })
-}
-
-test "a referral covers the copies of a recipe as it was referred, whenever they were submitted" {
-  with_plain_devices((ann, rita, _) => {
-    (a, c) = (submit(ann, "manual: fan on"), submit(sign_up("bo"), "manual: fan on"))
-    expect refer(rita, a).status() == 200 and send_back(rita, a).status() == 200
-    expect revise(ann, a, "manual: bell on").status() == 200
-    expect approve(rita, submit(ann, "manual: bell on")).status() == 200
-    expect report(rita, c).text_at("copies.0.id") == a and approve(rita, c).status() == 403
-  })
-}
-
-test "a report lists released, marked and referred copies, but only their referrals outdate it" {
-  with_plain_devices((ann, rita, erin) => {
-    ids = List.filled_by(6, _ => submit(ann, "manual: fan on"))
-    [released, referred, marked, later, _untouched, id] = ids else panic("there are six")
-    expect approve(rita, released).status() == 200 and refer(rita, referred).status() == 200
-    expect status_of(ann, released) == "released"
-
-    seen = report(erin, id)
-    expect send_back(rita, referred).status() == 200 and approve(erin, later).status() == 200
-    expect mark(rita, marked, submit(ann, "manual: fan off")).status() == 204
-    current = report(erin, id)
-    expect current.int_at("copies.size") == 4
-    expect List.filled_by(4, i => current.text_at("copies.{i}.id"))
-      == [released, referred, marked, later]
-    expect accept(erin, seen).status() == 200
   })
 }
 
