@@ -5,7 +5,7 @@ import sha256
 import ./findings { Link, Warning, warns_of }
 import ./home { Name }
 import ./layout { Layout }
-import ./state { EntryKey, Recipe, State, Status, others_among, recipe_of, the_search_agrees }
+import ./state { EntryKey, Pair, Recipe, State, Status, others_among, recipe_of, the_search_agrees }
 import ./tracing { Behavior, has_sensitive_chain }
 
 // Another recipe that's a released copy, or was a copy when it was marked or referred. `referrals`
@@ -105,8 +105,8 @@ fn reviewed_copies(state: State, id: Str) -> List<ReviewedCopy> {
     }
   }
 
-  referred = state.snapshots_copied_by(id, state.referred_as)
-  marked = state.snapshots_copied_by(id, state.marked_as)
+  referred: List<EntryKey> = state.snapshots_copied_by(id, state.referred_as)
+  marked: List<Pair> = state.snapshots_copied_by(id, state.marked_as)
   released = state.recipe_and_copies(id).filter(other => state.is_released(other))
   others = others_among(
     released + marked.map(pair => recipe_of(pair)) + referred.map(key => recipe_of(key)),

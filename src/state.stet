@@ -12,10 +12,10 @@ part state/stored_chains
 import server/saved_state { Tx }
 import server/store
 import ./access { Person, Role }
-import ./report
 import ./consent { Approval }
 import ./home { Device, Draft, Effect, Event, Name, Place, Quantity, Room, Setting, Spill }
 import ./layout { Layout }
+import ./report
 import ./tracing {
   Behavior, Chain, Command, along, causes, commands_lock_or_heater, has_sensitive_chain, is_chain,
   last,

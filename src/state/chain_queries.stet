@@ -50,14 +50,15 @@ pub fn State.gained_chains(self, before: State) -> List<Text> {
   claim every id: Text { result.has(id) == @gives_chain(before, id) }
 
   had_chains = before.ids_with_chains(waiting: [])
-  @ids_with_chains(waiting: [])
-    .keys()
-    .filter(id => before.is_released(id) and not had_chains.has(id))
+  have_chains = @ids_with_chains(waiting: [])
+  have_chains.keys().filter(id => before.is_released(id) and not had_chains.has(id))
 }
 
 // Tells each recipe's history that it gained a chain when `approved` was released.
 pub fn State.record_gains(edit self, edit tx: Tx, ids: [Text], approved: Str) {
   claim every id in ids { @records_gain(old self, id, tx.user_id) }
+
+  // It changes no entry, and adds no other kind. The rules on history and referrals need both.
   claim every key: EntryKey {
     if (old self).history.row(key) is some(entry) { @history.row(key) == entry }
   }

@@ -1,6 +1,5 @@
 // A mark says that two recipes may not both be in the catalog. It has a side for each, which covers
-// that recipe through every revision, and any that's now a copy of it as it stood when it was
-// marked.
+// that recipe through every revision, and any that's now a copy of it as it stood then.
 part of state
 
 // The recipe is on `a`'s side of the mark on `a` and `b`.

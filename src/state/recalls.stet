@@ -90,6 +90,7 @@ pub spec fn State.recalls_just(self, before: State, ids: [Text]) -> Bool {
   }
 }
 
+// Sends these recipes back for review.
 pub fn State.recall(edit self, ids: [Text]) {
   claim @recalls_just(old self, ids)
 
