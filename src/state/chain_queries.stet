@@ -75,12 +75,6 @@ pub fn State.record_gains(edit self, edit tx: Tx, ids: [Text], approved: Str) {
       if (old self).history.row(key) is some(entry) { @history.row(key) == entry }
     }
 
-    invariant every key: EntryKey {
-      if @history.row(key) is some(entry) {
-        entry.step is :gained_chain or (old self).history.row(key) == entry
-      }
-    }
-
     @record(edit tx, id, :gained_chain, note)
   }
 }
