@@ -11,26 +11,28 @@ import ./samples
 // ## Starting a server
 
 // The server has an admin called boss and an engineer called erin, who has described the devices.
-fn with_devices(devices: Map<Text, Device>, scene: fn()) {
+// The scene is given those two, since signing in again would make each run of a simulation longer.
+fn with_devices(devices: Map<Text, Device>, scene: fn(TestClient, TestClient)) {
   scenarios.run(main.main, settings: ["ADMIN_NAME=boss", "ADMIN_PASSWORD=boss password"], () => {
-    erin = hire("erin", :engineer)
+    boss = log_in("boss")
+    erin = hire("erin", :engineer, boss)
     for id, device in devices {
       expect erin.put("/devices/{id}", json.encode(device)).status() == 200
     }
 
-    scene()
+    scene(boss, erin)
   })
 }
 
 // For a scene that adds its own customers and reviewers.
-pub fn with_server(scene: fn()) { with_devices(samples.devices(), scene) }
+pub fn with_server(scene: fn()) { with_devices(samples.devices(), (_, _) => scene()) }
 
 // The scene is given Ann, who's a customer, Rita, who's a reviewer, and Erin, the engineer.
 pub fn with_people(
   devices: Map<Text, Device> = samples.devices(),
   scene: fn(TestClient, TestClient, TestClient),
 ) {
-  with_devices(devices, () => scene(sign_up("ann"), hire("rita", :reviewer), log_in("erin")))
+  with_devices(devices, (boss, erin) => scene(sign_up("ann"), hire("rita", :reviewer, boss), erin))
 }
 
 // The same, with devices that have no effects.
@@ -61,9 +63,9 @@ pub fn give_role(admin: TestClient, name: Str, role: Role) -> Reply {
   admin.put("/members/{name}/role", json.object().put("role", role.name).finish())
 }
 
-pub fn hire(name: Str, role: Role) -> TestClient {
+pub fn hire(name: Str, role: Role, admin: TestClient? = none) -> TestClient {
   client = sign_up(name)
-  expect give_role(log_in("boss"), name, role).status() == 204
+  expect give_role(admin else log_in("boss"), name, role).status() == 204
   client
 }
 
